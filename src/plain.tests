@@ -1,0 +1,26 @@
+// Slow, obvious versions of the mathematics, for the tests to compare with. They share only balls,
+// pi and the logarithm with the real code.
+import big { Integer }
+import ./ball { Ball }
+import ./complex { Complex }
+import ./series
+
+// e^(i angle), by the Taylor series alone, after taking off the whole turns.
+pub fn rotation(angle: Ball) -> Complex {
+  two_pi = series.pi(angle.bits).times_int(2)
+  x = angle.sub(two_pi.times(angle.div(two_pi).middle.shr(angle.bits)))
+  var sum = Complex.whole(0, x.bits), term = Complex.whole(1, x.bits), k = 0
+  while k < 16 or term.re.sign() is not none or term.im.sign() is not none {
+    sum = sum.add(term)
+    k += 1
+    term = Complex { re: term.im.mul(x).over_int(k).times_int(-1), im: term.re.mul(x).over_int(k) }
+  }
+
+  widened(sum, size_bound(term).mul_int(2))
+}
+
+fn size_bound(z: Complex) -> Integer { z.re.reach().add(z.im.reach()) }
+
+fn widened(z: Complex, units: Integer) -> Complex {
+  Complex { re: z.re.widened(units), im: z.im.widened(units) }
+}
