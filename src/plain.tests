@@ -19,6 +19,21 @@ pub fn rotation(angle: Ball) -> Complex {
   widened(sum, size_bound(term).mul_int(2))
 }
 
+// n^-s for s = 1/2 + it, with its own logarithm and rotation.
+pub fn power(n: Int, t: Ball) -> Complex {
+  log = series.ln(Ball.whole(n, t.bits), series.ln_step(2, t.bits))
+  root = Integer.from_int(n).shl(2 * t.bits).magnitude.sqrt().to_integer()
+  size = Ball(root, Integer.from_int(1), t.bits).over_int(n)
+  turned = rotation(log.mul(t).times_int(-1))
+  Complex { re: turned.re.mul(size), im: turned.im.mul(size) }
+}
+
+pub fn power_sum(count: Int, t: Ball) -> Complex {
+  var sum = Complex.whole(0, t.bits)
+  for n in 1..=count { sum = sum.add(power(n, t)) }
+  sum
+}
+
 fn size_bound(z: Complex) -> Integer { z.re.reach().add(z.im.reach()) }
 
 fn widened(z: Complex, units: Integer) -> Complex {

@@ -22,6 +22,11 @@ pub fn disc_of<T: Fixed>(z: Complex, bits: Size) -> Disc<T> {
   disc(real_of<T>(z.re, bits), real_of<T>(z.im, bits))
 }
 
+pub fn one<T: Fixed>(bits: Size) -> Disc<T> {
+  re = T.of(Integer.from_int(1).shl(bits), bits)
+  Disc { re, im: T.of(Integer.from_int(0), bits), error: 0 }
+}
+
 pub inline fn disc<T: Fixed>(take re: Real<T>, take im: Real<T>) -> Disc<T> {
   error = re.error + im.error
   Disc { re: take re.value, im: take im.value, error }

@@ -1,0 +1,104 @@
+// The finite sum of n^-s, for s = 1/2 + it. Only a prime needs a logarithm and a rotation. Any
+// other odd term is the product of two earlier ones, and the even terms are never made.
+import big { Integer }
+import parallel
+import ./ball { Ball, floor_div }
+import ./circle { Circle }
+import ./complex { Complex }
+import ./fixed { Fixed }
+import ./primes { Limit, Sieve }
+import ./unit { Disc, Real, empty_total, real_of }
+
+// A height multiplies the error in a logarithm, so each keeps this many more bits. With the two
+// limits below, the product is off by less than an ulp.
+const spare_bits = 32
+const max_log_error = 8
+
+type WholeHeight = Int where 0 <= it < 1 << 29
+type Height<T> { whole: WholeHeight, fraction: Real<T> }
+
+type Prime<T> {
+  // -ln p / 2 pi, which is above -4, and its next bits.
+  speed: T,
+  speed_spare: u32,
+  // 1 / sqrt p.
+  size: Real<T>,
+}
+
+pub type PowerSums<T> { sieve: Sieve, primes: List<Prime<T>>, bits: Size }
+
+pub data Sum { total: Complex, last_term: Complex }
+
+// Prepares for sums of up to `limit` terms. `two_pi` needs 64 more bits than the result has.
+pub fn new<T: Fixed>(limit: Limit, two_pi: Ball, bits: Size) -> PowerSums<T> {
+  sieve = Sieve(limit)
+  logs = sieve.logarithms(two_pi.bits)
+  per_radian = Ball.whole(-1, two_pi.bits).div(two_pi)
+  primes =
+    parallel.filled_by(logs.size, i => prime<T>(sieve.primes[i], logs[i].mul(per_radian), bits))
+  PowerSums { sieve, primes, bits }
+}
+
+fn prime<T: Fixed>(p: Int, speed: Ball, bits: Size) -> Prime<T> {
+  long = speed.shortened(bits + spare_bits)
+  if long.radius.compare(Integer.from_int(max_log_error)) > 0 { panic("ln {p} is too rough") }
+
+  high = long.middle.shr(spare_bits)
+  spare = long.middle.sub(high.shl(spare_bits)).to_int() else panic("it has 32 bits")
+  root = floor_div(Integer.from_int(1).shl(2 * bits), Integer.from_int(p)).magnitude.sqrt()
+  size = Real { value: T.of(root.to_integer(), bits), error: 1 }
+  Prime { speed: T.of(high, bits), speed_spare: u32(spare), size }
+}
+
+fn Prime.power<T: Fixed>(self, t: Height<T>, circle: Circle<T>) -> Disc<T> {
+  (_, from_whole) = @speed.scale(t.whole, (t.whole * @speed_spare) >> spare_bits)
+  (_, turns) = from_whole.add(@speed.mul(t.fraction.value)).scale(1, 0)
+
+  // The whole part's turns are off by less than 2 ulps. The fraction's have its own error times the
+  // speed, the speed's error of less than 2 ulps, and the product's rounding.
+  error = 2 + 4 * t.fraction.error + 2 + T.slack
+  circle.rotation(turns, error).times(@size)
+}
+
+// Adds up the terms from 1 to `count`.
+pub fn PowerSums.sum<T: Fixed>(self, t: Ball, count: Limit, circle: Circle<T>) -> Sum {
+  require count % 2 == 1
+
+  height = split<T>(t, @bits)
+  powers = @primes[..@sieve.count_up_to(count)].map(prime => prime.power(height, circle))
+  two = powers[0].complex(@bits)
+
+  // A factor is at most a third of its multiple, so later terms needn't be kept.
+  var term = unit.one<T>(@bits), kept = List<Disc<T>>(), odd_total = empty_total<T>(@bits)
+  kept.reserve(count / 6 + 1)
+  kept.push(term)
+  odd_total.add(term)
+
+  // If S(m) is the sum of the odd terms up to m, the whole sum is
+  // S(count) + 2^-s (S(count / 2) + 2^-s (S(count / 4) + ...)), which this works out from the
+  // inside.
+  var total = odd_total.complex(), n = 3, next_prime = 1
+  for halvings in reverse 0..count.bit_width() - 1 {
+    while n <= count >> halvings {
+      if @sieve.factor(n) is some(p) {
+        term = kept[p / 2].mul(kept[u32(n) / p / 2])
+      } else {
+        term = powers[next_prime]
+        next_prime += 1
+      }
+
+      odd_total.add(term)
+      if 3 * n <= count { kept.push(term) }
+      n += 2
+    }
+
+    total = total.mul(two).add(odd_total.complex())
+  }
+
+  Sum { total, last_term: term.complex(@bits) }
+}
+
+fn split<T: Fixed>(t: Ball, bits: Size) -> Height<T> {
+  whole = t.middle.shr(t.bits).to_int() else panic("the height fits in a word")
+  Height { whole, fraction: real_of<T>(t.sub(Ball.whole(whole, t.bits)), bits) }
+}
