@@ -7,23 +7,12 @@ import ./circle { Circle }
 import ./complex { Complex }
 import ./fixed { Fixed }
 import ./primes { Limit, Sieve }
-import ./unit { Disc, Real, empty_total, real_of }
+import ./unit { Disc, Real, Step, empty_total, real_of, step_error, step_of }
 
-// A height multiplies the error in a logarithm, so each keeps this many more bits. With the two
-// limits below, the product is off by less than an ulp.
-const spare_bits = 32
-const max_log_error = 8
+type Height<T> { whole: unit.Factor, fraction: Real<T> }
 
-type WholeHeight = Int where 0 <= it < 1 << 29
-type Height<T> { whole: WholeHeight, fraction: Real<T> }
-
-type Prime<T> {
-  // -ln p / 2 pi, which is above -4, and its next bits.
-  speed: T,
-  speed_spare: u32,
-  // 1 / sqrt p.
-  size: Real<T>,
-}
+// -ln p / 2 pi, which is how fast p^-s turns as t grows, and 1 / sqrt p.
+type Prime<T> { speed: Step<T>, size: Real<T> }
 
 pub type PowerSums<T> { sieve: Sieve, primes: List<Prime<T>>, bits: Size }
 
@@ -40,23 +29,17 @@ pub fn new<T: Fixed>(limit: Limit, two_pi: Ball, bits: Size) -> PowerSums<T> {
 }
 
 fn prime<T: Fixed>(p: Int, speed: Ball, bits: Size) -> Prime<T> {
-  long = speed.shortened(bits + spare_bits)
-  if long.radius.compare(Integer.from_int(max_log_error)) > 0 { panic("ln {p} is too rough") }
-
-  high = long.middle.shr(spare_bits)
-  spare = long.middle.sub(high.shl(spare_bits)).to_int() else panic("it has 32 bits")
   root = floor_div(Integer.from_int(1).shl(2 * bits), Integer.from_int(p)).magnitude.sqrt()
   size = Real { value: T.of(root.to_integer(), bits), error: 1 }
-  Prime { speed: T.of(high, bits), speed_spare: u32(spare), size }
+  Prime { speed: step_of<T>(speed, bits), size }
 }
 
 fn Prime.power<T: Fixed>(self, t: Height<T>, circle: Circle<T>) -> Disc<T> {
-  (_, from_whole) = @speed.scale(t.whole, (t.whole * @speed_spare) >> spare_bits)
-  (_, turns) = from_whole.add(@speed.mul(t.fraction.value)).scale(1, 0)
+  (_, turns) = @speed.multiple(t.whole).add(@speed.value.mul(t.fraction.value)).scale(1, 0)
 
-  // The whole part's turns are off by less than 2 ulps. The fraction's have its own error times the
-  // speed, the speed's error of less than 2 ulps, and the product's rounding.
-  error = 2 + 4 * t.fraction.error + 2 + T.slack
+  // Both parts have the speed's error. The fraction's part also has its own error times the speed,
+  // which is below 4 for any prime in a sieve, and the product's rounding.
+  error = 2 * step_error + 4 * t.fraction.error + T.slack
   circle.rotation(turns, error).times(@size)
 }
 

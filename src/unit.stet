@@ -57,6 +57,33 @@ pub fn Disc.complex<T: Fixed>(self, bits: Size) -> Complex {
   Complex { re: ball_of(0, @re, @error, bits), im: ball_of(0, @im, @error, bits) }
 }
 
+// A factor would multiply a number's error, so this one keeps spare bits below its last ulp. With
+// these limits, what it lacks comes to less than an ulp in any multiple.
+const spare_bits = 32
+const max_spare_error = 8
+
+pub type Factor = Int where 0 <= it < 1 << 29
+
+// A number below 4 in size, whose `value` and whose multiples are off by at most `step_error` ulps.
+pub type Step<T> { pub readonly value: T, spare: u32 }
+
+pub const step_error = 2
+
+pub fn step_of<T: Fixed>(ball: Ball, bits: Size) -> Step<T> {
+  long = ball.shortened(bits + spare_bits)
+  if long.radius.compare(Integer.from_int(max_spare_error)) > 0 { panic("the step is too rough") }
+
+  high = long.middle.shr(spare_bits)
+  spare = long.middle.sub(high.shl(spare_bits)).to_int() else panic("it has 32 bits")
+  Step { value: T.of(high, bits), spare: u32(spare) }
+}
+
+// A multiple, less its whole part.
+pub inline fn Step.multiple<T: Fixed>(self, factor: Factor) -> T {
+  (_, fraction) = @value.scale(factor, (factor * @spare) >> spare_bits)
+  fraction
+}
+
 // A sum of discs, which may be of any size, since it keeps its whole parts separately.
 pub type Total<T> { whole_re: Int = 0, whole_im: Int = 0, fraction: Disc<T>, bits: Size }
 

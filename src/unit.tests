@@ -51,3 +51,15 @@ test "a total grows past the range of its terms" (point: Point, count: u8) {
   exact = Complex { re: point.exact().re.times_int(count), im: point.exact().im.times_int(count) }
   expect encloses_both(total.complex(), exact, 56)
 }
+
+test "a step's multiples are as accurate as the step" (top: i16, factor: Factor) {
+  exact = Ball.ratio(Integer.from_int(top), Integer.from_int(10_007), 200)
+  multiple = exact.times_int(factor)
+  whole = multiple.middle.shr(200).to_int() else panic("it's small")
+  computed = step_of<Words<1>>(exact, 60).multiple(factor)
+
+  // A multiple that's almost whole may be rounded to the other side.
+  expect [-1, 0, 1].any(
+    turn => encloses(ball_of(whole + turn, computed, step_error, 60), multiple, 2)
+  )
+}
