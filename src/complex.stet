@@ -1,4 +1,5 @@
 // Complex numbers with a ball for each part.
+import big { Integer }
 import ./ball { Ball }
 
 pub data Complex { re: Ball, im: Ball }
@@ -18,4 +19,13 @@ pub fn Complex.mul(self, other: Complex) -> Complex {
 // The real part of the product.
 pub fn Complex.real_product(self, other: Complex) -> Ball {
   @re.mul(other.re).sub(@im.mul(other.im))
+}
+
+// None of its numbers is further from zero than this many units.
+pub fn Complex.size_bound(self) -> Integer { @re.reach().add(@im.reach()) }
+
+pub fn Complex.widened(self, units: Integer) -> Complex {
+  require not units.negative
+
+  Complex { re: @re.widened(units), im: @im.widened(units) }
 }

@@ -1,7 +1,7 @@
 // Slow, obvious versions of the mathematics, for the tests to compare with. They share only balls,
 // pi and the logarithm with the real code.
 import big { Integer }
-import ./ball { Ball }
+import ./ball { Ball, floor_div }
 import ./complex { Complex }
 import ./series
 
@@ -16,7 +16,7 @@ pub fn rotation(angle: Ball) -> Complex {
     term = Complex { re: term.im.mul(x).over_int(k).times_int(-1), im: term.re.mul(x).over_int(k) }
   }
 
-  widened(sum, size_bound(term).mul_int(2))
+  sum.widened(term.size_bound().mul_int(2))
 }
 
 // n^-s for s = 1/2 + it, with its own logarithm and rotation.
@@ -34,8 +34,26 @@ pub fn power_sum(count: Int, t: Ball) -> Complex {
   sum
 }
 
-fn size_bound(z: Complex) -> Integer { z.re.reach().add(z.im.reach()) }
+// zeta(1/2 + it) by Borwein's alternating series, which has no Bernoulli numbers in it.
+pub fn zeta(t: Ball) -> Complex {
+  // The series errs by less than 3 (1 + 2t) e^(pi t / 2) / 5.8^n, so this n leaves under a unit.
+  n = t.bits / 2 + (t.middle.shr(t.bits).to_int() else panic("it's small")) + 10
+  var weights = List<Integer>(), step = Integer.from_int(1), weight = step
+  for i in 0..n {
+    weights.push(weight)
+    step =
+      floor_div(step.mul_int(4 * (n + i) * (n - i)), Integer.from_int((2 * i + 1) * (2 * i + 2)))
+    weight = weight.add(step)
+  }
 
-fn widened(z: Complex, units: Integer) -> Complex {
-  Complex { re: z.re.widened(units), im: z.im.widened(units) }
+  var eta = Complex.whole(0, t.bits).widened(Integer.from_int(1))
+  for k in 0..n {
+    share = Ball.ratio(weight.sub(weights[k]).mul_int(1 - k % 2 * 2), weight, t.bits)
+    eta = eta.add(power(k + 1, t).mul(Complex { re: share, im: Ball.whole(0, t.bits) }))
+  }
+
+  // zeta is eta / (1 - 2^(1 - s)).
+  by = Complex.whole(1, t.bits).add(power(2, t).mul(Complex.whole(-2, t.bits)))
+  norm = by.re.mul(by.re).add(by.im.mul(by.im))
+  eta.mul(Complex { re: by.re.div(norm), im: by.im.div(norm).times_int(-1) })
 }
