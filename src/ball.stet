@@ -55,10 +55,11 @@ pub fn Ball.sign(self) -> Sign? {
 // No number in the ball is further from zero than this many units.
 pub fn Ball.reach(self) -> Integer { @middle.abs().add(@radius) }
 
-pub fn Ball.widened(self, units: Integer) -> Ball {
+pub fn Ball.widened(take self, units: Integer) -> Ball {
   require not units.negative
 
-  Ball { middle: @middle, radius: @radius.add(units), bits: @bits }
+  @radius = @radius.add(units)
+  self
 }
 
 pub fn Ball.add(self, other: Ball) -> Ball {
