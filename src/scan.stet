@@ -1,0 +1,180 @@
+// Walks up a range of heights, a batch at a time, and brackets each change of sign that it sees.
+import big { Integer }
+import parallel
+import ./bracket { Bracket, Curve, Narrowed, Sample, between, narrow, sample, sizes }
+
+pub data Route {
+  from: Integer,
+  to: Integer,
+  step: Integer,
+  // One more height is sampled this far beyond each end, so that a dip at an end can be seen.
+  margin: Integer,
+  // Brackets are narrowed until no multiple of this is inside.
+  cell: Integer,
+}
+  where not from.negative,
+    from.compare(to) <= 0,
+    step.sign() > 0,
+    margin.sign() > 0,
+    cell.sign() > 0
+
+fn Route.first(self) -> Integer {
+  if @from.compare(@margin) > 0 { @from.sub(@margin) } else { Integer.from_int(0) }
+}
+
+fn Route.after(self, height: Integer) -> Integer? {
+  if height.compare(@from) < 0 { return @from }
+  if height.compare(@to) > 0 { return none }
+  if height == @to { return @to.add(@margin) }
+
+  next = height.add(@step)
+  if next.compare(@to) < 0 { next } else { @to }
+}
+
+fn Route.has(self, height: Integer) -> Bool {
+  @from.compare(height) <= 0 and height.compare(@to) <= 0
+}
+
+pub type Scan {
+  pub readonly route: Route,
+  next: Integer?,
+  // The last two samples, which wait for the next batch to show whether they're part of a dip.
+  waiting: List<Sample> = [],
+  // The highest decided sample that has been passed. Every bracket so far is at or below it.
+  passed: Sample? = none,
+}
+
+// Both lists are in rising order.
+pub data Batch { zeros: List<Narrowed>, undecided: List<Integer> }
+
+pub fn Scan.new(route: Route) -> Scan { Scan { route, next: route.first() } }
+
+pub fn Scan.is_finished(self) -> Bool { @next is none }
+
+// No bracket so far ends above this height, and no later one starts below it.
+pub spec fn Scan.frontier(self) -> Int {
+  from = @route.from.value()
+  if @passed is some(last) { max(last.height.value(), from) } else { from }
+}
+
+// Samples up to `count` more heights.
+pub fn Scan.advance(edit self, curve: any Curve, count: Size) -> Batch {
+  claim @route == old @route, @frontier() >= (old self).frontier()
+  claim every zero in result.zeros {
+    zero.bracket.is_between((old self).frontier(), min(@frontier(), @route.to.value()))
+  }
+
+  claim every j in 0..result.zeros.size, i in 0..j {
+    result.zeros[i].bracket.high.height.value() <= result.zeros[j].bracket.low.height.value()
+  }
+
+  samples = @next_samples(curve, count)
+  brackets = @pass(samples)
+  zeros = parallel.map(brackets, bracket => narrow(curve, bracket, @route.cell))
+  undecided = samples.filter(each => not each.is_decided() and @route.has(each.height))
+  Batch { zeros, undecided: undecided.map(each => each.height) }
+}
+
+// The next samples in rising order, with any that were found in dips.
+fn Scan.next_samples(edit self, curve: any Curve, count: Size) -> List<Sample> {
+  claim @route == old @route, @passed == old @passed
+
+  var heights = List<Integer>()
+  while heights.size < count and @next is some(height) {
+    heights.push(height)
+    @next = @route.after(height)
+  }
+
+  // These only need a sign, so they start at the lowest precision.
+  step_bits = @route.step.magnitude.bit_length()
+  regular = @waiting + parallel.map(heights, height => sample(curve, height, step_bits))
+  var samples = with_dips_searched(curve, regular)
+  @waiting = samples.split_off(if @is_finished() { samples.size } else { max(samples.size - 2, 0) })
+  samples
+}
+
+// Brackets each change of sign from one decided sample to the next.
+fn Scan.pass(edit self, samples: [Sample]) -> List<Bracket> {
+  claim @route == old @route, @frontier() >= (old self).frontier()
+  claim every bracket in result {
+    bracket.is_between((old self).frontier(), min(@frontier(), @route.to.value()))
+  }
+
+  claim every j in 0..result.size, i in 0..j {
+    result[i].high.height.value() <= result[j].low.height.value()
+  }
+
+  var brackets = List<Bracket>()
+  for next in samples {
+    if not next.is_decided() { continue }
+    if @passed is some(last) {
+      if last.height.compare(next.height) >= 0 { panic("the samples are out of order") }
+      is_inside = @route.has(last.height) and @route.has(next.height)
+      if is_inside and between(last, next) is some(bracket) { brackets.push(bracket) }
+    }
+
+    @passed = next
+  }
+
+  brackets
+}
+
+// Two zeros between neighboring samples leave no change of sign, but they usually leave a dip: a
+// sample that's nearer to zero than those on both sides of it.
+fn with_dips_searched(curve: any Curve, regular: [Sample]) -> List<Sample> {
+  finds = parallel.filled_by(regular.size, i => {
+    if 0 < i < regular.size - 1 {
+      search_dip(curve, regular[i - 1], regular[i], regular[i + 1])
+    } else {
+      none
+    }
+  })
+
+  var samples = List<Sample>()
+  for i, middle in regular {
+    samples.push(middle)
+    if finds[i] is some(found) {
+      is_before = found.height.compare(middle.height) < 0
+      samples.insert(samples.size - Int(is_before), found)
+    }
+  }
+
+  samples
+}
+
+// Two rounds halve a dip's width, so this finds zeros about a billionth of a step apart.
+const dip_rounds = 64
+
+// Walks down into a dip, until a sample has the other sign or is undecided.
+fn search_dip(curve: any Curve, before: Sample, middle: Sample, after: Sample) -> Sample? {
+  sign = try middle.value.sign()
+  if before.value.sign() != sign or after.value.sign() != sign { return none }
+  if not is_smaller(middle, before) or is_smaller(after, middle) { return none }
+
+  var left = before.height, best = middle, right = after.height
+  for _ in 0..dip_rounds {
+    goes_left = best.height.sub(left).compare(right.sub(best.height)) > 0
+    gap = if goes_left { best.height.sub(left) } else { right.sub(best.height) }
+    half = gap.shr(1)
+    if half.is_zero() { break }
+
+    height = if goes_left { best.height.sub(half) } else { best.height.add(half) }
+    probe = sample(curve, height, half.magnitude.bit_length())
+    if probe.value.sign() != sign { return probe }
+    if is_smaller(probe, best) {
+      if goes_left { right = best.height } else { left = best.height }
+      best = probe
+    } else if goes_left {
+      left = height
+    } else {
+      right = height
+    }
+  }
+
+  none
+}
+
+fn is_smaller(a: Sample, b: Sample) -> Bool {
+  (first, second) = sizes(a, b)
+  first.compare(second) < 0
+}

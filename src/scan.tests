@@ -1,0 +1,86 @@
+import big { Integer }
+import ./polynomial { Polynomial, int }
+
+data Found { brackets: List<(Int, Int)> = [], undecided: List<Int> = [] }
+
+fn scan_all(curve: Polynomial, from: Int, to: Int, step: Int, batch: Size = 100) -> Found {
+  var found = Found {}
+  var scan = Scan(Route {
+    from: Integer.from_int(from),
+    to: Integer.from_int(to),
+    step: Integer.from_int(step),
+    margin: Integer.from_int(step),
+    cell: Integer.from_int(1),
+  })
+
+  while not scan.is_finished() {
+    next = scan.advance(curve, batch)
+    for zero in next.zeros {
+      found.brackets.push((int(zero.bracket.low.height), int(zero.bracket.high.height)))
+    }
+
+    found.undecided.append(next.undecided.map(height => int(height)))
+  }
+
+  found
+}
+
+// A curve with a root just above each of these heights.
+fn rising_from(heights: [Int]) -> Polynomial {
+  Polynomial { doubled_roots: heights.map(height => 2 * height + 1) }
+}
+
+test "only the zeros in the range are found, even next to its ends" {
+  curve = rising_from([99, 150, 420, 700])
+  expect scan_all(curve, 100, 700, 40, each(1, 2, 100))
+    == Found { brackets: [(150, 151), (420, 421)] }
+  expect scan_all(curve, 99, 100, 40) == Found { brackets: [(99, 100)] }
+  expect scan_all(curve, 150, 150, 40) == Found {}
+}
+
+test "a close pair is found in any step, and across batches" {
+  low = each(1000, 1030, 1497, 1550, 1600, 1997)
+  found = scan_all(rising_from([low, low + 2]), 1000, 2000, 100, each(1, 3, 100))
+  expect found == Found { brackets: [(low, low + 1), (low + 2, low + 3)] }
+}
+
+test "a dip that doesn't reach zero gives no bracket" {
+  expect scan_all(rising_from([1234, 1234]), 0, 2000, 100) == Found {}
+}
+
+test "a height with no proven sign is marked, and is never a bracket's end" {
+  expect scan_all(Polynomial { doubled_roots: [600] }, 0, 1000, 100)
+    == Found { brackets: [(299, 301)], undecided: [300] }
+  expect scan_all(Polynomial { doubled_roots: [660, 660] }, 0, 1000, 100)
+    == Found { undecided: [330] }
+  expect scan_all(Polynomial { doubled_roots: [600] }, 300, 1000, 100) == Found { undecided: [300] }
+}
+
+data Case { roots: List<u8>, blur: u8, from: u8, length: u8, step: u8, batch: u8 }
+
+test "brackets hold roots, stay in the range and never overlap" (case: Case) {
+  doubled_roots = case.roots.first_items(12).map(root => 3 * Int(root))
+  curve = Polynomial { doubled_roots, blur: case.blur % 3 }
+  (from, to, step) = (Int(case.from), Int(case.from) + Int(case.length), Int(case.step % 32) + 1)
+  found = scan_all(curve, from, to, step, Int(case.batch % 8) + 1)
+
+  var end = from
+  for (low, high) in found.brackets {
+    expect end <= low < high <= to
+    expect doubled_roots.count(root => 2 * low < root < 2 * high) % 2 == 1
+    end = high
+  }
+
+  expect found.undecided.is_sorted() and found.undecided.all(height => from <= height <= to)
+}
+
+test "zeros that are a step apart are all found" (gaps: List<u8>, batch: u8) {
+  var roots = List<Int>(), height = 0
+  for gap in gaps.first_items(12) {
+    height += 20 + Int(gap)
+    roots.push(height)
+  }
+
+  found = scan_all(rising_from(roots), 0, height + 1, 20, Int(batch) + 1)
+  expect found == Found { brackets: roots.map(root => (root, root + 1)) }
+}
