@@ -13,6 +13,7 @@
 // 1/2, and W = Z cos(theta - phi) is Z times a factor between 7/8 and 1. The two have the same
 // signs and the same zeros, which are zeta's zeros on the critical line.
 import big { Integer }
+import parallel
 import ./ball { Ball }
 import ./circle { Circle }
 import ./complex { Complex }
@@ -73,8 +74,11 @@ fn Hardy.zeta<T: Fixed>(self, t: Ball) -> Complex {
 
   // The count of terms can dip as the height rises, but the largest plan suits every lower height.
   plan = if own.terms <= @largest.terms { own } else { @largest }
-  sum = @sums.sum(t, plan.terms, @circle)
-  sum.total.add(sum.last_term.mul(@correction.factor(t, plan)))
+  (sum, factor) = parallel.both_complete(
+    () => @sums.sum(t, plan.terms, @circle),
+    () => @correction.factor(t, plan),
+  )
+  sum.total.add(sum.last_term.mul(factor))
 }
 
 // e^(i phi(t)).

@@ -48,7 +48,7 @@ pub fn PowerSums.sum<T: Fixed>(self, t: Ball, count: Limit, circle: Circle<T>) -
   require count % 2 == 1
 
   height = split<T>(t, @bits)
-  powers = @primes[..@sieve.count_up_to(count)].map(prime => prime.power(height, circle))
+  powers = parallel.map(@primes[..@sieve.count_up_to(count)], prime => prime.power(height, circle))
   two = powers[0].complex(@bits)
 
   // A factor is at most a third of its multiple, so later terms needn't be kept.
