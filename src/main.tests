@@ -71,6 +71,15 @@ test "a range that starts very near a zero raises the precision" with scenarios 
   })
 }
 
+test "a step may be far finer than the digits, or wider than the range" with scenarios {
+  arguments = each(
+    "14.13472514173469379045725 14.13472514173469379045726 --step 0.000000000000000000000001",
+    "12 16 --step 1000000000000",
+  )
+
+  with_tool(() => expect run_command("{arguments} -d 3").stdout == "14.134\n")
+}
+
 test "a range that starts too near a zero is marked undecided" with scenarios {
   with_tool(() => {
     expect run_command("{first_zero} 22 -d 5") == CommandResult {

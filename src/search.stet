@@ -71,7 +71,8 @@ pub fn Search.new(request: Request) -> Search {
     cell: power_of_ten(places - request.digits),
   }
 
-  accuracy = accuracy_for(scale, route.cell.magnitude.bit_length())
+  finest_bits = min(route.cell.magnitude.bit_length(), route.step.magnitude.bit_length())
+  accuracy = accuracy_for(scale, finest_bits)
   line = Line { ladder: Ladder(whole + 2, accuracy, request.max_bits), scale }
   Search { request, line, scan: Scan(route), places }
 }
