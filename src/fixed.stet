@@ -75,8 +75,9 @@ pub Words<n> is Fixed {
     (Int(carry), Words { words })
   }
 
-  // A product leaves out the columns below its lowest word. They come to less than n ulps, and
-  // rounding down loses less than one more. A part of a complex product leaves out twice as much.
+  // A product leaves out its low columns. The highest of them has n - 1 entries, each under an ulp,
+  // and a part of a complex product has twice as many. The other columns come to far less than an
+  // ulp, and rounding down loses less than one.
   slack = 2 * n
 
   inline fn mul(self, other: Words<n>) -> Words<n> {
