@@ -1,0 +1,20 @@
+#!/bin/sh
+# Runs the built program on a long range, on many places, and at the greatest height. The expected
+# counts and digits were confirmed with mpmath.
+set -eu
+
+# This range has Lehmer's close pair in it.
+"$PROGRAM" 0 7100 -d 6 --brackets > out
+test "$(wc -l < out)" -eq 6814
+
+# Each bracket starts at its digits, is one place wide and is above the last, and the signs alternate.
+tr -d '.Z()' < out | awk '
+  $1 != $2 || $6 != $2 + 1 || $2 < end || $3 != (NR % 2 ? "<" : ">") { print "wrong: " $0; exit 1 }
+  { end = $6 }'
+
+"$PROGRAM" 14 15 -d 3000 > out
+test "$(cut -c 954-1003 out)" = 86007125320875093959979666606753783812148919088649
+test "$(cut -c 2954- out)" = 09604026568192914365341453743066382894844626661359
+
+"$PROGRAM" 99999999.9 100000000 -d 8 > out
+test "$(cat out)" = 99999999.93015744
