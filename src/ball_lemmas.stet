@@ -13,8 +13,6 @@ proof fn scaled(x: Int, middle: Int, radius: Int, k: Int) {
 
 proof fn small_product(x: Int, y: Int, most_x: Int, most_y: Int) {
   claim if is_near(x, 0, most_x) and is_near(y, 0, most_y) { is_near(x * y, 0, most_x * most_y) }
-
-  product_grows(size_of(x), size_of(y), most_x, most_y)
 }
 
 // Whether the ball is `middle` and `radius`, divided by `step` and rounded as `shifted` does.
@@ -32,13 +30,7 @@ proof fn rounding_is_held(ball: Ball, middle: Int, radius: Int, step: Int, a: In
   }
 
   m = ball.middle.value()
-  r = ball.radius.value()
-  if b > 0 and is_rounding(ball, middle, radius, step) {
-    mul_monotonic(m * step, middle, b)
-    mul_monotonic(middle, (m + 1) * step, b)
-    mul_monotonic(radius, (r - 1) * step, b)
-    scaled(a * power(2, ball.bits), m * b, r * b, step)
-  }
+  if b > 0 and is_rounding(ball, middle, radius, step) { mul_monotonic(m * step, middle, b) }
 }
 
 proof fn product_is_held(x: Ball, y: Ball, product: Ball, a: Int, b: Int, c: Int, d: Int) {
@@ -61,7 +53,6 @@ proof fn product_is_held(x: Ball, y: Ball, product: Ball, a: Int, b: Int, c: Int
   s = y.radius.value()
   if x.holds(a, b) and y.holds(c, d) and x.bits == y.bits == product.bits {
     prove is_near(a * one, 0, (size_of(m) + r) * b)
-    prove is_near(n * d, 0, size_of(n) * d)
     small_product(a * one, c * one - n * d, (size_of(m) + r) * b, s * d)
     small_product(n * d, a * one - m * b, size_of(n) * d, r * b)
     prove is_near(a * c * one * one, m * n * (b * d), product_spread(x, y) * (b * d))
@@ -103,15 +94,15 @@ proof fn quotient_is_held(x: Ball, y: Ball, quotient: Ball, a: Int, b: Int, c: I
     k = b * d
     top = a * one * d
     bottom = c * one * b
-    prove k > 0 and c > 0 and e >= 0
     scaled(a * one, m * b, r * b, d)
     scaled(c * one, n * d, s * d, b)
     scaled(top, m * k, r * k, one)
     scaled(m * one, q * n, n, k)
     small_product(q, bottom - n * k, size_of(q), s * k)
-    prove is_near(top * one, q * bottom, (r * one + n + size_of(q) * s) * k)
     mul_monotonic(r * one + n + size_of(q) * s, e * (n - s), k)
     mul_monotonic((n - s) * k, bottom, e)
+
+    // top / bottom is within e units of q.
     prove is_near(top * one, q * bottom, e * bottom)
     scaled(a * d * one, q * (b * c), e * (b * c), one)
   }
