@@ -1,6 +1,7 @@
 import big { Integer }
 import ./ball { Ball }
 import ./checks { about, encloses, encloses_both }
+import ./correction
 import ./fixed { Fixed, Wide, Words }
 import ./plain
 
@@ -52,4 +53,14 @@ test "the phase is within half a radian of theta, even near zero" {
     turned = hardy.rotation(t).mul(hardy.zeta(t))
     expect turned.im.reach().mul_int(2).compare(turned.re.middle.abs()) < 0
   }
+}
+
+test "a height whose own plan is too long for the tables uses the largest one" {
+  heights = List.filled_by(2000, h => h)
+  low = heights.first_where(
+    h => correction.plan(F64(h + 1), 60).terms < correction.plan(F64(h), 60).terms
+  ) else panic("the count of terms never dips")
+  (top, bottom) = (Integer.from_int(low), Integer.from_int(1))
+  finer = new<Words<2>>(3000, 120).value(top, bottom)
+  expect encloses(new<Words<1>>(low + 1, 60).value(top, bottom), finer, lost_bits(low + 1, 60))
 }

@@ -14,3 +14,10 @@ code=0
 "$PROGRAM" 20 10 2> err || code=$?
 test "$code" = 2
 grep -q 'FROM is above TO' err
+
+if [ -w /dev/full ]; then
+  code=0
+  "$PROGRAM" 14 15 > /dev/full 2> err || code=$?
+  test "$code" = 3
+  grep -q 'the output is incomplete' err
+fi
