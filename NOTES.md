@@ -3,7 +3,10 @@
 ## Open questions about the spec
 - **What is a "modest" height, and how many places are "many"?** Heights run from 0 to 100,000,000,
   and places from 0 to 100,000. Past those the tables alone would take many gigabytes, so the
-  command refuses. Zeros below the real axis mirror those above it, so negative heights are refused.
+  command refuses. A great height with thousands of places can still run out of memory. Zeros below
+  the real axis mirror those above it, so negative heights are refused.
+- **Which "real-valued form"?** Hardy's Z times a factor between 7/8 and 1, which has Z's signs and
+  zeros but an elementary phase (src/hardy.stet). Only signs are printed, and they're given as Z's.
 - **Do two brackets overlap if they share an end?** Here they don't. A bracket is an open interval,
   and each end has a proven sign, so it's no zero and belongs to neither.
 
@@ -15,3 +18,14 @@
 4. Every digit that's printed is a digit of the zero.
 5. Brackets never overlap, so no zero is listed twice, and none is outside the range I asked for.
 6. The command never claims to have found every zero.
+
+## Other rules
+- FROM may equal TO, which finds nothing. FROM above TO is refused.
+- A height or a step is plain digits with at most one point. `1e6` is refused.
+- Zeros aren't numbered, since that would claim that none was missed.
+- Two zeros that share all the digits asked for print the same digits, on two lines. A bracket is
+  narrower than one last place if the scan or the range already made it so.
+- A bracket that establishes no digits, not even the whole part, prints `?` for them.
+- If FROM or TO is itself undecided, it's marked, and a zero right beside it isn't listed, since it
+  might be outside the range.
+- Lines are printed as the scan goes, so a run that's stopped early has printed only true results.
