@@ -2,6 +2,8 @@
 import big { Integer }
 import ./ball { Ball }
 import ./complex { Complex }
+import ./lanes { base, word_bits }
+import ./short { Point, Short }
 
 // The numbers that are within one last place of a decimal, such as "-3.14".
 pub fn about(decimal: Str, bits: Size) -> Ball {
@@ -21,4 +23,20 @@ pub fn encloses(ball: Ball, finer: Ball, lost_bits: Int) -> Bool {
 
 pub fn encloses_both(z: Complex, finer: Complex, lost_bits: Int) -> Bool {
   encloses(z.re, finer.re, lost_bits) and encloses(z.im, finer.im, lost_bits)
+}
+
+// One lane of a short number, with an error bound in ulps.
+pub fn ball_of<n>(x: Short<n>, lane: Int, error: Int = 0) -> Ball {
+  var count = Integer.from_int(0)
+  for i in 0..n {
+    word = x.words[i][lane] / short.units[i]
+    if word != word.round() or (i > 0 and word.abs() > base / 2.0) { panic("{word} isn't a word") }
+    count = count.shl(word_bits).add_int(Int(word))
+  }
+
+  Ball(count, Integer.from_int(error), n * word_bits)
+}
+
+pub fn complex_of<n>(z: Point<n>, lane: Int, error: Int) -> Complex {
+  Complex { re: ball_of(z.re, lane, error), im: ball_of(z.im, lane, error) }
 }
