@@ -115,6 +115,10 @@ pub inline fn Sum.subtract<n>(edit self, x: Short<n>) {
   for i in 0..n { @columns[i] = minus(@columns[i], x.words[i]) }
 }
 
+pub inline fn Sum.merge<n>(edit self, other: Sum<n>) {
+  for i in 0..n { @columns[i] = plus(@columns[i], minus(other.columns[i], splat(bias * units[i]))) }
+}
+
 // The product of two words, whose upper half goes into this column and the rest into the next.
 inline fn Sum.add_words<n>(edit self, column: Int, a: Row, b: Row) {
   before = @columns[column]
