@@ -69,6 +69,8 @@ pub simd fn Windows.new(shape: Shape, sieve: Sieve, centres: Centres, take tail:
   }
 }
 
+pub fn Windows.centre(self, window: Size) -> Size { @centres.first + window * @shape.spacing }
+
 // How many rows it takes to include all those in which this word isn't zero.
 inline fn depth(rows: [Point<3>], word: Int) -> u8 {
   var count = rows.size
@@ -113,7 +115,7 @@ pub const direction_reach = 0.01
 
 pub simd fn Windows.direction(self, window: Size, positions: Row) -> Direction {
   offsets = times(positions, splat(@shape.radius()))
-  centre = F64(@centres.first + window * @shape.spacing)
+  centre = F64(@centre(window))
   t = row_of(lane => centre + offsets[lane])
   norms = fused(t, t, splat(0.25))
   logs = rough_logs(norms)
