@@ -64,7 +64,7 @@ fn Bracket.has(self, height: Integer) -> Bool {
 }
 
 // Whether no multiple of `cell` is inside.
-fn Bracket.fits_in(self, cell: Integer) -> Bool {
+pub fn Bracket.fits_in(self, cell: Integer) -> Bool {
   require cell.sign() > 0
 
   not @has(floor_div(@low.height, cell).add_int(1).mul(cell))
@@ -87,6 +87,18 @@ fn Bracket.try_cut(edit self, curve: any Curve, height: Integer, step_bits: Int)
   if not inner.is_decided() { return false }
   if @low.is_opposite(inner) { @high = inner } else { @low = inner }
   true
+}
+
+// Cuts the bracket at the multiples of `cell` on either side of a guess, where their signs are
+// known.
+pub fn Bracket.cut_around(edit self, curve: any Curve, guess: Integer, cell: Integer) {
+  require cell.sign() > 0
+  claim @is_between((old self).low.height.value(), (old self).high.height.value())
+
+  below = floor_div(guess, cell).mul(cell)
+  step_bits = cell.magnitude.bit_length()
+  _ = @try_cut(curve, below, step_bits)
+  _ = @try_cut(curve, below.add(cell), step_bits)
 }
 
 // Brings each end as near to an undecided height as it can, by bisecting on the distance's

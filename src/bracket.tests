@@ -57,3 +57,18 @@ test "the result holds a root, whatever the curve" (roots: List<u16>, cell: u8, 
     expect low.floor_div(size) == (high - 1).floor_div(size)
   }
 }
+
+fn cut(guess: Int) -> (Int, Int) {
+  curve = Polynomial { doubled_roots: [711] }
+  var bracket = bracket_of(curve, 5, 1000) else panic("the signs differ")
+  bracket.cut_around(curve, Integer.from_int(guess), Integer.from_int(10))
+  (int(bracket.low.height), int(bracket.high.height))
+}
+
+test cut {
+  350  => (350, 360)
+  359  => (350, 360)
+  360  => (5, 360)
+  3    => (10, 1000)
+  2000 => (5, 1000)
+}

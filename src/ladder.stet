@@ -71,7 +71,16 @@ pub fn Ladder.new(max_height: Size, accuracy: Size, max_bits: Bits?) -> Ladder {
   Ladder { rungs, max_height, max_bits: limit }
 }
 
-fn bits_for(max_height: Size, accuracy: Size) -> Bits {
+// Values aim to be this many bits more accurate than a slope of 1 would need, so that the precision
+// seldom has to be raised.
+const margin_bits = 14
+
+// The accuracy that tells apart heights that are 2^step_bits units of 1 / scale from each other.
+pub fn accuracy_for(scale: Integer, step_bits: Int) -> Int {
+  scale.magnitude.bit_length() - step_bits + margin_bits
+}
+
+pub fn bits_for(max_height: Size, accuracy: Size) -> Bits {
   // The loss grows so slowly with the precision that a rough guess at that will do.
   bits = accuracy + lost_bits(max_height, accuracy + word_bits)
   if word_counts.first_where(n => n * word_bits >= bits) is some(n) { n * word_bits } else { bits }

@@ -33,7 +33,10 @@ pub inline fn rounded(a: Row, unit: F64) -> Row {
 
 pub inline fn largest_size(a: Row) -> F64 {
   var largest = 0.0
-  for x in a { largest = if x.abs() > largest { x.abs() } else { largest } }
+  for x in a {
+    largest = if x.abs() > largest { x.abs() } else { largest }
+  }
+
   largest
 }
 

@@ -55,7 +55,7 @@ fn main() -> u8 {
   while not search.is_finished() {
     lines = search.next_lines()
     io.with_stdout(print => {
-      for line in lines { print("{line}\n") }
+      for line in lines { print(line) }
     }) catch e {
       return io.report(3, "zeta-zeros: the output is incomplete: {e}")
     }

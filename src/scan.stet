@@ -1,6 +1,7 @@
 // Walks up a range of heights, a batch at a time, and brackets each change of sign that it sees.
 import big { Integer }
 import parallel
+import ./ball { floor_div }
 import ./bracket { Bracket, Curve, Narrowed, Sample, between, narrow, sample, sizes }
 
 pub data Route {
@@ -29,6 +30,16 @@ fn Route.after(self, height: Integer) -> Integer? {
 
   next = height.add(@step)
   if next.compare(@to) < 0 { next } else { @to }
+}
+
+// How many steps it takes to get from one end to the other. The last may be short.
+pub fn Route.steps(self) -> Integer { floor_div(@to.sub(@from).add(@step).sub_int(1), @step) }
+
+// The height that a scan samples after this many of `steps`. -1 and `steps + 1` are the margins.
+pub fn Route.height(self, index: Int, steps: Size) -> Integer {
+  if index < 0 { return @first() }
+  if index > steps { return @to.add(@margin) }
+  if index == steps { @to } else { @from.add(@step.mul_int(index)) }
 }
 
 fn Route.has(self, height: Integer) -> Bool {
@@ -146,7 +157,7 @@ fn with_dips_searched(curve: any Curve, regular: [Sample]) -> List<Sample> {
 const dip_rounds = 64
 
 // Walks down into a dip, until a sample has the other sign or is undecided.
-fn search_dip(curve: any Curve, before: Sample, middle: Sample, after: Sample) -> Sample? {
+pub fn search_dip(curve: any Curve, before: Sample, middle: Sample, after: Sample) -> Sample? {
   sign = try middle.value.sign()
   if before.value.sign() != sign or after.value.sign() != sign { return none }
   if not is_smaller(middle, before) or is_smaller(after, middle) { return none }

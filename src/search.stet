@@ -1,11 +1,13 @@
 // Sets up a scan of the real function, and words what it finds.
 import big { Integer }
 import math
+import parallel
 import ./ball { Ball, floor_div }
-import ./bracket { Bracket, Curve, Narrowed }
+import ./bracket { Bracket, Curve, Narrowed, narrow }
 import ./height { Height, power_of_ten, shared_digits }
-import ./ladder { Bits, Ladder }
-import ./scan { Route, Scan }
+import ./ladder { Bits, Ladder, accuracy_for, bits_for }
+import ./scan { Batch, Route, Scan }
+import ./sweep { Finding, Style, Sweep }
 
 pub const max_height = 100_000_000
 pub type Digits = Int where 0 <= it <= 100_000
@@ -19,10 +21,6 @@ pub data Request {
   shows_brackets: Bool = false,
 }
 
-// Values aim to be this many bits more accurate than a slope of 1 would need, so that the precision
-// seldom has to be raised.
-const margin_bits = 14
-
 // The function, at heights that are in units of 1 / scale.
 type Line { ladder: Ladder, scale: Integer } where scale.sign() > 0
 
@@ -30,10 +28,6 @@ Line is Curve {
   fn enclose(self, height: Integer, step_bits: Int) -> Ball {
     @ladder.value(height, @scale, accuracy_for(@scale, step_bits))
   }
-}
-
-fn accuracy_for(scale: Integer, step_bits: Int) -> Int {
-  scale.magnitude.bit_length() - step_bits + margin_bits
 }
 
 // A sixth of the mean gap between zeros at this height, in hundredths.
@@ -44,10 +38,18 @@ fn default_step(height: Size) -> Height {
 
 pub type Search {
   request: Request,
-  line: Line,
-  scan: Scan,
-  // Heights are in units of 10^-places.
+  route: Route,
+  // Heights are in units of 10^-places, which is 1 / scale.
   places: Size,
+  scale: Integer,
+  // What the ladder is for. Few searches need it, so it's only made when one does.
+  top: Size,
+  accuracy: Size,
+  line: Line? = none,
+  // The work that's left, in order: a plain scan, what the sweep has found, and the sweep.
+  scan: Scan?,
+  findings: Deque<Finding> = Deque(),
+  sweep: Sweep?,
   pub readonly zero_count: Size = 0,
   pub readonly undecided_count: Size = 0,
 }
@@ -73,33 +75,114 @@ pub fn Search.new(request: Request) -> Search {
 
   finest_bits = min(route.cell.magnitude.bit_length(), route.step.magnitude.bit_length())
   accuracy = accuracy_for(scale, finest_bits)
-  line = Line { ladder: Ladder(whole + 2, accuracy, request.max_bits), scale }
-  Search { request, line, scan: Scan(route), places }
+  top = whole + 2
+
+  // The sweep's numbers have a fixed length, so it can't keep to a tight limit on precision.
+  is_limited = request.max_bits is some(limit) and limit < 4 * bits_for(top, accuracy)
+  style = Style { places: request.digits, shows_brackets: request.shows_brackets }
+  sweep = if is_limited { none } else { Sweep(route, scale, style) }
+  scan: Scan? = if sweep is none { Scan(route) } else { none }
+  Search { request, route, places, scale, top, accuracy, scan, sweep }
 }
 
-pub fn Search.is_finished(self) -> Bool { @scan.is_finished() }
+pub fn Search.is_finished(self) -> Bool {
+  @scan is none and @findings.is_empty() and @sweep is none
+}
 
-// Enough heights to keep the cores busy, and few enough that lines soon appear.
+fn Search.take_line(edit self) -> Line {
+  @line.take() else Line { ladder: Ladder(@top, @accuracy, @request.max_bits), scale: @scale }
+}
+
+// Enough heights or brackets to keep the cores busy, and few enough that lines soon appear.
 const batch_size = 192
 
-// Goes on with the scan, and returns a line for each zero and each undecided height, in order.
+// Goes on with the search, and returns a line for each zero and each undecided height, in order.
+// An item may have several lines.
 pub fn Search.next_lines(edit self) -> List<Text> {
-  batch = @scan.advance(@line, batch_size)
-  @zero_count += batch.zeros.size
-  @undecided_count += batch.undecided.size + batch.zeros.count(zero => zero.undecided is not none)
+  if @scan.take() is some(scan) { return [@scan_on(scan)] }
 
-  var lines = List<Text>(), marked = 0
+  // A run of unsure steps is scanned as one, since the samples that they share may be undecided.
+  is_open = @findings.last() is :unsure(_, _)
+  if (@findings.is_empty() or is_open) and edit @sweep is some(sweep) {
+    for finding in take sweep.advance() { @findings.push_back(finding) }
+    if sweep.is_finished() { @sweep = none }
+    return []
+  }
+
+  if @findings.first() is :unsure(first, _) { @start_scan(first) }
+  @found_lines()
+}
+
+fn Search.start_scan(edit self, first: Int) {
+  var end = first
+  while @findings.first() is :unsure(_, last) {
+    end = last
+    _ = @findings.pop_front()
+  }
+
+  steps = @route.steps().to_int() else panic("the sweep has counted them")
+  @scan = Scan(Route { ..@route, from: @route.height(first, steps), to: @route.height(end, steps) })
+}
+
+fn Search.scan_on(edit self, take scan: Scan) -> Text {
+  line = @take_line()
+  batch = scan.advance(line, batch_size)
+  @line = line
+  if not scan.is_finished() { @scan = scan }
+  @batch_lines(batch)
+}
+
+// The lines for the findings up to the next that's unsure.
+fn Search.found_lines(edit self) -> List<Text> {
+  var lines = List<Text>(), places = List<Size>(), rough = List<Bracket>()
+  while @scan is none and rough.size < batch_size and @findings.first() is not :unsure(_, _) {
+    finding = @findings.pop_front() else break
+    match take finding {
+      :lines(text, count) => {
+        lines.push(text)
+        @zero_count += count
+      }
+      :narrowed(bracket) =>
+        lines.push(@zero_line(Narrowed { bracket: bracket.value, undecided: none }))
+      :rough(bracket, _) => {
+        places.push(lines.size)
+        lines.push("")
+        rough.push(bracket.value)
+      }
+      :unsure(_, _) => panic("the loop stops at one")
+    }
+  }
+
+  if rough.is_empty() { return lines }
+  line = @take_line()
+  zeros = parallel.map(rough, bracket => narrow(line, bracket, @route.cell))
+  @line = line
+  for i, zero in zeros { lines[places[i]] = @zero_line(zero) }
+  lines
+}
+
+fn Search.batch_lines(edit self, batch: Batch) -> Text {
+  @undecided_count += batch.undecided.size
+  var lines = "", marked = 0
   for zero in batch.zeros {
     while batch.undecided.get(marked) is some(height)
         and height.compare(zero.bracket.high.height) < 0 {
-      lines.push(@mark(height))
+      lines.add("{@mark(height)}\n")
       marked += 1
     }
 
-    lines.push(@describe(zero))
+    lines.add(@zero_line(zero))
   }
 
-  lines + batch.undecided[marked..].map(height => @mark(height))
+  for height in batch.undecided[marked..] { lines.add("{@mark(height)}\n") }
+  lines
+}
+
+// Counts a zero, and returns its line.
+fn Search.zero_line(edit self, zero: Narrowed) -> Text {
+  @zero_count += 1
+  @undecided_count += Int(zero.undecided is not none)
+  "{@describe(zero)}\n"
 }
 
 fn Search.describe(self, zero: Narrowed) -> Text {

@@ -1,11 +1,13 @@
+import big { Integer }
 import ./bracket { Narrowed, between, sample }
 import ./height { Height }
+import ./scan { Scan }
 
 test "a bracket that spans a whole number establishes no digits" {
-  search = Search(Request { from: Height.whole(0), to: Height.whole(20), digits: 1 })
-  unit = search.line.scale
-  (low, high) =
-    (sample(search.line, unit.mul_int(13), 40), sample(search.line, unit.mul_int(15), 40))
+  var search = Search(Request { from: Height.whole(0), to: Height.whole(20), digits: 1 })
+  line = search.take_line()
+  unit = line.scale
+  (low, high) = (sample(line, unit.mul_int(13), 40), sample(line, unit.mul_int(15), 40))
   bracket = between(low, high) else panic("the first zero is between them")
   expect search.describe(Narrowed { bracket, undecided: unit.mul_int(14) })
     == "?  Z(13.0) < 0 < Z(15.0)  undecided at 14.0"
@@ -17,4 +19,75 @@ test step_text {
   0           => "0.50"
   10_000      => "0.14"
   100_000_000 => "0.06"
+}
+
+fn all_lines(take search: Search) -> (Text, Size, Size) {
+  var text = ""
+  while not search.is_finished() { text.add(search.next_lines().join("")) }
+  (text, search.zero_count, search.undecided_count)
+}
+
+// The sweep has to print just what the plain scan does. Returns how many zeros that is.
+fn check_against_scan(request: Request) -> Size {
+  var plain = Search(request)
+  expect plain.sweep is not none
+  (plain.sweep, plain.scan) = (none, Scan(plain.route))
+  found = all_lines(Search(request))
+  expect found == all_lines(plain)
+  found.1
+}
+
+fn request_for(from: Str, to: Str, digits: Digits, step: Str = "") -> Request {
+  Request {
+    from: Height.read(from) else panic("{from} isn't a height"),
+    to: Height.read(to) else panic("{to} isn't a height"),
+    digits,
+    step: Height.read(step),
+    shows_brackets: true,
+  }
+}
+
+test "the sweep agrees with the plain scan, through several runs of windows" {
+  expect check_against_scan(request_for("0", "237", each(0, 3, 12, 30))) == 100
+}
+
+test "they agree on a close pair, wherever the range's ends fall" {
+  (from, to, count) = each(
+    ("7005", "7006", 2),
+    ("7005.06", "7005.11", 2),
+    ("7005.07", "7005.2", 1),
+    ("7004.97", "7005.08", 1),
+    ("7005.101", "7005.101", 0),
+  )
+
+  expect check_against_scan(request_for(from, to, each(0, 1, 8, 40))) == count
+}
+
+test "they agree with a fine step, which cuts a window into slices" {
+  expect check_against_scan(request_for("13.5", "15", each(2, 25), "0.002")) == 1
+}
+
+const first_zero =
+  "14.13472514173469379045725198356247027078425711569924317568556746014996342980925676"
+
+// These put a sample too near the zero for one word, for three, and for any precision that's
+// allowed.
+test "they agree where a sample is very near a zero" {
+  near = first_zero[..each(16, 50, 82)]
+  (from, to) = each((near, "50"), ("2", near), ("11{near[2..]}", "50"))
+  _ = check_against_scan(request_for(from, to, 5, "0.5"))
+}
+
+data Case { from: u32, length: u16, digits: u8, step: u8? }
+
+test "they agree on any range" (case: Case) {
+  from = Int(case.from % 1_500_000)
+  step = case.step.map(size => Height { units: Integer.from_int(Int(size % 25) + 3), places: 2 })
+  _ = check_against_scan(Request {
+    from: Height { units: Integer.from_int(from), places: 3 },
+    to: Height { units: Integer.from_int(from + case.length % 6000), places: 3 },
+    digits: case.digits % 70,
+    step,
+    shows_brackets: case.digits % 2 == 0,
+  })
 }

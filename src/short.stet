@@ -116,7 +116,9 @@ pub inline fn Sum.subtract<n>(edit self, x: Short<n>) {
 }
 
 pub inline fn Sum.merge<n>(edit self, other: Sum<n>) {
-  for i in 0..n { @columns[i] = plus(@columns[i], minus(other.columns[i], splat(bias * units[i]))) }
+  for i in 0..n {
+    @columns[i] = plus(@columns[i], minus(other.columns[i], splat(bias * units[i])))
+  }
 }
 
 // The product of two words, whose upper half goes into this column and the rest into the next.
