@@ -40,3 +40,8 @@ pub fn ball_of<n>(x: Short<n>, lane: Int, error: Int = 0) -> Ball {
 pub fn complex_of<n>(z: Point<n>, lane: Int, error: Int) -> Complex {
   Complex { re: ball_of(z.re, lane, error), im: ball_of(z.im, lane, error) }
 }
+
+// The same numbers, with more bits after the point.
+pub fn lengthened(ball: Ball, bits: Size) -> Ball {
+  Ball(ball.middle.shl(bits - ball.bits), ball.radius.shl(bits - ball.bits), bits)
+}

@@ -1,6 +1,6 @@
 import big { Integer }
 import ./ball { Ball }
-import ./checks { ball_of, complex_of, encloses, encloses_both }
+import ./checks { ball_of, complex_of, encloses, encloses_both, lengthened }
 import ./lanes { Row, row_of, splat }
 import ./plain
 import ./series
@@ -9,12 +9,10 @@ fn check_rotations<n>(turns: Row) {
   fixed = of_floats<n>(turns)
   turned = rotation(fixed)
   for lane in 0..8 {
-    exact = plain.rotation(two_pi_ball.mul(ball_of(fixed.resized<4>(), lane).lengthened(32)))
+    exact = plain.rotation(two_pi_ball.mul(lengthened(ball_of(fixed, lane), constant_bits)))
     expect encloses_both(complex_of(turned, lane, Int(rotation_error)), exact, 5)
   }
 }
-
-fn Ball.lengthened(self, by: Size) -> Ball { Ball(@middle.shl(by), @radius.shl(by), @bits + by) }
 
 fn check_every_length(turns: Row) {
   check_rotations<1>(turns)
