@@ -26,7 +26,7 @@ fn from_tangents(count: Size, pi: Ball) -> List<Ball> {
 }
 
 // 1, 2, 16, 272, ..., by the recurrence of Brent and Harvey.
-fn tangent_numbers(count: Size) -> List<Integer> {
+pub fn tangent_numbers(count: Size) -> List<Integer> {
   var numbers = List.filled(count, Integer.from_int(1))
   for k in 1..count { numbers[k] = numbers[k - 1].mul_int(k) }
   for k in 1..count {
