@@ -1,6 +1,7 @@
 // zeta(2), zeta(4), zeta(6) and so on. They're the Bernoulli numbers, scaled to lie between 1 and
 // 2, which suits fixed point: B(2k) / (2k)! = +-2 zeta(2k) / (2 pi)^2k.
 import big { Integer }
+import parallel
 import ./ball { Ball }
 
 // The first `count` of them, with as many bits as `pi` has.
@@ -9,6 +10,25 @@ pub fn values(count: Size, pi: Ball) -> List<Ball> {
   exact_count = min(count, pi.bits / 20)
   from_tangents(exact_count, pi) + from_sums(exact_count + 1, count - exact_count, pi.bits)
 }
+
+// The same, when each only needs the bits that are given for it. `pi` has at least as many.
+pub fn falling(bits: [Size], pi: Ball) -> List<Ball> {
+  // A sum takes 2^(bits / 2k) terms, and this allows a few hundred.
+  var exact_count = 0
+  while exact_count < bits.size and bits[exact_count] > 17 * exact_count { exact_count += 1 }
+  starts = List.filled_by((bits.size - exact_count).ceil_div(block), i => exact_count + i * block)
+  (exact, summed) = parallel.both_complete(
+    () => from_tangents(exact_count, pi),
+    () => parallel.map(starts, start => {
+      own = bits[start..min(start + block, bits.size)]
+      from_sums(start + 1, own.size, own.max() else 0)
+    }),
+  )
+
+  exact + summed.flatten()
+}
+
+const block = 32
 
 // zeta(2k) = T(k) pi^2k / (2 (4^k - 1) (2k - 1)!).
 fn from_tangents(count: Size, pi: Ball) -> List<Ball> {

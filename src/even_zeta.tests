@@ -37,3 +37,11 @@ test "the two methods agree" {
   summed = from_sums(30, 20, 600)
   for i, zeta in from_tangents(49, series.pi(300))[29..] { expect encloses(zeta, summed[i], 18) }
 }
+
+test "values with falling precision hold those with all of it" {
+  bits: List<Size> = List.filled_by(100, i => 500 - 4 * i)
+  finer = values(100, series.pi(700))
+  for i, zeta in falling(bits, series.pi(520)) {
+    expect zeta.bits >= bits[i] and encloses(zeta, finer[i], 20)
+  }
+}

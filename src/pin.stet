@@ -3,9 +3,10 @@
 // Secant steps get near each zero, with as few words as each step can use. The last two values then
 // give a straight line, and a bound on the curvature says how far the function can stray from it.
 // That proves the signs at both ends of a last place, without evaluating anything there.
+import ./direction { Direction, direction_reach }
 import ./lanes { Row, row_of, splat, width, word_bits }
 import ./short { of_floats, units }
-import ./windows { Direction, Estimate, Windows, direction_reach }
+import ./windows { Estimate, Windows }
 
 // A change of sign, from one position to a higher one. The values have proven signs.
 pub data Crossing { low: F64, high: F64, low_value: F64, high_value: F64 }

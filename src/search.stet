@@ -6,6 +6,7 @@ import ./ball { Ball, floor_div }
 import ./bracket { Bracket, Curve, Narrowed, narrow }
 import ./height { Height, power_of_ten, shared_digits }
 import ./ladder { Bits, Ladder, accuracy_for, bits_for }
+import ./newton { Rough, refine }
 import ./scan { Batch, Route, Scan }
 import ./sweep { Finding, Style, Sweep }
 
@@ -134,7 +135,7 @@ fn Search.scan_on(edit self, take scan: Scan) -> Text {
 
 // The lines for the findings up to the next that's unsure.
 fn Search.found_lines(edit self) -> List<Text> {
-  var lines = List<Text>(), places = List<Size>(), rough = List<Bracket>()
+  var lines = List<Text>(), places = List<Size>(), rough = List<Rough>()
   while @scan is none and rough.size < batch_size and @findings.first() is not :unsure(_, _) {
     finding = @findings.pop_front() else break
     match take finding {
@@ -144,19 +145,24 @@ fn Search.found_lines(edit self) -> List<Text> {
       }
       :narrowed(bracket) =>
         lines.push(@zero_line(Narrowed { bracket: bracket.value, undecided: none }))
-      :rough(bracket, _) => {
+      :rough(zero) => {
         places.push(lines.size)
         lines.push("")
-        rough.push(bracket.value)
+        rough.push(zero.value)
       }
       :unsure(_, _) => panic("the loop stops at one")
     }
   }
 
   if rough.is_empty() { return lines }
-  line = @take_line()
-  zeros = parallel.map(rough, bracket => narrow(line, bracket, @route.cell))
-  @line = line
+  brackets = refine(rough, @scale, @route.cell, @accuracy)
+  var zeros = brackets.map(bracket => Narrowed { bracket, undecided: none })
+  if not brackets.all(bracket => bracket.fits_in(@route.cell)) {
+    line = @take_line()
+    zeros = parallel.map(brackets, bracket => narrow(line, bracket, @route.cell))
+    @line = line
+  }
+
   for i, zero in zeros { lines[places[i]] = @zero_line(zero) }
   lines
 }

@@ -51,6 +51,15 @@ test "the sweep agrees with the plain scan, through several runs of windows" {
   expect check_against_scan(request_for("0", "237", each(0, 3, 12, 30))) == 100
 }
 
+test "Newton's method gives more places than a window has, with no need for the ladder" {
+  (from, to, digits) = each(("10", "50", 34), ("10", "26", 400), ("7005", "7006", 90))
+  expect check_against_scan(request_for(from, to, digits)) > 0
+
+  var search = Search(request_for(from, to, digits))
+  while not search.is_finished() { _ = search.next_lines() }
+  expect search.line is none
+}
+
 test "they agree on a close pair, wherever the range's ends fall" {
   (from, to, count) = each(
     ("7005", "7006", 2),

@@ -6,6 +6,7 @@ import ./ball { floor_div }
 import ./bands { Centres }
 import ./bracket { Bracket, Sample, between, narrow, sample }
 import ./lanes { row_of, width }
+import ./newton { Rough }
 import ./pin { Crossing, Digits, Pinned, height_bits, pin }
 import ./primes { Sieve }
 import ./scan { Route, search_dip }
@@ -20,8 +21,8 @@ pub type Finding =
   | lines(Text, Size)
   // A bracket that fits in a last place.
   | narrowed(Box<Bracket>)
-  // One that needs more precision than a window has, and a guess at its zero, as in pin.stet.
-  | rough(Box<Bracket>, i128)
+  // One that needs more precision than a window has.
+  | rough(Box<Rough>)
   // The heights from one sample to another, where some sign needs more precision.
   | unsure(Int, Int)
 
@@ -285,7 +286,7 @@ fn Sweep.unsettled(self, view: View, ends: (End, End), guess: i128) -> Finding? 
     if narrowed.undecided is none { return :narrowed(Box.of(take narrowed.bracket)) }
   }
 
-  :rough(Box.of(bracket), guess)
+  :rough(Box.of(Rough { bracket, guess }))
 }
 
 fn Sweep.end_sample(self, view: View, end: End) -> Sample {

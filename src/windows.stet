@@ -8,11 +8,12 @@
 import arrays
 import math
 import ./bands { Bands, Centres }
+import ./direction { Direction, direction_at }
 import ./elementary { one_over_two_pi, quotient, rotation, whole }
-import ./lanes { Row, fused, largest_size, minus, negated, rounded, row_of, splat, times, width }
+import ./lanes { Row, fused, largest_size, negated, plus, row_of, splat, times, width }
 import ./primes { Sieve }
 import ./shape { Shape, density, max_groups }
-import ./short { Point, Short, Sum, empty_sum, of_floats, origin, units, zero }
+import ./short { Point, Short, Sum, empty_sum, origin, units, zero }
 import ./tail { Tail }
 
 pub type Windows {
@@ -25,6 +26,8 @@ pub type Windows {
   depths: List<[u8; 2]>,
   // k times each window's centre, in that window's lane.
   centre_heights: Short<3>,
+  // ln N, roughly.
+  log_of_terms: F64,
   // k R and k / 2, in every lane.
   radius: Short<3>,
   half: Short<3>,
@@ -60,6 +63,7 @@ pub simd fn Windows.new(shape: Shape, sieve: Sieve, centres: Centres, take tail:
     shape,
     centres,
     depths,
+    log_of_terms: F64(tail.terms).ln(),
     centre_heights: inverse.multiple(heights).resized<3>(),
     radius: quotient(inverse.multiple(splat(F64(shape.eighths))), splat(8.0)).resized<3>(),
     half: quotient(inverse, splat(2.0)).resized<3>(),
@@ -103,54 +107,15 @@ fn error_with(words: Int, shape: Shape, tail: Tail, bands: Bands) -> F64 {
   (from_bands + from_powers + from_tail) * units[words - 1] + bands.error * units[2]
 }
 
-// For each lane, what G is multiplied by to get the function of hardy.stet.
-pub data Direction { re: Row, im: Row }
-
 // The true values are within `errors` of `values`.
 pub data Estimate { values: Row, errors: Row }
 
-// It's off by far less than the 1/2 radian that hardy.stet leaves to spare. So it also serves for
-// any height within `direction_reach`, since the right angle turns by less than 20 in a unit.
-pub const direction_reach = 0.01
-
+// For each lane, what G is multiplied by to get the function of hardy.stet.
 pub simd fn Windows.direction(self, window: Size, positions: Row) -> Direction {
   offsets = times(positions, splat(@shape.radius()))
-  centre = F64(@centre(window))
-  t = row_of(lane => centre + offsets[lane])
-  norms = fused(t, t, splat(0.25))
-  logs = rough_logs(norms)
-  speed = rough_logs(splat(F64(@tail.terms)))
-  turns = row_of(lane => {
-    phase = t[lane] * (logs[lane] / 4.0 - phase_offset) - offsets[lane] * speed[lane]
-    phase * (1.0 / math.tau) - 1.0 / 16.0
-  })
-
-  turned = rotation(of_floats<1>(minus(turns, rounded(turns, 1.0))))
-  (cos, sin) = (turned.re.floats(), turned.im.floats())
-
-  // This divides by scale (s - 1) k.
-  factor = math.tau * F64(@tail.terms) / @bands.scale
-  size = row_of(lane => factor / norms[lane])
-  Direction {
-    re: row_of(lane => (sin[lane] * t[lane] - 0.5 * cos[lane]) * size[lane]),
-    im: row_of(lane => (-cos[lane] * t[lane] - 0.5 * sin[lane]) * size[lane]),
-  }
-}
-
-const phase_offset = (math.tau.ln() + 1.0) / 2.0
-
-// Logarithms of positive numbers, to within 10^-14.
-inline fn rough_logs(xs: Row) -> Row {
-  row_of(lane => {
-    // Adding this carries into the exponent from the square root of 2 on.
-    bits = xs[lane].bits() +% 0x0009_5f61_9980_c433
-    exponent = F64.from_bits((bits >> 52) | 0x4330_0000_0000_0000) - 4_503_599_627_371_519.0
-    near_one = F64.from_bits((bits & 0x000f_ffff_ffff_ffff) +% 0x3fe6_a09e_667f_3bcd)
-    x = (near_one - 1.0) / (near_one + 1.0)
-    var sum = 0.0
-    for k in reverse 0..9 { sum = sum.mul_add(x * x, 2.0 / F64(2 * k + 1)) }
-    sum.mul_add(x, exponent * 0.693_147_180_559_945_3)
-  })
+  heights = plus(offsets, splat(F64(@centre(window))))
+  ahead = times(offsets, splat(@log_of_terms))
+  direction_at(heights, ahead, math.tau * F64(@tail.terms) / @bands.scale)
 }
 
 // The real part of G times the direction. Each position is from -1 to 1.

@@ -5,6 +5,7 @@ import ./fixed { Words }
 import ./hardy
 import ./primes { Sieve }
 import ./shape { Shape }
+import ./short { of_floats }
 
 // The function of hardy.stet at this many 1024ths, as the nearest float.
 fn plain_value(function: hardy.Hardy<Words<3>>, height: Int) -> F64 {
@@ -79,9 +80,4 @@ test "the curvature's bound is above the second differences" {
     values = windows.estimate(0, of_floats<2>(positions), direction).values
     expect (values[0] - 2.0 * values[1] + values[2]).abs() * 4096.0 * 4096.0 < windows.curvature()
   }
-}
-
-test "rough logarithms" (top: u64) {
-  x = F64(top) / 4.0 + 0.25
-  expect (rough_logs(splat(x))[0] - x.ln()).abs() < 1.0e-14
 }

@@ -1,0 +1,66 @@
+import ./checks { about, encloses, encloses_both }
+import ./complex { Complex }
+import ./plain
+
+// (s - 1) zeta(s), by a series that has no Euler-Maclaurin sum in it.
+fn plain_value(t: Ball) -> Complex {
+  plain.zeta(t).mul(Complex { re: Ball.whole(-1, t.bits).over_int(2), im: t })
+}
+
+fn complex_of(z: LongPoint, lane: Int) -> Complex {
+  Complex { re: z.re.ball(lane), im: z.im.ball(lane) }
+}
+
+fn check_steps(accuracy: Size, sixty_fourths: [Int]) {
+  newton = Newton(64, accuracy)
+  for step in newton.steps {
+    heights = List.filled_by(width, lane => {
+      top = Integer.from_int(sixty_fourths[lane % sixty_fourths.size])
+      cut_to(Ball(top, Integer.from_int(0), 6), word_bits)
+    })
+
+    found = newton.value(step, of_balls(heights))
+    bits = -step.lows.value * word_bits
+    for lane in 0..sixty_fourths.size {
+      t = cut_to(heights[lane], 3 * bits)
+      exact = plain_value(t)
+      expect encloses_both(complex_of(found.value, lane), exact, 32)
+
+      // The derivative by s is -i times that by t, which this quotient is well within 2^20 h of.
+      h = Ball(Integer.from_int(1).shl(2 * bits - 30), Integer.from_int(0), 3 * bits)
+      next = plain_value(t.add(h))
+      slope = Complex { re: next.im.sub(exact.im).div(h), im: exact.re.sub(next.re).div(h) }
+      expect encloses_both(complex_of(found.slope, lane), slope.widened(h.middle.shl(20)), 46)
+    }
+  }
+}
+
+test "each step's value and slope hold the plain ones" {
+  check_steps(each(100, 330), [0, 905, 4095])
+}
+
+test "the same at any height" (height: u16) { check_steps(130, [Int(height % 4096)]) }
+
+// From mpmath.
+const first_zero =
+  "14.134725141734693790457251983562470270784257115699243175685567460149963429809256764949"
+
+fn last_tangent(guess: Ball, accuracy: Size, scale: Integer) -> Tangent {
+  start = cut_to(guess, height_bits).middle.to_i128() else panic("it's a modest height")
+  Newton(16, accuracy).tangents([start], scale)[0]
+}
+
+test "the last tangent gives the signs on either side of a zero, and no others" {
+  scale = Integer.from_int(10).pow(70)
+  zero = about(first_zero, 300)
+  tangent = last_tangent(zero, 247, scale)
+  below = zero.middle.mul(scale).shr(300)
+  expect tangent.enclose(below, 0).sign() == :negative
+  expect tangent.enclose(below.add_int(1), 0).sign() == :positive
+  expect tangent.enclose(each(scale, scale.mul_int(14), scale.mul_int(22)), 0).sign() is none
+}
+
+test "a guess that's far off stays where it is" {
+  tangent = last_tangent(Ball.whole(17, 0), 200, Integer.from_int(1))
+  expect encloses(tangent.height, Ball.whole(17, 300), 0)
+}
