@@ -31,13 +31,20 @@ pub inline fn rounded(a: Row, unit: F64) -> Row {
   minus(plus(a, splat(bias * unit)), splat(bias * unit))
 }
 
+// Sizes are in the same order as their bits, and a vector can find the largest of those.
 pub inline fn largest_size(a: Row) -> F64 {
-  var largest = 0.0
-  for x in a {
-    largest = if x.abs() > largest { x.abs() } else { largest }
+  var largest = u64(0)
+  for lane in 0..width { largest = max(largest, a[lane].abs().bits()) }
+  F64.from_bits(largest)
+}
+
+pub inline fn is_zero(a: Row) -> Bool {
+  var others = u8(0)
+  for lane in 0..width {
+    others |= if a[lane] != 0.0 { u8(1) << lane } else { 0 }
   }
 
-  largest
+  others == 0
 }
 
 // A word of a fixed-point number has this many bits, so a float holds a sum of dozens exactly.

@@ -3,8 +3,8 @@
 import big { Integer, Nat }
 import ./ball { Ball }
 import ./lanes {
-  Row, base, bias, fused, largest_size, minus, negated, plus, rounded, splat, times, width,
-  word_bits,
+  Row, base, bias, fused, is_zero, largest_size, minus, negated, plus, rounded, row_of, splat,
+  times, width, word_bits,
 }
 
 // Word i counts units of base^(low + i), and is at most 0.51 base in size. An ulp is base^low, and
@@ -22,6 +22,12 @@ pub inline fn power_of_base(exponent: Int) -> F64 {
 }
 
 pub fn zero(low: Int) -> Long { Long { words: [], low, error: 0.0 } }
+
+// Pads the top with zeros, and leaves room so that it seldom has to move.
+pub inline fn Long.grow_to(edit self, size: Int) {
+  if @words.is_empty() { @words.reserve(max(size, 0) + 8) }
+  @words.grow_to(max(size, @words.size), splat(0.0))
+}
 
 pub inline fn Long.high(self) -> Int { @low + @words.size }
 
@@ -90,8 +96,10 @@ pub fn Long.ball(self, lane: Int) -> Ball {
 pub simd fn Long.spread(self, lane: Int, low: Int) -> Long {
   dropped = (low - @low).clamp(0, @words.size)
   var result = zero(max(low, @low))
-  result.words.reserve(@words.size - dropped + 6)
-  for row in @words[dropped..] { result.words.push(splat(row[lane])) }
+  source = @words[dropped..]
+  result.grow_to(source.size)
+  edit target = result.words[..source.size]
+  for i, row in source { target[i] = splat(row[lane]) }
   result.error = if low > @low { @error * power_of_base(@low - low) + 0.52 } else { @error }
   result.trim()
   result
@@ -99,8 +107,16 @@ pub simd fn Long.spread(self, lane: Int, low: Int) -> Long {
 
 // The same numbers with their last word at base^low.
 pub fn Long.at(self, low: Int) -> Long {
+  kept = @words[(low - @low).clamp(0, @words.size)..]
   var result = zero(low)
-  result.add_multiple(self, splat(1.0))
+  if not kept.is_empty() {
+    result.words.reserve(@high() - low + 8)
+    result.words.grow_to(max(@low - low, 0), splat(0.0))
+    result.words.extend(kept)
+  }
+
+  result.widen(@error, @low)
+  if low > @low { result.error += 0.52 }
   result
 }
 
@@ -133,7 +149,7 @@ pub inline fn Long.widen(edit self, size: F64, exponent: Int) {
 }
 
 inline fn Long.trim(edit self) {
-  while @words.size > 0 and largest_size(@words[@words.size - 1]) == 0.0 { _ = @words.pop() }
+  while @words.size > 0 and is_zero(@words[@words.size - 1]) { _ = @words.pop() }
 }
 
 // Brings words of up to 2^52 back into range. No carry waits for the one below it.
@@ -156,7 +172,7 @@ pub simd fn Long.add_multiple(edit self, x: Long, factor: Row) {
 
   var carried = splat(0.0)
   if skipped > 0 { carried = rounded(times(x.words[skipped - 1], factor), base) }
-  @words.grow_to(max(x.high() + 2 - @low, @words.size), splat(0.0))
+  @grow_to(x.high() + 2 - @low)
   source = x.words[skipped..]
   start = x.low + skipped - @low
   edit target = @words[start..start + source.size + 2]
@@ -206,7 +222,7 @@ pub simd fn Long.add_product(edit self, a: Long, b: Long, sign: F64 = 1.0) {
   top = offset + longer.size + shorter.size
   if shorter.is_empty() or top < 0 { return }
 
-  @words.grow_to(max(top + 5, @words.size), splat(0.0))
+  @grow_to(top + 4)
   for at in 0..shorter.size by words_per_pass {
     add_columns(
       edit @words,
@@ -220,6 +236,21 @@ pub simd fn Long.add_product(edit self, a: Long, b: Long, sign: F64 = 1.0) {
   @trim()
 }
 
+// Adds the square of a, in about half the time of another product.
+pub simd fn Long.add_square(edit self, a: Long) {
+  if a.words.size > words_per_pass { return @add_product(a, a) }
+
+  @widen(2.0 * a.size() * a.error, a.high() + a.low)
+  offset = 2 * a.low - @low
+  if offset < 0 { @error += F64(a.words.size + 1) }
+  top = offset + 2 * a.words.size
+  if a.words.is_empty() or top < 0 { return }
+
+  @grow_to(top + 4)
+  add_columns(edit @words, offset, a.words, a.words, 2.0, is_square: true)
+  @trim()
+}
+
 // The sums of the upper and the lower halves of some products of words. The first has a bias.
 data Column { upper: Row = [bias * base; width], lower: Row = [0.0; width] }
 
@@ -230,15 +261,23 @@ inline fn Column.add(edit self, a: Row, b: Row) {
 }
 
 // Adds a[i] b[j] at sum[offset + i + j]. It takes four columns at a time, which share each word of
-// b, and slides four words of a past it.
-inline fn add_columns(edit sum: [Row], offset: Int, a: [Row], b: [Row], sign: F64) {
+// b, and slides four words of a past it. For a square it only takes j < i, and half of j = i.
+inline fn add_columns(
+  edit sum: [Row],
+  offset: Int,
+  a: [Row],
+  b: [Row],
+  sign: F64,
+  is_square: Bool = false,
+) {
   var upper = splat(0.0), carried = splat(0.0), first = max(-offset - 1, 0)
   if first > a.size + b.size - 2 { return }
 
   while first <= a.size + b.size - 2 {
     var columns = [Column {}; 4], window = [splat(0.0); 4]
-    highest = min(b.size - 1, first + 3)
+    highest = if is_square { (first + 1) / 2 - 1 } else { min(b.size - 1, first + 3) }
     lowest = max(first + 1 - a.size, 0)
+    if is_square { add_middles(edit columns, a, first) }
     for k in 1..4 {
       i = first + k - 1 - highest
       if 0 <= i < a.size { window[k] = a[i] }
@@ -248,8 +287,15 @@ inline fn add_columns(edit sum: [Row], offset: Int, a: [Row], b: [Row], sign: F6
     split = min(max(first + 4 - a.size, lowest), highest + 1)
     entering = a[min(first + 3 - highest, a.size)..][..highest + 1 - split]
     factors = b[split..][..entering.size]
-    for i, word in entering {
-      slide(edit columns, edit window, word, factors[factors.size - 1 - i])
+    var i = 0
+    while i + 4 <= entering.size {
+      (next, by) = (entering[i..i + 4], factors[factors.size - 4 - i..factors.size - i])
+      for k in 0..4 { slide(edit columns, edit window, next[k], by[3 - k]) }
+      i += 4
+    }
+
+    for k in i..entering.size {
+      slide(edit columns, edit window, entering[k], factors[factors.size - 1 - k])
     }
 
     for j in reverse lowest..split { slide(edit columns, edit window, splat(0.0), b[j]) }
@@ -270,6 +316,18 @@ inline fn add_columns(edit sum: [Row], offset: Int, a: [Row], b: [Row], sign: F6
   sum[offset + first + 1] = fused(carried, splat(1.0 / base), sum[offset + first + 1])
 }
 
+// The products in a square's four columns whose lower word is at least half of the first column.
+inline fn add_middles(edit columns: [Column; 4], a: [Row], first: Size) {
+  for k in 0..4 {
+    for j in (first + 1) / 2..=(first + k) / 2 {
+      i = first + k - j
+      if i < a.size {
+        columns[k].add(a[i], times(a[j], splat(if i == j { 0.5 } else { 1.0 })))
+      }
+    }
+  }
+}
+
 inline fn slide(edit columns: [Column; 4], edit window: [Row; 4], entering: Row, factor: Row) {
   for k in 0..3 { window[k] = window[k + 1] }
   window[3] = entering
@@ -284,17 +342,40 @@ inline fn kept(word: Row, edit carried: Row) -> Row {
   result
 }
 
-// x / divisor, by long division, for a whole divisor from 1 to 2^40.
-pub simd fn quotient(x: Long, divisor: F64) -> Long {
-  var result = Long { words: copy x.words, low: x.low, error: x.error / divisor * rounded_up + 0.6 }
-  var remainder = splat(0.0)
+// x / divisor, by long division, for whole divisors from 1 to 2^40.
+pub simd fn quotient(x: Long, divisors: Row) -> Long {
+  inverses = row_of(lane => 1.0 / divisors[lane])
+  var result = x.at(x.low), remainder = splat(0.0)
+  result.error = x.error * largest_size(inverses) * rounded_up + 0.6
   for edit word in reverse result.words {
     above = times(remainder, splat(base))
-    digit = rounded(times(plus(above, word), splat(1.0 / divisor)), 1.0)
-    remainder = plus(fused(digit, splat(-divisor), above), word)
+    digit = rounded(times(plus(above, word), inverses), 1.0)
+    remainder = plus(fused(digit, negated(divisors), above), word)
     word = digit
   }
 
   result.carry()
   result
+}
+
+// The sum of 1 / (k q^k) over odd k, which is artanh(1/q), or arctan(1/q) if the signs alternate.
+// Each q is a whole number from 2 to 2^40.
+pub fn inverse_series(q: Row, low: Int, alternates: Bool) -> Long {
+  square = times(q, q)
+  var power = quotient(of_floats(splat(1.0), 0).at(low), q), sum = zero(low), k = 1
+  while not power.words.is_empty() {
+    sign = if alternates and k % 4 == 3 { -1.0 } else { 1.0 }
+    sum.add_multiple(quotient(power, splat(F64(k))), splat(sign))
+    power = if largest_size(q) < 1.0e6 {
+      quotient(power, square)
+    } else {
+      quotient(quotient(power, q), q)
+    }
+
+    k += 2
+  }
+
+  // Each power is at most a quarter of the one before.
+  sum.widen(2.0 * power.error, low)
+  sum
 }

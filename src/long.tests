@@ -1,7 +1,7 @@
 // Long numbers are compared with balls that have all the bits of the exact result.
 import arrays
 import ./checks { encloses, lengthened }
-import ./lanes { row_of }
+import ./series
 
 // The largest words fill the columns soonest, and make the largest rounding errors.
 type Word = lowest | nothing | highest | mixed(u64)
@@ -47,11 +47,15 @@ fn check_arithmetic(patterns: [Pattern; 3], factor: Int, side: Int) {
   expect holds(sum, 5, z.sub(exact_product(x, y)))
 
   sum = copy c
+  sum.add_square(a)
+  expect holds(sum, 5, z.add(exact_product(x, x)))
+
+  sum = copy c
   sum.add_multiple(a, splat(F64(factor)))
   expect holds(sum, 5, z.add(x.times_int(factor)))
 
   divisor = factor.abs() / 64 + 1
-  expect holds(quotient(a, F64(divisor)), 5, x.over_int(divisor))
+  expect holds(quotient(a, splat(F64(divisor))), 5, x.over_int(divisor))
   expect holds(a.spread(5, c.low), 0, x) and holds(a.at(c.low), 5, x)
   expect holds(of_balls([a.ball(0), a.ball(5)]), 1, x)
 }
@@ -81,4 +85,10 @@ test "a product only loses its last few bits, and none if it has room for them" 
 test "floats go into words and come back" {
   x = each(0.0, -1.0, 1.0e13, 0.1)
   expect of_floats(splat(x), -2).floats(0) == splat(x)
+}
+
+test "the series hold those in balls, for a small number and one whose square is too large" {
+  n = each(2, 450, 30_000_001)
+  halves = inverse_series(splat(F64(2 * n - 1)), -5, alternates: false)
+  expect encloses(halves.ball(0).times_int(2), series.ln_step(n, 300), 9)
 }

@@ -4,8 +4,8 @@
 import parallel
 import ./ball { Ball }
 import ./dual { Dual, Lows, constant }
-import ./lanes { splat, width }
-import ./long { Long, of_balls, of_floats, product, zero }
+import ./lanes { row_of, splat, width }
+import ./long { Long, inverse_series, of_balls, of_floats, product, zero }
 import ./primes { Limit, Sieve }
 import ./turning { LongPoint, Turning }
 
@@ -15,12 +15,20 @@ pub type Primes { pub readonly sieve: Sieve, logs: List<Long>, turning: Turning 
 // more.
 pub fn Primes.new(limit: Limit, words: Size, pi: Ball) -> Primes {
   sieve = Sieve(limit)
-  (logs, turning) = parallel.both_complete(
-    () => parallel.map(sieve.logarithms(pi.bits).chunks(width).list(), chunk => of_balls(chunk)),
-    () => Turning(words, pi),
-  )
+  (logs, turning) =
+    parallel.both_complete(() => logarithms(sieve, -words - 2), () => Turning(words, pi))
 
   Primes { sieve, logs, turning }
+}
+
+fn logarithms(sieve: Sieve, low: Int) -> List<Long> {
+  steps = parallel.map(sieve.primes.chunks(width).list(), primes => {
+    q = row_of(lane => F64(2 * primes[min(lane, primes.size - 1)] - 1))
+    halves = inverse_series(q, low, alternates: false)
+    List.filled_by(primes.size, lane => halves.ball(lane).times_int(2))
+  })
+
+  parallel.map(sieve.logarithms_from(steps.flatten()).chunks(width).list(), logs => of_balls(logs))
 }
 
 // p^-s, for the prime with this index.

@@ -116,7 +116,7 @@ fn LongTail.coefficient(self, k: Size, low: Int) -> Long {
 // Adds (s + 2k - 1) (s + 2k) times another pair. That factor is 2k (2k - 1) - |s|^2 + 4ks.
 fn Pair.add_step(edit self, other: Pair, k: Size, norm: Long, top: F64) {
   (four_k, whole) = (F64(4 * k), F64(2 * k * (2 * k - 1)))
-  var both = copy other.x
+  var both = other.x.at(other.x.low)
   both.add_multiple(other.y, splat(four_k))
   @x.add_multiple(other.x, splat(whole))
   @x.add_product(both, norm, -1.0)

@@ -15,8 +15,7 @@ import ./long_sum { Primes }
 import ./long_tail { LongTail, cheapest_terms, pi_bits }
 import ./pin { height_bits }
 import ./primes { Sieve }
-import ./series
-import ./turning { LongPoint }
+import ./turning { LongPoint, pi_with }
 
 // A bracket, and a guess at its zero in the fixed point of pin.stet.
 pub data Rough { bracket: Bracket, guess: i128 }
@@ -71,7 +70,7 @@ fn Newton.new(top: Size, accuracy: Size) -> Newton {
 
   // There's always a prime within an eighth above a number that's at least 48.
   most_terms = max(least_terms.max() else 0, 48) * 9 / 8
-  pi = series.pi(pi_bits(most_terms, words[0]))
+  pi = pi_with(pi_bits(most_terms, words[0]) / word_bits)
   sieve = Sieve(most_terms)
   terms = least_terms.map(least => sieve.primes[sieve.count_up_to(least - 1)])
   (tables, steps) = parallel.both_complete(

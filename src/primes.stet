@@ -36,7 +36,11 @@ pub fn Sieve.count_up_to(self, n: Int) -> Size { @primes.partition_point(p => p 
 
 // The logarithm of each prime. ln p is a short step from ln (p - 1), whose factors are all smaller.
 pub fn Sieve.logarithms(self, bits: Size) -> List<Ball> {
-  var logs = parallel.map(@primes, p => series.ln_step(p, bits))
+  @logarithms_from(parallel.map(@primes, p => series.ln_step(p, bits)))
+}
+
+// The same, given ln p - ln (p - 1) for each prime.
+pub fn Sieve.logarithms_from(self, take logs: List<Ball>) -> List<Ball> {
   for i in 1..logs.size {
     twos = (@primes[i] - 1).trailing_zeros()
     var log = logs[i].add(logs[0].times_int(twos)), rest = (@primes[i] - 1) >> twos

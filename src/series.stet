@@ -8,13 +8,6 @@ pub fn pi(bits: Size) -> Ball {
   fifth.times_int(16).sub(inverse_series(239, bits, alternates: true).times_int(4))
 }
 
-// arctan(1/q).
-pub fn arctan_of_inverse(q: Int, bits: Size) -> Ball {
-  require q >= 2
-
-  inverse_series(q, bits, alternates: true)
-}
-
 // ln n - ln (n - 1), which is 2 artanh(1 / (2n - 1)). It needs no product of two long numbers.
 pub fn ln_step(n: Int, bits: Size) -> Ball {
   require n >= 2

@@ -14,7 +14,6 @@ import ./lanes { Row, base, fused, minus, negated, rounded, row_of, splat, times
 import ./long {
   Long, add_word, of_balls, of_floats, power_of_base, product, quotient, rounded_up, zero,
 }
-import ./series
 
 pub data LongPoint { re: Long, im: Long }
 
@@ -40,6 +39,15 @@ fn bits_taken(words: Size) -> Size { shift_of(level_count(words) - 1) }
 // How many of the tangent's terms come after the first.
 fn term_count(words: Size) -> Size { words * word_bits / (2 * bits_taken(words)) }
 
+// Størmer's formula, with this many words after the point.
+pub fn pi_with(words: Size) -> Ball {
+  inverses = [57.0, 239.0, 682.0, 12_943.0, 57.0, 57.0, 57.0, 57.0]
+  arctangents = long.inverse_series(inverses, -words - 1, alternates: true)
+  var sum = Ball.whole(0, (words + 1) * word_bits)
+  for lane, factor in [176, 28, -48, 96] { sum = sum.add(arctangents.ball(lane).times_int(factor)) }
+  sum.shortened(words * word_bits)
+}
+
 // Prepares for results with up to this many words after the point. `pi` needs two words more.
 pub fn Turning.new(words: Size, pi: Ball) -> Turning {
   (arctangents, eighth) = parallel.both_complete(
@@ -47,7 +55,7 @@ pub fn Turning.new(words: Size, pi: Ball) -> Turning {
       level_count(words),
       level => arctangents_at(shift_of(level), -words - 1),
     ),
-    () => series.arctan_of_inverse(8, pi.bits),
+    () => long.inverse_series(splat(8.0), -words - 1, alternates: true),
   )
 
   // The count of terms can dip as the words rise, but only by one.
@@ -58,7 +66,7 @@ pub fn Turning.new(words: Size, pi: Ball) -> Turning {
   }
 
   tangent = coefficients.chunks(width).map(chunk => of_balls(chunk))
-  Turning { half_pi: of_balls([pi.over_int(2)]), eighth: of_balls([eighth]), arctangents, tangent }
+  Turning { half_pi: of_balls([pi.over_int(2)]), eighth, arctangents, tangent }
 }
 
 // 1 to 8 units of 2^-shift, as whole numbers of base^-words, and that count of words.
@@ -74,7 +82,7 @@ fn arctangents_at(shift: Size, low: Int) -> Long {
   square = product(x, x, 2 * x.low)
   var power = x.at(low), sum = zero(low), k = 1
   while not power.words.is_empty() {
-    sum.add_multiple(quotient(power, F64(k)), splat(if k % 4 == 1 { 1.0 } else { -1.0 }))
+    sum.add_multiple(quotient(power, splat(F64(k))), splat(if k % 4 == 1 { 1.0 } else { -1.0 }))
     power = product(power, square, low)
     k += 2
   }
@@ -101,7 +109,7 @@ pub simd fn Turning.power(self, take angle: Long, p: Int) -> LongPoint {
 // Takes a table's angle off for each level, and returns how many units each one was, with its sign.
 inline fn Turning.take_levels(self, edit angle: Long) -> List<Row> {
   count = -angle.low
-  angle.words.grow_to(max(count + 1, angle.words.size), splat(0.0))
+  angle.grow_to(count + 1)
   var choices = List<Row>()
   choices.reserve(level_count(count))
   for level, table in @arctangents[..level_count(count)] {
@@ -140,7 +148,7 @@ fn Turning.tangent_of(self, x: Long) -> Long {
     panic("the tables have left too much of the angle")
   }
 
-  square = product(x, x, low)
+  square = square_of(x, low)
   var sum = zero(low)
   for k in reverse 0..count {
     var next = @tangent[k / width].spread(k % width, low + (2 * k + 3) * bits / word_bits)
@@ -148,7 +156,7 @@ fn Turning.tangent_of(self, x: Long) -> Long {
     sum = next
   }
 
-  var tangent = copy x
+  var tangent = x.at(low)
   tangent.add_product(product(sum, square, low + bits / word_bits), x)
 
   // The coefficients are below 1/2, so the terms that were left out come to less than an ulp.
@@ -160,8 +168,8 @@ fn Turning.tangent_of(self, x: Long) -> Long {
 // higher ones. The words may grow to 3 base on the way.
 inline fn LongPoint.turn_by_levels(edit self, choices: [Row]) {
   size = 1 - @re.low
-  @re.words.grow_to(size, splat(0.0))
-  @im.words.grow_to(size, splat(0.0))
+  @re.grow_to(size)
+  @im.grow_to(size)
   edit re = @re.words[..size]
   edit im = @im.words[..size]
   for level, units in choices {
@@ -216,8 +224,8 @@ fn LongPoint.mul_short(self, other: LongPoint, low: Int) -> LongPoint {
 
 // p times the square of a point's length.
 fn LongPoint.norm(self, p: Int, low: Int) -> Long {
-  var sum = product(@re, @re, low), result = zero(low)
-  sum.add_product(@im, @im)
+  var sum = square_of(@re, low), result = zero(low)
+  sum.add_square(@im)
   result.add_multiple(sum, splat(F64(p)))
   result
 }
@@ -233,6 +241,12 @@ fn with_length(point: LongPoint, p: Int) -> LongPoint {
   LongPoint { re: stretched(near.re, step), im: stretched(near.im, step) }
 }
 
+fn square_of(x: Long, low: Int) -> Long {
+  var result = zero(low)
+  result.add_square(x)
+  result
+}
+
 // (1 - x) / 2.
 fn half_of_shortfall(x: Long) -> Long {
   var result = of_floats(splat(0.5), -1).at(x.low)
@@ -245,7 +259,7 @@ fn stretched(x: Long, h: Long) -> Long {
   size = h.size()
   if size * power_of_base(h.high()) > 1.0 / 16.0 { panic("the root is far off") }
 
-  var result = copy x
+  var result = x.at(x.low)
   result.add_product(x, h)
   result.widen(2.0 * size * size * rounded_up, 2 * h.high())
   result
@@ -261,7 +275,7 @@ fn rough_inverse_root(x: Long, low: Int) -> Long {
   half = if low == -2 { -1 } else { (low - 2) / 2 }
   root = rough_inverse_root(x, half)
   var result = root.at(low)
-  result.add_product(root, half_of_shortfall(product(x, product(root, root, low - 1), low)))
+  result.add_product(root, half_of_shortfall(product(x, square_of(root, low - 1), low)))
   result.error = 0.0
   result
 }

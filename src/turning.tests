@@ -1,6 +1,7 @@
-import ./checks { encloses_both }
+import ./checks { encloses, encloses_both }
 import ./complex { Complex }
 import ./plain
+import ./series
 
 fn check_powers(words: Size, p: Int, tops: [Int], bottom: Int) {
   bits = (words + 2) * word_bits
@@ -33,3 +34,5 @@ test "there are enough coefficients for any fewer words" {
     expect most <= term_count(words) + 2
   }
 }
+
+test "pi holds Machin's" { expect encloses(pi_with(each(1, 20)), series.pi(1000), 3) }
