@@ -1,6 +1,5 @@
 // A function's value and its derivative by s, at eight heights. Newton's method only needs half as
 // many words of the derivative.
-import ./lanes { splat }
 import ./long { Long, product, zero }
 import ./turning { LongPoint }
 
@@ -15,10 +14,10 @@ pub fn constant(re: Long, im: Long, lows: Lows) -> Dual {
 }
 
 pub fn Dual.add(edit self, other: Dual, factor: F64 = 1.0) {
-  @value.re.add_multiple(other.value.re, splat(factor))
-  @value.im.add_multiple(other.value.im, splat(factor))
-  @slope.re.add_multiple(other.slope.re, splat(factor))
-  @slope.im.add_multiple(other.slope.im, splat(factor))
+  @value.re.add_multiple(other.value.re, factor)
+  @value.im.add_multiple(other.value.im, factor)
+  @slope.re.add_multiple(other.slope.re, factor)
+  @slope.im.add_multiple(other.slope.im, factor)
 }
 
 pub fn Dual.add_product(edit self, a: Dual, b: Dual) {
@@ -49,6 +48,6 @@ fn add_complex_product(edit sum: LongPoint, x: LongPoint, y: LongPoint) {
 
 fn combined(a: Long, b: Long, sign: F64, low: Int) -> Long {
   var result = a.at(low)
-  result.add_multiple(b, splat(sign))
+  result.add_multiple(b, sign)
   result
 }

@@ -4,10 +4,10 @@
 pub const width = 8
 pub type Row = [F64; width]
 
-pub inline fn splat(x: F64) -> Row { [x; width] }
+pub inline fn splat(x: F64) -> Row { row_of(_ => x) }
 
 pub inline fn row_of(item: fn(Int) -> F64) -> Row {
-  var row = splat(0.0)
+  var row = [0.0; width]
   for lane in 0..width { row[lane] = item(lane) }
   row
 }

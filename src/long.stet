@@ -161,8 +161,16 @@ pub simd fn Long.carry(edit self) {
 }
 
 // Adds x times a whole number that's at most base in size.
-pub simd fn Long.add_multiple(edit self, x: Long, factor: Row) {
-  largest = largest_size(factor)
+pub simd fn Long.add_multiple(edit self, x: Long, factor: F64) {
+  @add_scaled(x, splat(factor), factor.abs())
+}
+
+// The same, with a factor for each lane.
+pub simd fn Long.add_multiples(edit self, x: Long, factors: Row) {
+  @add_scaled(x, factors, largest_size(factors))
+}
+
+inline fn Long.add_scaled(edit self, x: Long, factor: Row, largest: F64) {
   @widen(x.error * largest, x.low)
 
   // The highest of the words that are too low only gives its carry.
@@ -192,8 +200,8 @@ pub inline fn add_word(sum: Row, word: Row, factor: Row, edit carried: Row) -> R
   result
 }
 
-pub fn Long.add(edit self, x: Long) { @add_multiple(x, splat(1.0)) }
-pub fn Long.subtract(edit self, x: Long) { @add_multiple(x, splat(-1.0)) }
+pub fn Long.add(edit self, x: Long) { @add_multiple(x, 1.0) }
+pub fn Long.subtract(edit self, x: Long) { @add_multiple(x, -1.0) }
 
 pub fn product(a: Long, b: Long, low: Int) -> Long {
   var result = zero(low)
@@ -365,7 +373,7 @@ pub fn inverse_series(q: Row, low: Int, alternates: Bool) -> Long {
   var power = quotient(of_floats(splat(1.0), 0).at(low), q), sum = zero(low), k = 1
   while not power.words.is_empty() {
     sign = if alternates and k % 4 == 3 { -1.0 } else { 1.0 }
-    sum.add_multiple(quotient(power, splat(F64(k))), splat(sign))
+    sum.add_multiple(quotient(power, splat(F64(k))), sign)
     power = if largest_size(q) < 1.0e6 {
       quotient(power, square)
     } else {

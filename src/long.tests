@@ -51,7 +51,7 @@ fn check_arithmetic(patterns: [Pattern; 3], factor: Int, side: Int) {
   expect holds(sum, 5, z.add(exact_product(x, x)))
 
   sum = copy c
-  sum.add_multiple(a, splat(F64(factor)))
+  sum.add_multiple(a, F64(factor))
   expect holds(sum, 5, z.add(x.times_int(factor)))
 
   divisor = factor.abs() / 64 + 1

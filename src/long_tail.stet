@@ -117,11 +117,11 @@ fn LongTail.coefficient(self, k: Size, low: Int) -> Long {
 fn Pair.add_step(edit self, other: Pair, k: Size, norm: Long, top: F64) {
   (four_k, whole) = (F64(4 * k), F64(2 * k * (2 * k - 1)))
   var both = other.x.at(other.x.low)
-  both.add_multiple(other.y, splat(four_k))
-  @x.add_multiple(other.x, splat(whole))
+  both.add_multiple(other.y, four_k)
+  @x.add_multiple(other.x, whole)
   @x.add_product(both, norm, -1.0)
-  @y.add_multiple(other.x, splat(four_k))
-  @y.add_multiple(other.y, splat(whole + four_k))
+  @y.add_multiple(other.x, four_k)
+  @y.add_multiple(other.y, whole + four_k)
   @y.add_product(other.y, norm, -1.0)
   @absorb(other, ratio_size(top, k), top)
 }
@@ -129,11 +129,11 @@ fn Pair.add_step(edit self, other: Pair, k: Size, norm: Long, top: F64) {
 // Adds that factor's derivative, 4k - 1 + 2s, times another pair.
 fn Pair.add_slope_step(edit self, other: Pair, k: Size, norm: Long, top: F64) {
   var twice = zero(other.y.low)
-  twice.add_multiple(other.y, splat(2.0))
-  @x.add_multiple(other.x, splat(F64(4 * k - 1)))
+  twice.add_multiple(other.y, 2.0)
+  @x.add_multiple(other.x, F64(4 * k - 1))
   @x.add_product(twice, norm, -1.0)
-  @y.add_multiple(other.x, splat(2.0))
-  @y.add_multiple(other.y, splat(F64(4 * k + 1)))
+  @y.add_multiple(other.x, 2.0)
+  @y.add_multiple(other.y, F64(4 * k + 1))
   @absorb(other, F64(4 * k) + 2.0 * top, top)
 }
 

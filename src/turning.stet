@@ -82,7 +82,7 @@ fn arctangents_at(shift: Size, low: Int) -> Long {
   square = product(x, x, 2 * x.low)
   var power = x.at(low), sum = zero(low), k = 1
   while not power.words.is_empty() {
-    sum.add_multiple(quotient(power, splat(F64(k))), splat(if k % 4 == 1 { 1.0 } else { -1.0 }))
+    sum.add_multiple(quotient(power, splat(F64(k))), if k % 4 == 1 { 1.0 } else { -1.0 })
     power = product(power, square, low)
     k += 2
   }
@@ -96,9 +96,9 @@ fn arctangents_at(shift: Size, low: Int) -> Long {
 pub simd fn Turning.power(self, take angle: Long, p: Int) -> LongPoint {
   low = angle.low
   quarters = rounded(times(angle.floats(0), splat(2.0 / math.pi)), 1.0)
-  angle.add_multiple(@half_pi.spread(0, low - 1), negated(quarters))
+  angle.add_multiples(@half_pi.spread(0, low - 1), negated(quarters))
   eighths = rounded(times(angle.floats(0), splat(1.0 / F64(0.125).atan())), 1.0)
-  angle.add_multiple(@eighth.spread(0, low), negated(eighths))
+  angle.add_multiples(@eighth.spread(0, low), negated(eighths))
 
   choices = @take_levels(edit angle)
   var point = LongPoint { re: of_floats(splat(1.0), 0).at(low), im: @tangent_of(angle) }
@@ -222,22 +222,21 @@ fn LongPoint.mul_short(self, other: LongPoint, low: Int) -> LongPoint {
   LongPoint { re, im }
 }
 
-// p times the square of a point's length.
-fn LongPoint.norm(self, p: Int, low: Int) -> Long {
-  var sum = square_of(@re, low), result = zero(low)
+fn LongPoint.norm(self, low: Int) -> Long {
+  var sum = square_of(@re, low)
   sum.add_square(@im)
-  result.add_multiple(sum, splat(F64(p)))
-  result
+  sum
 }
 
 // The point in the same direction whose length is 1 / sqrt p.
-fn with_length(point: LongPoint, p: Int) -> LongPoint {
+simd fn with_length(point: LongPoint, p: Int) -> LongPoint {
   // This gets the first half of the words right, and one of Newton's steps gets the rest.
   low = point.re.low
   half = (low - 2) / 2
-  factor = rough_inverse_root(point.norm(p, half), half)
+  half_p = of_floats(splat(F64(p) / 2.0), -1)
+  factor = rough_inverse_root(product(point.norm(half), half_p, half), half)
   near = LongPoint { re: product(point.re, factor, low), im: product(point.im, factor, low) }
-  step = half_of_shortfall(near.norm(p, low))
+  step = half_less(near.norm(low), half_p, low)
   LongPoint { re: stretched(near.re, step), im: stretched(near.im, step) }
 }
 
@@ -247,10 +246,12 @@ fn square_of(x: Long, low: Int) -> Long {
   result
 }
 
-// (1 - x) / 2.
-fn half_of_shortfall(x: Long) -> Long {
-  var result = of_floats(splat(0.5), -1).at(x.low)
-  result.add_product(x, of_floats(splat(0.5), -1), -1.0)
+// 1/2 - ab.
+inline fn half_less(a: Long, b: Long, low: Int) -> Long {
+  var result = zero(low)
+  result.grow_to(-low)
+  result.words[-low - 1] = splat(base / 2.0)
+  result.add_product(a, b, -1.0)
   result
 }
 
@@ -265,17 +266,17 @@ fn stretched(x: Long, h: Long) -> Long {
   result
 }
 
-// A guess at 1 / sqrt x, which only has to be near. So its error is taken to be 0.
-fn rough_inverse_root(x: Long, low: Int) -> Long {
+// A guess at 1 / sqrt(2x), which only has to be near. So its error is taken to be 0.
+simd fn rough_inverse_root(x: Long, low: Int) -> Long {
   if low == -1 {
     floats = x.floats(0)
-    return of_floats(row_of(lane => 1.0 / floats[lane].sqrt()), -1)
+    return of_floats(row_of(lane => 1.0 / (2.0 * floats[lane]).sqrt()), -1)
   }
 
   half = if low == -2 { -1 } else { (low - 2) / 2 }
   root = rough_inverse_root(x, half)
   var result = root.at(low)
-  result.add_product(root, half_of_shortfall(product(x, square_of(root, low - 1), low)))
+  result.add_product(root, half_less(x, square_of(root, low - 1), low))
   result.error = 0.0
   result
 }
