@@ -12,16 +12,27 @@ pub type Sieve {
 }
 
 pub fn Sieve.new(limit: Limit) -> Sieve {
-  var factors = List.filled((limit + 1) / 2, u16(0)), primes: List<Int> = [2]
-  for n in 3..=limit by 2 {
-    if factors[n / 2] != 0 { continue }
-    primes.push(n)
-    if n > limit / n { continue }
-    for multiple in n * n..=limit by 2 * n {
-      if factors[multiple / 2] == 0 { factors[multiple / 2] = u16(n) }
+  var factors = List.filled((limit + 1) / 2, u16(0))
+
+  // Each prime writes over the larger ones, so no store needs a test.
+  if limit >= 9 {
+    for p in reverse Sieve(limit.isqrt()).primes[1..] {
+      var at = p * p / 2
+      while at < factors.size {
+        factors[at] = u16(p)
+        at += p
+      }
     }
   }
 
+  // Every number is stored, and only a prime is kept, which saves a branch that's hard to predict.
+  var primes = List.filled(factors.count(factor => factor == 0) + 1, 2), count = 1
+  for i in 1..factors.size {
+    primes[count] = 2 * i + 1
+    count += Int(factors[i] == 0)
+  }
+
+  primes.truncate(count)
   Sieve { factors, primes }
 }
 

@@ -63,8 +63,11 @@ pub fn Shape.cheapest(height: Size, length: Size, overlap: F64) -> Shape {
       eighths = Int(16.0 * F64(bands) * largest_rates[groups] / F64(2).ln())
       spacing = min((eighths - extra) / 8 * 2, length.round_up(2))
       if spacing >= 2 {
-        // These are about how many cycles a term takes in a window, and a band for each zero.
-        term_cost = F64(length.ceil_div(spacing)) * terms / 2.0 * F64(12 * groups + 10)
+        // These are about how many cycles a term takes in a window and in a run, and a band for
+        // each zero.
+        windows = length.ceil_div(spacing)
+        cycles = windows * (12 * groups + 10) + windows.ceil_div(width) * 10 * groups
+        term_cost = terms / 2.0 * F64(cycles)
         cost = term_cost + zeros * F64(bands) * octaves * F64(24 * groups + 15)
         if cost < least_cost { (best, least_cost) = ((spacing, bands), cost) }
       }

@@ -5,8 +5,9 @@ import parallel
 import ./ball { floor_div }
 import ./bands { Centres }
 import ./bracket { Bracket, Sample, between, narrow, sample }
+import ./ladder { accuracy_for }
 import ./lanes { row_of, width }
-import ./newton { Rough }
+import ./newton { Rough, refine }
 import ./pin { Crossing, Digits, Pinned, height_bits, pin }
 import ./primes { Sieve }
 import ./scan { Route, search_dip }
@@ -277,6 +278,9 @@ fn Style.write(self, digits: Digits, rises: Bool, edit text: Text) {
 // Up to this many places, a window's own values can narrow a bracket.
 const places_in_view = 20
 
+// Up to this many, a window settles all but one zero in thousands.
+const places_seldom_rough = 30
+
 // It's none if the sign at one of the ends is undecided after all.
 fn Sweep.unsettled(self, view: View, ends: (End, End), guess: i128) -> Finding? {
   var bracket = try between(@end_sample(view, ends.0), @end_sample(view, ends.1))
@@ -286,7 +290,13 @@ fn Sweep.unsettled(self, view: View, ends: (End, End), guess: i128) -> Finding? 
     if narrowed.undecided is none { return :narrowed(Box.of(take narrowed.bracket)) }
   }
 
-  :rough(Box.of(Rough { bracket, guess }))
+  rough = Rough { bracket, guess }
+  if @style.places > places_seldom_rough { return :rough(Box.of(rough)) }
+
+  // Few zeros are this near a multiple of the cell, so they needn't wait to be done together.
+  accuracy = accuracy_for(@scale, @route.cell.magnitude.bit_length())
+  [refined] = refine([copy rough], @scale, @route.cell, accuracy) else panic("there's one")
+  if refined.fits_in(@route.cell) { :narrowed(Box.of(refined)) } else { :rough(Box.of(rough)) }
 }
 
 fn Sweep.end_sample(self, view: View, end: End) -> Sample {

@@ -10,7 +10,7 @@ import math
 import ./bands { Bands, Centres }
 import ./direction { Direction, direction_at }
 import ./elementary { one_over_two_pi, quotient, rotation, whole }
-import ./lanes { Row, fused, largest_size, negated, plus, row_of, splat, times, width }
+import ./lanes { Row, fused, is_zero, negated, plus, row_of, splat, times, width }
 import ./primes { Sieve }
 import ./shape { Shape, density, max_groups }
 import ./short { Point, Short, Sum, empty_sum, origin, units, zero }
@@ -24,6 +24,8 @@ pub type Windows {
   // For each window in turn, how many of each band's groups need the first word, and how many the
   // first two.
   depths: List<[u8; 2]>,
+  // The most groups that any band needs, with one, two and three words.
+  group_counts: [Size; 3],
   // k times each window's centre, in that window's lane.
   centre_heights: Short<3>,
   // ln N, roughly.
@@ -47,12 +49,14 @@ pub fn tail_for(shape: Shape, centres: Centres) -> Tail {
 pub simd fn Windows.new(shape: Shape, sieve: Sieve, centres: Centres, take tail: Tail) -> Windows {
   bands = Bands(shape, sieve, tail.terms, centres)
   groups = shape.groups.size
-  var depths = List<[u8; 2]>()
+  var depths = List<[u8; 2]>(), group_counts: [Size; 3] = [1, 1, groups]
   for window in 0..centres.count {
     for polynomial in bands.polynomials {
       rows = polynomial[window * groups..][..groups]
       first = depth(rows, 0)
-      depths.push([first, max(first, depth(rows, 1))])
+      both = [first, max(first, depth(rows, 1))]
+      for i in 0..2 { group_counts[i] = max(group_counts[i], Int(both[i])) }
+      depths.push(both)
     }
   }
 
@@ -63,6 +67,7 @@ pub simd fn Windows.new(shape: Shape, sieve: Sieve, centres: Centres, take tail:
     shape,
     centres,
     depths,
+    group_counts,
     log_of_terms: F64(tail.terms).ln(),
     centre_heights: inverse.multiple(heights).resized<3>(),
     radius: quotient(inverse.multiple(splat(F64(shape.eighths))), splat(8.0)).resized<3>(),
@@ -80,11 +85,7 @@ inline fn depth(rows: [Point<3>], word: Int) -> u8 {
   var count = rows.size
   while count > 0 {
     row = rows[count - 1]
-    if largest_size(row_of(lane => row.re.words[word][lane].abs() + row.im.words[word][lane].abs()))
-        > 0.0 {
-      break
-    }
-
+    if not (is_zero(row.re.words[word]) and is_zero(row.im.words[word])) { break }
     count -= 1
   }
 
@@ -146,7 +147,13 @@ inline fn Windows.value<n>(self, window: Size, u: Short<n>) -> Point<n> {
   var powers = [zero<n>(); max_groups * width]
   powers[0] = whole<n>(1.0)
   powers[1] = u
-  for k in 2..groups * width { powers[k] = powers[k / 2].mul(powers[k - k / 2]) }
+  for k in 2..width { powers[k] = powers[k / 2].mul(powers[k - k / 2]) }
+  eighth = powers[4].mul(powers[4])
+  for g in 1..@group_counts[n - 1] {
+    for k in 0..width {
+      powers[g * width + k] = powers[(g - 1) * width + k].mul(eighth)
+    }
+  }
 
   half_turn = rotation(u.mul(@shape.turns.spread<n>()))
   turn = half_turn.mul(half_turn)
