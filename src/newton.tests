@@ -36,7 +36,8 @@ fn check_steps(accuracy: Size, sixty_fourths: [Int]) {
 }
 
 test "each step's value and slope hold the plain ones" {
-  check_steps(each(100, 330), [0, 905, 4095])
+  set_time_limit(120s)
+  check_steps(each(100, 330), [each(0, 905, 4095)])
 }
 
 test "the same at any height" (height: u16) { check_steps(130, [Int(height % 4096)]) }

@@ -68,7 +68,7 @@ pub fn Shape.cheapest(height: Size, length: Size, overlap: F64) -> Shape {
         windows = length.ceil_div(spacing)
         cycles = windows * (12 * groups + 10) + windows.ceil_div(width) * 10 * groups
         term_cost = terms / 2.0 * F64(cycles)
-        cost = term_cost + zeros * F64(bands) * octaves * F64(24 * groups + 15)
+        cost = term_cost + zeros * F64(bands) * octaves * F64(48 * groups + 30)
         if cost < least_cost { (best, least_cost) = ((spacing, bands), cost) }
       }
 

@@ -92,7 +92,7 @@ pub fn Sweep.advance(edit self) -> List<Finding> {
 // The steps from one sample to another, all of which start in the same window.
 data Slice { window: Size, first: Size, last: Size }
 
-const steps_per_slice = 200
+const steps_per_slice = 400
 
 fn Sweep.in_run(self, windows: Windows) -> List<Finding> {
   var slices = List<Slice>()

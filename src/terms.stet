@@ -48,7 +48,7 @@ inline fn Heights.words_per_term(self) -> Size {
 }
 
 // Below this, it's quicker to keep every term than to make some of them twice.
-const always_kept = 4096
+const always_kept = 256
 
 const rows_per_job = 16
 
