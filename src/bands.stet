@@ -35,7 +35,7 @@ pub fn Bands.new(shape: Shape, sieve: Sieve, count: Size, centres: Centres) -> B
   total_size = 2.0 * F64(count).sqrt()
   band_size = total_size - 2.0 * F64(edges[1]).sqrt() + 1.0
   growth = shape.rate.exp()
-  scale = (3.0 - max(total_size, band_size * growth).log2() - 0.001).floor().exp2()
+  scale = min((3.0 - max(total_size, band_size * growth).log2() - 0.001).floor().exp2(), 1.0)
 
   source = Source {
     shape,

@@ -51,6 +51,10 @@ test "the polynomials hold the plain sum, with wide bands and with narrow ones" 
   check_bands(shape, each(25, 601), Centres { first: 99_999_000, count: each(1, 8) }, each(-1, 1))
 }
 
+test "a sum of three terms isn't scaled up" {
+  check_bands(Shape(10, 45, 3), 3, Centres { first: 0, count: 1 }, 1)
+}
+
 test "the same for any count and height" (count: u8, first: u32, windows: u8, bands: u8) {
   centres = Centres { first: first % 100_000_000, count: Int(windows % 8) + 1 }
   check_bands(Shape(10, 45, Int(bands % 5) + 1), Int(count % 64) | 1, centres, 1)

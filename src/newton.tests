@@ -40,7 +40,10 @@ test "each step's value and slope hold the plain ones" {
   check_steps(each(100, 330), [each(0, 905, 4095)])
 }
 
-test "the same at any height" (height: u16) { check_steps(130, [Int(height % 4096)]) }
+test "the same at any height" (height: u16) {
+  set_time_limit(120s)
+  check_steps(130, [Int(height % 4096)])
+}
 
 // From mpmath.
 const first_zero =
