@@ -352,38 +352,53 @@ inline fn kept(word: Row, edit carried: Row) -> Row {
 
 // x / divisor, by long division, for whole divisors from 1 to 2^40.
 pub simd fn quotient(x: Long, divisors: Row) -> Long {
-  inverses = row_of(lane => 1.0 / divisors[lane])
-  var result = x.at(x.low), remainder = splat(0.0)
-  result.error = x.error * largest_size(inverses) * rounded_up + 0.6
-  for edit word in reverse result.words {
-    above = times(remainder, splat(base))
-    digit = rounded(times(plus(above, word), inverses), 1.0)
-    remainder = plus(fused(digit, negated(divisors), above), word)
-    word = digit
-  }
-
+  var result = x.at(x.low), division = Division(divisors)
+  result.error = x.error * largest_size(division.inverses) * rounded_up + 0.6
+  for edit word in reverse result.words { word = division.next(word) }
   result.carry()
   result
 }
 
+type Division { divisors: Row, inverses: Row, remainders: Row }
+
+inline fn Division.new(divisors: Row) -> Division {
+  Division { divisors, inverses: row_of(lane => 1.0 / divisors[lane]), remainders: splat(0.0) }
+}
+
+// Takes the next word from the top, and returns the quotient's. That's less than base in size, if
+// the word is and the divisor isn't 1.
+inline fn Division.next(edit self, word: Row) -> Row {
+  above = times(@remainders, splat(base))
+  digit = rounded(times(plus(above, word), @inverses), 1.0)
+  @remainders = plus(fused(digit, negated(@divisors), above), word)
+  digit
+}
+
 // The sum of 1 / (k q^k) over odd k, which is artanh(1/q), or arctan(1/q) if the signs alternate.
-// Each q is a whole number from 2 to 2^40.
-pub fn inverse_series(q: Row, low: Int, alternates: Bool) -> Long {
-  square = times(q, q)
+// Each q is a whole number from 3 to 2^40.
+pub simd fn inverse_series(q: Row, low: Int, alternates: Bool) -> Long {
   var power = quotient(of_floats(splat(1.0), 0).at(low), q), sum = zero(low), k = 1
+  is_small = largest_size(q) < 1.0e6
   while not power.words.is_empty() {
-    sign = if alternates and k % 4 == 3 { -1.0 } else { 1.0 }
-    sum.add_multiple(quotient(power, splat(F64(k))), sign)
-    power = if largest_size(q) < 1.0e6 {
-      quotient(power, square)
-    } else {
-      quotient(quotient(power, q), q)
+    // The two divisions share a pass, so that each works while the other waits.
+    sign = splat(if alternates and k % 4 == 3 { -1.0 } else { 1.0 })
+    var by_k = Division(splat(F64(k))), by_q = Division(if is_small { times(q, q) } else { q })
+    sum.grow_to(power.words.size)
+    edit target = sum.words[..power.words.size]
+    for i, edit word in reverse power.words {
+      target[i] = fused(by_k.next(word), sign, target[i])
+      word = by_q.next(word)
     }
 
+    power.trim()
+    if not is_small { power = quotient(power, q) }
+    if k % 128 == 1 { sum.carry() }
     k += 2
   }
 
-  // Each power is at most a quarter of the one before.
-  sum.widen(2.0 * power.error, low)
+  // A power is never off by an ulp, so a term is off by less than 2, and so are all the omitted
+  // ones.
+  sum.error = F64(k + 1)
+  sum.carry()
   sum
 }

@@ -40,12 +40,12 @@ pub fn cheapest_terms(top: F64, words: Size) -> Size {
   loop {
     if depths_for(top, terms, words) is some(depths) {
       // These count long products.
-      cost = 16.0 * F64(terms) / (F64(terms).ln() - 1.0) + 0.8 * F64(depths.size)
+      cost = 16.0 * F64(terms) / (F64(terms).ln() - 1.0) + 0.7 * F64(depths.size)
       if cost > best.0 { return best.1 }
       best = (cost, terms)
     }
 
-    terms += terms / 16 + 1
+    terms += terms / 10 + 1
   }
 }
 

@@ -64,9 +64,10 @@ fn Newton.new(top: Size, accuracy: Size) -> Newton {
   var bits: List<Size> = [accuracy, (accuracy + curvature_bits(top)) / 2 + 4]
   while bits[bits.size - 1] > guess_bits { bits.push(bits[bits.size - 1] / 2 + 4) }
 
-  lost = 14 + 3 * cheapest_terms(F64(top), accuracy / word_bits + 3).bit_width()
+  // The errors grow with the count of terms, which is about the number in parentheses.
+  lost = 14 + 3 * (top / 5 + accuracy / 7).bit_width()
   words = bits.map(count => max((count + lost).ceil_div(word_bits), 3))
-  least_terms = words.map(count => cheapest_terms(F64(top), count))
+  least_terms = parallel.map(words, count => cheapest_terms(F64(top), count))
 
   // There's always a prime within an eighth above a number that's at least 48.
   most_terms = max(least_terms.max() else 0, 48) * 9 / 8

@@ -163,7 +163,12 @@ fn Search.found_lines(edit self) -> List<Text> {
     @line = line
   }
 
-  for i, zero in zeros { lines[places[i]] = @zero_line(zero) }
+  texts = parallel.map(zeros, zero => "{@describe(zero)}\n")
+  for i, zero in zeros {
+    @count(zero)
+    lines[places[i]] = texts[i]
+  }
+
   lines
 }
 
@@ -186,9 +191,13 @@ fn Search.batch_lines(edit self, batch: Batch) -> Text {
 
 // Counts a zero, and returns its line.
 fn Search.zero_line(edit self, zero: Narrowed) -> Text {
+  @count(zero)
+  "{@describe(zero)}\n"
+}
+
+fn Search.count(edit self, zero: Narrowed) {
   @zero_count += 1
   @undecided_count += Int(zero.undecided is not none)
-  "{@describe(zero)}\n"
 }
 
 fn Search.describe(self, zero: Narrowed) -> Text {

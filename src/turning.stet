@@ -31,7 +31,7 @@ inline fn shift_of(level: Size) -> Size { 7 + 4 * level }
 
 // A level costs one pass and shortens the series. This count balances the two, as far as a word has
 // room for one entry from each.
-fn level_count(words: Size) -> Size { min((18 * words).isqrt(), 120) }
+fn level_count(words: Size) -> Size { min((14 * words).isqrt(), 120) }
 
 // After its levels, an angle is below 2^-this.
 fn bits_taken(words: Size) -> Size { shift_of(level_count(words) - 1) }
