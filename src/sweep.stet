@@ -8,7 +8,7 @@ import ./bracket { Bracket, Sample, between, narrow, sample }
 import ./ladder { accuracy_for }
 import ./lanes { row_of, width }
 import ./newton { Rough, refine }
-import ./pin { Crossing, Digits, Pinned, height_bits, pin }
+import ./pin { Crossing, Digits, Pinned, height_bits, most_places, pin }
 import ./primes { Sieve }
 import ./scan { Route, search_dip }
 import ./shape { Shape, density }
@@ -239,6 +239,7 @@ fn Sweep.in_slice(self, windows: Windows, slice: Slice) -> List<Finding> {
   view = View { windows, window: slice.window, scale: @scale }
   found = @crossings(view, slice) else return [:unsure(slice.first, slice.last)]
   var findings = List<Finding>(), text = "", count = 0
+  if @style.places <= most_places { text.reserve(found.crossings.size * (@style.places + 8)) }
   for at in 0..found.crossings.size by width {
     crossings = found.crossings[at..min(at + width, found.crossings.size)]
     pinned = pin(windows, slice.window, crossings, @style.places)
@@ -291,9 +292,11 @@ fn Sweep.unsettled(self, view: View, ends: (End, End), guess: i128) -> Finding? 
   }
 
   rough = Rough { bracket, guess }
-  if @style.places > places_seldom_rough { return :rough(Box.of(rough)) }
+  is_costly = @style.places > places_seldom_rough or view.windows.centre(view.window) > 50_000
+  if is_costly { return :rough(Box.of(rough)) }
 
-  // Few zeros are this near a multiple of the cell, so they needn't wait to be done together.
+  // Few zeros are this near a multiple of the cell, and down here the tables for one are soon made.
+  // So it needn't wait until the other cores have nothing to do.
   accuracy = accuracy_for(@scale, @route.cell.magnitude.bit_length())
   [refined] = refine([copy rough], @scale, @route.cell, accuracy) else panic("there's one")
   if refined.fits_in(@route.cell) { :narrowed(Box.of(refined)) } else { :rough(Box.of(rough)) }
