@@ -7,6 +7,12 @@
   the real axis mirror those above it, so negative heights are refused.
 - **Which "real-valued form"?** Hardy's Z times a factor between 7/8 and 1, which has Z's signs and
   zeros but an elementary phase (src/hardy.stet). Only signs are printed, and they're given as Z's.
+- **Is it still "multiword fixed point" if the words are held in floats?** Here it is. Each word is a
+  whole number of a fixed unit, sums are exact, and a product loses only what's below its last word.
+  True floating point is used for the phase, which only has to be right to a radian, for guesses, and
+  for the last comparison with an error bound, which allows for its rounding.
+- **May nearby heights share the finite sum?** Here they do. Every term is still made, from the
+  primes' rotations, and its Taylor series carries it across a window, with a bound on what's omitted.
 - **Do two brackets overlap if they share an end?** Here they don't. A bracket is an open interval,
   and each end has a proven sign, so it's no zero and belongs to neither.
 
@@ -23,6 +29,7 @@
 - FROM may equal TO, which finds nothing. FROM above TO is refused.
 - A height or a step is plain digits with at most one point. `1e6` is refused.
 - Zeros aren't numbered, since that would claim that none was missed.
+- If one step holds three zeros, just one of them is listed, and nothing says which.
 - Two zeros that share all the digits asked for print the same digits, on two lines. A bracket is
   narrower than one last place if the scan or the range already made it so.
 - A bracket that establishes no digits, not even the whole part, prints `?` for them.

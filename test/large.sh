@@ -18,3 +18,15 @@ test "$(cut -c 2954- out)" = 09604026568192914365341453743066382894844626661359
 
 "$PROGRAM" 99999999.9 100000000 -d 8 > out
 test "$(cat out)" = 99999999.93015744
+
+# Three whole tables. These checksums are of what the plain scan and the ladder print.
+test "$("$PROGRAM" 0 10000 | cksum)" = "1190651395 364434"
+test "$("$PROGRAM" 0 237 -d 1000 | cksum)" = "1383195534 100471"
+test "$("$PROGRAM" 1000000 1000100 | cksum)" = "2807114559 7410"
+
+# A tight limit on precision leaves all the work to the plain scan. The first range takes several
+# batches of windows, and in the second a long product takes several passes.
+for arguments in "199700 200400 -d 8 --max-bits 230" "14 22 -d 2000 --max-bits 20000"; do
+  "$PROGRAM" $arguments --brackets > plain
+  "$PROGRAM" ${arguments% --max-bits *} --brackets | cmp - plain
+done
