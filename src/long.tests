@@ -1,5 +1,4 @@
 // Long numbers are compared with balls that have all the bits of the exact result.
-import arrays
 import ./checks { encloses, lengthened }
 import ./series
 
@@ -35,7 +34,7 @@ fn holds(x: Long, lane: Int, exact: Ball, lost_bits: Int = 2000) -> Bool {
     and encloses(x.ball(lane), exact, lost_bits)
 }
 
-fn check_arithmetic(patterns: [Pattern; 3], factor: Int, side: Int) {
+fn check_arithmetic(patterns: [Pattern], factor: Int, side: Int) {
   (a, b, c) = (patterns[0].number(), patterns[1].number(), patterns[2].number())
   (x, y, z) = (end_of(a, 5, side), end_of(b, 5, side), end_of(c, 5, side))
 
@@ -63,7 +62,7 @@ fn check_arithmetic(patterns: [Pattern; 3], factor: Int, side: Int) {
 type Factor = Int where -(1 << 46) <= it <= 1 << 46
 
 test "arithmetic holds the exact result" (patterns: [Pattern; 3], factor: Factor, upper: Bool) {
-  shortened = arrays.map(patterns, one => Pattern { ..one, words: copy one.words.first_items(40) })
+  shortened = patterns.map(one => Pattern { ..one, words: copy one.words.first_items(40) })
   check_arithmetic(shortened, factor, if upper { 1 } else { -1 })
 }
 

@@ -5,7 +5,6 @@
 //
 // which needs no division. Turning G by any angle that's within a radian of the right one leaves
 // its real part with the sign of Z, so the angle needs no fixed point.
-import arrays
 import math
 import ./bands { Bands, Centres }
 import ./direction { Direction, direction_at }
@@ -62,7 +61,8 @@ pub simd fn Windows.new(shape: Shape, sieve: Sieve, centres: Centres, take tail:
 
   inverse = tail.inverse.spread<4>()
   heights = row_of(lane => F64(centres.first + min(lane, centres.count - 1) * shape.spacing))
-  errors = [1, 2, 3]
+  var errors = [0.0; 3]
+  for i in 0..3 { errors[i] = error_with(i + 1, shape, tail, bands) }
   Windows {
     shape,
     centres,
@@ -72,7 +72,7 @@ pub simd fn Windows.new(shape: Shape, sieve: Sieve, centres: Centres, take tail:
     centre_heights: inverse.multiple(heights).resized<3>(),
     radius: quotient(inverse.multiple(splat(F64(shape.eighths))), splat(8.0)).resized<3>(),
     half: quotient(inverse, splat(2.0)).resized<3>(),
-    errors: arrays.map(errors, words => error_with(words, shape, tail, bands)),
+    errors,
     tail,
     bands,
   }

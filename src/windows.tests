@@ -26,7 +26,7 @@ fn check_estimate(estimate: Estimate, expected: Row, largest_error: F64) {
   }
 }
 
-fn check_windows(shape: Shape, centres: Centres, steps: [Int; 8]) {
+fn check_windows(shape: Shape, centres: Centres, steps: [Int]) {
   windows = windows_at(shape, centres)
   window = centres.count - 1
   centre = centres.first + window * shape.spacing
@@ -48,11 +48,7 @@ test "the values are those of the plain function, from one edge to the other" {
 
 test "the same in any window" (first: u16, count: u8, steps: [i8; 8]) {
   centres = Centres { first: Int(first % 3000) + 20, count: Int(count % 8) + 1 }
-  check_windows(
-    Shape.cheapest(centres.first, 30, 0.5),
-    centres,
-    arrays.map(steps, step => Int(step)),
-  )
+  check_windows(Shape.cheapest(centres.first, 30, 0.5), centres, steps.map(step => Int(step)))
 }
 
 // These are the first zero and the 5,000th, from mpmath, as positions in three words.
