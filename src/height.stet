@@ -1,6 +1,9 @@
 // Heights as exact decimals, and the digits that a bracket establishes.
 import big { Integer, Nat, power }
 import ./ball { floor_div }
+import ./numeral {
+  digits_are_chars, digits_join, is_digits, last_digit, numeral, point_is_inserted, trimmed_numeral,
+}
 
 // The number `units / 10^places`.
 pub data Height { units: Integer, places: Size } where not units.negative
@@ -9,18 +12,47 @@ pub Height is Shown, FromText {
   misfit = "must be a decimal such as 100 or 14.5, and not negative"
 
   fn text(self) -> Text {
-    digits = @units.decimal().pad_start(@places + 1, '0')
+    claim result == numeral(@units.value(), @places)
+
+    digits = @padded_digits()
     point = digits.size - @places
+    if @places > 0 {
+      proof point_is_inserted(@units.value(), @places)
+    }
+
     if @places == 0 { digits } else { "{digits[..point]}.{digits[point..]}" }
   }
 
   fn read(text: Str) -> Height? {
+    claim {
+      (whole, after_point) = text.bytes.cut('.')
+      fraction = after_point else []
+      if result is some(height) {
+        is_digits(whole + fraction)
+          and height.places == fraction.size
+          and height.units.value()
+            == value_of_digits(whole, 10) * power(10, fraction.size) + value_of_digits(fraction, 10)
+      } else {
+        whole + fraction == [] or not is_digits(whole + fraction)
+      }
+    }
+
     (whole, after_point) = text.cut('.')
     fraction = after_point else ""
     digits = "{whole}{fraction}"
+    proof digits_join(whole, fraction)
     units = try Nat.parse_decimal(digits, max_digits: digits.size)
     Height { units: units.to_integer(), places: fraction.size }
   }
+}
+
+// All the digits, with at least one before the point.
+fn Height.padded_digits(self) -> Text {
+  claim result == zero_padded(@units.value(), @places + 1)
+
+  digits = @units.decimal()
+  proof digits_are_chars(digits)
+  digits.pad_start(@places + 1, '0')
 }
 
 pub fn power_of_ten(exponent: Size) -> Integer {
@@ -34,21 +66,51 @@ pub fn Height.whole(n: Size) -> Height { Height { units: Integer.from_int(n), pl
 // The height in units of 10^-places.
 pub fn Height.in_units(self, places: Size) -> Integer {
   require places >= @places
+  claim result.value() == @units.value() * power(10, places - @places)
 
   @units.mul(power_of_ten(places - @places))
 }
 
 pub fn Height.is_above(self, other: Height) -> Bool {
+  claim result
+    == (@units.value() * power(10, other.places) > other.units.value() * power(10, @places))
+
   places = max(@places, other.places)
-  @in_units(places).compare(other.in_units(places)) > 0
+  (own, others) = (@in_units(places), other.in_units(places))
+  spec fewer = min(@places, other.places)
+  proof big.exponents_add(10, places - fewer, fewer)
+  prove own.value() * power(10, fewer) == @units.value() * power(10, other.places)
+  prove others.value() * power(10, fewer) == other.units.value() * power(10, @places)
+  own.compare(others) > 0
 }
 
 // The same number without its trailing zeros, though it keeps at least `fewest` places.
 pub fn Height.trimmed(self, fewest: Size) -> Height {
-  digits = @units.decimal().pad_start(@places + 1, '0')
+  claim numeral(result.units.value(), result.places)
+    == trimmed_numeral(@units.value(), @places, fewest)
+
+  digits = @padded_digits()
   var zeros = 0
-  while @places - zeros > fewest and digits[digits.size - 1 - zeros] == '0' { zeros += 1 }
-  Height { units: floor_div(@units, power_of_ten(zeros)), places: @places - zeros }
+  spec var rest = @units.value()
+  while @places - zeros > fewest and digits[digits.size - 1 - zeros] == '0' {
+    invariant 0 <= zeros <= @places and rest >= 0 and rest * power(10, zeros) == @units.value()
+    invariant zeros < digits.size
+    invariant digits.bytes[..digits.size - zeros] == zero_padded(rest, @places + 1 - zeros)
+    invariant trimmed_numeral(rest, @places - zeros, fewest)
+      == trimmed_numeral(@units.value(), @places, fewest)
+
+    proof last_digit(rest, @places + 1 - zeros)
+    zeros += 1
+    spec rest = rest / 10
+  }
+
+  if @places - zeros > fewest {
+    proof last_digit(rest, @places + 1 - zeros)
+  }
+
+  units = floor_div(@units, power_of_ten(zeros))
+  prove units.value() == rest
+  Height { units, places: @places - zeros }
 }
 
 // The digits that all the numbers strictly between two heights start with, to at most `wanted`
