@@ -7,17 +7,17 @@ import big { Integer }
 import parallel
 import ./ball { Ball, floor_div }
 import ./bracket { Bracket, Curve }
+import ./digits { height_bits }
 import ./direction { Direction, direction_at }
 import ./dual { Dual, Lows, constant }
 import ./lanes { negated, row_of, splat, width, word_bits }
 import ./long { Long, of_balls, of_floats, product, zero }
 import ./long_sum { Primes }
 import ./long_tail { LongTail, cheapest_terms, pi_bits }
-import ./pin { height_bits }
 import ./primes { Sieve }
 import ./turning { LongPoint, pi_with }
 
-// A bracket, and a guess at its zero in the fixed point of pin.stet.
+// A bracket, and a guess at its zero in the fixed point of digits.stet.
 pub data Rough { bracket: Bracket, guess: i128 }
 
 // Nearly every guess has this many bits right.

@@ -3,6 +3,8 @@
 // Secant steps get near each zero, with as few words as each step can use. The last two values then
 // give a straight line, and a bound on the curvature says how far the function can stray from it.
 // That proves the signs at both ends of a last place, without evaluating anything there.
+import ./cell { Cell, Wedge, slope_bits, tick_bits }
+import ./digits { Places, height_bits }
 import ./direction { Direction, direction_reach }
 import ./lanes { Row, row_of, splat, width, word_bits }
 import ./short { of_floats, units }
@@ -19,30 +21,11 @@ const position_error = units[0]
 pub const most_places = 33
 pub const fewest_places = 6
 
-// A height with up to 36 places, of which `lower` has the last 18 and `upper` any others.
-pub data Digits { whole: Int, upper: Int, lower: Int }
-
-const lower_places = 18
-
-pub fn Digits.write(self, places: Size, edit text: Text) {
-  text.add_int(@whole)
-  text.push('.')
-  if places > lower_places { text.add(@upper.zero_pad(places - lower_places)) }
-  text.add(@lower.zero_pad(min(places, lower_places)))
-}
-
-// The height that's one last place higher. `settled` leaves room for that.
-pub fn Digits.next(self) -> Digits { Digits { ..self, lower: @lower + 1 } }
-
-// Heights in fixed point have this many bits after the point.
-pub const height_bits = 95
-
 pub data Pinned {
   // Near the zero, usually to within 2^-75 if there are at least the fewest places.
   guess: i128,
-  // If there are any, they and the next ones are inside the crossing, and have the signs of its
-  // ends.
-  digits: Digits?,
+  // If there's one, it's inside the crossing, and its ends have the signs of the crossing's.
+  cell: Cell?,
 }
 
 // Takes from one to eight crossings, and puts the last one in any lanes that are left.
@@ -76,7 +59,7 @@ pub simd fn pin(
   third = probe.at<3>(offsets)
   var results = probe.unsettled(third.offsets)
   probe.settle(edit results, second, third, places)
-  if results.any(result => result.digits is none) {
+  if results.any(result => result.cell is none) {
     nearer = probe.at<3>(row_of(lane => third.offsets[lane] + second_overshoot / radius))
     probe.settle(edit results, nearer, third, places)
   }
@@ -155,7 +138,7 @@ inline fn Probe.at<n>(self, wanted: Row) -> Values {
 fn Probe.unsettled(self, offsets: Row) -> [Pinned; width] {
   centre = i128(@windows.centre(@window)) << height_bits
   words = of_floats<2>(offsets).words
-  var results = [Pinned { guess: 0, digits: none }; width]
+  var results = [Pinned { guess: 0, cell: none }; width]
   for lane in 0..width {
     upper = i128(Int((@start[lane] + words[0][lane]) / units[0]))
     position = (upper << word_bits) + Int(words[1][lane] / units[1])
@@ -165,33 +148,25 @@ fn Probe.unsettled(self, offsets: Row) -> [Pinned; width] {
   results
 }
 
-// Finds any digits that the line through two points establishes. The guesses are at `near`.
-fn Probe.settle(self, edit results: [Pinned; width], far: Values, near: Values, places: Size) {
+// Finds any cells that the line through two points establishes. The guesses are at `near`.
+fn Probe.settle(self, edit results: [Pinned; width], far: Values, near: Values, places: Places) {
   curvature = @windows.curvature()
   radius = @windows.shape.radius()
   last_place = 1.0 / (radius * F64(10).powi(places))
   for lane, edit result in results {
-    if result.digits is not none { continue }
+    if result.cell is not none { continue }
     crossing = @crossings[lane]
     line = Line.through(far, near, lane, curvature)
-    (digits, rest) = decimal(result.guess, places)
 
-    // The zero seems to be this many last places above those digits.
-    shift = (rest - line.value / line.slope / last_place).floor()
-    if not (shift.abs() < 1.0e12) { continue }
-    lower = digits.lower + Int(shift)
-    if lower < 0 or lower + 1 >= powers_of_ten[min(places, lower_places)] { continue }
-
-    (below, above) = ((shift - rest) * last_place, (shift + 1.0 - rest) * last_place)
-    doubt = (shift.abs() + 2.0) * last_place * rounding
+    // Both ends of the cell that has the line's root are this near.
+    reach = (line.value / line.slope).abs() + 1.01 * last_place
     position = @start[lane] + near.offsets[lane]
-    is_inside = crossing.low + 2.0 * position_error < position + below
-      and position + above < crossing.high - 2.0 * position_error
-      and (near.offsets[lane].abs() + max(-below, above)) * radius < direction_reach
-    if is_inside
-        and line.has_sign_of(crossing.low_value, below, doubt)
-        and line.has_sign_of(crossing.high_value, above, doubt) {
-      result.digits = Digits { ..digits, lower }
+    is_inside = crossing.low + 2.0 * position_error < position - reach
+      and position + reach < crossing.high - 2.0 * position_error
+      and (near.offsets[lane].abs() + reach) * radius < direction_reach
+    if is_inside and (line.slope > 0.0) == (crossing.low_value < 0.0) {
+      wedge = line.wedge(result.guess, places, last_place, reach) else continue
+      result.cell = wedge.cell()
     }
   }
 }
@@ -212,36 +187,23 @@ fn Line.through(far: Values, near: Values, lane: Int, curvature: F64) -> Line {
   Line { value, error, slope, slope_error, curvature }
 }
 
-// Whether the function has the sign of `other` wherever it's within `doubt` of the distance x. It's
-// false if the two points were the same, which makes the slope no number.
-fn Line.has_sign_of(self, other: F64, x: F64, doubt: F64) -> Bool {
-  reach = x.abs() + doubt
-  error = @error + reach * (@slope_error + @curvature * reach / 2.0) + @slope.abs() * doubt
-  value = @value + @slope * x
-  (if other < 0.0 { -value } else { value }) > error * (1.0 + rounding) + @value.abs() * rounding
-}
+// The same bound in whole numbers, up to the distance `reach` from the near point, which is at
+// `height`. It's none if that's too far or too vague to count in ticks, or if the two points were
+// the same, which makes the slope no number.
+fn Line.wedge(self, height: i128, places: Places, last_place: F64, reach: F64) -> Wedge? {
+  tick = last_place / F64(1 << tick_bits)
+  root = -@value / @slope / tick
+  error = @error / @slope.abs() / tick * (1.0 + rounding) + root.abs() * rounding
+  slope_error = (@slope_error + @curvature * reach / 2.0) / @slope.abs() * (1.0 + rounding)
 
-const powers_of_ten: List<Int> = List.filled_by(lower_places + 1, n => Int(10).pow(n))
-
-// A height's digits, and what's left of it as a fraction of the last place.
-fn decimal(height: i128, places: Size) -> (Digits, F64) {
-  var fraction = height & fraction_mask
-  upper = next_digits(edit fraction, max(places - lower_places, 0))
-  lower = next_digits(edit fraction, min(places, lower_places))
-  rest = F64(Int(fraction >> (height_bits - 53))) / 9_007_199_254_740_992.0
-  (Digits { whole: Int(height >> height_bits), upper, lower }, rest)
-}
-
-const fraction_mask = (i128(1) << height_bits) - 1
-
-// Takes up to 18 digits from the front of a fraction, in two halves so that they fit beside it.
-inline fn next_digits(edit fraction: i128, count: Size) -> Int {
-  var digits = 0
-  for part in [count / 2, count - count / 2] {
-    fraction *= powers_of_ten[part]
-    digits = digits * powers_of_ten[part] + Int(fraction >> height_bits)
-    fraction &= fraction_mask
+  // Each conversion drops a fraction, which the errors make up for.
+  Wedge {
+    height,
+    places,
+    reach: try (reach / tick * (1.0 - rounding)).to_int(0, 1 << 62),
+    rises: @slope > 0.0,
+    root: try root.to_int(-(1 << 62), 1 << 62),
+    error: (try error.to_int(0, 1 << 61)) + 2,
+    slope_error: (try (slope_error * F64(1 << slope_bits)).to_int(0, (1 << slope_bits) - 1)) + 1,
   }
-
-  digits
 }

@@ -5,10 +5,12 @@ import parallel
 import ./ball { floor_div }
 import ./bands { Centres }
 import ./bracket { Bracket, Sample, between, narrow, sample }
+import ./cell { Cell }
+import ./digits { height_bits }
 import ./ladder { accuracy_for }
 import ./lanes { row_of, width }
 import ./newton { Rough, refine }
-import ./pin { Crossing, Digits, Pinned, height_bits, most_places, pin }
+import ./pin { Crossing, most_places, pin }
 import ./primes { Sieve }
 import ./scan { Route, search_dip }
 import ./shape { Shape, density }
@@ -243,9 +245,9 @@ fn Sweep.in_slice(self, windows: Windows, slice: Slice) -> List<Finding> {
   for at in 0..found.crossings.size by width {
     crossings = found.crossings[at..min(at + width, found.crossings.size)]
     pinned = pin(windows, slice.window, crossings, @style.places)
-    for lane, crossing in crossings {
-      if pinned[lane].digits is some(digits) {
-        @style.write(digits, crossing.low_value < 0.0, edit text)
+    for lane in 0..crossings.size {
+      if pinned[lane].cell is some(cell) {
+        @style.write(cell, edit text)
         count += 1
         continue
       }
@@ -263,13 +265,13 @@ fn Sweep.in_slice(self, windows: Windows, slice: Slice) -> List<Finding> {
   findings
 }
 
-fn Style.write(self, digits: Digits, rises: Bool, edit text: Text) {
-  digits.write(@places, edit text)
+fn Style.write(self, cell: Cell, edit text: Text) {
+  cell.low.write(edit text)
   if @shows_brackets {
     text.add("  Z(")
-    digits.write(@places, edit text)
-    text.add(if rises { ") < 0 < Z(" } else { ") > 0 > Z(" })
-    digits.next().write(@places, edit text)
+    cell.low.write(edit text)
+    text.add(if cell.rises { ") < 0 < Z(" } else { ") > 0 > Z(" })
+    cell.high.write(edit text)
     text.push(')')
   }
 
