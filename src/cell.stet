@@ -58,7 +58,7 @@ pub fn Wedge.cell(self) -> Cell? {
   high = try low.plus(1)
 
   // Each end is this many ticks above the height, or less than one fewer.
-  below = (i128(shift) << tick_bits) - above_digits
+  below = i128(shift) * (1 << tick_bits) - above_digits
   above = below + (1 << tick_bits)
   if not (@clears(below, @root - below) and @clears(above, above - 1 - @root)) { return none }
 
@@ -68,7 +68,7 @@ pub fn Wedge.cell(self) -> Cell? {
 }
 
 // Whether the bound applies from `x - 1` to x ticks, and is less than `distance` there.
-inline fn Wedge.clears(self, x: i128, distance: i128) -> Bool {
+fn Wedge.clears(self, x: i128, distance: i128) -> Bool {
   size = max(x, 1 - x)
   size <= @reach and @slope_error * size < (distance - @error) * (1 << slope_bits)
 }
