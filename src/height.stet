@@ -2,7 +2,8 @@
 import big { Integer, Nat, power }
 import ./ball { floor_div }
 import ./numeral {
-  digits_are_chars, digits_join, is_digits, last_digit, numeral, point_is_inserted, trimmed_numeral,
+  digits_are_chars, digits_join, is_digits, last_digit, numeral, point_is_inserted, shared_numeral,
+  trimmed_numeral,
 }
 
 // The number `units / 10^places`.
@@ -126,17 +127,28 @@ pub fn shared_digits(low: Integer, high: Integer, places: Size, wanted: Size) ->
       and high.value() <= (digits.units.value() + 1) * last_place
   }
 
+  claim shared_numeral(low.value(), high.value(), places, wanted)
+    == if result is some(digits) { numeral(digits.units.value(), digits.places) } else { "?" }
+
   var count = wanted, last_place = power_of_ten(places - wanted)
   var units = floor_div(low, last_place)
   while units.add_int(1).mul(last_place).compare(high) < 0 {
     invariant 0 <= count <= wanted and last_place.value() == power(10, places - count)
-    invariant units.value() * last_place.value() <= low.value()
+    invariant units.value() == low.value() / last_place.value()
+    invariant shared_numeral(low.value(), high.value(), places, count)
+      == shared_numeral(low.value(), high.value(), places, wanted)
 
     if count == 0 { return none }
     count -= 1
+    proof tenth_of_quotient(low.value(), last_place.value())
     last_place = last_place.mul_int(10)
     units = floor_div(units, Integer.from_int(10))
   }
 
   Height { units, places: count }
+}
+
+proof fn tenth_of_quotient(top: Int, bottom: Int) {
+  require top >= 0, bottom > 0
+  claim top / bottom / 10 == top / (bottom * 10)
 }

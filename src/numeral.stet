@@ -16,6 +16,18 @@ pub spec fn trimmed_numeral(units: Int, places: Int, fewest: Int) -> [u8] {
   trimmed_numeral(units / 10, places - 1, fewest)
 }
 
+// The digits that every number strictly between two others starts with, to as many places as they
+// share up to `wanted`, or "?" if even their whole parts differ. Both are in units of 10^-places.
+pub spec fn shared_numeral(low: Int, high: Int, places: Int, wanted: Int) -> [u8] {
+  decreases max(wanted + 1, 0)
+
+  if wanted < 0 { return "?" }
+  last_place = power(10, places - wanted)
+  units = low / last_place
+  if high <= (units + 1) * last_place { return numeral(units, wanted) }
+  shared_numeral(low, high, places, wanted - 1)
+}
+
 pub spec fn is_digits(text: [u8]) -> Bool {
   every c in text { '0' <= c <= '9' }
 }

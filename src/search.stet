@@ -3,12 +3,13 @@ import big { Integer }
 import math
 import parallel
 import ./ball { Ball, floor_div }
-import ./bracket { Bracket, Curve, Narrowed, narrow }
-import ./height { Height, power_of_ten, shared_digits }
+import ./bracket { Curve, Narrowed, narrow }
+import ./height { Height, power_of_ten }
 import ./ladder { Bits, Ladder, accuracy_for, bits_for }
 import ./newton { Rough, refine }
 import ./scan { Batch, Route, Scan }
-import ./sweep { Finding, Style, Sweep }
+import ./style { Style }
+import ./sweep { Finding, Sweep }
 
 pub const max_height = 100_000_000
 pub type Digits = Int where 0 <= it <= 100_000
@@ -40,8 +41,8 @@ fn default_step(height: Size) -> Height {
 pub type Search {
   request: Request,
   route: Route,
-  // Heights are in units of 10^-places, which is 1 / scale.
-  places: Size,
+  style: Style,
+  // Heights are in units of 1 / scale.
   scale: Integer,
   // What the ladder is for. Few searches need it, so it's only made when one does.
   top: Size,
@@ -80,10 +81,10 @@ pub fn Search.new(request: Request) -> Search {
 
   // The sweep's numbers have a fixed length, so it can't keep to a tight limit on precision.
   is_limited = request.max_bits is some(limit) and limit < 4 * bits_for(top, accuracy)
-  style = Style { places: request.digits, shows_brackets: request.shows_brackets }
+  style = Style { places, digits: request.digits, shows_brackets: request.shows_brackets }
   sweep = if is_limited { none } else { Sweep(route, scale, style) }
   scan: Scan? = if sweep is none { Scan(route) } else { none }
-  Search { request, route, places, scale, top, accuracy, scan, sweep }
+  Search { request, route, style, scale, top, accuracy, scan, sweep }
 }
 
 pub fn Search.is_finished(self) -> Bool {
@@ -163,7 +164,7 @@ fn Search.found_lines(edit self) -> List<Text> {
     @line = line
   }
 
-  texts = parallel.map(zeros, zero => "{@describe(zero)}\n")
+  texts = parallel.map(zeros, zero => @style.describe(zero))
   for i, zero in zeros {
     @count(zero)
     lines[places[i]] = texts[i]
@@ -178,43 +179,24 @@ fn Search.batch_lines(edit self, batch: Batch) -> Text {
   for zero in batch.zeros {
     while batch.undecided.get(marked) is some(height)
         and height.compare(zero.bracket.high.height) < 0 {
-      lines.add("{@mark(height)}\n")
+      lines.add(@style.mark(height))
       marked += 1
     }
 
     lines.add(@zero_line(zero))
   }
 
-  for height in batch.undecided[marked..] { lines.add("{@mark(height)}\n") }
+  for height in batch.undecided[marked..] { lines.add(@style.mark(height)) }
   lines
 }
 
 // Counts a zero, and returns its line.
 fn Search.zero_line(edit self, zero: Narrowed) -> Text {
   @count(zero)
-  "{@describe(zero)}\n"
+  @style.describe(zero)
 }
 
 fn Search.count(edit self, zero: Narrowed) {
   @zero_count += 1
   @undecided_count += Int(zero.undecided is not none)
-}
-
-fn Search.describe(self, zero: Narrowed) -> Text {
-  bracket = zero.bracket
-  shared = shared_digits(bracket.low.height, bracket.high.height, @places, @request.digits)
-  digits = if shared is some(known) { "{known}" } else { "?" }
-  if zero.undecided is some(height) { return "{digits}  {@signs(bracket)}  {@mark(height)}" }
-  if @request.shows_brackets { "{digits}  {@signs(bracket)}" } else { digits }
-}
-
-fn Search.signs(self, bracket: Bracket) -> Text {
-  order = if bracket.low.value.sign() == :negative { "< 0 <" } else { "> 0 >" }
-  "Z({@exactly(bracket.low.height)}) {order} Z({@exactly(bracket.high.height)})"
-}
-
-fn Search.mark(self, height: Integer) -> Text { "undecided at {@exactly(height)}" }
-
-fn Search.exactly(self, units: Integer) -> Height {
-  Height { units, places: @places }.trimmed(@request.digits)
 }

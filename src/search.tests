@@ -9,8 +9,8 @@ test "a bracket that spans a whole number establishes no digits" {
   unit = line.scale
   (low, high) = (sample(line, unit.mul_int(13), 40), sample(line, unit.mul_int(15), 40))
   bracket = between(low, high) else panic("the first zero is between them")
-  expect search.describe(Narrowed { bracket, undecided: unit.mul_int(14) })
-    == "?  Z(13.0) < 0 < Z(15.0)  undecided at 14.0"
+  expect search.style.describe(Narrowed { bracket, undecided: unit.mul_int(14) })
+    == "?  Z(13.0) < 0 < Z(15.0)  undecided at 14.0\n"
 }
 
 fn step_text(height: Size) -> Text { "{default_step(height)}" }

@@ -5,7 +5,6 @@ import parallel
 import ./ball { floor_div }
 import ./bands { Centres }
 import ./bracket { Bracket, Sample, between, narrow, sample }
-import ./cell { Cell }
 import ./digits { height_bits }
 import ./ladder { accuracy_for }
 import ./lanes { row_of, width }
@@ -15,6 +14,7 @@ import ./primes { Sieve }
 import ./scan { Route, search_dip }
 import ./shape { Shape, density }
 import ./short { of_floats }
+import ./style { Style }
 import ./view { View }
 import ./windows { Windows, tail_for }
 
@@ -28,9 +28,6 @@ pub type Finding =
   | rough(Box<Rough>)
   // The heights from one sample to another, where some sign needs more precision.
   | unsure(Int, Int)
-
-// How the lines look.
-pub data Style { places: Size, shows_brackets: Bool }
 
 pub type Sweep {
   pub readonly route: Route,
@@ -241,10 +238,10 @@ fn Sweep.in_slice(self, windows: Windows, slice: Slice) -> List<Finding> {
   view = View { windows, window: slice.window, scale: @scale }
   found = @crossings(view, slice) else return [:unsure(slice.first, slice.last)]
   var findings = List<Finding>(), text = "", count = 0
-  if @style.places <= most_places { text.reserve(found.crossings.size * (@style.places + 8)) }
+  if @style.digits <= most_places { text.reserve(found.crossings.size * (@style.digits + 8)) }
   for at in 0..found.crossings.size by width {
     crossings = found.crossings[at..min(at + width, found.crossings.size)]
-    pinned = pin(windows, slice.window, crossings, @style.places)
+    pinned = pin(windows, slice.window, crossings, @style.digits)
     for lane in 0..crossings.size {
       if pinned[lane].cell is some(cell) {
         @style.write(cell, edit text)
@@ -265,19 +262,6 @@ fn Sweep.in_slice(self, windows: Windows, slice: Slice) -> List<Finding> {
   findings
 }
 
-fn Style.write(self, cell: Cell, edit text: Text) {
-  cell.low.write(edit text)
-  if @shows_brackets {
-    text.add("  Z(")
-    cell.low.write(edit text)
-    text.add(if cell.rises { ") < 0 < Z(" } else { ") > 0 > Z(" })
-    cell.high.write(edit text)
-    text.push(')')
-  }
-
-  text.push('\n')
-}
-
 // Up to this many places, a window's own values can narrow a bracket.
 const places_in_view = 20
 
@@ -287,14 +271,14 @@ const places_seldom_rough = 30
 // It's none if the sign at one of the ends is undecided after all.
 fn Sweep.unsettled(self, view: View, ends: (End, End), guess: i128) -> Finding? {
   var bracket = try between(@end_sample(view, ends.0), @end_sample(view, ends.1))
-  if @style.places <= places_in_view {
+  if @style.digits <= places_in_view {
     bracket.cut_around(view, Integer.from_i128(guess).mul(@scale).shr(height_bits), @route.cell)
     narrowed = narrow(view, bracket, @route.cell)
     if narrowed.undecided is none { return :narrowed(Box.of(take narrowed.bracket)) }
   }
 
   rough = Rough { bracket, guess }
-  is_costly = @style.places > places_seldom_rough or view.windows.centre(view.window) > 50_000
+  is_costly = @style.digits > places_seldom_rough or view.windows.centre(view.window) > 50_000
   if is_costly { return :rough(Box.of(rough)) }
 
   // Few zeros are this near a multiple of the cell, and down here the tables for one are soon made.
