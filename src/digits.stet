@@ -1,5 +1,6 @@
 // Heights with up to 36 places, in plain words, for the lines that can't afford big integers.
-import big { power }
+import big { Integer, power }
+import ./height { Height }
 import ./numeral { numeral, padded_join }
 
 // Heights in fixed point have this many bits after the point.
@@ -64,6 +65,23 @@ pub fn Digits.plus(self, count: Int) -> Digits? {
 
   lower = @lower + count
   if 0 <= lower < ten_to(min(@places, lower_places)) { Digits { ..self, lower } } else { none }
+}
+
+pub fn Digits.is_below(self, other: Digits) -> Bool {
+  require other.places == @places
+  claim result == (@units() < other.units())
+
+  (@whole, @upper, @lower) < (other.whole, other.upper, other.lower)
+}
+
+pub fn Digits.height(self) -> Height {
+  claim result.units.value() == @units() and result.places == @places
+
+  above = Integer.from_int(@whole).mul_int(ten_to(max(@places - lower_places, 0))).add_int(@upper)
+  Height {
+    units: above.mul_int(ten_to(min(@places, lower_places))).add_int(@lower),
+    places: @places,
+  }
 }
 
 pub fn Digits.write(self, edit text: Text) {

@@ -1,0 +1,151 @@
+// Lines of output, with what they stand for. Only this module can make one, so every line comes
+// from a bracket, a cell or an undecided height, and no two brackets in it overlap.
+import big { Integer }
+import ./bracket { Narrowed }
+import ./cell { Cell }
+import ./style { Style }
+
+pub spec type Entry = bracket(Narrowed) | cell(Cell) | mark(Int)
+
+pub spec fn Entry.line(self, style: Style) -> [u8] {
+  match self {
+    :bracket(zero) => style.line_for_bracket(zero)
+    :cell(cell) => style.line_for_cell(cell)
+    :mark(height) => style.mark_line(height)
+  }
+}
+
+// The heights on either side of its zero, if it has one.
+pub spec fn Entry.ends(self, style: Style) -> (Int, Int)? {
+  match self {
+    :bracket(zero) => (zero.bracket.low.height.value(), zero.bracket.high.height.value())
+    :cell(cell) => (cell.low.units() * style.cell(), cell.high.units() * style.cell())
+    :mark(_) => none
+  }
+}
+
+pub spec fn Entry.is_undecided(self) -> Bool {
+  self is :mark(_) or (self is :bracket(zero) and zero.undecided is not none)
+}
+
+pub spec fn text_of(entries: [Entry], style: Style) -> [u8] {
+  entries.flat_map(entry => entry.line(style))
+}
+
+// Whether the zeros are all between two heights, and each ends before any later one starts.
+pub spec fn is_in_order(entries: [Entry], style: Style, from: Int, to: Int) -> Bool {
+  from <= to
+    and (every entry in entries {
+      if entry.ends(style) is some((low, high)) { from <= low < high <= to }
+    })
+    and every j in 0..entries.size, i in 0..j {
+      if entries[i].ends(style) is some((_, end)) and entries[j].ends(style) is some((start, _)) {
+        end <= start
+      }
+    }
+}
+
+pub type Listing {
+  pub readonly style: Style,
+  pub readonly from: Integer,
+  pub readonly to: Integer,
+  pub readonly text: Text = "",
+  pub readonly zero_count: Size = 0,
+  pub readonly undecided_count: Size = 0,
+  pub readonly entries: ProofOnly<List<Entry>> = proof_only([]),
+}
+  claim @text == text_of(@entries, @style)
+  claim is_in_order(@entries, @style, @from.value(), @to.value())
+  claim every entry in @entries {
+    if entry is :cell(cell) { cell.low.places == @style.digits }
+  }
+  claim @zero_count == @entries.count(entry => entry is not :mark(_))
+  claim @undecided_count == @entries.count(entry => entry.is_undecided())
+
+// No lines yet, at this height.
+pub fn Listing.new(style: Style, height: Integer) -> Listing {
+  Listing { style, from: height, to: height }
+}
+
+pub fn Listing.of_zero(style: Style, zero: Narrowed) -> Listing {
+  claim result.style == style and result.entries == [:bracket(zero)]
+  claim result.from == zero.bracket.low.height and result.to == zero.bracket.high.height
+
+  Listing {
+    style,
+    from: zero.bracket.low.height,
+    to: zero.bracket.high.height,
+    text: style.describe(zero),
+    zero_count: 1,
+    undecided_count: Int(zero.undecided is not none),
+    entries: proof_only([:bracket(zero)]),
+  }
+}
+
+// It's none unless each cell is above the one before. Only floats have put them in order so far.
+pub fn Listing.of_cells(style: Style, cells: [Cell]) -> Listing? {
+  require not cells.is_empty()
+  claim if result is some(listing) {
+    listing.style == style and listing.entries == cells.map(cell => Entry.cell(cell))
+  }
+
+  var text = ""
+  text.reserve(cells.size * (style.digits + 8))
+  for i, cell in cells {
+    invariant text == text_of(cells[..i].map(each => Entry.cell(each)), style)
+    invariant every k in 0..i { cells[k].low.places == style.digits }
+    invariant every k in 0..i, j in 0..k { cells[j].low.units() < cells[k].low.units() }
+
+    if i > 0 and not cells[i - 1].low.is_below(cell.low) { return none }
+    style.write(cell, edit text)
+  }
+
+  prove every k in 0..cells.size, j in 0..k {
+    cells[j].high.units() * style.cell() <= cells[k].low.units() * style.cell()
+  } by {
+    mul_monotonic(cells[j].high.units(), cells[k].low.units(), style.cell())
+  }
+
+  from = cells[0].low.height().in_units(style.places)
+  to = cells[cells.size - 1].high.height().in_units(style.places)
+  prove from.value() == cells[0].low.units() * style.cell()
+  prove to.value() == cells[cells.size - 1].high.units() * style.cell()
+  prove every cell in cells {
+    cell.low.units() * style.cell() < cell.high.units() * style.cell()
+  }
+
+  prove every k in 0..cells.size {
+    from.value() <= cells[k].low.units() * style.cell()
+      and cells[k].high.units() * style.cell() <= to.value()
+  }
+
+  Listing {
+    style,
+    from,
+    to,
+    text,
+    zero_count: cells.size,
+    entries: proof_only(cells.map(cell => Entry.cell(cell))),
+  }
+}
+
+pub fn Listing.mark(edit self, height: Integer) {
+  claim @style == old @style and @from == old @from and @to == old @to
+  claim @entries == old @entries + [:mark(height.value())]
+
+  @text.add(@style.mark(height))
+  @undecided_count += 1
+  @entries = proof_only(@entries + [:mark(height.value())])
+}
+
+pub fn Listing.append(edit self, later: Listing) {
+  proved require later.style == @style and @to.value() <= later.from.value()
+  claim @style == old @style and @from == old @from and @to == later.to
+  claim @entries == old @entries + later.entries
+
+  @to = later.to
+  @text.add(later.text)
+  @zero_count += later.zero_count
+  @undecided_count += later.undecided_count
+  @entries = proof_only(@entries + later.entries)
+}

@@ -1,0 +1,43 @@
+import ./bracket { between, sample }
+import ./cell { Wedge, tick_bits }
+import ./digits
+import ./polynomial { Polynomial, int }
+
+const one_place = Style { places: 3, digits: 1, shows_brackets: true }
+
+// The cell that starts at this many tenths.
+fn cell_at(tenths: Size, rises: Bool) -> Cell {
+  Wedge {
+    height: i128(tenths / 10) << digits.height_bits,
+    places: 1,
+    reach: 10 << tick_bits,
+    rises,
+    root: (2 * (tenths % 10) + 1) << (tick_bits - 1),
+    error: 0,
+    slope_error: 0,
+  }.cell() else panic("the line is exact")
+}
+
+test "cells are only listed if they rise" {
+  expect Listing.of_cells(one_place, [cell_at(141, true), cell_at(each(141, 140, 38), false)])
+    is none
+}
+
+test "cells, brackets and marks are listed and counted together" {
+  var listing =
+    Listing.of_cells(one_place, [cell_at(3, true), cell_at(4, false)]) else panic("they rise")
+  curve = Polynomial { doubled_roots: [1051] }
+  (low, high) = (sample(curve, Integer.from_int(500), 0), sample(curve, Integer.from_int(530), 0))
+  bracket = between(low, high) else panic("the root is between them")
+  listing.append(Listing.of_zero(one_place, Narrowed { bracket, undecided: Integer.from_int(525) }))
+  listing.mark(Integer.from_int(2000))
+  expect listing.text == """
+    0.3  Z(0.3) < 0 < Z(0.4)
+    0.4  Z(0.4) > 0 > Z(0.5)
+    0.5  Z(0.5) < 0 < Z(0.53)  undecided at 0.525
+    undecided at 2.0
+
+    """
+  expect (int(listing.from), int(listing.to)) == (300, 530)
+  expect (listing.zero_count, listing.undecided_count) == (3, 2)
+}
