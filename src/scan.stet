@@ -33,10 +33,25 @@ fn Route.after(self, height: Integer) -> Integer? {
 }
 
 // How many steps it takes to get from one end to the other. The last may be short.
-pub fn Route.steps(self) -> Integer { floor_div(@to.sub(@from).add(@step).sub_int(1), @step) }
+pub fn Route.steps(self) -> Integer {
+  claim @takes(result.value())
+
+  floor_div(@to.sub(@from).add(@step).sub_int(1), @step)
+}
+
+pub spec fn Route.takes(self, steps: Int) -> Bool {
+  (steps - 1) * @step.value() < @to.value() - @from.value() <= steps * @step.value()
+}
+
+// The height after this many steps.
+pub spec fn Route.at(self, index: Int) -> Int {
+  min(@from.value() + index * @step.value(), @to.value())
+}
 
 // The height that a scan samples after this many of `steps`. -1 and `steps + 1` are the margins.
 pub fn Route.height(self, index: Int, steps: Size) -> Integer {
+  claim if @takes(steps) and 0 <= index <= steps { result.value() == @at(index) }
+
   if index < 0 { return @first() }
   if index > steps { return @to.add(@margin) }
   if index == steps { @to } else { @from.add(@step.mul_int(index)) }

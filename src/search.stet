@@ -4,12 +4,13 @@ import math
 import parallel
 import ./ball { Ball, floor_div }
 import ./bracket { Curve, Narrowed, narrow }
+import ./finding { Finding }
 import ./height { Height, power_of_ten }
 import ./ladder { Bits, Ladder, accuracy_for, bits_for }
 import ./newton { Rough, refine }
 import ./scan { Batch, Route, Scan }
 import ./style { Style }
-import ./sweep { Finding, Sweep }
+import ./sweep { Sweep }
 
 pub const max_height = 100_000_000
 pub type Digits = Int where 0 <= it <= 100_000
@@ -111,19 +112,18 @@ pub fn Search.next_lines(edit self) -> List<Text> {
     return []
   }
 
-  if @findings.first() is :unsure(first, _) { @start_scan(first) }
+  if @findings.first() is :unsure(from, _) { @start_scan(from) }
   @found_lines()
 }
 
-fn Search.start_scan(edit self, first: Int) {
-  var end = first
+fn Search.start_scan(edit self, from: Integer) {
+  var to = from
   while @findings.first() is :unsure(_, last) {
-    end = last
+    to = last
     _ = @findings.pop_front()
   }
 
-  steps = @route.steps().to_int() else panic("the sweep has counted them")
-  @scan = Scan(Route { ..@route, from: @route.height(first, steps), to: @route.height(end, steps) })
+  @scan = Scan(Route { ..@route, from, to })
 }
 
 fn Search.scan_on(edit self, take scan: Scan) -> Text {
@@ -140,12 +140,10 @@ fn Search.found_lines(edit self) -> List<Text> {
   while @scan is none and rough.size < batch_size and @findings.first() is not :unsure(_, _) {
     finding = @findings.pop_front() else break
     match take finding {
-      :lines(text, count) => {
-        lines.push(text)
-        @zero_count += count
+      :lines(listing) => {
+        lines.push(listing.text)
+        @zero_count += listing.zero_count
       }
-      :narrowed(bracket) =>
-        lines.push(@zero_line(Narrowed { bracket: bracket.value, undecided: none }))
       :rough(zero) => {
         places.push(lines.size)
         lines.push("")

@@ -4,12 +4,15 @@ import big { Integer }
 import parallel
 import ./ball { floor_div }
 import ./bands { Centres }
-import ./bracket { Bracket, Sample, between, narrow, sample }
+import ./bracket { Narrowed, Sample, between, narrow, sample }
+import ./cell { Cell }
 import ./digits { height_bits }
+import ./finding { Finding, chains_join, is_chain, rises_between }
 import ./ladder { accuracy_for }
 import ./lanes { row_of, width }
+import ./listing { Listing }
 import ./newton { Rough, refine }
-import ./pin { Crossing, most_places, pin }
+import ./pin { Crossing, pin }
 import ./primes { Sieve }
 import ./scan { Route, search_dip }
 import ./shape { Shape, density }
@@ -18,32 +21,46 @@ import ./style { Style }
 import ./view { View }
 import ./windows { Windows, tail_for }
 
-// What a sweep finds, in rising order.
-pub type Finding =
-  // Lines for this many zeros.
-  | lines(Text, Size)
-  // A bracket that fits in a last place.
-  | narrowed(Box<Bracket>)
-  // One that needs more precision than a window has.
-  | rough(Box<Rough>)
-  // The heights from one sample to another, where some sign needs more precision.
-  | unsure(Int, Int)
-
 pub type Sweep {
   pub readonly route: Route,
-  pub readonly steps: Size,
+  steps: Size,
   // Heights are in units of 1 / scale.
   scale: Integer,
-  style: Style,
+  pub readonly style: Style,
   step: F64,
   // The next window starts at this whole height, and the last ends at or above the other.
   next: Size,
   end: Size,
 }
+  claim @scale.value() > 0 and @route.takes(@steps)
+
+// Nothing that has been found ends above this height, and nothing later starts below it.
+pub spec fn Sweep.frontier(self) -> Int {
+  claim @route.from.value() <= result <= @route.to.value()
+
+  @sample_above(@next)
+}
+
+// The first sample that's at or above a whole height, or else the last.
+spec fn Sweep.sample_above(self, height: Int) -> Int { @route.at(@count_below(height)) }
+
+spec fn Sweep.count_below(self, height: Int) -> Int {
+  step = @route.step.value()
+  distance = @scale.value() * height - @route.from.value()
+  min(max(distance + step - 1, 0) / step, @steps)
+}
+
+proof fn counts_rise(sweep: Sweep, low: Int, high: Int) {
+  require low <= high
+  claim sweep.count_below(low) <= sweep.count_below(high)
+
+  mul_monotonic(low, high, sweep.scale.value())
+}
 
 // It's none for a step that's so coarse that it could hold three zeros, or too fine for a position.
 pub fn Sweep.new(route: Route, scale: Integer, style: Style) -> Sweep? {
   require scale.sign() > 0
+  claim if result is some(sweep) { sweep.route == route and sweep.style == style }
 
   next = floor_div(route.from, scale).to_int() else panic("it's modest")
   end = floor_div(route.to.add(scale).sub_int(1), scale).to_int() else panic("it's modest")
@@ -65,6 +82,9 @@ const crowded_height = 200_000
 
 // Goes on through the next windows.
 pub fn Sweep.advance(edit self) -> List<Finding> {
+  claim @route == old @route and @style == old @style
+  claim is_chain(result, @style, (old self).frontier(), @frontier())
+
   length = min(@end - @next, Int(samples_per_batch * @step) + 1)
   shape = Shape.cheapest(@next + length / 2, length, 2.0 * @step)
   most = if @next + length > crowded_height { width } else { windows_per_batch }
@@ -81,10 +101,39 @@ pub fn Sweep.advance(edit self) -> List<Finding> {
   tails = parallel.map(runs, centres => tail_for(shape, centres))
   sieve = Sieve((tails.map(tail => tail.terms).max() else 0) + 2 * width)
   var found = parallel.filled_by(run_count, i => @in_run(Windows(shape, sieve, runs[i], tails[i])))
-  @next += count * shape.spacing
 
   var findings = List<Finding>()
-  while found.pop() is some(run) { findings.append(run) }
+  spec var reached: Int = @next
+  prove every i in 0..run_count {
+    is_chain(
+      found[i],
+      @style,
+      @sample_above(runs[i].first - shape.spacing / 2),
+      @sample_above(runs[i].first - shape.spacing / 2 + runs[i].count * shape.spacing),
+    )
+  }
+
+  spec all = found
+  while found.pop() is some(run) {
+    invariant found.size <= run_count and identical(found, all[..found.size])
+    invariant reached == @next + min((run_count - found.size) * width, count) * shape.spacing
+    invariant is_chain(findings, @style, @frontier(), @sample_above(reached))
+
+    spec end = reached + runs[found.size].count * shape.spacing
+    prove runs[found.size].first - shape.spacing / 2 == reached
+    proof chains_join(
+      findings,
+      run,
+      @style,
+      @frontier(),
+      @sample_above(reached),
+      @sample_above(end),
+    )
+    findings.append(run)
+    spec reached = end
+  }
+
+  @next += count * shape.spacing
   findings
 }
 
@@ -94,34 +143,75 @@ data Slice { window: Size, first: Size, last: Size }
 const steps_per_slice = 400
 
 fn Sweep.in_run(self, windows: Windows) -> List<Finding> {
-  var slices = List<Slice>()
+  claim {
+    left = windows.centres.first - windows.shape.spacing / 2
+    right = left + windows.centres.count * windows.shape.spacing
+    is_chain(result, @style, @sample_above(left), @sample_above(right))
+  }
+
   spacing = windows.shape.spacing
-  for window in 0..windows.centres.count {
-    left = windows.centre(window) - spacing / 2
+  slices = @slices(windows.centres.first - spacing / 2, spacing, windows.centres.count)
+  spec from = @sample_above(windows.centres.first - spacing / 2)
+  var findings = List<Finding>()
+  spec var reached = @count_below(windows.centres.first - spacing / 2)
+  parts = parallel.map(slices, slice => @in_slice(windows, slice))
+  for i, part in take parts {
+    invariant reached
+      == if i == 0 { @count_below(windows.centres.first - spacing / 2) } else { slices[i - 1].last }
+    invariant is_chain(findings, @style, from, @route.at(reached))
+
+    proof mul_monotonic(reached, slices[i].first, @route.step.value())
+    proof chains_join(findings, part, @style, from, @route.at(reached), @route.at(slices[i].last))
+    findings.append(part)
+    spec reached = slices[i].last
+  }
+
+  proof mul_monotonic(
+    reached,
+    @count_below(windows.centres.first - spacing / 2 + windows.centres.count * spacing),
+    @route.step.value(),
+  )
+  findings
+}
+
+// Whether the slices are all between two samples, and each ends before any later one starts.
+spec fn slices_rise(slices: [Slice], first: Int, last: Int) -> Bool {
+  first <= last
+    and (every slice in slices { first <= slice.first <= slice.last <= last })
+    and every i in 1..slices.size { slices[i - 1].last <= slices[i].first }
+}
+
+// Cuts up the steps in some windows, of which the first starts at the height `start`.
+fn Sweep.slices(self, start: Size, spacing: Size, window_count: Size) -> List<Slice> {
+  claim slices_rise(result, @count_below(start), @count_below(start + window_count * spacing))
+
+  var slices = List<Slice>()
+  for window in 0..window_count {
+    invariant slices_rise(slices, @count_below(start), @count_below(start + window * spacing))
+
+    left = start + window * spacing
     (first, last) = (@steps_below(left), @steps_below(left + spacing))
+    proof counts_rise(self, left, left + spacing)
 
     // A range with no steps still has a sample.
     count = max((last - first).ceil_div(steps_per_slice), Int(@steps == 0))
-    for i in 0..count {
-      size = (last - first).ceil_div(count)
-      slices.push(Slice {
-        window,
-        first: first + i * size,
-        last: min(first + (i + 1) * size, last),
-      })
+    var reached = first
+    for _ in 0..count {
+      invariant first <= reached <= last and slices_rise(slices, @count_below(start), reached)
+
+      end = min(reached + (last - first).ceil_div(count), last)
+      slices.push(Slice { window, first: reached, last: end })
+      reached = end
     }
   }
 
-  var findings = List<Finding>()
-  for part in take parallel.map(slices, slice => @in_slice(windows, slice)) {
-    findings.append(part)
-  }
-
-  findings
+  slices
 }
 
 // How many steps start below a whole height.
 fn Sweep.steps_below(self, height: Size) -> Size {
+  claim result == @count_below(height)
+
   distance = @scale.mul_int(height).sub(@route.from)
   count =
     floor_div(distance.add(@route.step).sub_int(1), @route.step).to_int() else panic("it fits")
@@ -234,31 +324,43 @@ fn Sweep.crossings(self, view: View, slice: Slice) -> Crossings? {
   found
 }
 
+// Floats say where each crossing is, so the findings' exact heights have to confirm their order.
+// If they don't, or a sign is undecided, the plain scan gets the whole slice.
 fn Sweep.in_slice(self, windows: Windows, slice: Slice) -> List<Finding> {
+  require slice.first <= slice.last <= @steps
+  claim is_chain(result, @style, @route.at(slice.first), @route.at(slice.last))
+
+  (from, to) = (@height(slice.first), @height(slice.last))
+  proof mul_monotonic(slice.first, slice.last, @route.step.value())
+  findings = @findings_in(windows, slice) else return [:unsure(from, to)]
+  if rises_between(findings, from, to) { findings } else { [:unsure(from, to)] }
+}
+
+fn Sweep.findings_in(self, windows: Windows, slice: Slice) -> List<Finding>? {
+  claim if result is some(findings) {
+    every finding in findings { finding.has_style(@style) }
+  }
+
   view = View { windows, window: slice.window, scale: @scale }
-  found = @crossings(view, slice) else return [:unsure(slice.first, slice.last)]
-  var findings = List<Finding>(), text = "", count = 0
-  if @style.digits <= most_places { text.reserve(found.crossings.size * (@style.digits + 8)) }
+  found = try @crossings(view, slice)
+  var findings = List<Finding>(), cells = List<Cell>()
+  cells.reserve(found.crossings.size)
   for at in 0..found.crossings.size by width {
     crossings = found.crossings[at..min(at + width, found.crossings.size)]
     pinned = pin(windows, slice.window, crossings, @style.digits)
     for lane in 0..crossings.size {
       if pinned[lane].cell is some(cell) {
-        @style.write(cell, edit text)
-        count += 1
+        cells.push(cell)
         continue
       }
 
-      if count > 0 {
-        findings.push(:lines(replace(edit text, ""), replace(edit count, 0)))
-      }
-
-      finding = @unsettled(view, found.ends[at + lane], pinned[lane].guess)
-      findings.push(finding else return [:unsure(slice.first, slice.last)])
+      if not cells.is_empty() { findings.push(:lines(try Listing.of_cells(@style, cells))) }
+      cells.clear()
+      findings.push(try @unsettled(view, found.ends[at + lane], pinned[lane].guess))
     }
   }
 
-  if count > 0 { findings.push(:lines(text, count)) }
+  if not cells.is_empty() { findings.push(:lines(try Listing.of_cells(@style, cells))) }
   findings
 }
 
@@ -270,11 +372,13 @@ const places_seldom_rough = 30
 
 // It's none if the sign at one of the ends is undecided after all.
 fn Sweep.unsettled(self, view: View, ends: (End, End), guess: i128) -> Finding? {
+  claim if result is some(finding) { finding.has_style(@style) }
+
   var bracket = try between(@end_sample(view, ends.0), @end_sample(view, ends.1))
   if @style.digits <= places_in_view {
     bracket.cut_around(view, Integer.from_i128(guess).mul(@scale).shr(height_bits), @route.cell)
     narrowed = narrow(view, bracket, @route.cell)
-    if narrowed.undecided is none { return :narrowed(Box.of(take narrowed.bracket)) }
+    if narrowed.undecided is none { return :lines(Listing.of_zero(@style, narrowed)) }
   }
 
   rough = Rough { bracket, guess }
@@ -285,7 +389,8 @@ fn Sweep.unsettled(self, view: View, ends: (End, End), guess: i128) -> Finding? 
   // So it needn't wait until the other cores have nothing to do.
   accuracy = accuracy_for(@scale, @route.cell.magnitude.bit_length())
   [refined] = refine([copy rough], @scale, @route.cell, accuracy) else panic("there's one")
-  if refined.fits_in(@route.cell) { :narrowed(Box.of(refined)) } else { :rough(Box.of(rough)) }
+  if not refined.fits_in(@route.cell) { return :rough(Box.of(rough)) }
+  :lines(Listing.of_zero(@style, Narrowed { bracket: refined, undecided: none }))
 }
 
 fn Sweep.end_sample(self, view: View, end: End) -> Sample {

@@ -46,6 +46,8 @@ pub fn tail_for(shape: Shape, centres: Centres) -> Tail {
 
 // The sieve has to reach 16 past the tail's terms.
 pub simd fn Windows.new(shape: Shape, sieve: Sieve, centres: Centres, take tail: Tail) -> Windows {
+  claim result.shape.spacing == shape.spacing and result.centres == centres
+
   bands = Bands(shape, sieve, tail.terms, centres)
   groups = shape.groups.size
   var depths = List<[u8; 2]>(), group_counts: [Size; 3] = [1, 1, groups]
