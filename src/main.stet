@@ -3,6 +3,7 @@ import cli
 import io
 import ./height { Height }
 import ./ladder { Bits }
+import ./listing { text_of }
 import ./search { Digits, Request, Search, max_height }
 
 // Finds zeros 1/2 + it of the Riemann zeta function with FROM < t < TO, and prints the proven
@@ -30,6 +31,8 @@ Options is cli.Cli {
 
 // Nothing here counts the zeros that exist, so every summary says that there may be more.
 fn summary(options: Options, search: Search) -> Text {
+  claim result.ends_with(" The scan may have missed some.")
+
   found = search.zero_count.with_noun("zero", "zeros")
   count = search.undecided_count
   undecided = if count == 0 {
@@ -41,7 +44,23 @@ fn summary(options: Options, search: Search) -> Text {
   "Found {found} from {options.from} to {options.to}{undecided}. The scan may have missed some."
 }
 
+// Prints the search's lines as they come, and nothing else.
+fn print_all(edit search: Search) fails io.Error {
+  proved require search.listed == []
+  claim search.request == old search.request
+  claim if succeeds { io.printed() == text_of(search.listed, search.style) }
+
+  while not search.is_finished() {
+    invariant io.printed() == text_of(search.listed, search.style)
+
+    lines = search.next_lines()
+    io.with_stdout(print => print(lines.text))
+  }
+}
+
 fn main() -> u8 {
+  claim never uses Stdout except [print_all, cli.read, cli.report]
+
   options = cli.read<Options>("zeta-zeros") catch e { return cli.report(e) }
   var search = Search(Request {
     from: options.from,
@@ -52,13 +71,8 @@ fn main() -> u8 {
     shows_brackets: options.brackets,
   })
 
-  while not search.is_finished() {
-    lines = search.next_lines()
-    io.with_stdout(print => {
-      for line in lines { print(line) }
-    }) catch e {
-      return io.report(3, "zeta-zeros: the output is incomplete: {e}")
-    }
+  print_all(edit search) catch e {
+    return io.report(3, "zeta-zeros: the output is incomplete: {e}")
   }
 
   io.print_error(summary(options, search))

@@ -30,29 +30,31 @@ type Newton { primes: Primes, steps: List<Step> }
 
 // Cuts each bracket down to the multiples of `cell` around its zero, as far as their signs can be
 // proved. Heights are in units of 1 / scale, and values aim to be off by less than 2^-accuracy.
-pub fn refine(
-  take roughs: List<Rough>,
-  scale: Integer,
-  cell: Integer,
-  accuracy: Size,
-) -> List<Bracket> {
+pub fn refine(roughs: [Rough], scale: Integer, cell: Integer, accuracy: Size) -> List<Bracket> {
   require not roughs.is_empty(), scale.sign() > 0, cell.sign() > 0
+  claim result.size == roughs.size
+  claim every i, rough in roughs {
+    result[i].is_between(rough.bracket.low.height.value(), rough.bracket.high.height.value())
+  }
 
   top = Int((roughs.map(rough => rough.guess).max() else 0) >> height_bits) + 2
   newton = Newton(top, accuracy)
 
   // The highest zeros take longest, so they go first.
-  roughs.reverse()
-  roughs.parallel_chunks(width, (_, edit group) => {
-    for lane, tangent in newton.tangents(group.map(rough => rough.guess), scale) {
-      guess = tangent.root().mul(scale).shr(tangent.height.bits)
-      group[lane].bracket.cut_around(tangent, guess, cell)
-    }
+  groups = roughs.map(rough => rough.guess).reversed().chunks(width).map(group => copy group)
+  tangents = parallel.map(groups, guesses => newton.tangents(guesses, scale))
+  parallel.filled_by(roughs.size, i => {
+    later = roughs.size - 1 - i
+    tangents[later / width][later % width].cut(roughs[i].bracket, cell)
   })
+}
 
-  var brackets = List<Bracket>()
-  while roughs.pop() is some(rough) { brackets.push(take rough.bracket) }
-  brackets
+fn Tangent.cut(self, take bracket: Bracket, cell: Integer) -> Bracket {
+  require cell.sign() > 0
+  claim result.is_between(bracket.low.height.value(), bracket.high.height.value())
+
+  bracket.cut_around(self, @root().mul(@scale).shr(@height.bits), cell)
+  bracket
 }
 
 // The second derivative is below 2^this, for heights from 1 to `top`. The bound in windows.stet,

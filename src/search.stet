@@ -1,14 +1,15 @@
 // Sets up a scan of the real function, and words what it finds.
-import big { Integer }
+import big { Integer, power }
 import math
 import parallel
 import ./ball { Ball, floor_div }
 import ./bracket { Curve, Narrowed, narrow }
-import ./finding { Finding }
+import ./finding { Finding, is_chain }
 import ./height { Height, power_of_ten }
 import ./ladder { Bits, Ladder, accuracy_for, bits_for }
+import ./listing { Entry, Listing, is_in_order }
 import ./newton { Rough, refine }
-import ./scan { Batch, Route, Scan }
+import ./scan { Route, Scan }
 import ./style { Style }
 import ./sweep { Sweep }
 
@@ -40,9 +41,9 @@ fn default_step(height: Size) -> Height {
 }
 
 pub type Search {
-  request: Request,
-  route: Route,
-  style: Style,
+  pub readonly request: Request,
+  pub readonly route: Route,
+  pub readonly style: Style,
   // Heights are in units of 1 / scale.
   scale: Integer,
   // What the ladder is for. Few searches need it, so it's only made when one does.
@@ -53,13 +54,46 @@ pub type Search {
   scan: Scan?,
   findings: Deque<Finding> = Deque(),
   sweep: Sweep?,
+  // The lines so far, whose zeros are all below `reached`.
+  pub readonly listed: ProofOnly<List<Entry>> = proof_only([]),
+  reached: Integer,
   pub readonly zero_count: Size = 0,
   pub readonly undecided_count: Size = 0,
+}
+  // The range and the lines are the ones that were asked for.
+  claim is_in_units(@request.from, @route.from, @style)
+    and is_in_units(@request.to, @route.to, @style)
+  claim @style.digits == @request.digits and @style.shows_brackets == @request.shows_brackets
+  claim @scale.value() == power(10, @style.places) and @route.cell.value() == @style.cell()
+
+  claim is_in_order(@listed, @style, @route.from.value(), @reached.value())
+  claim @has_work_above(@reached.value())
+  claim if @sweep is some(sweep) { sweep.route == @route and sweep.style == @style }
+  claim @zero_count == @listed.count(entry => entry is not :mark(_))
+  claim @undecided_count == @listed.count(entry => entry.is_undecided())
+
+// No zero is listed outside the range, and no two brackets overlap.
+pub proof fn zeros_are_in_order(search: Search) {
+  claim is_in_order(search.listed, search.style, search.route.from.value(), search.route.to.value())
+}
+
+spec fn is_in_units(height: Height, units: Integer, style: Style) -> Bool {
+  height.places <= style.places
+    and units.value() == height.units.value() * power(10, style.places - height.places)
+}
+
+// Whether the work that's left is in order, from this height to the end of the range.
+spec fn Search.has_work_above(self, height: Int) -> Bool {
+  end = if @sweep is some(sweep) { sweep.frontier() } else { @route.to.value() }
+  scan = @scan else return is_chain(@findings.items(), @style, height, end)
+  height <= min(scan.frontier(), scan.route.to.value())
+    and is_chain(@findings.items(), @style, scan.route.to.value(), end)
 }
 
 pub fn Search.new(request: Request) -> Search {
   require not request.from.is_above(request.to)
   require not request.to.is_above(Height.whole(max_height))
+  claim result.request == request and result.listed == []
 
   whole =
     floor_div(request.to.units, power_of_ten(request.to.places)).to_int() else panic("it's modest")
@@ -85,7 +119,7 @@ pub fn Search.new(request: Request) -> Search {
   style = Style { places, digits: request.digits, shows_brackets: request.shows_brackets }
   sweep = if is_limited { none } else { Sweep(route, scale, style) }
   scan: Scan? = if sweep is none { Scan(route) } else { none }
-  Search { request, route, style, scale, top, accuracy, scan, sweep }
+  Search { request, route, style, scale, top, accuracy, scan, sweep, reached: route.from }
 }
 
 pub fn Search.is_finished(self) -> Bool {
@@ -100,25 +134,71 @@ fn Search.take_line(edit self) -> Line {
 const batch_size = 192
 
 // Goes on with the search, and returns a line for each zero and each undecided height, in order.
-// An item may have several lines.
-pub fn Search.next_lines(edit self) -> List<Text> {
-  if @scan.take() is some(scan) { return [@scan_on(scan)] }
+pub fn Search.next_lines(edit self) -> Listing {
+  claim @request == old @request and @style == old @style and result.style == @style
+  claim @listed == old @listed + result.entries
 
-  // A run of unsure steps is scanned as one, since the samples that they share may be undecided.
-  is_open = @findings.last() is :unsure(_, _)
-  if (@findings.is_empty() or is_open) and edit @sweep is some(sweep) {
-    for finding in take sweep.advance() { @findings.push_back(finding) }
-    if sweep.is_finished() { @sweep = none }
-    return []
+  var lines = Listing(@style, @reached)
+  if @scan is not none {
+    @scan_on(edit lines)
+  } else if @needs_findings() {
+    @sweep_on()
+  } else if @findings.first() is :unsure(_, _) {
+    @start_scan()
+  } else {
+    @list_findings(edit lines)
   }
 
-  if @findings.first() is :unsure(from, _) { @start_scan(from) }
-  @found_lines()
+  @zero_count += lines.zero_count
+  @undecided_count += lines.undecided_count
+  @listed = proof_only(@listed + lines.entries)
+  @reached = lines.to
+  lines
 }
 
-fn Search.start_scan(edit self, from: Integer) {
-  var to = from
+// A run of unsure steps is scanned as one, since the samples that they share may be undecided.
+fn Search.needs_findings(self) -> Bool {
+  @sweep is not none and (@findings.is_empty() or @findings.last() is :unsure(_, _))
+}
+
+// Whether only the work that's left has changed.
+spec fn Search.has_lines_of(self, other: Search) -> Bool {
+  @request == other.request
+    and @style == other.style
+    and @reached == other.reached
+    and identical(@listed, other.listed)
+}
+
+// Whether these lines can come next, with all the work that's left after them.
+spec fn Search.is_ready_for(self, lines: Listing) -> Bool {
+  lines.style == @style and lines.from == @reached and @has_work_above(lines.to.value())
+}
+
+fn Search.sweep_on(edit self) {
+  claim @has_lines_of(old self)
+
+  edit sweep = @sweep else return
+  found = sweep.advance()
+  spec all = found
+  for i, finding in take found {
+    invariant identical(@findings.items(), (old @findings).items() + all[..i])
+
+    @findings.push_back(finding)
+  }
+
+  if sweep.is_finished() { @sweep = none }
+}
+
+fn Search.start_scan(edit self) {
+  proved require @scan is none
+  claim @has_lines_of(old self)
+
+  from = copy (@findings.first() else return).from()
+  var to = copy from
+  spec end = if @sweep is some(sweep) { sweep.frontier() } else { @route.to.value() }
   while @findings.first() is :unsure(_, last) {
+    invariant from.value() <= to.value() and is_chain(@findings.items(), @style, to.value(), end)
+
     to = last
     _ = @findings.pop_front()
   }
@@ -126,34 +206,91 @@ fn Search.start_scan(edit self, from: Integer) {
   @scan = Scan(Route { ..@route, from, to })
 }
 
-fn Search.scan_on(edit self, take scan: Scan) -> Text {
+fn Search.scan_on(edit self, edit lines: Listing) {
+  proved require @is_ready_for(lines)
+  claim @has_lines_of(old self) and @is_ready_for(lines)
+
+  if @scan is none { return }
   line = @take_line()
+  edit scan = @scan else return
+  spec start = scan.frontier()
   batch = scan.advance(line, batch_size)
   @line = line
-  if not scan.is_finished() { @scan = scan }
-  @batch_lines(batch)
-}
+  spec end = min(scan.frontier(), scan.route.to.value())
 
-// The lines for the findings up to the next that's unsure.
-fn Search.found_lines(edit self) -> List<Text> {
-  var lines = List<Text>(), places = List<Size>(), rough = List<Rough>()
-  while @scan is none and rough.size < batch_size and @findings.first() is not :unsure(_, _) {
-    finding = @findings.pop_front() else break
-    match take finding {
-      :lines(listing) => {
-        lines.push(listing.text)
-        @zero_count += listing.zero_count
-      }
-      :rough(zero) => {
-        places.push(lines.size)
-        lines.push("")
-        rough.push(zero.value)
-      }
-      :unsure(_, _) => panic("the loop stops at one")
+  var marked = 0
+  for i, zero in batch.zeros {
+    invariant lines.style == @style and lines.from == @reached and lines.to.value() <= end
+    invariant every later in i..batch.zeros.size {
+      lines.to.value() <= batch.zeros[later].bracket.low.height.value()
     }
+
+    while batch.undecided.get(marked) is some(height)
+        and height.compare(zero.bracket.high.height) < 0 {
+      lines.mark(height)
+      marked += 1
+    }
+
+    lines.append(Listing.of_zero(@style, zero))
   }
 
-  if rough.is_empty() { return lines }
+  for height in batch.undecided[marked..] { lines.mark(height) }
+  if scan.is_finished() { @scan = none }
+}
+
+// Lists the findings up to the next that's unsure.
+fn Search.list_findings(edit self, edit lines: Listing) {
+  proved require @scan is none and @is_ready_for(lines)
+  claim @has_lines_of(old self) and @is_ready_for(lines)
+
+  var taken = List<Finding>(), rough = List<Rough>()
+  spec end = if @sweep is some(sweep) { sweep.frontier() } else { @route.to.value() }
+  spec var middle = lines.to.value()
+  while rough.size < batch_size and @findings.first() is not :unsure(_, _) {
+    invariant is_chain(taken, @style, lines.to.value(), middle)
+    invariant is_chain(@findings.items(), @style, middle, end)
+    invariant rough == rough_in(taken)
+
+    finding = @findings.pop_front() else break
+    if finding is :rough(zero) { rough.push(zero.value) }
+    spec middle = finding.to().value()
+    taken.push(finding)
+  }
+
+  finished = @finish(rough)
+  var next = 0
+  for i, finding in taken {
+    invariant lines.style == @style and lines.from == @reached and lines.to.value() <= middle
+    invariant every later in i..taken.size { lines.to.value() <= taken[later].from().value() }
+    invariant next == rough_in(taken[..i]).size
+
+    prove rough == rough_in(taken[..i]) + rough_in([finding]) + rough_in(taken[i + 1..])
+    match finding {
+      :lines(listing) => lines.append(listing)
+      :rough(_) => {
+        lines.append(finished[next])
+        next += 1
+      }
+      :unsure(_, _) => panic("the first loop stops at one")
+    }
+  }
+}
+
+spec fn rough_in(findings: [Finding]) -> [Rough] {
+  findings.flat_map(finding => if finding is :rough(zero) { [zero.value] } else { [] })
+}
+
+// Narrows brackets by Newton's method, and then by the ladder if that wasn't enough.
+fn Search.finish(edit self, rough: [Rough]) -> List<Listing> {
+  claim identical(self, Search { ..old self, line: @line })
+  claim result.size == rough.size
+  claim every i, listing in result {
+    listing.style == @style
+      and rough[i].bracket.low.height.value() <= listing.from.value()
+      and listing.to.value() <= rough[i].bracket.high.height.value()
+  }
+
+  if rough.is_empty() { return [] }
   brackets = refine(rough, @scale, @route.cell, @accuracy)
   var zeros = brackets.map(bracket => Narrowed { bracket, undecided: none })
   if not brackets.all(bracket => bracket.fits_in(@route.cell)) {
@@ -162,39 +299,5 @@ fn Search.found_lines(edit self) -> List<Text> {
     @line = line
   }
 
-  texts = parallel.map(zeros, zero => @style.describe(zero))
-  for i, zero in zeros {
-    @count(zero)
-    lines[places[i]] = texts[i]
-  }
-
-  lines
-}
-
-fn Search.batch_lines(edit self, batch: Batch) -> Text {
-  @undecided_count += batch.undecided.size
-  var lines = "", marked = 0
-  for zero in batch.zeros {
-    while batch.undecided.get(marked) is some(height)
-        and height.compare(zero.bracket.high.height) < 0 {
-      lines.add(@style.mark(height))
-      marked += 1
-    }
-
-    lines.add(@zero_line(zero))
-  }
-
-  for height in batch.undecided[marked..] { lines.add(@style.mark(height)) }
-  lines
-}
-
-// Counts a zero, and returns its line.
-fn Search.zero_line(edit self, zero: Narrowed) -> Text {
-  @count(zero)
-  @style.describe(zero)
-}
-
-fn Search.count(edit self, zero: Narrowed) {
-  @zero_count += 1
-  @undecided_count += Int(zero.undecided is not none)
+  parallel.map(zeros, zero => Listing.of_zero(@style, zero))
 }

@@ -23,7 +23,7 @@ test step_text {
 
 fn all_lines(take search: Search) -> (Text, Size, Size) {
   var text = ""
-  while not search.is_finished() { text.add(search.next_lines().join("")) }
+  while not search.is_finished() { text.add(search.next_lines().text) }
   (text, search.zero_count, search.undecided_count)
 }
 

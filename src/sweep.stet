@@ -1,6 +1,6 @@
 // The scan of scan.stet, done a window at a time. It samples the same heights and looks into the
 // same dips, but it does so eight at a time, and leaves whatever it can't decide to that scan.
-import big { Integer }
+import big { Integer, power }
 import parallel
 import ./ball { floor_div }
 import ./bands { Centres }
@@ -32,7 +32,7 @@ pub type Sweep {
   next: Size,
   end: Size,
 }
-  claim @scale.value() > 0 and @route.takes(@steps)
+  claim @scale.value() == power(10, @style.places) and @route.takes(@steps)
 
 // Nothing that has been found ends above this height, and nothing later starts below it.
 pub spec fn Sweep.frontier(self) -> Int {
@@ -60,6 +60,7 @@ proof fn counts_rise(sweep: Sweep, low: Int, high: Int) {
 // It's none for a step that's so coarse that it could hold three zeros, or too fine for a position.
 pub fn Sweep.new(route: Route, scale: Integer, style: Style) -> Sweep? {
   require scale.sign() > 0
+  proved require scale.value() == power(10, style.places)
   claim if result is some(sweep) { sweep.route == route and sweep.style == style }
 
   next = floor_div(route.from, scale).to_int() else panic("it's modest")
