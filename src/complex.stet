@@ -18,6 +18,8 @@ pub fn Complex.mul(self, other: Complex) -> Complex {
 
 // The real part of the product.
 pub fn Complex.real_product(self, other: Complex) -> Ball {
+  claim result.bits == @re.bits
+
   @re.mul(other.re).sub(@im.mul(other.im))
 }
 

@@ -27,7 +27,7 @@ import ./unit { real_of }
 const guard_bits = 64
 
 pub type Hardy<T> {
-  bits: Size,
+  pub readonly bits: Size,
   circle: Circle<T>,
   sums: PowerSums<T>,
   correction: Correction<T>,
@@ -38,6 +38,8 @@ pub type Hardy<T> {
 
 // Prepares for heights from 0 to `max_height`.
 pub fn new<T: Fixed>(max_height: Size, bits: Size) -> Hardy<T> {
+  claim result.bits == bits
+
   two_pi = series.pi(bits + guard_bits).times_int(2)
   largest = correction.plan(F64(max_height), bits)
   Hardy {
@@ -63,6 +65,7 @@ pub fn lost_bits(max_height: Size, bits: Size) -> Size {
 // W(top / bottom).
 pub fn Hardy.value<T: Fixed>(self, top: Integer, bottom: Integer) -> Ball {
   require not top.negative, bottom.sign() > 0
+  claim result.bits == @bits
 
   t = Ball.ratio(top, bottom, @bits + guard_bits)
   @rotation(t).real_product(@zeta(t))
@@ -83,6 +86,8 @@ fn Hardy.zeta<T: Fixed>(self, t: Ball) -> Complex {
 
 // e^(i phi(t)).
 fn Hardy.rotation<T: Fixed>(self, t: Ball) -> Complex {
+  claim result.re.bits == @bits
+
   turns = @phase.turns(t.shortened(@bits))
   whole = turns.middle.shr(@bits).to_int() else panic("the turns fit in a word")
   fraction = real_of<T>(turns.sub(Ball.whole(whole, @bits)), @bits)

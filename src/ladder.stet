@@ -19,7 +19,21 @@ type Evaluator =
   | eight(Hardy<Words<8>>)
   | wide(Hardy<Wide>)
 
+spec fn Evaluator.bits(self) -> Int {
+  match self {
+    :one(function) => function.bits
+    :two(function) => function.bits
+    :three(function) => function.bits
+    :four(function) => function.bits
+    :six(function) => function.bits
+    :eight(function) => function.bits
+    :wide(function) => function.bits
+  }
+}
+
 fn Evaluator.new(max_height: Size, bits: Bits) -> Evaluator {
+  claim result.bits() == bits
+
   match bits {
     60 => :one(hardy.new<Words<1>>(max_height, bits))
     120 => :two(hardy.new<Words<2>>(max_height, bits))
@@ -32,6 +46,8 @@ fn Evaluator.new(max_height: Size, bits: Bits) -> Evaluator {
 }
 
 fn Evaluator.value(self, top: Integer, bottom: Integer) -> Ball {
+  claim result.bits == @bits()
+
   match self {
     :one(function) => function.value(top, bottom)
     :two(function) => function.value(top, bottom)
@@ -48,13 +64,18 @@ type Rung { bits: Bits, accuracy: Int, evaluator: Evaluator }
 
 pub type Ladder { rungs: List<Rung>, max_height: Size, pub readonly max_bits: Bits }
   where rungs.size > 0
+  claim every rung in @rungs { rung.evaluator.bits() <= @max_bits }
 
 // Prepares for values that are wanted to within 2^-accuracy at best. Narrowing doubles the accuracy
 // at each step, so the rungs do too. Unless `max_bits` is given, it's four times the top rung's.
 pub fn Ladder.new(max_height: Size, accuracy: Size, max_bits: Bits?) -> Ladder {
+  claim if max_bits is some(given) { result.max_bits == given }
+
   limit = max_bits else (4 * bits_for(max_height, accuracy))
   var sizes: List<Bits> = [word_bits]
   for halvings in reverse 0..accuracy.bit_width() {
+    invariant every bits in sizes { bits <= limit }
+
     // A step starts from the bits that the scan found, so it needs a little more than half.
     wanted = min((accuracy >> halvings) + 32, accuracy)
     if wanted >= 48 or halvings == 0 { sizes.push_unique(min(bits_for(max_height, wanted), limit)) }
@@ -81,6 +102,8 @@ pub fn accuracy_for(scale: Integer, step_bits: Int) -> Int {
 }
 
 pub fn bits_for(max_height: Size, accuracy: Size) -> Bits {
+  claim result >= accuracy
+
   // The loss grows so slowly with the precision that a rough guess at that will do.
   bits = accuracy + lost_bits(max_height, accuracy + word_bits)
   if word_counts.first_where(n => n * word_bits >= bits) is some(n) { n * word_bits } else { bits }
@@ -88,8 +111,10 @@ pub fn bits_for(max_height: Size, accuracy: Size) -> Bits {
 
 // The function's value at `top / bottom`.
 pub fn Ladder.value(self, top: Integer, bottom: Integer, accuracy: Int) -> Ball {
-  // It only gives up on a sign when it has used all the precision that it may.
-  claim result.sign() is not none or result.bits >= @max_bits
+  // It never goes above the limit, and only gives up on a sign when it has reached it.
+  claim before Evaluator.value(evaluator, _, _) { evaluator.bits() <= @max_bits }
+  claim result.bits <= @max_bits
+  claim result.sign() is not none or result.bits == @max_bits
 
   var rung = @rungs.find_where(each => each.accuracy >= accuracy) else @rungs.size - 1
   var value = @rungs[rung].evaluator.value(top, bottom)

@@ -8,6 +8,8 @@ import ./style { Style }
 pub spec type Entry = bracket(Narrowed) | cell(Cell) | mark(Int)
 
 pub spec fn Entry.line(self, style: Style) -> [u8] {
+  opaque
+
   match self {
     :bracket(zero) => style.line_for_bracket(zero)
     :cell(cell) => style.line_for_cell(cell)
@@ -29,6 +31,8 @@ pub spec fn Entry.is_undecided(self) -> Bool {
 }
 
 pub spec fn text_of(entries: [Entry], style: Style) -> [u8] {
+  opaque
+
   entries.flat_map(entry => entry.line(style))
 }
 
@@ -71,15 +75,43 @@ pub fn Listing.of_zero(style: Style, zero: Narrowed) -> Listing {
   claim result.style == style and result.entries == [:bracket(zero)]
   claim result.from == zero.bracket.low.height and result.to == zero.bracket.high.height
 
-  Listing {
-    style,
-    from: zero.bracket.low.height,
-    to: zero.bracket.high.height,
-    text: style.describe(zero),
-    zero_count: 1,
-    undecided_count: Int(zero.undecided is not none),
-    entries: proof_only([:bracket(zero)]),
-  }
+  var listing = Listing(style, zero.bracket.low.height)
+  listing.add_zero(zero)
+  listing
+}
+
+pub fn Listing.add_zero(edit self, zero: Narrowed) {
+  proved require @to.value() <= zero.bracket.low.height.value()
+  claim @style == old @style and @from == old @from and @to == zero.bracket.high.height
+  claim @entries == old @entries + [:bracket(zero)]
+
+  line = @style.describe(zero)
+  @add_line(line, proof_only(:bracket(zero)), zero.bracket.high.height, zero.undecided is not none)
+}
+
+// This is apart from `add_zero` because its proof is far quicker with no bracket in sight.
+fn Listing.add_line(
+  edit self,
+  line: Str,
+  entry: ProofOnly<Entry>,
+  end: Integer,
+  is_undecided: Bool,
+) {
+  proved require line == entry.line(@style)
+    and entry is :bracket(_)
+    and entry.is_undecided() == is_undecided
+  proved require entry.ends(@style) is some((low, high))
+    and @to.value() <= low < high
+    and high == end.value()
+  claim @style == old @style and @from == old @from and @to == end
+  claim @entries == old @entries + [entry]
+
+  proof one_more_line(@entries, entry, @style)
+  @to = end
+  @text.add(line)
+  @zero_count += 1
+  @undecided_count += Int(is_undecided)
+  @entries = proof_only(@entries + [entry])
 }
 
 // It's none unless each cell is above the one before. Only floats have put them in order so far.
@@ -133,6 +165,7 @@ pub fn Listing.mark(edit self, height: Integer) {
   claim @style == old @style and @from == old @from and @to == old @to
   claim @entries == old @entries + [:mark(height.value())]
 
+  proof one_more_line(@entries, :mark(height.value()), @style)
   @text.add(@style.mark(height))
   @undecided_count += 1
   @entries = proof_only(@entries + [:mark(height.value())])
@@ -148,4 +181,12 @@ pub fn Listing.append(edit self, later: Listing) {
   @zero_count += later.zero_count
   @undecided_count += later.undecided_count
   @entries = proof_only(@entries + later.entries)
+}
+
+proof fn one_more_line(entries: [Entry], entry: Entry, style: Style) {
+  claim text_of(entries + [entry], style) == text_of(entries, style) + entry.line(style)
+}
+
+pub proof fn texts_join(first: [Entry], second: [Entry], style: Style) {
+  claim text_of(first + second, style) == text_of(first, style) + text_of(second, style)
 }

@@ -3,7 +3,7 @@ import cli
 import io
 import ./height { Height }
 import ./ladder { Bits }
-import ./listing { text_of }
+import ./listing { text_of, texts_join }
 import ./search { Digits, Request, Search, max_height }
 
 // Finds zeros 1/2 + it of the Riemann zeta function with FROM < t < TO, and prints the proven
@@ -53,7 +53,9 @@ fn print_all(edit search: Search) fails io.Error {
   while not search.is_finished() {
     invariant io.printed() == text_of(search.listed, search.style)
 
+    spec earlier = search.listed
     lines = search.next_lines()
+    proof texts_join(earlier, lines.entries, search.style)
     io.with_stdout(print => print(lines.text))
   }
 }

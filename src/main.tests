@@ -102,6 +102,15 @@ test "with too little precision, only the established digits are printed" with s
   })
 }
 
+// This height is 10^-25 from the zero, and a window's three words could tell which side it's on.
+test "a limit on precision holds even if the digits need less" with scenarios {
+  from = first_zero[..28]
+  with_tool(() => {
+    expect run_command("{from} 15 -d 5 --max-bits {each(60, 80)}").stdout == "undecided at {from}\n"
+    expect run_command("{from} 15 -d 5 --max-bits 120").stdout == "14.13472\n"
+  })
+}
+
 test "a wrong command line is refused" with scenarios {
   (arguments, message) = each(
     ("10", "TO"),

@@ -7,6 +7,7 @@ import big { Integer }
 import parallel
 import ./ball { Ball, floor_div }
 import ./bracket { Bracket, Curve }
+import ./budget { Budget }
 import ./digits { height_bits }
 import ./direction { Direction, direction_at }
 import ./dual { Dual, Lows, constant }
@@ -26,11 +27,14 @@ const guess_bits = 66
 // A step takes heights with this many words after the point.
 data Step { height_words: Size, lows: Lows, tail: LongTail }
 
-type Newton { primes: Primes, steps: List<Step> }
+type Newton { primes: Primes, steps: List<Step>, budget: Budget }
+  claim every step in @steps {
+    max(-step.lows.value, -step.lows.slope) * word_bits <= @budget.max_bits
+  }
 
 // Cuts each bracket down to the multiples of `cell` around its zero, as far as their signs can be
-// proved. Heights are in units of 1 / scale, and values aim to be off by less than 2^-accuracy.
-pub fn refine(roughs: [Rough], scale: Integer, cell: Integer, accuracy: Size) -> List<Bracket> {
+// proved. Heights are in units of 1 / scale.
+pub fn refine(roughs: [Rough], scale: Integer, cell: Integer, budget: Budget) -> List<Bracket> {
   require not roughs.is_empty(), scale.sign() > 0, cell.sign() > 0
   claim result.size == roughs.size
   claim every i, rough in roughs {
@@ -38,7 +42,7 @@ pub fn refine(roughs: [Rough], scale: Integer, cell: Integer, accuracy: Size) ->
   }
 
   top = Int((roughs.map(rough => rough.guess).max() else 0) >> height_bits) + 2
-  newton = Newton(top, accuracy)
+  newton = Newton(top, budget)
 
   // The highest zeros take longest, so they go first.
   groups = roughs.map(rough => rough.guess).reversed().chunks(width).map(group => copy group)
@@ -61,14 +65,25 @@ fn Tangent.cut(self, take bracket: Bracket, cell: Integer) -> Bracket {
 // with N = 1, makes it 320 (top + 1)^(3/4).
 fn curvature_bits(top: Size) -> Size { 9 + (3 * (top + 1).bit_width()).ceil_div(4) }
 
-fn Newton.new(top: Size, accuracy: Size) -> Newton {
+fn Newton.new(top: Size, budget: Budget) -> Newton {
+  require top < 1 << 27
+  claim result.budget == budget
+
+  accuracy = budget.accuracy
+
   // How many bits are right before each step and after it, from the last step back.
   var bits: List<Size> = [accuracy, (accuracy + curvature_bits(top)) / 2 + 4]
-  while bits[bits.size - 1] > guess_bits { bits.push(bits[bits.size - 1] / 2 + 4) }
+  while bits[bits.size - 1] > guess_bits {
+    invariant every count in bits { count <= max(accuracy, 60) }
+
+    bits.push(bits[bits.size - 1] / 2 + 4)
+  }
 
   // The errors grow with the count of terms, which is about the number in parentheses.
   lost = 14 + 3 * (top / 5 + accuracy / 7).bit_width()
   words = bits.map(count => max((count + lost).ceil_div(word_bits), 3))
+  prove lost <= 14 + 3 * 25
+  prove every count in words { count * word_bits <= budget.max_bits }
   least_terms = parallel.map(words, count => cheapest_terms(F64(top), count))
 
   // There's always a prime within an eighth above a number that's at least 48.
@@ -85,7 +100,7 @@ fn Newton.new(top: Size, accuracy: Size) -> Newton {
     }),
   )
 
-  Newton { primes: tables, steps }
+  Newton { primes: tables, steps, budget }
 }
 
 // (s - 1) zeta(s), which is (s - 1) S + N^-s ((s - 1) (s a(1) - 1/2) + N) for the finite sum S.

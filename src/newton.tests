@@ -11,8 +11,12 @@ fn complex_of(z: LongPoint, lane: Int) -> Complex {
   Complex { re: z.re.ball(lane), im: z.im.ball(lane) }
 }
 
+fn newton_for(top: Size, accuracy: Size) -> Newton {
+  Newton(top, Budget(top, accuracy, none) else panic("there's no limit"))
+}
+
 fn check_steps(accuracy: Size, sixty_fourths: [Int]) {
-  newton = Newton(64, accuracy)
+  newton = newton_for(64, accuracy)
   for step in newton.steps {
     heights = List.filled_by(width, lane => {
       top = Integer.from_int(sixty_fourths[lane % sixty_fourths.size])
@@ -51,7 +55,7 @@ const first_zero =
 
 fn last_tangent(guess: Ball, accuracy: Size, scale: Integer) -> Tangent {
   start = cut_to(guess, height_bits).middle.to_i128() else panic("it's a modest height")
-  Newton(16, accuracy).tangents([start], scale)[0]
+  newton_for(16, accuracy).tangents([start], scale)[0]
 }
 
 test "the last tangent gives the signs on either side of a zero, and no others" {

@@ -4,9 +4,10 @@ import math
 import parallel
 import ./ball { Ball, floor_div }
 import ./bracket { Curve, Narrowed, narrow }
+import ./budget { Budget }
 import ./finding { Finding, is_chain }
 import ./height { Height, power_of_ten }
-import ./ladder { Bits, Ladder, accuracy_for, bits_for }
+import ./ladder { Bits, Ladder, accuracy_for }
 import ./listing { Entry, Listing, is_in_order }
 import ./newton { Rough, refine }
 import ./scan { Route, Scan }
@@ -50,6 +51,8 @@ pub type Search {
   top: Size,
   accuracy: Size,
   line: Line? = none,
+  // What the sweep and Newton's method may use.
+  budget: Budget?,
   // The work that's left, in order: a plain scan, what the sweep has found, and the sweep.
   scan: Scan?,
   findings: Deque<Finding> = Deque(),
@@ -68,9 +71,23 @@ pub type Search {
 
   claim is_in_order(@listed, @style, @route.from.value(), @reached.value())
   claim @has_work_above(@reached.value())
-  claim if @sweep is some(sweep) { sweep.route == @route and sweep.style == @style }
+  claim if @sweep is some(sweep) {
+    sweep.route == @route and sweep.style == @style and @budget == sweep.budget
+  }
   claim @zero_count == @listed.count(entry => entry is not :mark(_))
   claim @undecided_count == @listed.count(entry => entry.is_undecided())
+
+  // Both ways to evaluate have the limit on precision that was asked for.
+  claim if @budget is some(budget) { @request.has_limit(budget.max_bits) }
+  claim if @line is some(line) { @suits(line) }
+
+spec fn Request.has_limit(self, bits: Int) -> Bool {
+  if @max_bits is some(limit) { bits == limit } else { true }
+}
+
+spec fn Search.suits(self, line: Line) -> Bool {
+  @request.has_limit(line.ladder.max_bits) and line.scale == @scale
+}
 
 // No zero is listed outside the range, and no two brackets overlap.
 pub proof fn zeros_are_in_order(search: Search) {
@@ -114,12 +131,11 @@ pub fn Search.new(request: Request) -> Search {
   accuracy = accuracy_for(scale, finest_bits)
   top = whole + 2
 
-  // The sweep's numbers have a fixed length, so it can't keep to a tight limit on precision.
-  is_limited = request.max_bits is some(limit) and limit < 4 * bits_for(top, accuracy)
+  budget = Budget(top, accuracy, request.max_bits)
   style = Style { places, digits: request.digits, shows_brackets: request.shows_brackets }
-  sweep = if is_limited { none } else { Sweep(route, scale, style) }
+  sweep = if budget is some(enough) { Sweep(route, scale, style, enough) } else { none }
   scan: Scan? = if sweep is none { Scan(route) } else { none }
-  Search { request, route, style, scale, top, accuracy, scan, sweep, reached: route.from }
+  Search { request, route, style, scale, top, accuracy, budget, scan, sweep, reached: route.from }
 }
 
 pub fn Search.is_finished(self) -> Bool {
@@ -127,6 +143,8 @@ pub fn Search.is_finished(self) -> Bool {
 }
 
 fn Search.take_line(edit self) -> Line {
+  claim @suits(result)
+
   @line.take() else Line { ladder: Ladder(@top, @accuracy, @request.max_bits), scale: @scale }
 }
 
@@ -231,7 +249,7 @@ fn Search.scan_on(edit self, edit lines: Listing) {
       marked += 1
     }
 
-    lines.append(Listing.of_zero(@style, zero))
+    lines.add_zero(zero)
   }
 
   for height in batch.undecided[marked..] { lines.mark(height) }
@@ -257,7 +275,8 @@ fn Search.list_findings(edit self, edit lines: Listing) {
     taken.push(finding)
   }
 
-  finished = @finish(rough)
+  zeros = @finish(rough)
+  finished = listings_of(zeros, @style)
   var next = 0
   for i, finding in taken {
     invariant lines.style == @style and lines.from == @reached and lines.to.value() <= middle
@@ -281,23 +300,35 @@ spec fn rough_in(findings: [Finding]) -> [Rough] {
 }
 
 // Narrows brackets by Newton's method, and then by the ladder if that wasn't enough.
-fn Search.finish(edit self, rough: [Rough]) -> List<Listing> {
+fn Search.finish(edit self, rough: [Rough]) -> List<Narrowed> {
   claim identical(self, Search { ..old self, line: @line })
   claim result.size == rough.size
-  claim every i, listing in result {
-    listing.style == @style
-      and rough[i].bracket.low.height.value() <= listing.from.value()
-      and listing.to.value() <= rough[i].bracket.high.height.value()
+  claim every i, start in rough {
+    result[i].bracket.is_between(
+      start.bracket.low.height.value(),
+      start.bracket.high.height.value(),
+    )
   }
 
   if rough.is_empty() { return [] }
-  brackets = refine(rough, @scale, @route.cell, @accuracy)
-  var zeros = brackets.map(bracket => Narrowed { bracket, undecided: none })
-  if not brackets.all(bracket => bracket.fits_in(@route.cell)) {
-    line = @take_line()
-    zeros = parallel.map(brackets, bracket => narrow(line, bracket, @route.cell))
-    @line = line
+  brackets = refine(rough, @scale, @route.cell, @budget else panic("a sweep found them"))
+  if brackets.all(bracket => bracket.fits_in(@route.cell)) {
+    return brackets.map(bracket => Narrowed { bracket, undecided: none })
   }
 
-  parallel.map(zeros, zero => Listing.of_zero(@style, zero))
+  line = @take_line()
+  zeros = parallel.map(brackets, bracket => narrow(line, bracket, @route.cell))
+  @line = line
+  zeros
+}
+
+fn listings_of(zeros: [Narrowed], style: Style) -> List<Listing> {
+  claim result.size == zeros.size
+  claim every i, zero in zeros {
+    result[i].style == style
+      and result[i].from == zero.bracket.low.height
+      and result[i].to == zero.bracket.high.height
+  }
+
+  parallel.map(zeros, zero => Listing.of_zero(style, zero))
 }

@@ -9,7 +9,7 @@ test "a bracket that spans a whole number establishes no digits" {
   unit = line.scale
   (low, high) = (sample(line, unit.mul_int(13), 40), sample(line, unit.mul_int(15), 40))
   bracket = between(low, high) else panic("the first zero is between them")
-  expect search.style.describe(Narrowed { bracket, undecided: unit.mul_int(14) })
+  expect Listing.of_zero(search.style, Narrowed { bracket, undecided: unit.mul_int(14) }).text
     == "?  Z(13.0) < 0 < Z(15.0)  undecided at 14.0\n"
 }
 
@@ -19,6 +19,15 @@ test step_text {
   0           => "0.50"
   10_000      => "0.14"
   100_000_000 => "0.06"
+}
+
+test "the sweep only runs if the limit on precision is at least its default" {
+  (digits, usual) = each((5, 240), (30, 720), (200, 2788))
+  request = request_for("14", "15", digits)
+  var search = Search(request)
+  expect search.take_line().ladder.max_bits == usual
+  expect Search(Request { ..request, max_bits: usual }).sweep is not none
+  expect Search(Request { ..request, max_bits: usual - 1 }).sweep is none
 }
 
 fn all_lines(take search: Search) -> (Text, Size, Size) {

@@ -5,10 +5,10 @@ import parallel
 import ./ball { floor_div }
 import ./bands { Centres }
 import ./bracket { Narrowed, Sample, between, narrow, sample }
+import ./budget { Budget }
 import ./cell { Cell }
 import ./digits { height_bits }
 import ./finding { Finding, chains_join, is_chain, rises_between }
-import ./ladder { accuracy_for }
 import ./lanes { row_of, width }
 import ./listing { Listing }
 import ./newton { Rough, refine }
@@ -27,6 +27,7 @@ pub type Sweep {
   // Heights are in units of 1 / scale.
   scale: Integer,
   pub readonly style: Style,
+  pub readonly budget: Budget,
   step: F64,
   // The next window starts at this whole height, and the last ends at or above the other.
   next: Size,
@@ -58,10 +59,12 @@ proof fn counts_rise(sweep: Sweep, low: Int, high: Int) {
 }
 
 // It's none for a step that's so coarse that it could hold three zeros, or too fine for a position.
-pub fn Sweep.new(route: Route, scale: Integer, style: Style) -> Sweep? {
+pub fn Sweep.new(route: Route, scale: Integer, style: Style, budget: Budget) -> Sweep? {
   require scale.sign() > 0
   proved require scale.value() == power(10, style.places)
-  claim if result is some(sweep) { sweep.route == route and sweep.style == style }
+  claim if result is some(sweep) {
+    sweep.route == route and sweep.style == style and sweep.budget == budget
+  }
 
   next = floor_div(route.from, scale).to_int() else panic("it's modest")
   end = floor_div(route.to.add(scale).sub_int(1), scale).to_int() else panic("it's modest")
@@ -69,7 +72,7 @@ pub fn Sweep.new(route: Route, scale: Integer, style: Style) -> Sweep? {
   if step < 1.0e-9 or step * density(end) > 0.25 { return none }
 
   steps = route.steps().to_int() else panic("the step isn't tiny")
-  Sweep { route, steps, scale, style, step, next, end: max(end, next + 1) }
+  Sweep { route, steps, scale, style, budget, step, next, end: max(end, next + 1) }
 }
 
 pub fn Sweep.is_finished(self) -> Bool { @next >= @end }
@@ -83,7 +86,7 @@ const crowded_height = 200_000
 
 // Goes on through the next windows.
 pub fn Sweep.advance(edit self) -> List<Finding> {
-  claim @route == old @route and @style == old @style
+  claim @route == old @route and @style == old @style and @budget == old @budget
   claim is_chain(result, @style, (old self).frontier(), @frontier())
 
   length = min(@end - @next, Int(samples_per_batch * @step) + 1)
@@ -347,9 +350,13 @@ fn Sweep.findings_in(self, windows: Windows, slice: Slice) -> List<Finding>? {
   var findings = List<Finding>(), cells = List<Cell>()
   cells.reserve(found.crossings.size)
   for at in 0..found.crossings.size by width {
+    invariant every finding in findings { finding.has_style(@style) }
+
     crossings = found.crossings[at..min(at + width, found.crossings.size)]
     pinned = pin(windows, slice.window, crossings, @style.digits)
     for lane in 0..crossings.size {
+      invariant every finding in findings { finding.has_style(@style) }
+
       if pinned[lane].cell is some(cell) {
         cells.push(cell)
         continue
@@ -388,8 +395,7 @@ fn Sweep.unsettled(self, view: View, ends: (End, End), guess: i128) -> Finding? 
 
   // Few zeros are this near a multiple of the cell, and down here the tables for one are soon made.
   // So it needn't wait until the other cores have nothing to do.
-  accuracy = accuracy_for(@scale, @route.cell.magnitude.bit_length())
-  [refined] = refine([copy rough], @scale, @route.cell, accuracy) else panic("there's one")
+  [refined] = refine([copy rough], @scale, @route.cell, @budget) else panic("there's one")
   if not refined.fits_in(@route.cell) { return :rough(Box.of(rough)) }
   :lines(Listing.of_zero(@style, Narrowed { bracket: refined, undecided: none }))
 }
