@@ -1,25 +1,58 @@
 // The numbers of the inner loops. They're all smaller than 4, so nearly every bit is after the
 // point. An ulp is a unit in the last place, 2^-bits.
-import big { Integer }
+import big { Integer, power }
+import ./ball { is_near }
+
+part fixed_lemmas
 
 pub trait Fixed: Copy + Owned {
+  // The number is `ulps / one`.
+  spec ulps(self) -> Int
+
+  spec one(self) -> Int
+    claim result >= 1
+
+  // Whether its carries have been made, as they have in every result. It isn't a type's claim,
+  // because parallel.map is slower for a type that has one.
+  spec is_carried(self) -> Bool
+
   // The number `units / 2^bits`.
   of(units: Integer, bits: Size) -> Self
+    claim result.is_carried() and result.one() == power(2, bits)
+
   units(self) -> Integer
+    claim result.value() == @ulps()
 
   // These are exact.
   add(self, other: Self) -> Self
+    claim result.is_carried() and result.one() == @one() and result.ulps() == @ulps() + other.ulps()
+
   sub(self, other: Self) -> Self
+    claim result.is_carried() and result.one() == @one() and result.ulps() == @ulps() - other.ulps()
 
   // Splits `self * factor + ulps` exactly, into a whole number and a fraction in [0, 1).
   scale(self, factor: Int, ulps: Int) -> (Int, Self)
+    claim result.1.is_carried() and result.1.one() == @one() and 0 <= result.1.ulps() < @one()
+    claim result.0 * @one() + result.1.ulps() == @ulps() * factor + ulps
 
   // Each part of a product is off by at most `slack` ulps.
   const slack: Int
+
   mul(self, other: Self) -> Self
+    claim result.is_carried() and result.one() == @one()
+    claim if @is_carried() and other.is_carried() {
+      is_near(result.ulps() * @one(), @ulps() * other.ulps(), Self.slack * @one())
+    }
 
   // The two parts of (a + bi)(c + di).
   complex_mul(a: Self, b: Self, c: Self, d: Self) -> (Self, Self)
+    claim result.0.is_carried() and result.0.one() == a.one()
+    claim result.1.is_carried() and result.1.one() == a.one()
+    claim if a.is_carried() and b.is_carried() and c.is_carried() and d.is_carried() {
+      (re, im) = (result.0.ulps() * a.one(), result.1.ulps() * a.one())
+      is_near(re, a.ulps() * c.ulps() - b.ulps() * d.ulps(), Self.slack * a.one())
+        and is_near(im, a.ulps() * d.ulps() + b.ulps() * c.ulps(), Self.slack * a.one())
+    }
 }
 
 // A word holds 60 bits, which leaves room to add up a whole column of products in an i128, with no
@@ -31,7 +64,27 @@ const word_mask = (1 << word_bits) - 1
 // The last is signed and also holds the whole part, and the others are in [0, 2^60).
 pub type Words<n> { words: [Int; n] }
 
+spec fn are_carried(words: [Int]) -> Bool {
+  every i in 0..words.size - 1 { 0 <= words[i] <= word_mask }
+}
+
+spec fn weight(word: Int) -> Int {
+  claim result >= 1
+
+  if word <= 0 { 1 } else { (1 << word_bits) * weight(word - 1) }
+}
+
+// What the first `count` words come to.
+spec fn total(words: [Int], count: Int) -> Int {
+  if count <= 0 or count > words.size { return 0 }
+  total(words, count - 1) + words[count - 1] * weight(count - 1)
+}
+
 pub Words<n> is Fixed {
+  spec fn ulps(self) -> Int { total(@words, n) }
+  spec fn one(self) -> Int { weight(n) }
+  spec fn is_carried(self) -> Bool { are_carried(@words) }
+
   fn of(units: Integer, bits: Size) -> Words<n> {
     if bits != n * word_bits or units.magnitude.bit_length() > bits + 2 { panic("it doesn't fit") }
 
@@ -81,7 +134,7 @@ pub Words<n> is Fixed {
   slack = 2 * n
 
   inline fn mul(self, other: Words<n>) -> Words<n> {
-    high_columns<n>((i, j) => i128(@words[i]) * other.words[j])
+    high_columns(@words, other.words, @words, other.words, 0)
   }
 
   inline fn complex_mul(
@@ -90,8 +143,8 @@ pub Words<n> is Fixed {
     c: Words<n>,
     d: Words<n>,
   ) -> (Words<n>, Words<n>) {
-    re = high_columns<n>((i, j) => i128(a.words[i]) * c.words[j] - i128(b.words[i]) * d.words[j])
-    im = high_columns<n>((i, j) => i128(a.words[i]) * d.words[j] + i128(b.words[i]) * c.words[j])
+    re = high_columns(a.words, c.words, b.words, d.words, -1)
+    im = high_columns(a.words, d.words, b.words, c.words, 1)
     (re, im)
   }
 }
@@ -105,16 +158,48 @@ inline fn carried<n>(take words: [Int; n]) -> Words<n> {
   Words { words }
 }
 
-// Adds up the upper half of a long multiplication, in which word i times word j is `product(i, j)`.
-inline fn high_columns<n>(product: fn(Int, Int) -> i128) -> Words<n> {
+// The upper half of the long multiplication for ac + sign bd.
+inline fn high_columns<n>(
+  a: [Int; n],
+  c: [Int; n],
+  b: [Int; n],
+  d: [Int; n],
+  sign: Int,
+) -> Words<n> {
+  require -1 <= sign <= 1
+  claim are_carried(result.words)
+  claim if are_carried(a) and are_carried(b) and are_carried(c) and are_carried(d) {
+    exact = total(a, n) * total(c, n) + sign * total(b, n) * total(d, n)
+    is_near(total(result.words, n) * weight(n), exact, 2 * n * weight(n))
+  }
+
   var words = [0; n], column = i128(0)
   for k in 0..n {
-    for i in k..n { column += product(i, n - 1 + k - i) }
+    invariant are_carried(words)
+    invariant if k == 0 {
+      column == 0
+    } else {
+      is_rounded_down(
+        total(words, k - 1) + column * weight(k - 1),
+        kept(a, c, k, n) + sign * kept(b, d, k, n),
+      )
+    }
+
+    spec carried = column
+    for i in k..n {
+      invariant column == carried + diagonal(a, c, k, i) + sign * diagonal(b, d, k, i)
+
+      j = n - 1 + k - i
+      (first, second) = (i128(a[i]) * c[j], i128(b[i]) * d[j])
+      column += if sign > 0 { first + second } else if sign < 0 { first - second } else { first }
+    }
+
     if k > 0 { words[k - 1] = Int(column & word_mask) }
     column >>= word_bits
   }
 
   words[n - 1] = Int(column)
+  proof kept_columns_are_near(a, c, b, d, sign, n, total(words, n))
   Words { words }
 }
 
@@ -123,6 +208,10 @@ inline fn high_columns<n>(product: fn(Int, Int) -> i128) -> Words<n> {
 pub type Wide { units: Integer, bits: Size }
 
 pub Wide is Fixed {
+  spec fn ulps(self) -> Int { @units.value() }
+  spec fn one(self) -> Int { power(2, @bits) }
+  spec fn is_carried(self) -> Bool { true }
+
   fn of(units: Integer, bits: Size) -> Wide { Wide { units, bits } }
   fn units(self) -> Integer { @units }
   fn add(self, other: Wide) -> Wide { Wide { units: @units.add(other.units), bits: @bits } }
