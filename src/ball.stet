@@ -13,6 +13,10 @@ pub type Ball {
 
 pub type Sign = negative | positive
 
+// A claim's `every n: Int` only covers 64 bits, and a narrow ball holds no fraction that short.
+// These numbers can be of any size.
+pub spec data Fraction { top: Int, bottom: Int }
+
 // Whether the ball holds the fraction `top / bottom`.
 pub spec fn Ball.holds(self, top: Int, bottom: Int) -> Bool {
   bottom > 0 and is_near(top * power(2, @bits), @middle.value() * bottom, @radius.value() * bottom)
@@ -42,9 +46,9 @@ pub fn Ball.ratio(top: Integer, bottom: Integer, bits: Size) -> Ball {
 // The sign that all of the ball's numbers share, or none if it holds zero.
 pub fn Ball.sign(self) -> Sign? {
   claim (result is none) == @holds(0, 1)
-  claim every top: Int, bottom: Int {
-    if @holds(top, bottom) and result is some(sign) {
-      if sign == :positive { top > 0 } else { top < 0 }
+  claim every x: Fraction {
+    if @holds(x.top, x.bottom) and result is some(sign) {
+      if sign == :positive { x.top > 0 } else { x.top < 0 }
     }
   }
 
@@ -53,10 +57,20 @@ pub fn Ball.sign(self) -> Sign? {
 }
 
 // No number in the ball is further from zero than this many units.
-pub fn Ball.reach(self) -> Integer { @middle.abs().add(@radius) }
+pub fn Ball.reach(self) -> Integer {
+  claim every x: Fraction {
+    if @holds(x.top, x.bottom) {
+      is_near(x.top * power(2, @bits), 0, result.value() * x.bottom)
+    }
+  }
+
+  @middle.abs().add(@radius)
+}
 
 pub fn Ball.widened(take self, units: Integer) -> Ball {
   require not units.negative
+  claim result.middle == @middle and result.bits == @bits
+  claim result.radius.value() == @radius.value() + units.value()
 
   @radius = @radius.add(units)
   self
@@ -64,8 +78,10 @@ pub fn Ball.widened(take self, units: Integer) -> Ball {
 
 pub fn Ball.add(self, other: Ball) -> Ball {
   require other.bits == @bits
-  claim every a: Int, b: Int, c: Int, d: Int {
-    if @holds(a, b) and other.holds(c, d) { result.holds(a * d + c * b, b * d) }
+  claim every x: Fraction, y: Fraction {
+    if @holds(x.top, x.bottom) and other.holds(y.top, y.bottom) {
+      result.holds(x.top * y.bottom + y.top * x.bottom, x.bottom * y.bottom)
+    }
   }
 
   Ball { middle: @middle.add(other.middle), radius: @radius.add(other.radius), bits: @bits }
@@ -73,8 +89,10 @@ pub fn Ball.add(self, other: Ball) -> Ball {
 
 pub fn Ball.sub(self, other: Ball) -> Ball {
   require other.bits == @bits
-  claim every a: Int, b: Int, c: Int, d: Int {
-    if @holds(a, b) and other.holds(c, d) { result.holds(a * d - c * b, b * d) }
+  claim every x: Fraction, y: Fraction {
+    if @holds(x.top, x.bottom) and other.holds(y.top, y.bottom) {
+      result.holds(x.top * y.bottom - y.top * x.bottom, x.bottom * y.bottom)
+    }
   }
 
   Ball { middle: @middle.sub(other.middle), radius: @radius.add(other.radius), bits: @bits }
@@ -82,23 +100,35 @@ pub fn Ball.sub(self, other: Ball) -> Ball {
 
 pub fn Ball.mul(self, other: Ball) -> Ball {
   require other.bits == @bits
-  claim every a: Int, b: Int, c: Int, d: Int {
-    if @holds(a, b) and other.holds(c, d) { result.holds(a * c, b * d) }
+  claim every x: Fraction, y: Fraction {
+    if @holds(x.top, x.bottom) and other.holds(y.top, y.bottom) {
+      result.holds(x.top * y.top, x.bottom * y.bottom)
+    }
   } by {
-    product_is_held(self, other, result, a, b, c, d)
+    product_is_held(self, other, result, x.top, x.bottom, y.top, y.bottom)
   }
 
   spread = @reach().mul(other.radius).add(other.middle.abs().mul(@radius))
-  shifted(@middle.mul(other.middle), spread, @bits, @bits)
+  product = shifted(@middle.mul(other.middle), spread, @bits, @bits)
+  prove spread.value() == product_spread(self, other)
+  prove is_rounding(
+    product,
+    @middle.value() * other.middle.value(),
+    spread.value(),
+    power(2, @bits),
+  )
+  product
 }
 
 // The divisor has to be known to be positive.
 pub fn Ball.div(self, divisor: Ball) -> Ball {
   require divisor.bits == @bits, divisor.sign() == :positive
-  claim every a: Int, b: Int, c: Int, d: Int {
-    if @holds(a, b) and divisor.holds(c, d) { result.holds(a * d, b * c) }
+  claim every x: Fraction, y: Fraction {
+    if @holds(x.top, x.bottom) and divisor.holds(y.top, y.bottom) {
+      result.holds(x.top * y.bottom, x.bottom * y.top)
+    }
   } by {
-    quotient_is_held(self, divisor, result, a, b, c, d)
+    quotient_is_held(self, divisor, result, x.top, x.bottom, y.top, y.bottom)
   }
 
   middle = floor_div(@middle.shl(@bits), divisor.middle)
@@ -108,8 +138,8 @@ pub fn Ball.div(self, divisor: Ball) -> Ball {
 }
 
 pub fn Ball.times(self, factor: Integer) -> Ball {
-  claim every a: Int, b: Int {
-    if @holds(a, b) { result.holds(a * factor.value(), b) }
+  claim every x: Fraction {
+    if @holds(x.top, x.bottom) { result.holds(x.top * factor.value(), x.bottom) }
   }
 
   Ball { middle: @middle.mul(factor), radius: @radius.mul(factor.abs()), bits: @bits }
@@ -119,8 +149,8 @@ pub fn Ball.times_int(self, factor: Int) -> Ball { @times(Integer.from_int(facto
 
 pub fn Ball.over(self, divisor: Integer) -> Ball {
   require divisor.sign() > 0
-  claim every a: Int, b: Int {
-    if @holds(a, b) { result.holds(a, b * divisor.value()) }
+  claim every x: Fraction {
+    if @holds(x.top, x.bottom) { result.holds(x.top, x.bottom * divisor.value()) }
   }
 
   radius = floor_div(@radius, divisor).add_int(2)
@@ -136,11 +166,18 @@ pub fn Ball.over_int(self, divisor: Int) -> Ball {
 // The same numbers, with fewer bits after the point.
 pub fn Ball.shortened(self, bits: Size) -> Ball {
   require bits <= @bits
-  claim every a: Int, b: Int {
-    if @holds(a, b) { result.holds(a, b) }
+  claim every x: Fraction {
+    if @holds(x.top, x.bottom) { result.holds(x.top, x.bottom) }
   } by {
     big.exponents_add(2, bits, @bits - bits)
-    rounding_is_held(result, @middle.value(), @radius.value(), power(2, @bits - bits), a, b)
+    rounding_is_held(
+      result,
+      @middle.value(),
+      @radius.value(),
+      power(2, @bits - bits),
+      x.top,
+      x.bottom,
+    )
   }
 
   shifted(@middle, @radius, @bits - bits, bits)

@@ -11,6 +11,12 @@ proof fn scaled(x: Int, middle: Int, radius: Int, k: Int) {
   }
 }
 
+pub proof fn shared_factor(ball: Ball, top: Int, bottom: Int, k: Int) {
+  claim if k > 0 and bottom > 0 { ball.holds(top * k, bottom * k) == ball.holds(top, bottom) }
+
+  scaled(top * power(2, ball.bits), ball.middle.value() * bottom, ball.radius.value() * bottom, k)
+}
+
 proof fn small_product(x: Int, y: Int, most_x: Int, most_y: Int) {
   claim if is_near(x, 0, most_x) and is_near(y, 0, most_y) { is_near(x * y, 0, most_x * most_y) }
 }
