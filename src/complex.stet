@@ -23,8 +23,8 @@ pub spec fn Ratio.times(self, other: Ratio) -> Ratio {
   }
 }
 
-spec fn Ratio.real(self) -> Fraction { Fraction { top: @re, bottom: @bottom } }
-spec fn Ratio.imaginary(self) -> Fraction { Fraction { top: @im, bottom: @bottom } }
+pub spec fn Ratio.real(self) -> Fraction { Fraction { top: @re, bottom: @bottom } }
+pub spec fn Ratio.imaginary(self) -> Fraction { Fraction { top: @im, bottom: @bottom } }
 
 pub spec fn Complex.holds(self, z: Ratio) -> Bool {
   @re.holds(z.re, z.bottom) and @im.holds(z.im, z.bottom)
