@@ -25,6 +25,12 @@ pub fn encloses_both(z: Complex, finer: Complex, lost_bits: Int) -> Bool {
   encloses(z.re, finer.re, lost_bits) and encloses(z.im, finer.im, lost_bits)
 }
 
+// A float, exactly, if there are enough bits for it.
+pub fn ball_of_float(x: F64, bits: Size) -> Ball {
+  if x.ldexp(bits) != x.ldexp(bits).trunc() { panic("{x} needs more than {bits} bits") }
+  Ball(Integer.from_float(x.ldexp(bits)) else panic("it's finite"), Integer.from_int(0), bits)
+}
+
 // One lane of a short number, with an error bound in ulps.
 pub fn ball_of<n>(x: Short<n>, lane: Int, error: Int = 0) -> Ball {
   var count = Integer.from_int(0)

@@ -24,7 +24,7 @@ import ./series
 import ./unit { real_of }
 
 // The tables are worked out with this many more bits than they keep.
-const guard_bits = 64
+pub const guard_bits = 64
 
 pub type Hardy<T> {
   pub readonly bits: Size,
@@ -71,7 +71,8 @@ pub fn Hardy.value<T: Fixed>(self, top: Integer, bottom: Integer) -> Ball {
   @rotation(t).real_product(@zeta(t))
 }
 
-fn Hardy.zeta<T: Fixed>(self, t: Ball) -> Complex {
+// zeta(1/2 + it), where t has `guard_bits` more bits than the result.
+pub fn Hardy.zeta<T: Fixed>(self, t: Ball) -> Complex {
   height = t.middle.shr(t.bits).to_float() else panic("the height is finite")
   own = correction.plan(height, @bits)
 

@@ -1,4 +1,4 @@
-import ./checks { about, encloses, encloses_both }
+import ./checks { about, ball_of_float, encloses, encloses_both }
 import ./complex { Complex }
 import ./plain
 
@@ -66,6 +66,39 @@ test "the last tangent gives the signs on either side of a zero, and no others" 
   expect tangent.enclose(below, 0).sign() == :negative
   expect tangent.enclose(below.add_int(1), 0).sign() == :positive
   expect tangent.enclose(each(scale, scale.mul_int(14), scale.mul_int(22)), 0).sign() is none
+}
+
+// The further from its height, the more a tangent depends on its bound on the curvature.
+test "a tangent holds the function as far as it reaches" {
+  (bits, start) = (400, each(about(first_zero, 400), Ball.whole(3, 400), Ball.whole(40, 400)))
+  scale = Integer.from_int(1).shl(bits)
+  guess = cut_to(start, height_bits).middle.to_i128() else panic("it's a modest height")
+  tangent = newton_for(42, 247).tangents([guess], scale)[0]
+
+  direction = direction_at(splat(F64(Int(guess >> 64)).ldexp(64 - height_bits)), splat(0.0), 1.0)
+  turn = Complex {
+    re: ball_of_float(direction.re[0], bits),
+    im: ball_of_float(direction.im[0], bits),
+  }
+
+  for distance_bits in [21, 60, 115, 200] {
+    distance = Integer.from_int(1 - distance_bits % 2 * 2).shl(bits - distance_bits - 1)
+    t = Ball(cut_to(tangent.height, bits).middle.add(distance), Integer.from_int(0), bits)
+    value = tangent.enclose(t.middle, 0)
+    lost_bits = max(value.bits - 2 * distance_bits, value.bits - 247 - 10) + 17
+    expect encloses(value, plain_value(t).real_product(turn), lost_bits)
+  }
+}
+
+// Zeta curves far less than it might, so this function has all that windows.stet allows.
+test "a flat tangent holds the parabola that curves the most" {
+  (bits, whole) = (100, each(2, 14, 1021, 100_000_000))
+  (height, nothing) = (Ball.whole(whole, bits), Ball.whole(0, bits))
+  flat = Tangent { height, value: nothing, slope: nothing, scale: Integer.from_int(1).shl(bits) }
+  distance = Ball(Integer.from_int((1 << 62) - (1 << 40)), Integer.from_int(0), bits)
+  half_curvature = Int(160.0 * F64(whole + 2).pow(0.75))
+  exact = distance.mul(distance).times_int(half_curvature)
+  expect encloses(flat.enclose(height.add(distance).middle, 0), exact, bits)
 }
 
 test "a guess that's far off stays where it is" {

@@ -1,11 +1,16 @@
 import big { Integer }
+import ./ball { Ball }
 import ./bands { Centres }
-import ./checks
+import ./checks { ball_of_float, complex_of, encloses, encloses_both, lengthened }
+import ./complex { Complex }
 import ./fixed { Words }
 import ./hardy
+import ./plain
 import ./primes { Sieve }
+import ./series
 import ./shape { Shape }
 import ./short { of_floats }
+import ./view { View }
 
 // The function of hardy.stet at this many 1024ths, as the nearest float.
 fn plain_value(function: hardy.Hardy<Words<3>>, height: Int) -> F64 {
@@ -65,6 +70,73 @@ test "the error bound holds at a zero, where a float's rounding can't hide anyth
   check_estimate(windows.estimate(0, u.resized<1>(), direction), splat(0.0), 1.0e-5)
   check_estimate(windows.estimate(0, u.resized<2>(), direction), splat(0.0), 1.0e-19)
   check_estimate(windows.estimate(0, u, direction), splat(0.0), 1.0e-32)
+}
+
+const exact_bits = 240
+
+// G by its definition, with the plain scan's zeta, at the position `u`.
+fn exact_value(windows: Windows, window: Size, u: Ball) -> Complex {
+  offset = u.times_int(windows.shape.eighths).over_int(8)
+  t = offset.add(Ball.whole(windows.centre(window), exact_bits))
+  function = hardy.new<Words<4>>(windows.centre(window) + windows.shape.eighths, exact_bits)
+  zeta = function.zeta(lengthened(t, exact_bits + hardy.guard_bits))
+  log = series.ln(Ball.whole(windows.tail.terms, exact_bits), series.ln_step(2, exact_bits))
+  factor = ball_of_float(windows.bands.scale, exact_bits)
+    .div(series.pi(exact_bits).times_int(2 * windows.tail.terms))
+  less_one = Complex { re: factor.over_int(2).times_int(-1), im: factor.mul(t) }
+  zeta.mul(less_one).mul(plain.rotation(log.mul(offset)))
+}
+
+fn turned(value: Complex, direction: Direction) -> Ball {
+  (re, im) =
+    (ball_of_float(direction.re[0], exact_bits), ball_of_float(direction.im[0], exact_bits))
+  value.real_product(Complex { re, im })
+}
+
+// The position loses its lower words on the way, as the bounds allow it to.
+fn check_bound<n>(windows: Windows, window: Size, u: Short<3>, exact: Complex) {
+  error = Int(windows.errors[n - 1] / units[n - 1])
+  expect encloses_both(complex_of(windows.value(window, u.resized<n>()), 0, error), exact, 30)
+
+  direction = windows.direction(window, u.floats())
+  estimate = windows.estimate(window, u.resized<n>(), direction)
+  bound = ball_of_float(estimate.values[0], exact_bits)
+    .widened(ball_of_float(estimate.errors[0], exact_bits).middle)
+  expect encloses(bound, turned(exact, direction), exact_bits)
+}
+
+// A float only shows 53 bits of a value, so these compare every word, at a position in 1009ths.
+fn check_bounds(shape: Shape, centres: Centres, position: Int) {
+  windows = windows_at(shape, centres)
+  window = centres.count - 1
+  precise = Ball.whole(position, exact_bits).over_int(1009)
+  exact = exact_value(windows, window, precise)
+  u = short.scalar_of<3>(precise).spread<3>()
+  check_bound<1>(windows, window, u, exact)
+  check_bound<2>(windows, window, u, exact)
+  check_bound<3>(windows, window, u, exact)
+
+  scale = Integer.from_int(8 * 1009)
+  height = scale.mul_int(windows.centre(window)).add_int(position * shape.eighths)
+  value = View { windows, window, scale }.enclose(height, each(-100, 10))
+  expect encloses(value, turned(exact, windows.direction(window, u.floats())), exact_bits)
+}
+
+test "the bounds hold the exact value in every word, at a window's edges and inside it" {
+  (shape, centres) = each(
+    (Shape(22, 96, 1), Centres { first: 12, count: 1 }),
+    (Shape(2, 9, 3), Centres { first: 7000, count: 8 }),
+    (Shape(100, 410, 6), Centres { first: 100_000, count: 2 }),
+  )
+
+  check_bounds(shape, centres, each(-1009, 1, 1008))
+}
+
+type Position = Int where -1009 <= it <= 1009
+
+test "the same anywhere" (first: u16, count: u8, length: u8, position: Position) {
+  centres = Centres { first: Int(first % 3000) + 140, count: Int(count % 8) + 1 }
+  check_bounds(Shape.cheapest(centres.first, Int(length) + 1, 0.5), centres, position)
 }
 
 test "the curvature's bound is above the second differences" {
