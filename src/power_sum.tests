@@ -1,6 +1,6 @@
 import big { Integer }
 import ./ball { Ball }
-import ./checks { encloses_both }
+import ./checks { encloses, encloses_both }
 import ./circle
 import ./fixed { Fixed, Wide, Words }
 import ./plain
@@ -23,4 +23,20 @@ test "the sum holds the plain one, at the lowest and highest heights" {
 
 test "the sum holds the plain one, at any height" (count: u8, thousandths: u32) {
   check_sum<Words<2>>(120, 3 + 2 * Int(count % 32), thousandths)
+}
+
+// The greater the prime, the faster its power turns, and the more a height's error matters.
+test "a prime's power holds the true one, if the height is off" {
+  (p, ulps) = (each(2, 16_000_057), each(0, -(1 << 30), 1 << 30))
+  two_pi = series.pi(124).times_int(2)
+  speed = series.ln(Ball.whole(p, 124), series.ln_step(2, 124)).div(two_pi).times_int(-1)
+  own = prime<Words<1>>(p, speed, 60)
+  size = Ball(own.size.value.units(), Integer.from_int(own.size.error), 60)
+  expect encloses(size, plain.power(p, Ball.whole(0, 124)).re, 1)
+
+  t = Ball.whole(14_134, 124).over_int(1000)
+  off = Integer.from_int(ulps).shl(64)
+  height = split<Words<1>>(Ball(t.middle.add(off), t.radius.add(off.abs()), 124), 60)
+  found = own.power(height, circle.new<Words<1>>(two_pi, 60))
+  expect encloses_both(found.complex(60), plain.power(p, t), 37)
 }

@@ -139,6 +139,29 @@ test "the same anywhere" (first: u16, count: u8, length: u8, position: Position)
   check_bounds(Shape.cheapest(centres.first, Int(length) + 1, 0.5), centres, position)
 }
 
+// The bounds are added up by hand, for rounding errors that all point the same way. Real ones come
+// to a small part of that, so no comparison of values would notice a term that went missing. A
+// change that lowers one of these figures needs a new argument, beside the code.
+fn counted_ulps(spacing: Size, bands: Size, first: Size, count: Size) -> (Int, Int, Int, Int) {
+  windows = windows_at(Shape(spacing, 4 * spacing + 8, bands), Centres { first, count })
+  (one_word, three_words) = (windows.errors[0] / units[0], windows.errors[2] / units[2])
+  (Int(windows.tail.error), Int(windows.bands.error), Int(one_word), Int(three_words))
+}
+
+test counted_ulps {
+  22, 1, 12, 1         => (22_303_433, 27_118, 72_279, 99_397)
+  2, 3, 7000, 8        => (22_533_372, 145_190, 74_457, 219_648)
+  100, 6, 1_000_000, 2 => (39_294_288, 1_351_848, 122_703, 1_474_552)
+}
+
+// It's the argument in the comment on `curvature`, with the direction's 1 / |s - 1|.
+test "the curvature's bound is at least Cauchy's estimate" {
+  windows = windows_at(Shape(20, 96, 1), Centres { first: each(12, 7000), count: 1 })
+  size = each(0.0, 14.0, 7000.0).hypot(0.5)
+  on_circle = (16.0 * (size + 0.25) / 3.0 + 1.0) * 4.3 * F64(windows.tail.terms).sqrt()
+  expect windows.curvature() >= 32.0 * on_circle / size * 12.0 * 12.0
+}
+
 test "the curvature's bound is above the second differences" {
   shape = Shape(20, 96, 1)
   windows = windows_at(shape, Centres { first: each(12, 7000), count: 1 })
