@@ -64,3 +64,14 @@ test "a height whose own plan is too long for the tables uses the largest one" {
   finer = new<Words<2>>(3000, 120).value(top, bottom)
   expect encloses(new<Words<1>>(low + 1, 60).value(top, bottom), finer, lost_bits(low + 1, 60))
 }
+
+// A few terms of this bound are a couple of ulps each, which the others' slack always covers. So a
+// change that lowers one of these figures needs a new argument, beside the code.
+fn counted_ulps(height: Size) -> Int? {
+  new<Words<1>>(height, 60).value(Integer.from_int(height), Integer.from_int(1)).radius.to_int()
+}
+
+test counted_ulps {
+  14   => 4309
+  7000 => 1_194_216
+}

@@ -32,3 +32,6 @@ test "a logarithm holds what twice the precision gives" (top: u32, bottom: u16) 
 test "a step whose square doesn't fit in a word" {
   expect encloses(ln_step(1_518_500_251, 100), ln_step(1_518_500_251, 200), 9)
 }
+
+// Real rounding never comes near this, so a change that lowers it needs a new argument.
+test "a series' bound counts the terms that were left out" { expect pi(64).radius.to_int() == 632 }

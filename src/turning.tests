@@ -141,3 +141,8 @@ test "a power holds the true one, if its angle is off" (top: i32) {
     36,
   )
 }
+
+// Real rounding never comes near this, so a change that lowers it needs a new argument.
+test "a table's bound counts the terms that were left out" {
+  expect Int(arctangents_at(shift_of(0), -length).error * 10.0) == 177
+}
