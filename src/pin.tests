@@ -190,3 +190,13 @@ test "no digit is guessed from a value that's as far off as its bound allows" {
 
   expect settled > 100
 }
+
+test "a zero that runs against its crossing's signs isn't settled" {
+  run = first_windows()
+  var probe = probe_at_zeros(run)
+  for edit ends in probe.crossings {
+    (ends.low_value, ends.high_value) = (ends.high_value, ends.low_value)
+  }
+
+  expect check_settled(probe, probe.at<3>(splat(1.0e-13)), probe.at<3>(splat(0.0)), 12) == 0
+}
