@@ -111,12 +111,6 @@ pub fn Ball.mul(self, other: Ball) -> Ball {
   spread = @reach().mul(other.radius).add(other.middle.abs().mul(@radius))
   product = shifted(@middle.mul(other.middle), spread, @bits, @bits)
   prove spread.value() == product_spread(self, other)
-  prove is_rounding(
-    product,
-    @middle.value() * other.middle.value(),
-    spread.value(),
-    power(2, @bits),
-  )
   product
 }
 

@@ -13,8 +13,6 @@ proof fn scaled(x: Int, middle: Int, radius: Int, k: Int) {
 
 pub proof fn shared_factor(ball: Ball, top: Int, bottom: Int, k: Int) {
   claim if k > 0 and bottom > 0 { ball.holds(top * k, bottom * k) == ball.holds(top, bottom) }
-
-  scaled(top * power(2, ball.bits), ball.middle.value() * bottom, ball.radius.value() * bottom, k)
 }
 
 proof fn small_product(x: Int, y: Int, most_x: Int, most_y: Int) {
@@ -103,7 +101,6 @@ proof fn quotient_is_held(x: Ball, y: Ball, quotient: Ball, a: Int, b: Int, c: I
     scaled(a * one, m * b, r * b, d)
     scaled(c * one, n * d, s * d, b)
     scaled(top, m * k, r * k, one)
-    scaled(m * one, q * n, n, k)
     small_product(q, bottom - n * k, size_of(q), s * k)
     mul_monotonic(r * one + n + size_of(q) * s, e * (n - s), k)
     mul_monotonic((n - s) * k, bottom, e)

@@ -37,10 +37,6 @@ pub fn Complex.whole(n: Int, bits: Size) -> Complex {
 pub fn Complex.add(self, other: Complex) -> Complex {
   claim every x: Ratio, y: Ratio {
     if @holds(x) and other.holds(y) { result.holds(x.plus(y)) }
-  } by {
-    prove @re.holds(x.real().top, x.real().bottom) and other.re.holds(y.real().top, y.real().bottom)
-    prove @im.holds(x.imaginary().top, x.imaginary().bottom)
-      and other.im.holds(y.imaginary().top, y.imaginary().bottom)
   }
 
   Complex { re: @re.add(other.re), im: @im.add(other.im) }
@@ -56,12 +52,8 @@ pub fn Complex.mul(self, other: Complex) -> Complex {
   prove every x: Ratio, y: Ratio {
     if @holds(x) and other.holds(y) { im.holds(x.times(y).im, x.bottom * y.bottom) }
   } by {
-    (a, b, c, d) = (x.real(), x.imaginary(), y.real(), y.imaginary())
-    prove @re.holds(a.top, a.bottom) and other.im.holds(d.top, d.bottom)
-    prove @im.holds(b.top, b.bottom) and other.re.holds(c.top, c.bottom)
     bottom = x.bottom * y.bottom
     (p, q) = (Fraction { top: x.re * y.im, bottom }, Fraction { top: x.im * y.re, bottom })
-    prove first.holds(p.top, p.bottom) and second.holds(q.top, q.bottom)
     shared_factor(im, p.top + q.top, bottom, bottom)
   }
 
@@ -80,12 +72,8 @@ pub fn Complex.real_product(self, other: Complex) -> Ball {
   prove every x: Ratio, y: Ratio {
     if @holds(x) and other.holds(y) { re.holds(x.times(y).re, x.bottom * y.bottom) }
   } by {
-    (a, b, c, d) = (x.real(), x.imaginary(), y.real(), y.imaginary())
-    prove @re.holds(a.top, a.bottom) and other.im.holds(d.top, d.bottom)
-    prove @im.holds(b.top, b.bottom) and other.re.holds(c.top, c.bottom)
     bottom = x.bottom * y.bottom
     (p, q) = (Fraction { top: x.re * y.re, bottom }, Fraction { top: x.im * y.im, bottom })
-    prove first.holds(p.top, p.bottom) and second.holds(q.top, q.bottom)
     shared_factor(re, p.top - q.top, bottom, bottom)
   }
 

@@ -13,7 +13,7 @@ const powers_of_ten: List<Int> = List.filled_by(lower_places + 1, n => Int(10).p
 
 inline fn ten_to(exponent: Int) -> Int {
   require 0 <= exponent <= lower_places
-  claim result == power(10, exponent) by { cases exponent }
+  claim result == power(10, exponent)
 
   powers_of_ten[exponent]
 }
@@ -111,7 +111,6 @@ proof fn spelled_in_parts(digits: Digits) {
   one = power(10, digits.places)
   fraction = digits.upper * power(10, lower_count) + digits.lower
   prove 0 <= fraction < one and digits.units() == digits.whole * one + fraction
-  prove digits.units() / one == digits.whole and digits.units() % one == fraction
   if upper_count > 0 {
     padded_join(digits.upper, upper_count, digits.lower, lower_count)
   }

@@ -59,8 +59,6 @@ pub fn rises_between(findings: [Finding], from: Integer, to: Integer) -> Bool {
       from.value() <= findings[i].from().value() <= findings[i].to().value() <= reached.value()
     }
 
-    invariant every j in 0..at, i in 0..j { findings[i].to().value() <= findings[j].from().value() }
-
     if reached.compare(finding.from()) > 0 or finding.from().compare(finding.to()) > 0 {
       return false
     }

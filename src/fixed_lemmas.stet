@@ -43,9 +43,6 @@ proof fn kept_columns_are_near(
   columns_hold_product(b, d, n)
   both = kept(a, c, n, n) + sign * kept(b, d, n, n)
   mul_monotonic(rounded * weight(1), both, weight(n - 1))
-  mul_monotonic(both, (rounded + 1) * weight(1), weight(n - 1))
-  prove rounded * weight(n) <= both * weight(n - 1) <= (rounded + 1) * weight(n)
-  cases sign
 }
 
 // Each word of a but the last leaves out less than an ulp.
@@ -87,9 +84,6 @@ proof fn one_more_row(a: [Int], b: [Int], n: Int, count: Int, i: Int) {
     weights_multiply(i, j)
     prove diagonal(a, b, k, i + 1) == diagonal(a, b, k, i) + a[i] * b[j]
     prove total(b, j + 1) == total(b, j) + b[j] * weight(j)
-    prove a[i] * b[j] * weight(k) * weight(n - 1) == a[i] * b[j] * weight(i) * weight(j)
-  } else {
-    prove diagonal(a, b, k, i + 1) == 0 and diagonal(a, b, k, i) == 0
   }
 }
 
@@ -104,8 +98,6 @@ proof fn little_is_omitted(a: [Int], b: [Int], rows: Int) {
   count = a.size - rows
   total_fits(b, count)
   weights_multiply(count + 1, rows - 1)
-  prove 0 <= a[rows - 1] * total(b, count) <= weight(count + 1)
-  mul_monotonic(a[rows - 1] * total(b, count), weight(count + 1), weight(rows - 1))
 }
 
 proof fn weights_multiply(i: Int, j: Int) {

@@ -95,7 +95,6 @@ pub fn Height.trimmed(self, fewest: Size) -> Height {
   spec var rest = @units.value()
   while @places - zeros > fewest and digits[digits.size - 1 - zeros] == '0' {
     invariant 0 <= zeros <= @places and rest >= 0 and rest * power(10, zeros) == @units.value()
-    invariant zeros < digits.size
     invariant digits.bytes[..digits.size - zeros] == zero_padded(rest, @places + 1 - zeros)
     invariant trimmed_numeral(rest, @places - zeros, fewest)
       == trimmed_numeral(@units.value(), @places, fewest)

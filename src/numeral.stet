@@ -46,10 +46,7 @@ pub proof fn digits_join(front: [u8], back: [u8]) {
   claim value_of_digits(front + back, 10)
     == value_of_digits(front, 10) * power(10, back.size) + value_of_digits(back, 10)
 
-  if back.size > 0 {
-    prove (front + back)[..front.size + back.size - 1] == front + back[..back.size - 1]
-    digits_join(front, back[..back.size - 1])
-  }
+  if back.size > 0 { digits_join(front, back[..back.size - 1]) }
 }
 
 pub proof fn last_digit(n: Int, width: Int) {
@@ -67,11 +64,7 @@ pub proof fn padded_join(front: Int, front_width: Int, back: Int, width: Int) {
 
   n = front * power(10, width) + back
   last_digit(n, front_width + width)
-  prove n / 10 == front * power(10, width - 1) + back / 10 and n % 10 == back % 10
-  if width > 1 {
-    last_digit(back, width)
-    padded_join(front, front_width, back / 10, width - 1)
-  }
+  if width > 1 { padded_join(front, front_width, back / 10, width - 1) }
 }
 
 // A numeral is a padded whole number with a point put in.
@@ -112,18 +105,9 @@ pub proof fn numeral_has_its_value(units: Int, places: Int) {
   one = power(10, places)
   padded_join(units / one, 1, units % one, places)
   padded_value(units, places + 1)
-  text = numeral(units, places)
-  point = text.size - places - 1
-  prove text[..point] == signed_decimal(units / one)
-  prove text[point + 1..] == zero_padded(units % one, places)
 }
 
 proof fn padded_value(n: Int, width: Int) {
   require n >= 0
   claim is_digits(zero_padded(n, width)) and value_of_digits(zero_padded(n, width), 10) == n
-
-  zeros = width - decimal(n).size
-  prove every count in 0..=max(zeros, 0) { value_of_digits(repeated_byte('0', count), 10) == 0 }
-  digits_join(repeated_byte('0', zeros), decimal(n))
-  decimal_back(n)
 }

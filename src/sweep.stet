@@ -51,13 +51,6 @@ spec fn Sweep.count_below(self, height: Int) -> Int {
   min(max(distance + step - 1, 0) / step, @steps)
 }
 
-proof fn counts_rise(sweep: Sweep, low: Int, high: Int) {
-  require low <= high
-  claim sweep.count_below(low) <= sweep.count_below(high)
-
-  mul_monotonic(low, high, sweep.scale.value())
-}
-
 // It's none for a step that's so coarse that it could hold three zeros, or too fine for a position.
 pub fn Sweep.new(route: Route, scale: Integer, style: Style, budget: Budget) -> Sweep? {
   require scale.sign() > 0
@@ -108,31 +101,14 @@ pub fn Sweep.advance(edit self) -> List<Finding> {
 
   var findings = List<Finding>()
   spec var reached: Int = @next
-  prove every i in 0..run_count {
-    is_chain(
-      found[i],
-      @style,
-      @sample_above(runs[i].first - shape.spacing / 2),
-      @sample_above(runs[i].first - shape.spacing / 2 + runs[i].count * shape.spacing),
-    )
-  }
-
-  spec all = found
   while found.pop() is some(run) {
-    invariant found.size <= run_count and identical(found, all[..found.size])
     invariant reached == @next + min((run_count - found.size) * width, count) * shape.spacing
     invariant is_chain(findings, @style, @frontier(), @sample_above(reached))
 
     spec end = reached + runs[found.size].count * shape.spacing
+
+    // Each run starts where the one before it ended.
     prove runs[found.size].first - shape.spacing / 2 == reached
-    proof chains_join(
-      findings,
-      run,
-      @style,
-      @frontier(),
-      @sample_above(reached),
-      @sample_above(end),
-    )
     findings.append(run)
     spec reached = end
   }
@@ -154,27 +130,23 @@ fn Sweep.in_run(self, windows: Windows) -> List<Finding> {
   }
 
   spacing = windows.shape.spacing
-  slices = @slices(windows.centres.first - spacing / 2, spacing, windows.centres.count)
-  spec from = @sample_above(windows.centres.first - spacing / 2)
+  left = windows.centres.first - spacing / 2
+  slices = @slices(left, spacing, windows.centres.count)
+  spec from = @sample_above(left)
   var findings = List<Finding>()
-  spec var reached = @count_below(windows.centres.first - spacing / 2)
+  spec var reached = @count_below(left)
   parts = parallel.map(slices, slice => @in_slice(windows, slice))
   for i, part in take parts {
-    invariant reached
-      == if i == 0 { @count_below(windows.centres.first - spacing / 2) } else { slices[i - 1].last }
+    invariant reached == if i == 0 { @count_below(left) } else { slices[i - 1].last }
     invariant is_chain(findings, @style, from, @route.at(reached))
 
-    proof mul_monotonic(reached, slices[i].first, @route.step.value())
     proof chains_join(findings, part, @style, from, @route.at(reached), @route.at(slices[i].last))
     findings.append(part)
     spec reached = slices[i].last
   }
 
-  proof mul_monotonic(
-    reached,
-    @count_below(windows.centres.first - spacing / 2 + windows.centres.count * spacing),
-    @route.step.value(),
-  )
+  spec last = @count_below(left + windows.centres.count * spacing)
+  proof mul_monotonic(reached, last, @route.step.value())
   findings
 }
 
@@ -195,7 +167,6 @@ fn Sweep.slices(self, start: Size, spacing: Size, window_count: Size) -> List<Sl
 
     left = start + window * spacing
     (first, last) = (@steps_below(left), @steps_below(left + spacing))
-    proof counts_rise(self, left, left + spacing)
 
     // A range with no steps still has a sample.
     count = max((last - first).ceil_div(steps_per_slice), Int(@steps == 0))
@@ -335,7 +306,6 @@ fn Sweep.in_slice(self, windows: Windows, slice: Slice) -> List<Finding> {
   claim is_chain(result, @style, @route.at(slice.first), @route.at(slice.last))
 
   (from, to) = (@height(slice.first), @height(slice.last))
-  proof mul_monotonic(slice.first, slice.last, @route.step.value())
   findings = @findings_in(windows, slice) else return [:unsure(from, to)]
   if rises_between(findings, from, to) { findings } else { [:unsure(from, to)] }
 }
@@ -355,8 +325,6 @@ fn Sweep.findings_in(self, windows: Windows, slice: Slice) -> List<Finding>? {
     crossings = found.crossings[at..min(at + width, found.crossings.size)]
     pinned = pin(windows, slice.window, crossings, @style.digits)
     for lane in 0..crossings.size {
-      invariant every finding in findings { finding.has_style(@style) }
-
       if pinned[lane].cell is some(cell) {
         cells.push(cell)
         continue

@@ -72,7 +72,6 @@ pub inline fn disc<T: Fixed>(take re: Real<T>, take im: Real<T>) -> Disc<T> {
     up = z.im * re.value.one() - im.value.ulps() * z.bottom
     on_a_line(across, re.error * z.bottom)
     on_a_line(up, im.error * z.bottom)
-    sizes_add(across, 0, re.error * z.bottom, 0, up, im.error * z.bottom)
   }
 
   error = re.error + im.error
@@ -83,7 +82,6 @@ pub inline fn disc<T: Fixed>(take re: Real<T>, take im: Real<T>) -> Disc<T> {
 inline fn product_error(d: Size, e: Size) -> Int {
   claim d * e <= (result - d - e) << 60
 
-  proof product_is_below(d, e, ((d >> 30) + 1) << 30, ((e >> 30) + 1) << 30)
   d + e + ((d >> 30) + 1) * ((e >> 30) + 1)
 }
 

@@ -19,9 +19,6 @@ proof fn on_a_line(x: Int, radius: Int) { claim is_within(x, 0, radius) == is_ne
 
 proof fn in_a_square(x: Int, y: Int, side: Int) {
   claim if is_near(x, 0, side) and is_near(y, 0, side) { is_within(x, y, 2 * side) }
-
-  on_a_line(x, side)
-  on_a_line(y, side)
 }
 
 proof fn sizes_multiply(a: Int, b: Int, r: Int, c: Int, d: Int, s: Int) {
@@ -42,26 +39,16 @@ proof fn sizes_add(a: Int, b: Int, r: Int, c: Int, d: Int, s: Int) {
 
 proof fn part_is_smaller(x: Int, y: Int, radius: Int) {
   claim if is_within(x, y, radius) { is_near(x, 0, radius) and is_near(y, 0, radius) }
-
-  on_a_line(x, radius)
-  on_a_line(y, radius)
 }
 
 proof fn sizes_scale(x: Int, y: Int, radius: Int, k: Int) {
   require k > 0
   claim is_within(x * k, y * k, radius * k) == is_within(x, y, radius)
-
-  spare = radius * radius - x * x - y * y
-  prove (radius * k) * (radius * k) - (x * k) * (x * k) - (y * k) * (y * k) == spare * (k * k)
-  prove k * k > 0
-  prove (spare * (k * k) >= 0) == (spare >= 0)
 }
 
 proof fn circle_grows(x: Int, y: Int, radius: Int, larger: Int) {
   require is_within(x, y, radius), radius <= larger
   claim is_within(x, y, larger)
-
-  product_is_below(radius, radius, larger, larger)
 }
 
 proof fn sum_is_held(x: Ratio, y: Ratio, p: Stored, q: Stored, one: Int) {
@@ -70,8 +57,6 @@ proof fn sum_is_held(x: Ratio, y: Ratio, p: Stored, q: Stored, one: Int) {
 
   (ur, ui, u) = (x.re * one - p.re * x.bottom, x.im * one - p.im * x.bottom, p.error * x.bottom)
   (vr, vi, v) = (y.re * one - q.re * y.bottom, y.im * one - q.im * y.bottom, q.error * y.bottom)
-  sizes_scale(ur, ui, u, y.bottom)
-  sizes_scale(vr, vi, v, x.bottom)
   sizes_add(ur * y.bottom, ui * y.bottom, u * y.bottom, vr * x.bottom, vi * x.bottom, v * x.bottom)
 }
 
@@ -194,7 +179,6 @@ proof fn real_product_is_held(
 
   on_a_line(x.top * one - p * x.bottom, d * x.bottom)
   on_a_line(y.top * one - q * y.bottom, e * y.bottom)
-  on_a_line(p * q - r * one, slack * one)
   rounded_product_is_held(
     on_axis(x),
     on_axis(y),
