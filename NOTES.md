@@ -13,6 +13,9 @@
   for the last comparison with an error bound, which allows for its rounding.
 - **May nearby heights share the finite sum?** Here they do. Every term is still made, from the
   primes' rotations, and its Taylor series carries it across a window, with a bound on what's omitted.
+- **What does `--max-bits` limit?** The bits after the point in a value of the function. Tables,
+  heights and the later terms of a correction have guard bits on top of that, so it's no limit on
+  memory.
 - **Do two brackets overlap if they share an end?** Here they don't. A bracket is an open interval,
   and each end has a proven sign, so it's no zero and belongs to neither.
 
@@ -24,6 +27,7 @@
 4. Every digit that's printed is a digit of the zero.
 5. Brackets never overlap, so no zero is listed twice, and none is outside the range I asked for.
 6. The command never claims to have found every zero.
+7. The precision never goes above `--max-bits`.
 
 ## Other rules
 - FROM may equal TO, which finds nothing. FROM above TO is refused.
