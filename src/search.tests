@@ -1,6 +1,7 @@
 import big { Integer }
 import ./bracket { Narrowed, between, sample }
 import ./height { Height }
+import ./polynomial { int }
 import ./scan { Scan }
 
 test "a bracket that spans a whole number establishes no digits" {
@@ -108,4 +109,23 @@ test "they agree on any range" (case: Case) {
     step,
     shows_brackets: case.digits % 2 == 0,
   })
+}
+
+// The stretches that the search gives to the plain scan.
+fn plain_routes(take search: Search) -> List<Route> {
+  var routes = List<Route>()
+  while not search.is_finished() {
+    _ = search.next_lines()
+    if search.scan.take() is some(scan) { routes.push(scan.route) }
+  }
+
+  routes
+}
+
+fn plain_steps(request: Request) -> Int {
+  plain_routes(Search(request)).sum(route => int(route.steps()))
+}
+
+test "a range that starts at a printed zero only needs the plain scan beside it" {
+  expect plain_steps(request_for(first_zero[..50], "50", 10)) <= 2
 }
