@@ -99,16 +99,19 @@ test "they agree where a sample is very near a zero" {
 
 data Case { from: u32, length: u16, digits: u8, step: u8? }
 
-test "they agree on any range" (case: Case) {
+test "they agree on any range, and the sweep does all of it" (case: Case) {
   from = Int(case.from % 1_500_000)
   step = case.step.map(size => Height { units: Integer.from_int(Int(size % 25) + 3), places: 2 })
-  _ = check_against_scan(Request {
+  request = Request {
     from: Height { units: Integer.from_int(from), places: 3 },
     to: Height { units: Integer.from_int(from + case.length % 6000), places: 3 },
     digits: case.digits % 70,
     step,
     shows_brackets: case.digits % 2 == 0,
-  })
+  }
+
+  _ = check_against_scan(request)
+  expect plain_steps(request) == 0
 }
 
 // The stretches that the search gives to the plain scan.
@@ -128,4 +131,35 @@ fn plain_steps(request: Request) -> Int {
 
 test "a range that starts at a printed zero only needs the plain scan beside it" {
   expect plain_steps(request_for(first_zero[..50], "50", 10)) <= 2
+}
+
+// The first zeros, to more places than a window can tell from them.
+fn close_heights() -> List<Height> {
+  (text, _, _) = all_lines(Search(Request { ..request_for("0", "35", 45), shows_brackets: false }))
+  text.lines().map(line => Height.read(line) else panic("{line} isn't a zero"))
+}
+
+data Trap { zero: u8, step: u8, steps_before: u8, ends_at_zero: Bool, digits: u8 }
+
+test "the plain scan only gets the steps around a sample that a window can't decide" (trap: Trap) {
+  zeros = close_heights()
+  (first, second) = (zeros[trap.zero % 4], zeros[trap.zero % 4 + 1])
+  step = Height { units: Integer.from_int(Int(trap.step % 50) + 1), places: 2 }
+  before = step.in_units(45).mul_int(trap.steps_before % 20)
+  request = Request {
+    from: Height { units: first.units.sub(before), places: 45 },
+    to: if trap.ends_at_zero { second } else { Height.whole(36) },
+    digits: trap.digits % 40,
+    step,
+  }
+
+  reach = step.in_units(45).mul_int(2)
+  for route in plain_routes(Search(request)) {
+    expect [first, second].any(zero => {
+      zero.units.sub(route.from).compare(reach) <= 0
+        and route.to.sub(zero.units).compare(reach) <= 0
+    })
+  }
+
+  _ = check_against_scan(request)
 }
