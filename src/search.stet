@@ -174,7 +174,7 @@ pub fn Search.next_lines(edit self) -> Listing {
   lines
 }
 
-// A run of unsure steps is scanned as one, since the samples that they share may be undecided.
+// Unsure steps that touch are scanned as one, since the samples that they share may be undecided.
 fn Search.needs_findings(self) -> Bool {
   @sweep is not none and (@findings.is_empty() or @findings.last() is :unsure(_, _))
 }
@@ -214,7 +214,7 @@ fn Search.start_scan(edit self) {
   from = copy (@findings.first() else return).from()
   var to = copy from
   spec end = if @sweep is some(sweep) { sweep.frontier() } else { @route.to.value() }
-  while @findings.first() is :unsure(_, last) {
+  while @findings.first() is :unsure(first, last) and first == to {
     invariant from.value() <= to.value() and is_chain(@findings.items(), @style, to.value(), end)
 
     to = last

@@ -300,14 +300,25 @@ fn Sweep.crossings(self, view: View, slice: Slice) -> Crossings? {
 }
 
 // Floats say where each crossing is, so the findings' exact heights have to confirm their order.
-// If they don't, or a sign is undecided, the plain scan gets the whole slice.
+// If they don't, or a sign is undecided, the slice is halved until the trouble is in single steps.
+// The plain scan is far slower, so it only gets those.
 fn Sweep.in_slice(self, windows: Windows, slice: Slice) -> List<Finding> {
   require slice.first <= slice.last <= @steps
+  decreases slice.last - slice.first
   claim is_chain(result, @style, @route.at(slice.first), @route.at(slice.last))
 
   (from, to) = (@height(slice.first), @height(slice.last))
-  findings = @findings_in(windows, slice) else return [:unsure(from, to)]
-  if rises_between(findings, from, to) { findings } else { [:unsure(from, to)] }
+  if @findings_in(windows, slice) is some(findings) and rises_between(findings, from, to) {
+    return findings
+  }
+
+  if slice.last - slice.first <= 1 { return [:unsure(from, to)] }
+
+  middle = (slice.first + slice.last) / 2
+  lower = @in_slice(windows, Slice { ..slice, last: middle })
+  upper = @in_slice(windows, Slice { ..slice, first: middle })
+  proof chains_join(lower, upper, @style, from.value(), @route.at(middle), to.value())
+  lower + upper
 }
 
 fn Sweep.findings_in(self, windows: Windows, slice: Slice) -> List<Finding>? {
