@@ -53,3 +53,9 @@ test shared {
   13_9999, 14_0001, 4 => none
   0, 1, 3             => "0.000"
 }
+
+test "a wide bracket's digits are soon found, however many places were asked for" {
+  unit = power_of_ten(100_000 - 4)
+  digits = shared_digits(unit.mul_int(14_1347), unit.mul_int(14_1349), 100_000, 100_000)
+  expect digits == height("14.134")
+}
