@@ -102,6 +102,15 @@ test "with too little precision, only the established digits are printed" with s
   })
 }
 
+// A test may only take so many steps, so this fails if any stage does long work for each place.
+test "with a limit on precision, even the most places take little work" with scenarios {
+  (range, bits, places) = each(("14 15", 60, 10), ("14 15", 500, 140), ("14 15 --step 1", 120, 28))
+  with_tool(() => {
+    (digits, _) = run_command("{range} -d 100000 --max-bits {bits}").stdout.cut(' ')
+    expect first_zero.starts_with(digits) and digits.size >= 3 + places
+  })
+}
+
 // This height is 10^-25 from the zero, and a window's three words could tell which side it's on.
 test "a limit on precision holds even if the digits need less" with scenarios {
   from = first_zero[..28]
