@@ -129,22 +129,50 @@ pub fn shared_digits(low: Integer, high: Integer, places: Size, wanted: Size) ->
   claim shared_numeral(low.value(), high.value(), places, wanted)
     == if result is some(digits) { numeral(digits.units.value(), digits.places) } else { "?" }
 
-  var count = wanted, last_place = power_of_ten(places - wanted)
-  var units = floor_div(low, last_place)
-  while units.add_int(1).mul(last_place).compare(high) < 0 {
-    invariant 0 <= count <= wanted and last_place.value() == power(10, places - count)
-    invariant units.value() == low.value() / last_place.value()
-    invariant shared_numeral(low.value(), high.value(), places, count)
+  // A try takes a long division, so this bisects. It starts at `wanted`, which is the usual answer.
+  var best: Height? = none, fewest = 0, most: Int = wanted, count: Int = wanted
+  while fewest <= most {
+    invariant 0 <= fewest <= most + 1 and most <= wanted
+    invariant fewest > most or fewest <= count <= most
+    invariant shared_numeral(low.value(), high.value(), places, most)
       == shared_numeral(low.value(), high.value(), places, wanted)
+    invariant if best is some(digits) {
+      digits.places == fewest - 1
+        and digits.units.value() == low.value() / power(10, places - digits.places)
+        and shares_places(low.value(), high.value(), places, digits.places)
+    } else {
+      fewest == 0
+    }
 
-    if count == 0 { return none }
-    count -= 1
-    proof tenth_of_quotient(low.value(), last_place.value())
-    last_place = last_place.mul_int(10)
-    units = floor_div(units, Integer.from_int(10))
+    last_place = power_of_ten(places - count)
+    units = floor_div(low, last_place)
+    if units.add_int(1).mul(last_place).compare(high) >= 0 {
+      (best, fewest) = (Height { units, places: count }, count + 1)
+    } else {
+      proof no_later_place_is_shared(low.value(), high.value(), places, count, most)
+      most = count - 1
+    }
+
+    count = (fewest + most) / 2
   }
 
-  Height { units, places: count }
+  best
+}
+
+spec fn shares_places(low: Int, high: Int, places: Int, count: Int) -> Bool {
+  last_place = power(10, places - count)
+  high <= (low / last_place + 1) * last_place
+}
+
+proof fn no_later_place_is_shared(low: Int, high: Int, places: Int, count: Int, most: Int) {
+  require low >= 0, 0 <= count <= most <= places, not shares_places(low, high, places, count)
+  decreases most - count
+  claim shared_numeral(low, high, places, most) == shared_numeral(low, high, places, count - 1)
+
+  if count < most {
+    tenth_of_quotient(low, power(10, places - count - 1))
+    no_later_place_is_shared(low, high, places, count + 1, most)
+  }
 }
 
 proof fn tenth_of_quotient(top: Int, bottom: Int) {
