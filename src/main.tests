@@ -102,6 +102,17 @@ test "with too little precision, only the established digits are printed" with s
   })
 }
 
+test "a sample that also stops a bracket from narrowing is one undecided point" with scenarios {
+  with_tool(() => {
+    expect run_command("13.63472514173469 15 -d 14 --max-bits 60") == CommandResult {
+      exit_code: 1,
+      stdout: "14.1347251417346  Z(14.13472514173468) < 0 < Z(14.13472514173470)"
+        + "  undecided at 14.13472514173469\n",
+      stderr: found("1 zero from 13.63472514173469 to 15, and left 1 point undecided"),
+    }
+  })
+}
+
 // A test may only take so many steps, so this fails if any stage does long work for each place.
 test "with a limit on precision, even the most places take little work" with scenarios {
   (range, bits, places) = each(("14 15", 60, 10), ("14 15", 500, 140), ("14 15 --step 1", 120, 28))
