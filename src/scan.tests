@@ -1,10 +1,11 @@
 import big { Integer }
 import ./polynomial { Polynomial, int }
 
+// `undecided` has the heights that are marked, and those that stopped a bracket from narrowing.
 data Found { brackets: List<(Int, Int)> = [], undecided: List<Int> = [] }
 
 fn scan_all(curve: Polynomial, from: Int, to: Int, step: Int, batch: Size = 100) -> Found {
-  var found = Found {}
+  var found = Found {}, marks = List<Int>()
   var scan = Scan(Route {
     from: Integer.from_int(from),
     to: Integer.from_int(to),
@@ -17,11 +18,14 @@ fn scan_all(curve: Polynomial, from: Int, to: Int, step: Int, batch: Size = 100)
     next = scan.advance(curve, batch)
     for zero in next.zeros {
       found.brackets.push((int(zero.bracket.low.height), int(zero.bracket.high.height)))
+      if zero.undecided is some(height) { found.undecided.push(int(height)) }
     }
 
-    found.undecided.append(next.undecided.map(height => int(height)))
+    marks.append(next.undecided.map(height => int(height)))
   }
 
+  expect marks.is_sorted()
+  found.undecided = (found.undecided + marks).sorted()
   found
 }
 
@@ -71,7 +75,26 @@ test "brackets hold roots, stay in the range and never overlap" (case: Case) {
     end = high
   }
 
-  expect found.undecided.is_sorted() and found.undecided.all(height => from <= height <= to)
+  expect found.undecided.all(height => from <= height <= to)
+}
+
+test "each sample with no sign is reported, and no height twice or wrongly" (case: Case) {
+  // These roots are in the range, and half of them are exactly on a height.
+  (from, to, step) = (Int(case.from), Int(case.from) + Int(case.length), Int(case.step % 8) + 1)
+  doubled_roots = case.roots.first_items(12).map(root => 2 * from + root % (2 * (to - from) + 1))
+  curve = Polynomial { doubled_roots, blur: case.blur % 3 }
+  reported = scan_all(curve, from, to, step, Int(case.batch % 8) + 1).undecided
+
+  for height in from..=to {
+    count = reported.count(each => each == height)
+    if doubled_roots.all(root => (2 * height - root).abs() > 2 * curve.blur) {
+      expect count == 0
+    } else if (height - from) % step == 0 or height == to {
+      expect count == 1
+    } else {
+      expect count <= 1
+    }
+  }
 }
 
 test "zeros that are a step apart are all found" (gaps: List<u8>, batch: u8) {
