@@ -39,4 +39,6 @@
 - A bracket that establishes no digits, not even the whole part, prints `?` for them.
 - If FROM or TO is itself undecided, it's marked, and a zero right beside it isn't listed, since it
   might be outside the range.
+- An undecided point is reported and counted once. If it stopped a bracket from narrowing, it's on that
+  bracket's line, and otherwise it has a line of its own.
 - Lines are printed as the scan goes, so a run that's stopped early has printed only true results.

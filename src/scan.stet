@@ -68,9 +68,11 @@ pub type Scan {
   waiting: List<Sample> = [],
   // The highest decided sample that has been passed. Every bracket so far is at or below it.
   passed: Sample? = none,
+  // The undecided heights above that. They wait for the bracket that may be around them.
+  unmarked: List<Integer> = [],
 }
 
-// Both lists are in rising order.
+// Both lists are in rising order. A height that stopped a zero's narrowing isn't in the second.
 pub data Batch { zeros: List<Narrowed>, undecided: List<Integer> }
 
 pub fn Scan.new(route: Route) -> Scan { Scan { route, next: route.first() } }
@@ -97,8 +99,27 @@ pub fn Scan.advance(edit self, curve: any Curve, count: Size) -> Batch {
   samples = @next_samples(curve, count)
   brackets = @pass(samples)
   zeros = parallel.map(brackets, bracket => narrow(curve, bracket, @route.cell))
-  undecided = samples.filter(each => not each.is_decided() and @route.has(each.height))
-  Batch { zeros, undecided: undecided.map(each => each.height) }
+  undecided = @marks(samples).filter(height => zeros.all(zero => zero.undecided != height))
+  Batch { zeros, undecided }
+}
+
+// The undecided heights in the range that no later bracket can be around.
+fn Scan.marks(edit self, samples: [Sample]) -> List<Integer> {
+  claim identical(self, Scan { ..old self, unmarked: @unmarked })
+
+  for each in samples {
+    if not each.is_decided() and @route.has(each.height) { @unmarked.push(each.height) }
+  }
+
+  count = if @passed is some(last) and not @is_finished() {
+    @unmarked.partition_point(height => height.compare(last.height) < 0)
+  } else {
+    @unmarked.size
+  }
+
+  marks = copy @unmarked[..count]
+  @unmarked.remove_range(0, count)
+  marks
 }
 
 // The next samples in rising order, with any that were found in dips.
