@@ -21,7 +21,7 @@ pub fn falling(bits: [Size], pi: Ball) -> List<Ball> {
     () => from_tangents(exact_count, pi),
     () => parallel.map(starts, start => {
       own = bits[start..min(start + block, bits.size)]
-      from_sums(start + 1, own.size, own.max() else 0)
+      from_sums(start + 1, own.size, own.max() else panic("there's at least one"))
     }),
   )
 

@@ -49,7 +49,8 @@ pub simd fn of_floats(floats: Row, low: Int) -> Long {
 pub fn of_balls(balls: [Ball]) -> Long {
   require 0 < balls.size <= width, balls[0].bits % word_bits == 0
 
-  longest = balls.map(ball => ball.middle.magnitude.bit_length()).max() else 0
+  longest =
+    balls.map(ball => ball.middle.magnitude.bit_length()).max() else panic("there's at least one")
   var result = zero(-balls[0].bits / word_bits)
   result.words.grow_to(longest / word_bits + 2, splat(0.0))
   for lane, ball in balls {

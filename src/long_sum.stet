@@ -45,7 +45,9 @@ fn Primes.power(self, index: Size, minus_t: Long, lows: Lows) -> Dual {
 type Prefixes { counts: List<Size>, sums: List<Dual> }
 
 fn Prefixes.first(self, count: Size) -> read Dual {
-  @sums[@counts.partition_point(each => each < count)]
+  at = @counts.partition_point(each => each < count)
+  if @counts[at] != count { panic("no sum ends at {count} primes") }
+  @sums[at]
 }
 
 // The sum of the powers of the primes with indexes from `start` up to `end`.

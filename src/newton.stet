@@ -41,8 +41,8 @@ pub fn refine(roughs: [Rough], scale: Integer, cell: Integer, budget: Budget) ->
     result[i].is_between(rough.bracket.low.height.value(), rough.bracket.high.height.value())
   }
 
-  top = Int((roughs.map(rough => rough.guess).max() else 0) >> height_bits) + 2
-  newton = Newton(top, budget)
+  highest = roughs.map(rough => rough.guess).max() else panic("there's at least one")
+  newton = Newton(Int(highest >> height_bits) + 2, budget)
 
   // The highest zeros take longest, so they go first.
   groups = roughs.map(rough => rough.guess).reversed().chunks(width).map(group => copy group)
@@ -87,12 +87,13 @@ fn Newton.new(top: Size, budget: Budget) -> Newton {
   least_terms = parallel.map(words, count => cheapest_terms(F64(top), count))
 
   // There's always a prime within an eighth above a number that's at least 48.
-  most_terms = max(least_terms.max() else 0, 48) * 9 / 8
+  most_terms = max(least_terms.max() else panic("there's at least one"), 48) * 9 / 8
   pi = pi_with(pi_bits(most_terms, words[0]) / word_bits)
   sieve = Sieve(most_terms)
   terms = least_terms.map(least => sieve.primes[sieve.count_up_to(least - 1)])
+  limit = terms.max() else panic("there's at least one")
   (tables, steps) = parallel.both_complete(
-    () => Primes(terms.max() else 3, words[0], pi.shortened((words[0] + 2) * word_bits)),
+    () => Primes(limit, words[0], pi.shortened((words[0] + 2) * word_bits)),
     () => parallel.filled_by(bits.size - 1, i => {
       lows = Lows { value: -words[i], slope: -words[i + 1] }
       tail = LongTail(F64(top), terms[i], lows, pi.shortened(pi_bits(terms[i], words[i])))

@@ -195,7 +195,7 @@ spec fn Search.is_ready_for(self, lines: Listing) -> Bool {
 fn Search.sweep_on(edit self) {
   claim @has_lines_of(old self)
 
-  edit sweep = @sweep else return
+  edit sweep = @sweep else panic("there's a sweep to go on with")
   found = sweep.advance()
   spec all = found
   for i, finding in take found {
@@ -211,7 +211,7 @@ fn Search.start_scan(edit self) {
   proved require @scan is none
   claim @has_lines_of(old self)
 
-  from = copy (@findings.first() else return).from()
+  from = copy (@findings.first() else panic("an unsure step is next")).from()
   var to = copy from
   spec end = if @sweep is some(sweep) { sweep.frontier() } else { @route.to.value() }
   while @findings.first() is :unsure(first, last) and first == to {
@@ -228,9 +228,8 @@ fn Search.scan_on(edit self, edit lines: Listing) {
   proved require @is_ready_for(lines)
   claim @has_lines_of(old self) and @is_ready_for(lines)
 
-  if @scan is none { return }
   line = @take_line()
-  edit scan = @scan else return
+  edit scan = @scan else panic("there's a scan to go on with")
   spec start = scan.frontier()
   batch = scan.advance(line, batch_size)
   @line = line

@@ -96,7 +96,8 @@ pub fn Sweep.advance(edit self) -> List<Finding> {
   })
 
   tails = parallel.map(runs, centres => tail_for(shape, centres))
-  sieve = Sieve((tails.map(tail => tail.terms).max() else 0) + 2 * width)
+  most_terms = tails.map(tail => tail.terms).max() else panic("there's at least one")
+  sieve = Sieve(most_terms + 2 * width)
   var found = parallel.filled_by(run_count, i => @in_run(Windows(shape, sieve, runs[i], tails[i])))
 
   var findings = List<Finding>()
