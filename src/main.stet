@@ -44,11 +44,12 @@ fn summary(options: Options, search: Search) -> Text {
   "Found {found} from {options.from} to {options.to}{undecided}. The scan may have missed some."
 }
 
-// Prints the search's lines as they come, and nothing else.
+// Prints all the search's lines as they come, and nothing else.
 fn print_all(edit search: Search) fails io.Error {
   proved require search.listed == []
   claim search.request == old search.request
   claim if succeeds { io.printed() == text_of(search.listed, search.style) }
+  claim if succeeds { search.is_finished() }
 
   while not search.is_finished() {
     invariant io.printed() == text_of(search.listed, search.style)
