@@ -19,6 +19,11 @@ test "$(cut -c 2954- out)" = 09604026568192914365341453743066382894844626661359
 "$PROGRAM" 99999999.9 100000000 -d 8 > out
 test "$(cat out)" = 99999999.93015744
 
+# Up here the default places take all that a window's error bound allows.
+test "$("$PROGRAM" 99999999 100000000)" = "99999999.317543844687773018329853024111
+99999999.589764971402121495514294239795
+99999999.930157445704375277207360670089"
+
 # Three whole tables. These checksums are of what the plain scan and the ladder print.
 test "$("$PROGRAM" 0 10000 | cksum)" = "1190651395 364434"
 test "$("$PROGRAM" 0 237 -d 1000 | cksum)" = "1383195534 100471"
