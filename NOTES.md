@@ -3,8 +3,13 @@
 ## Open questions about the spec
 - **What is a "modest" height, and how many places are "many"?** Heights run from 0 to 100,000,000,
   and places from 0 to 100,000. Past those the tables alone would take many gigabytes, so the
-  command refuses. A great height with thousands of places can still run out of memory. Zeros below
-  the real axis mirror those above it, so negative heights are refused.
+  command refuses. A great height with thousands of places can still run out of memory, and nothing
+  warns of it: one zero at the greatest height takes 2.8 GB for 300 places. Zeros below the real axis
+  mirror those above it, so negative heights are refused.
+- **Should the scan look closer beside an undecided sample?** Here it doesn't. If FROM or TO is
+  undecided, no zero is listed in the whole step next to it, even one that's well inside the range. So
+  a run that starts at the zero 7005.0628..., given to 100 places, misses 7005.1005 with `-d 5`. It
+  does mark FROM, and exits with 1. The alternative is to sample again just beside such a point.
 - **Which "real-valued form"?** Hardy's Z times a factor between 7/8 and 1, which has Z's signs and
   zeros but an elementary phase (src/hardy.stet). Only signs are printed, and they're given as Z's.
 - **Is it still "multiword fixed point" if the words are held in floats?** Here it is. Each word is a
@@ -37,8 +42,7 @@
 - Two zeros that share all the digits asked for print the same digits, on two lines. A bracket is
   narrower than one last place if the scan or the range already made it so.
 - A bracket that establishes no digits, not even the whole part, prints `?` for them.
-- If FROM or TO is itself undecided, it's marked, and a zero right beside it isn't listed, since it
-  might be outside the range.
+- If FROM or TO is itself undecided, it's marked, and no zero is listed in the step next to it.
 - An undecided point is reported and counted once. If it stopped a bracket from narrowing, it's on that
   bracket's line, and otherwise it has a line of its own.
 - Lines are printed as the scan goes, so a run that's stopped early has printed only true results.
