@@ -134,6 +134,8 @@ pub fn shared_digits(low: Integer, high: Integer, places: Size, wanted: Size) ->
   while fewest <= most {
     invariant 0 <= fewest <= most + 1 and most <= wanted
     invariant fewest > most or fewest <= count <= most
+
+    // No more than `most` places are shared, and `best` has the most that are known to be.
     invariant shared_numeral(low.value(), high.value(), places, most)
       == shared_numeral(low.value(), high.value(), places, wanted)
     invariant if best is some(digits) {
@@ -169,13 +171,5 @@ proof fn no_later_place_is_shared(low: Int, high: Int, places: Int, count: Int, 
   decreases most - count
   claim shared_numeral(low, high, places, most) == shared_numeral(low, high, places, count - 1)
 
-  if count < most {
-    tenth_of_quotient(low, power(10, places - count - 1))
-    no_later_place_is_shared(low, high, places, count + 1, most)
-  }
-}
-
-proof fn tenth_of_quotient(top: Int, bottom: Int) {
-  require top >= 0, bottom > 0
-  claim top / bottom / 10 == top / (bottom * 10)
+  if count < most { no_later_place_is_shared(low, high, places, count + 1, most) }
 }

@@ -318,7 +318,6 @@ fn Sweep.in_slice(self, windows: Windows, slice: Slice) -> List<Finding> {
   middle = (slice.first + slice.last) / 2
   lower = @in_slice(windows, Slice { ..slice, last: middle })
   upper = @in_slice(windows, Slice { ..slice, first: middle })
-  proof chains_join(lower, upper, @style, from.value(), @route.at(middle), to.value())
   lower + upper
 }
 
