@@ -1,28 +1,7 @@
 # Notes
 
 ## Open questions about the spec
-- **What is a "modest" height, and how many places are "many"?** Heights run from 0 to 100,000,000,
-  and places from 0 to 100,000. Past those the tables alone would take many gigabytes, so the
-  command refuses. A great height with thousands of places can still run out of memory, and nothing
-  warns of it: one zero at the greatest height takes 2.8 GB for 300 places. Zeros below the real axis
-  mirror those above it, so negative heights are refused.
-- **Should the scan look closer beside an undecided sample?** Here it doesn't. If FROM or TO is
-  undecided, no zero is listed in the whole step next to it, even one that's well inside the range. So
-  a run that starts at the zero 7005.0628..., given to 100 places, misses 7005.1005 with `-d 5`. It
-  does mark FROM, and exits with 1. The alternative is to sample again just beside such a point.
-- **Which "real-valued form"?** Hardy's Z times a factor between 7/8 and 1, which has Z's signs and
-  zeros but an elementary phase (src/hardy.stet). Only signs are printed, and they're given as Z's.
-- **Is it still "multiword fixed point" if the words are held in floats?** Here it is. Each word is a
-  whole number of a fixed unit, sums are exact, and a product loses only what's below its last word.
-  True floating point is used for the phase, which only has to be right to a radian, for guesses, and
-  for the last comparison with an error bound, which allows for its rounding.
-- **May nearby heights share the finite sum?** Here they do. Every term is still made, from the
-  primes' rotations, and its Taylor series carries it across a window, with a bound on what's omitted.
-- **What does `--max-bits` limit?** The bits after the point in a value of the function. Tables,
-  heights and the later terms of a correction have guard bits on top of that, so it's no limit on
-  memory.
-- **Do two brackets overlap if they share an end?** Here they don't. A bracket is an open interval,
-  and each end has a proven sign, so it's no zero and belongs to neither.
+None.
 
 ## Rules that must always hold
 1. Every reported bracket has ends with proven opposite signs, so there's a zero inside it.
@@ -30,11 +9,22 @@
 3. A sign is never guessed. When an error bound includes zero, precision is raised or the point is
    marked undecided.
 4. Every digit that's printed is a digit of the zero.
-5. Brackets never overlap, so no zero is listed twice, and none is outside the range I asked for.
+5. Brackets never overlap, so no zero is listed twice. None is outside the range I asked for, and none
+   has T inside it.
 6. The command never claims to have found every zero.
 7. The precision never goes above `--max-bits`.
+8. I never get more zeros on a side of T than I asked for, and I get fewer only if it says so.
+9. Going on outward from an end of the summary's range never lists a zero again, and no zero that the
+   scan found inside that range is left out.
 
 ## Other rules
+- Heights run from 0 to 100,000,000, and places from 0 to 100,000. Nothing warns that a great height
+  with many places may run out of memory.
+- The real function is Hardy's Z times a factor between 7/8 and 1. Only its signs are printed, and
+  they're given as Z's.
+- `--max-bits` limits the bits after the point in a value of the function. Tables and heights have
+  guard bits on top of that, so it's no limit on memory.
+- A bracket is an open interval, so two that share an end don't overlap.
 - FROM may equal TO, which finds nothing. FROM above TO is refused.
 - A height or a step is plain digits with at most one point. `1e6` is refused.
 - Zeros aren't numbered, since that would claim that none was missed.
@@ -42,7 +32,26 @@
 - Two zeros that share all the digits asked for print the same digits, on two lines. A bracket is
   narrower than one last place if the scan or the range already made it so.
 - A bracket that establishes no digits, not even the whole part, prints `?` for them.
-- If FROM or TO is itself undecided, it's marked, and no zero is listed in the step next to it.
+- If T, FROM or TO is itself undecided, it's marked, and the scan also samples a thousandth of a step
+  away, on each side that's searched, if that's in range. A zero that's nearer than that isn't listed
+  or counted. If that sample is undecided too, it's marked too.
 - An undecided point is reported and counted once. If it stopped a bracket from narrowing, it's on that
   bracket's line, and otherwise it has a line of its own.
 - Lines are printed as the scan goes, so a run that's stopped early has printed only true results.
+  Those below T wait in memory until all of them are found.
+
+### Zeros by how many
+- N runs from 1, and K from 0, to 1,000,000,000. One height needs `--after` or `--before`, and two
+  heights take neither. `--skip` needs exactly one of them, even as `--skip 0`.
+- The scan samples at whole steps from T. Both sides have the same step, and its default is that of a
+  range that ends a little above the highest zero that's asked for.
+- Each bracket counts as one zero, even if it shares its digits or couldn't be fully narrowed. An
+  undecided point doesn't count.
+- A side stops at the sample just past its last zero, which is that end of the summary's range. Its
+  sign is proven, and its length doesn't depend on `--digits`. No point beyond it is marked.
+- The near end is T, or after a skip it's the sample just past the last zero that was skipped.
+- Skipped zeros print nothing. An undecided sample among them is marked and counted, though it's
+  outside the summary's range.
+- A side that reaches 0 or 100,000,000 too soon ends the summary's range there, and a line before the
+  summary says `fewer than asked for`. If it was still skipping, both ends are there. The exit code is
+  4, unless 1 or 3 applies. The other side lists no more for it.
