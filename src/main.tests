@@ -90,6 +90,31 @@ test "a range that starts too near a zero is marked undecided" with scenarios {
   })
 }
 
+// Lehmer's pair, which are a quarter of a step apart.
+const lehmer_low = "7005.062866174920581380343783588841"
+const lehmer_high = "7005.100564672646721568720431979517"
+
+test "an undecided end doesn't hide the zero in the step beside it" with scenarios {
+  with_tool(() => {
+    expect run_command("{lehmer_low} 7006 -d 5 --max-bits 60") == CommandResult {
+      exit_code: 1,
+      stdout: "undecided at {lehmer_low}\n7005.10056\n",
+      stderr: found("1 zero from {lehmer_low} to 7006, and left 1 point undecided"),
+    }
+
+    expect run_command("7005 {lehmer_high} -d 5 --max-bits 60").stdout
+      == "7005.06286\nundecided at {lehmer_high}\n"
+  })
+}
+
+test "nor does it when the sweep has the rest of the range" with scenarios {
+  with_tool(() => {
+    [low, high] = run_command("7005 7006 -d 100").stdout.lines() else panic("there's a pair")
+    expect run_command("{low} 7006 -d 5").stdout == "undecided at {low}\n7005.10056\n"
+    expect run_command("7004.5 {high} -d 5").stdout == "7005.06286\nundecided at {high}\n"
+  })
+}
+
 test "with too little precision, only the established digits are printed" with scenarios {
   (bits, places) = each((60, 10), (100, 22), (200, 52))
   with_tool(() => {

@@ -61,6 +61,15 @@ fn Route.has(self, height: Integer) -> Bool {
   @from.compare(height) <= 0 and height.compare(@to) <= 0
 }
 
+// If this height is an end, the one that's a thousandth of a step inside it, if there's room.
+fn Route.beside(self, height: Integer) -> Integer? {
+  if height != @from and height != @to { return none }
+
+  gap = floor_div(@step, Integer.from_int(1000))
+  inner = if height == @from { height.add(gap) } else { height.sub(gap) }
+  if @from.compare(inner) < 0 and inner.compare(@to) < 0 { inner } else { none }
+}
+
 pub type Scan {
   pub readonly route: Route,
   next: Integer?,
@@ -134,7 +143,18 @@ fn Scan.next_samples(edit self, curve: any Curve, count: Size) -> List<Sample> {
 
   // These only need a sign, so they start at the lowest precision.
   step_bits = @route.step.magnitude.bit_length()
-  regular = @waiting + parallel.map(heights, height => sample(curve, height, step_bits))
+  fresh = parallel.map(heights, height => sample(curve, height, step_bits))
+
+  // No bracket can start or stop at an undecided end, which would hide the whole step beside it.
+  extra =
+    fresh.filter_map(each => if each.is_decided() { none } else { @route.beside(each.height) })
+  var regular = @waiting + fresh
+  for height in extra {
+    at = regular.partition_point(each => each.height.compare(height) < 0)
+    if regular.get(at) is some(next) and next.height == height { continue }
+    regular.insert(at, sample(curve, height, step_bits))
+  }
+
   var samples = with_dips_searched(curve, regular)
   @waiting = samples.split_off(if @is_finished() { samples.size } else { max(samples.size - 2, 0) })
   samples

@@ -60,6 +60,24 @@ test "a height with no proven sign is marked, and is never a bracket's end" {
   expect scan_all(Polynomial { doubled_roots: [600] }, 300, 1000, 100) == Found { undecided: [300] }
 }
 
+test "an undecided end only hides a thousandth of a step" {
+  curve = Polynomial { doubled_roots: [2000, 2003, 2007, 17_993, 17_997, 18_000] }
+  expect scan_all(curve, 1000, 9000, 2000, each(1, 2, 100))
+    == Found { brackets: [(1003, 1004), (8996, 8997)], undecided: [1000, 9000] }
+}
+
+test "the sample beside an undecided end is in the range, and is marked if it's undecided too" {
+  (to, undecided) = each((1001, [1000, 1001][..]), (1003, [1000, 1002][..]), (1000, [1000][..]))
+  curve = Polynomial { doubled_roots: [2000], blur: 2 }
+  expect scan_all(curve, 1000, to, 2000, each(1, 100)).undecided == undecided
+}
+
+test "the samples beside two undecided ends keep their order, however short the last step is" {
+  to = 1000 + each(0, 4000) + each(1..12)
+  curve = Polynomial { doubled_roots: [2000, 2 * to] }
+  expect scan_all(curve, 1000, to, 4000, each(1, 2, 3)) == Found { undecided: [1000, to] }
+}
+
 data Case { roots: List<u8>, blur: u8, from: u8, length: u8, step: u8, batch: u8 }
 
 test "brackets hold roots, stay in the range and never overlap" (case: Case) {
