@@ -2,14 +2,14 @@
 import big { Integer, power }
 import math
 import parallel
-import ./ball { Ball, floor_div }
-import ./bracket { Curve, Narrowed, narrow }
-import ./budget { Budget }
+import ./ball { floor_div }
+import ./bracket { Narrowed }
 import ./finding { Finding, is_chain }
+import ./gauge { Gauge, batch_size }
 import ./height { Height, power_of_ten }
-import ./ladder { Bits, Ladder, accuracy_for }
+import ./ladder { Bits }
 import ./listing { Entry, Listing, is_in_order }
-import ./newton { Rough, refine }
+import ./newton { Rough }
 import ./scan { Route, Scan }
 import ./style { Style }
 import ./sweep { Sweep }
@@ -26,15 +26,6 @@ pub data Request {
   shows_brackets: Bool = false,
 }
 
-// The function, at heights that are in units of 1 / scale.
-type Line { ladder: Ladder, scale: Integer } where scale.sign() > 0
-
-Line is Curve {
-  fn enclose(self, height: Integer, step_bits: Int) -> Ball {
-    @ladder.value(height, @scale, accuracy_for(@scale, step_bits))
-  }
-}
-
 // A sixth of the mean gap between zeros at this height, in hundredths.
 fn default_step(height: Size) -> Height {
   mean_gap = math.tau / (F64(max(height, 50)) / math.tau).ln()
@@ -45,14 +36,7 @@ pub type Search {
   pub readonly request: Request,
   pub readonly route: Route,
   pub readonly style: Style,
-  // Heights are in units of 1 / scale.
-  scale: Integer,
-  // What the ladder is for. Few searches need it, so it's only made when one does.
-  top: Size,
-  accuracy: Size,
-  line: Line? = none,
-  // What the sweep and Newton's method may use.
-  budget: Budget?,
+  gauge: Gauge,
   // The work that's left, in order: a plain scan, what the sweep has found, and the sweep.
   scan: Scan?,
   findings: Deque<Finding> = Deque(),
@@ -67,27 +51,16 @@ pub type Search {
   claim is_in_units(@request.from, @route.from, @style)
     and is_in_units(@request.to, @route.to, @style)
   claim @style.digits == @request.digits and @style.shows_brackets == @request.shows_brackets
-  claim @scale.value() == power(10, @style.places) and @route.cell.value() == @style.cell()
+  claim @gauge.max_bits == @request.max_bits
+  claim @gauge.scale.value() == power(10, @style.places) and @route.cell.value() == @style.cell()
 
   claim is_in_order(@listed, @style, @route.from.value(), @reached.value())
   claim @has_work_above(@reached.value())
   claim if @sweep is some(sweep) {
-    sweep.route == @route and sweep.style == @style and @budget == sweep.budget
+    sweep.route == @route and sweep.style == @style and @gauge.budget == sweep.budget
   }
   claim @zero_count == @listed.count(entry => entry is not :mark(_))
   claim @undecided_count == @listed.count(entry => entry.is_undecided())
-
-  // Both ways to evaluate have the limit on precision that was asked for.
-  claim if @budget is some(budget) { @request.has_limit(budget.max_bits) }
-  claim if @line is some(line) { @suits(line) }
-
-spec fn Request.has_limit(self, bits: Int) -> Bool {
-  if @max_bits is some(limit) { bits == limit } else { true }
-}
-
-spec fn Search.suits(self, line: Line) -> Bool {
-  @request.has_limit(line.ladder.max_bits) and line.scale == @scale
-}
 
 // No zero is listed outside the range, and no two brackets overlap.
 pub proof fn zeros_are_in_order(search: Search) {
@@ -127,29 +100,16 @@ pub fn Search.new(request: Request) -> Search {
     cell: power_of_ten(places - request.digits),
   }
 
-  finest_bits = min(route.cell.magnitude.bit_length(), route.step.magnitude.bit_length())
-  accuracy = accuracy_for(scale, finest_bits)
-  top = whole + 2
-
-  budget = Budget(top, accuracy, request.max_bits)
+  gauge = Gauge(scale, route, whole, request.max_bits)
   style = Style { places, digits: request.digits, shows_brackets: request.shows_brackets }
-  sweep = if budget is some(enough) { Sweep(route, scale, style, enough) } else { none }
+  sweep = if gauge.budget is some(enough) { Sweep(route, scale, style, enough) } else { none }
   scan: Scan? = if sweep is none { Scan(route) } else { none }
-  Search { request, route, style, scale, top, accuracy, budget, scan, sweep, reached: route.from }
+  Search { request, route, style, gauge, scan, sweep, reached: route.from }
 }
 
 pub fn Search.is_finished(self) -> Bool {
   @scan is none and @findings.is_empty() and @sweep is none
 }
-
-fn Search.take_line(edit self) -> Line {
-  claim @suits(result)
-
-  @line.take() else Line { ladder: Ladder(@top, @accuracy, @request.max_bits), scale: @scale }
-}
-
-// Enough heights or brackets to keep the cores busy, and few enough that lines soon appear.
-const batch_size = 192
 
 // Goes on with the search, and returns a line for each zero and each undecided height, in order.
 pub fn Search.next_lines(edit self) -> Listing {
@@ -228,11 +188,10 @@ fn Search.scan_on(edit self, edit lines: Listing) {
   proved require @is_ready_for(lines)
   claim @has_lines_of(old self) and @is_ready_for(lines)
 
-  line = @take_line()
+  @gauge.make_line()
   edit scan = @scan else panic("there's a scan to go on with")
   spec start = scan.frontier()
-  batch = scan.advance(line, batch_size)
-  @line = line
+  batch = scan.advance(@gauge.curve(), batch_size)
   spec end = min(scan.frontier(), scan.route.to.value())
 
   var marked = 0
@@ -274,7 +233,7 @@ fn Search.list_findings(edit self, edit lines: Listing) {
     taken.push(finding)
   }
 
-  zeros = @finish(rough)
+  zeros = @gauge.finish(rough, @route.cell)
   finished = listings_of(zeros, @style)
   var next = 0
   for i, finding in taken {
@@ -296,29 +255,6 @@ fn Search.list_findings(edit self, edit lines: Listing) {
 
 spec fn rough_in(findings: [Finding]) -> [Rough] {
   findings.flat_map(finding => if finding is :rough(zero) { [zero.value] } else { [] })
-}
-
-// Narrows brackets by Newton's method, and then by the ladder if that wasn't enough.
-fn Search.finish(edit self, rough: [Rough]) -> List<Narrowed> {
-  claim identical(self, Search { ..old self, line: @line })
-  claim result.size == rough.size
-  claim every i, start in rough {
-    result[i].bracket.is_between(
-      start.bracket.low.height.value(),
-      start.bracket.high.height.value(),
-    )
-  }
-
-  if rough.is_empty() { return [] }
-  brackets = refine(rough, @scale, @route.cell, @budget else panic("a sweep found them"))
-  if brackets.all(bracket => bracket.fits_in(@route.cell)) {
-    return brackets.map(bracket => Narrowed { bracket, undecided: none })
-  }
-
-  line = @take_line()
-  zeros = parallel.map(brackets, bracket => narrow(line, bracket, @route.cell))
-  @line = line
-  zeros
 }
 
 fn listings_of(zeros: [Narrowed], style: Style) -> List<Listing> {

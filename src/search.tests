@@ -6,8 +6,8 @@ import ./scan { Scan }
 
 test "a bracket that spans a whole number establishes no digits" {
   var search = Search(Request { from: Height.whole(0), to: Height.whole(20), digits: 1 })
-  line = search.take_line()
-  unit = line.scale
+  search.gauge.make_line()
+  (line, unit) = (search.gauge.curve(), search.gauge.scale)
   (low, high) = (sample(line, unit.mul_int(13), 40), sample(line, unit.mul_int(15), 40))
   bracket = between(low, high) else panic("the first zero is between them")
   expect Listing.of_zero(search.style, Narrowed { bracket, undecided: unit.mul_int(14) }).text
@@ -26,7 +26,8 @@ test "the sweep only runs if the limit on precision is at least its default" {
   (digits, usual) = each((5, 240), (30, 720), (200, 2788))
   request = request_for("14", "15", digits)
   var search = Search(request)
-  expect search.take_line().ladder.max_bits == usual
+  search.gauge.make_line()
+  expect search.gauge.curve().ladder.max_bits == usual
   expect Search(Request { ..request, max_bits: usual }).sweep is not none
   expect Search(Request { ..request, max_bits: usual - 1 }).sweep is none
 }
@@ -67,7 +68,7 @@ test "Newton's method gives more places than a window has, with no need for the 
 
   var search = Search(request_for(from, to, digits))
   while not search.is_finished() { _ = search.next_lines() }
-  expect search.line is none
+  expect search.gauge.line is none
 }
 
 test "they agree on a close pair, wherever the range's ends fall" {
