@@ -2,6 +2,7 @@
 import big { Integer }
 import ./listing { Listing }
 import ./newton { Rough }
+import ./single { Single }
 import ./style { Style }
 
 pub type Finding =
@@ -11,6 +12,8 @@ pub type Finding =
   | rough(Box<Rough>)
   // The heights from one sample to another, where some sign needs more precision.
   | unsure(Integer, Integer)
+  // What a sweep gives in place of the first two, if it's asked for singles.
+  | single(Box<Single>)
 
 // Any zero that comes of a finding is between these two heights.
 pub fn Finding.from(self) -> read Integer {
@@ -18,6 +21,7 @@ pub fn Finding.from(self) -> read Integer {
     :lines(listing) => listing.from
     :rough(zero) => zero.bracket.low.height
     :unsure(from, _) => from
+    :single(zero) => zero.from
   }
 }
 
@@ -26,11 +30,16 @@ pub fn Finding.to(self) -> read Integer {
     :lines(listing) => listing.to
     :rough(zero) => zero.bracket.high.height
     :unsure(_, to) => to
+    :single(zero) => zero.to
   }
 }
 
 pub spec fn Finding.has_style(self, style: Style) -> Bool {
-  if self is :lines(listing) { listing.style == style } else { true }
+  match self {
+    :lines(listing) => listing.style == style
+    :single(zero) => zero.has_style(style)
+    else => true
+  }
 }
 
 // Whether the findings are all between two heights, and each ends before any later one starts.
@@ -67,6 +76,31 @@ pub fn rises_between(findings: [Finding], from: Integer, to: Integer) -> Bool {
   }
 
   reached.compare(to) <= 0
+}
+
+// Removes the unsure steps at the front, for as long as they touch, and returns their ends.
+pub fn take_unsure(edit findings: Deque<Finding>) -> (Integer, Integer) {
+  claim every style: Style, from: Int, to: Int {
+    if is_chain((old findings).items(), style, from, to) {
+      from <= result.0.value() <= result.1.value()
+        and is_chain(findings.items(), style, result.1.value(), to)
+    }
+  }
+
+  some(:unsure(from, first_end)) = findings.pop_front() else panic("an unsure step is next")
+  var to = first_end
+  while findings.first() is :unsure(first, last) and first == to {
+    invariant every style: Style, start: Int, end: Int {
+      if is_chain((old findings).items(), style, start, end) {
+        start <= from.value() <= to.value() and is_chain(findings.items(), style, to.value(), end)
+      }
+    }
+
+    to = last
+    _ = findings.pop_front()
+  }
+
+  (from, to)
 }
 
 pub proof fn chains_join(

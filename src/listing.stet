@@ -1,6 +1,7 @@
 // Lines of output, with what they stand for. Only this module can make one, so every line comes
 // from a bracket, a cell or an undecided height, and no two brackets in it overlap.
 import big { Integer }
+import parallel
 import ./bracket { Narrowed }
 import ./cell { Cell }
 import ./style { Style }
@@ -78,6 +79,17 @@ pub fn Listing.of_zero(style: Style, zero: Narrowed) -> Listing {
   var listing = Listing(style, zero.bracket.low.height)
   listing.add_zero(zero)
   listing
+}
+
+pub fn listings_of(zeros: [Narrowed], style: Style) -> List<Listing> {
+  claim result.size == zeros.size
+  claim every i, zero in zeros {
+    result[i].style == style
+      and result[i].from == zero.bracket.low.height
+      and result[i].to == zero.bracket.high.height
+  }
+
+  parallel.map(zeros, zero => Listing.of_zero(style, zero))
 }
 
 pub fn Listing.add_zero(edit self, zero: Narrowed) {

@@ -105,11 +105,26 @@ pub fn Scan.advance(edit self, curve: any Curve, count: Size) -> Batch {
     result.zeros[i].bracket.high.height.value() <= result.zeros[j].bracket.low.height.value()
   }
 
+  (brackets, marks) = @locate(curve, count)
+  zeros = parallel.map(brackets, bracket => narrow(curve, bracket, @route.cell))
+  undecided = marks.filter(height => zeros.all(zero => zero.undecided != height))
+  Batch { zeros, undecided }
+}
+
+// The same without the narrowing. It returns the brackets and the undecided heights.
+pub fn Scan.locate(edit self, curve: any Curve, count: Size) -> (List<Bracket>, List<Integer>) {
+  claim @route == old @route, @frontier() >= (old self).frontier()
+  claim every bracket in result.0 {
+    bracket.is_between((old self).frontier(), min(@frontier(), @route.to.value()))
+  }
+
+  claim every j in 0..result.0.size, i in 0..j {
+    result.0[i].high.height.value() <= result.0[j].low.height.value()
+  }
+
   samples = @next_samples(curve, count)
   brackets = @pass(samples)
-  zeros = parallel.map(brackets, bracket => narrow(curve, bracket, @route.cell))
-  undecided = @marks(samples).filter(height => zeros.all(zero => zero.undecided != height))
-  Batch { zeros, undecided }
+  (brackets, @marks(samples))
 }
 
 // The undecided heights in the range that no later bracket can be around.

@@ -1,14 +1,12 @@
 // Sets up a scan of the real function, and words what it finds.
 import big { Integer, power }
 import math
-import parallel
 import ./ball { floor_div }
-import ./bracket { Narrowed }
-import ./finding { Finding, is_chain }
+import ./finding { Finding, is_chain, take_unsure }
 import ./gauge { Gauge, batch_size }
 import ./height { Height, power_of_ten }
 import ./ladder { Bits }
-import ./listing { Entry, Listing, is_in_order }
+import ./listing { Entry, Listing, is_in_order, listings_of }
 import ./newton { Rough }
 import ./scan { Route, Scan }
 import ./style { Style }
@@ -36,7 +34,7 @@ pub type Search {
   pub readonly request: Request,
   pub readonly route: Route,
   pub readonly style: Style,
-  gauge: Gauge,
+  pub readonly gauge: Gauge,
   // The work that's left, in order: a plain scan, what the sweep has found, and the sweep.
   scan: Scan?,
   findings: Deque<Finding> = Deque(),
@@ -102,7 +100,12 @@ pub fn Search.new(request: Request) -> Search {
 
   gauge = Gauge(scale, route, whole, request.max_bits)
   style = Style { places, digits: request.digits, shows_brackets: request.shows_brackets }
-  sweep = if gauge.budget is some(enough) { Sweep(route, scale, style, enough) } else { none }
+  sweep = if gauge.budget is some(enough) {
+    Sweep(route, scale, style, enough, :runs)
+  } else {
+    none
+  }
+
   scan: Scan? = if sweep is none { Scan(route) } else { none }
   Search { request, route, style, gauge, scan, sweep, reached: route.from }
 }
@@ -156,14 +159,7 @@ fn Search.sweep_on(edit self) {
   claim @has_lines_of(old self)
 
   edit sweep = @sweep else panic("there's a sweep to go on with")
-  found = sweep.advance()
-  spec all = found
-  for i, finding in take found {
-    invariant identical(@findings.items(), (old @findings).items() + all[..i])
-
-    @findings.push_back(finding)
-  }
-
+  sweep.advance_onto(edit @findings)
   if sweep.is_finished() { @sweep = none }
 }
 
@@ -171,16 +167,7 @@ fn Search.start_scan(edit self) {
   proved require @scan is none
   claim @has_lines_of(old self)
 
-  from = copy (@findings.first() else panic("an unsure step is next")).from()
-  var to = copy from
-  spec end = if @sweep is some(sweep) { sweep.frontier() } else { @route.to.value() }
-  while @findings.first() is :unsure(first, last) and first == to {
-    invariant from.value() <= to.value() and is_chain(@findings.items(), @style, to.value(), end)
-
-    to = last
-    _ = @findings.pop_front()
-  }
-
+  (from, to) = take_unsure(edit @findings)
   @scan = Scan(Route { ..@route, from, to })
 }
 
@@ -249,21 +236,11 @@ fn Search.list_findings(edit self, edit lines: Listing) {
         next += 1
       }
       :unsure(_, _) => panic("the first loop stops at one")
+      :single(_) => panic("the sweep was asked for runs")
     }
   }
 }
 
 spec fn rough_in(findings: [Finding]) -> [Rough] {
   findings.flat_map(finding => if finding is :rough(zero) { [zero.value] } else { [] })
-}
-
-fn listings_of(zeros: [Narrowed], style: Style) -> List<Listing> {
-  claim result.size == zeros.size
-  claim every i, zero in zeros {
-    result[i].style == style
-      and result[i].from == zero.bracket.low.height
-      and result[i].to == zero.bracket.high.height
-  }
-
-  parallel.map(zeros, zero => Listing.of_zero(style, zero))
 }

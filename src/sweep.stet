@@ -17,9 +17,13 @@ import ./primes { Sieve }
 import ./scan { Route, search_dip }
 import ./shape { Shape, density }
 import ./short { of_floats }
+import ./single { Single }
 import ./style { Style }
 import ./view { View }
 import ./windows { Windows, tail_for }
+
+// A range prints its zeros in runs of lines, but a search that counts them needs each by itself.
+pub type Detail = runs | singles
 
 pub type Sweep {
   pub readonly route: Route,
@@ -28,6 +32,7 @@ pub type Sweep {
   scale: Integer,
   pub readonly style: Style,
   pub readonly budget: Budget,
+  detail: Detail,
   step: F64,
   // The next window starts at this whole height, and the last ends at or above the other.
   next: Size,
@@ -52,7 +57,13 @@ spec fn Sweep.count_below(self, height: Int) -> Int {
 }
 
 // It's none for a step that's so coarse that it could hold three zeros, or too fine for a position.
-pub fn Sweep.new(route: Route, scale: Integer, style: Style, budget: Budget) -> Sweep? {
+pub fn Sweep.new(
+  route: Route,
+  scale: Integer,
+  style: Style,
+  budget: Budget,
+  detail: Detail,
+) -> Sweep? {
   require scale.sign() > 0
   proved require scale.value() == power(10, style.places)
   claim if result is some(sweep) {
@@ -65,7 +76,7 @@ pub fn Sweep.new(route: Route, scale: Integer, style: Style, budget: Budget) -> 
   if step < 1.0e-9 or step * density(end) > 0.25 { return none }
 
   steps = route.steps().to_int() else panic("the step isn't tiny")
-  Sweep { route, steps, scale, style, budget, step, next, end: max(end, next + 1) }
+  Sweep { route, steps, scale, style, budget, detail, step, next, end: max(end, next + 1) }
 }
 
 pub fn Sweep.is_finished(self) -> Bool { @next >= @end }
@@ -77,8 +88,25 @@ const windows_per_batch = 512
 // Above this height a run's terms take megabytes, so the cores work on one run at a time.
 const crowded_height = 200_000
 
-// Goes on through the next windows.
-pub fn Sweep.advance(edit self) -> List<Finding> {
+// Goes on through the next windows, and queues what they have.
+pub fn Sweep.advance_onto(edit self, edit findings: Deque<Finding>) {
+  claim @route == old @route and @style == old @style and @budget == old @budget
+  claim every from: Int {
+    if is_chain((old findings).items(), @style, from, (old self).frontier()) {
+      is_chain(findings.items(), @style, from, @frontier())
+    }
+  }
+
+  found = @advance()
+  spec all = found
+  for i, finding in take found {
+    invariant identical(findings.items(), (old findings).items() + all[..i])
+
+    findings.push_back(finding)
+  }
+}
+
+fn Sweep.advance(edit self) -> List<Finding> {
   claim @route == old @route and @style == old @style and @budget == old @budget
   claim is_chain(result, @style, (old self).frontier(), @frontier())
 
@@ -336,14 +364,23 @@ fn Sweep.findings_in(self, windows: Windows, slice: Slice) -> List<Finding>? {
     crossings = found.crossings[at..min(at + width, found.crossings.size)]
     pinned = pin(windows, slice.window, crossings, @style.digits)
     for lane in 0..crossings.size {
-      if pinned[lane].cell is some(cell) {
+      if @detail == :runs and pinned[lane].cell is some(cell) {
         cells.push(cell)
         continue
       }
 
       if not cells.is_empty() { findings.push(:lines(try Listing.of_cells(@style, cells))) }
       cells.clear()
-      findings.push(try @unsettled(view, found.ends[at + lane], pinned[lane].guess))
+      ends = found.ends[at + lane]
+      finding: Finding = if pinned[lane].cell is some(cell) {
+        :lines(try Listing.of_cells(@style, [cell]))
+      } else {
+        try @unsettled(view, ends, pinned[lane].guess)
+      }
+
+      findings.push(
+        if @detail == :runs { finding } else { :single(Box.of(try @single(ends, finding))) }
+      )
     }
   }
 
@@ -383,5 +420,22 @@ fn Sweep.end_sample(self, view: View, end: End) -> Sample {
   match end {
     :regular(index) => @sample(view, index)
     :in_dip(found) => found
+  }
+}
+
+fn Sweep.single(self, ends: (End, End), take finding: Finding) -> Single? {
+  claim if result is some(zero) and finding.has_style(@style) { zero.has_style(@style) }
+
+  match take finding {
+    :lines(line) => Single.of_line(@end_height(ends.0), @end_height(ends.1), line)
+    :rough(zero) => Single.of_rough(zero.value)
+    else => panic("a crossing gives a line or a rough bracket")
+  }
+}
+
+fn Sweep.end_height(self, end: End) -> Integer {
+  match end {
+    :regular(index) => @height(index)
+    :in_dip(found) => found.height
   }
 }

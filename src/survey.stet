@@ -1,0 +1,147 @@
+// The zeros and undecided points in a stretch of heights, before any costly narrowing. So a search
+// can count the zeros first, and only take those that it wants to many places.
+import big { Integer, power }
+import ./bracket { Bracket, Narrowed }
+import ./finding { Finding, is_chain, take_unsure }
+import ./gauge { Gauge, batch_size }
+import ./listing { Listing, listings_of }
+import ./newton { Rough }
+import ./scan { Route, Scan }
+import ./single { Single }
+import ./style { Style }
+import ./sweep { Sweep }
+
+pub type Survey {
+  pub readonly style: Style,
+  // The zeros are between these heights. The marks rise too, but needn't be.
+  pub readonly from: Integer,
+  pub readonly to: Integer,
+  pub readonly zeros: List<Single> = [],
+  pub readonly marks: List<Integer> = [],
+}
+  claim @from.value() <= @to.value()
+  claim every zero in @zeros {
+    zero.has_style(@style) and @from.value() <= zero.from.value() and zero.to.value() <= @to.value()
+  }
+  claim every j in 0..@zeros.size, i in 0..j { @zeros[i].to.value() <= @zeros[j].from.value() }
+
+// Nothing yet, at this height.
+pub fn Survey.new(style: Style, height: Integer) -> Survey {
+  Survey { style, from: height, to: height }
+}
+
+pub fn Survey.is_empty(self) -> Bool { @zeros.is_empty() and @marks.is_empty() }
+
+// Finds what a search of this route would.
+pub fn Survey.of(route: Route, style: Style, edit gauge: Gauge) -> Survey {
+  proved require gauge.scale.value() == power(10, style.places)
+  claim gauge.is_like(old gauge)
+  claim result.style == style and result.from == route.from and result.to == route.to
+
+  var findings = findings_on(route, style, gauge), survey = Survey(style, route.from)
+  while not findings.is_empty() {
+    invariant gauge.is_like(old gauge) and survey.style == style and survey.from == route.from
+    invariant is_chain(findings.items(), style, survey.to.value(), route.to.value())
+
+    if findings.first() is :unsure(_, _) {
+      (from, to) = take_unsure(edit findings)
+      survey.scan(Route { ..route, from, to }, edit gauge)
+    } else {
+      some(:single(zero)) = findings.pop_front() else panic("the sweep was asked for singles")
+      survey.push(zero.value)
+    }
+  }
+
+  survey.to = route.to
+  survey
+}
+
+fn findings_on(route: Route, style: Style, gauge: Gauge) -> Deque<Finding> {
+  proved require gauge.scale.value() == power(10, style.places)
+  claim is_chain(result.items(), style, route.from.value(), route.to.value())
+
+  var findings = Deque<Finding>()
+  if gauge.budget is some(budget)
+      and Sweep(route, gauge.scale, style, budget, :singles) is some(start) {
+    var sweep = start
+    while not sweep.is_finished() {
+      invariant sweep.route == route and sweep.style == style
+      invariant is_chain(findings.items(), style, route.from.value(), sweep.frontier())
+
+      sweep.advance_onto(edit findings)
+    }
+  } else {
+    findings.push_back(:unsure(route.from, route.to))
+  }
+
+  findings
+}
+
+fn Survey.push(edit self, take zero: Single) {
+  proved require zero.has_style(@style) and @to.value() <= zero.from.value()
+  claim @style == old @style and @from == old @from and @to == (old zero).to
+
+  @to = zero.to
+  @zeros.push(zero)
+}
+
+fn Survey.scan(edit self, route: Route, edit gauge: Gauge) {
+  proved require @to.value() <= route.from.value()
+  claim gauge.is_like(old gauge)
+  claim @style == old @style and @from == old @from and @to.value() <= route.to.value()
+
+  gauge.make_line()
+  var scan = Scan(route)
+  while not scan.is_finished() {
+    invariant scan.route == route and @style == old @style and @from == old @from
+    invariant @to.value() <= min(scan.frontier(), route.to.value())
+
+    (brackets, marks) = scan.locate(gauge.curve(), batch_size)
+    spec end = min(scan.frontier(), route.to.value())
+    for i, bracket in brackets {
+      invariant @style == old @style and @from == old @from and @to.value() <= end
+      invariant every later in i..brackets.size {
+        @to.value() <= brackets[later].low.height.value()
+      }
+
+      @push(Single.of_bracket(bracket))
+    }
+
+    @marks.append(marks)
+  }
+}
+
+// Narrows the zeros, and words them and the marks in rising order.
+pub fn Survey.lines(self, cell: Integer, edit gauge: Gauge) -> Listing {
+  require cell.sign() > 0
+  claim gauge.is_like(old gauge)
+  claim result.style == @style and result.from == @from and result.to.value() <= @to.value()
+  claim result.zero_count == @zeros.size
+
+  by_newton = gauge.finish(@zeros.filter_map(zero => zero.rough()), cell)
+  by_ladder = gauge.narrow_all(@zeros.filter_map(zero => zero.plain()), cell)
+  (newtons, ladders) = (listings_of(by_newton, @style), listings_of(by_ladder, @style))
+
+  // A height that stopped a bracket from narrowing is on that bracket's line.
+  marks = @marks.filter(height => by_ladder.all(zero => zero.undecided != height))
+  var lines = Listing(@style, @from), next_newton = 0, next_ladder = 0, marked = 0
+  for zero in @zeros {
+    line = match zero.progress {
+      :ready(ready) => ready
+      :for_newton(_) => newtons[next_newton]
+      :for_ladder(_) => ladders[next_ladder]
+    }
+
+    next_newton += Int(zero.progress is :for_newton(_))
+    next_ladder += Int(zero.progress is :for_ladder(_))
+    while marks.get(marked) is some(height) and height.compare(line.to) < 0 {
+      lines.mark(height)
+      marked += 1
+    }
+
+    lines.append(line)
+  }
+
+  for height in marks[marked..] { lines.mark(height) }
+  lines
+}

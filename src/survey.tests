@@ -1,0 +1,43 @@
+import ./height { Height }
+import ./search { Request, Search }
+
+const first_zero = "14.134725141734693790457251983562470270784257115699"
+
+fn height_of(text: Str) -> Height { Height.read(text) else panic("{text} isn't a height") }
+
+// A survey has to give just the lines that a search does. Returns how many zeros that is.
+fn check_against_search(request: Request) -> Size {
+  var search = Search(request), expected = ""
+  while not search.is_finished() { expected.add(search.next_lines().text) }
+
+  var gauge = Gauge(search.gauge.scale, search.route, 7100, request.max_bits)
+  survey = Survey.of(search.route, search.style, edit gauge)
+  lines = survey.lines(search.route.cell, edit gauge)
+  expect lines.text == expected and lines.undecided_count == search.undecided_count
+  survey.zeros.size
+}
+
+test "a survey gives a search's lines, by the sweep, by Newton's method and by the plain scan" {
+  (from, to, count) = each(("0", "60", 13), ("7005", "7006", 2), (first_zero, "26", 3))
+  request = Request {
+    from: height_of(from),
+    to: height_of(to),
+    digits: each(0, 12, 40),
+    max_bits: each(none, 200),
+    shows_brackets: true,
+  }
+
+  expect check_against_search(request) == count
+}
+
+test "it marks the same points, whether or not they stop a bracket from narrowing" {
+  request = Request {
+    from: height_of(each("13.63472514173469", "14.13472514173469")),
+    to: Height.whole(22),
+    digits: each(3, 14),
+    step: height_of("0.5"),
+    max_bits: 60,
+  }
+
+  expect check_against_search(request) > 0
+}
