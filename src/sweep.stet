@@ -56,7 +56,10 @@ spec fn Sweep.count_below(self, height: Int) -> Int {
   min(max(distance + step - 1, 0) / step, @steps)
 }
 
-// It's none for a step that's so coarse that it could hold three zeros, or too fine for a position.
+// A step mustn't be so coarse that it could hold three zeros, or too fine for a position.
+pub fn is_sweepable(step: F64, top: Size) -> Bool { step >= 1.0e-9 and step * density(top) <= 0.25 }
+
+// It's none if the step doesn't suit.
 pub fn Sweep.new(
   route: Route,
   scale: Integer,
@@ -73,7 +76,7 @@ pub fn Sweep.new(
   next = floor_div(route.from, scale).to_int() else panic("it's modest")
   end = floor_div(route.to.add(scale).sub_int(1), scale).to_int() else panic("it's modest")
   step = try route.step.divide_to_float(scale)
-  if step < 1.0e-9 or step * density(end) > 0.25 { return none }
+  if not is_sweepable(step, end) { return none }
 
   steps = route.steps().to_int() else panic("the step isn't tiny")
   Sweep { route, steps, scale, style, budget, detail, step, next, end: max(end, next + 1) }
