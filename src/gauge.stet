@@ -2,12 +2,13 @@
 // ladder for the plain scan.
 import big { Integer }
 import parallel
-import ./ball { Ball }
+import ./ball { Ball, floor_div }
 import ./bracket { Bracket, Curve, Narrowed, narrow }
 import ./budget { Budget }
 import ./ladder { Bits, Ladder, accuracy_for }
 import ./newton { Rough, refine }
 import ./scan { Route }
+import ./search { max_height }
 
 // Enough heights or brackets to keep the cores busy, and few enough that lines soon appear.
 pub const batch_size = 192
@@ -59,6 +60,21 @@ pub fn Gauge.new(scale: Integer, route: Route, highest: Size, max_bits: Bits?) -
   accuracy = accuracy_for(scale, finest_bits)
   top = highest + 2
   Gauge { scale, max_bits, budget: Budget(top, accuracy, max_bits), top, accuracy }
+}
+
+// Lets the ladder reach a height, with some to spare so that it seldom has to be made again.
+pub fn Gauge.reach(edit self, height: Integer) {
+  claim @is_like(old self)
+
+  whole = floor_div(height, @scale).to_int() else panic("it's modest")
+  if whole >= @top {
+    (@top, @line) = (min(whole + whole / 4, max_height) + 2, none)
+  }
+}
+
+// A height or a step, roughly.
+pub fn Gauge.float_of(self, units: Integer) -> F64 {
+  units.divide_to_float(@scale) else F64.infinity()
 }
 
 pub fn Gauge.make_line(edit self) {

@@ -9,24 +9,26 @@ pub data Route {
   to: Integer,
   step: Integer,
   // One more height is sampled this far beyond each end, so that a dip at an end can be seen.
-  margin: Integer,
+  margin_below: Integer,
+  margin_above: Integer,
   // Brackets are narrowed until no multiple of this is inside.
   cell: Integer,
 }
   where not from.negative,
     from.compare(to) <= 0,
     step.sign() > 0,
-    margin.sign() > 0,
+    margin_below.sign() > 0,
+    margin_above.sign() > 0,
     cell.sign() > 0
 
 fn Route.first(self) -> Integer {
-  if @from.compare(@margin) > 0 { @from.sub(@margin) } else { Integer.from_int(0) }
+  if @from.compare(@margin_below) > 0 { @from.sub(@margin_below) } else { Integer.from_int(0) }
 }
 
 fn Route.after(self, height: Integer) -> Integer? {
   if height.compare(@from) < 0 { return @from }
   if height.compare(@to) > 0 { return none }
-  if height == @to { return @to.add(@margin) }
+  if height == @to { return @to.add(@margin_above) }
 
   next = height.add(@step)
   if next.compare(@to) < 0 { next } else { @to }
@@ -53,7 +55,7 @@ pub fn Route.height(self, index: Int, steps: Size) -> Integer {
   claim if @takes(steps) and 0 <= index <= steps { result.value() == @at(index) }
 
   if index < 0 { return @first() }
-  if index > steps { return @to.add(@margin) }
+  if index > steps { return @to.add(@margin_above) }
   if index == steps { @to } else { @from.add(@step.mul_int(index)) }
 }
 

@@ -10,7 +10,8 @@ fn scan_all(curve: Polynomial, from: Int, to: Int, step: Int, batch: Size = 100)
     from: Integer.from_int(from),
     to: Integer.from_int(to),
     step: Integer.from_int(step),
-    margin: Integer.from_int(step),
+    margin_below: Integer.from_int(step),
+    margin_above: Integer.from_int(step),
     cell: Integer.from_int(1),
   })
 
@@ -131,7 +132,8 @@ test "the heights by number are those that a scan samples" (from: u8, length: u8
     from: Integer.from_int(Int(from) + 1),
     to: Integer.from_int(Int(from) + 1 + length),
     step: Integer.from_int(Int(step) + 1),
-    margin: Integer.from_int(Int(step) + 1),
+    margin_below: Integer.from_int(Int(step) + 1),
+    margin_above: Integer.from_int(Int(step) + 1),
     cell: Integer.from_int(1),
   }
 

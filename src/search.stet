@@ -86,20 +86,10 @@ pub fn Search.new(request: Request) -> Search {
   whole =
     floor_div(request.to.units, power_of_ten(request.to.places)).to_int() else panic("it's modest")
   step = request.step else default_step(whole)
-
-  // The places below the step's are for the search of a dip.
-  places = max(max(request.digits, step.places + 10), max(request.from.places, request.to.places))
-  scale = power_of_ten(places)
-  route = Route {
-    from: request.from.in_units(places),
-    to: request.to.in_units(places),
-    step: step.in_units(places),
-    margin: if step.is_above(Height.whole(1)) { scale } else { step.in_units(places) },
-    cell: power_of_ten(places - request.digits),
-  }
-
+  style = style_for(request.from, request.to, step, request.digits, request.shows_brackets)
+  route = route_for(request.from, request.to, step, style)
+  scale = power_of_ten(style.places)
   gauge = Gauge(scale, route, whole, request.max_bits)
-  style = Style { places, digits: request.digits, shows_brackets: request.shows_brackets }
   sweep = if gauge.budget is some(enough) {
     Sweep(route, scale, style, enough, :runs)
   } else {
@@ -108,6 +98,33 @@ pub fn Search.new(request: Request) -> Search {
 
   scan: Scan? = if sweep is none { Scan(route) } else { none }
   Search { request, route, style, gauge, scan, sweep, reached: route.from }
+}
+
+// A dip is searched to this many places below the step's.
+const dip_places = 10
+
+pub fn style_for(
+  from: Height,
+  to: Height,
+  step: Height,
+  digits: Size,
+  shows_brackets: Bool,
+) -> Style {
+  places = max(max(digits, step.places + dip_places), max(from.places, to.places))
+  Style { places, digits, shows_brackets }
+}
+
+pub fn route_for(from: Height, to: Height, step: Height, style: Style) -> Route {
+  margin =
+    (if step.is_above(Height.whole(1)) { Height.whole(1) } else { step }).in_units(style.places)
+  Route {
+    from: from.in_units(style.places),
+    to: to.in_units(style.places),
+    step: step.in_units(style.places),
+    margin_below: margin,
+    margin_above: margin,
+    cell: power_of_ten(style.places - style.digits),
+  }
 }
 
 pub fn Search.is_finished(self) -> Bool {

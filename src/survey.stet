@@ -11,6 +11,8 @@ import ./single { Single }
 import ./style { Style }
 import ./sweep { Sweep }
 
+pub type Way = down | up
+
 pub type Survey {
   pub readonly style: Style,
   // The zeros are between these heights. The marks rise too, but needn't be.
@@ -90,6 +92,7 @@ fn Survey.scan(edit self, route: Route, edit gauge: Gauge) {
   claim gauge.is_like(old gauge)
   claim @style == old @style and @from == old @from and @to.value() <= route.to.value()
 
+  gauge.reach(route.to.add(route.margin_above))
   gauge.make_line()
   var scan = Scan(route)
   while not scan.is_finished() {
@@ -109,6 +112,44 @@ fn Survey.scan(edit self, route: Route, edit gauge: Gauge) {
 
     @marks.append(marks)
   }
+}
+
+pub fn Survey.far_end(self, way: Way) -> read Integer {
+  if way == :up { @to } else { @from }
+}
+
+// Removes and returns the part that someone going this way meets first, as far as the sample just
+// past `count` zeros. That's all of it if there aren't so many.
+pub fn Survey.take_nearest(edit self, count: Size, way: Way) -> Survey {
+  size = @zeros.size
+  if count > size { return replace(edit self, Survey(@style, @far_end(way))) }
+  if way == :down {
+    return @split_off(size - count, if count == 0 { @to } else { @zeros[size - count].from })
+  }
+
+  rest = @split_off(count, if count == 0 { @from } else { @zeros[count - 1].to })
+  replace(edit self, rest)
+}
+
+// Removes and returns the part above a height, which has the zeros from `index` on.
+fn Survey.split_off(edit self, index: Size, take height: Integer) -> Survey {
+  marks = @marks.split_off(@marks.partition_point(mark => mark.compare(height) < 0))
+  upper = Survey { style: @style, from: height, to: @to, zeros: @zeros.split_off(index), marks }
+  @to = height
+  upper
+}
+
+pub fn Survey.drop_zeros(edit self) { @zeros.clear() }
+
+// Adds the survey that comes next for someone going this way.
+pub fn Survey.extend(edit self, take next: Survey, way: Way) {
+  if way == :down { swap(edit self, edit next) }
+
+  // Both may have marked the height where they meet.
+  if next.marks.first() is some(mark) and @marks.last() == mark { _ = @marks.pop() }
+  @to = next.to
+  @zeros.append(take next.zeros)
+  @marks.append(take next.marks)
 }
 
 // Narrows the zeros, and words them and the marks in rising order.

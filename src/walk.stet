@@ -1,0 +1,147 @@
+// Walks away from a height, a stretch at a time, until it has found so many zeros. The samples are
+// whole steps from that height, and each stretch sees past its ends to the next. So the walk finds
+// what one long scan would, wherever the stretches happen to end.
+import big { Integer, power }
+import ./ball { floor_div }
+import ./gauge { Gauge }
+import ./height { power_of_ten }
+import ./pace { Pace }
+import ./scan { Route }
+import ./search { max_height }
+import ./style { Style }
+import ./survey { Survey, Way }
+
+pub type Walk {
+  pub readonly way: Way,
+  pub readonly style: Style,
+  // A route from the starting height to itself, and the height that the walk can't pass.
+  pub readonly start: Route,
+  pub readonly limit: Integer,
+  pub readonly asked: Size,
+  pub readonly found: Size = 0,
+  // How many zeros are still to be passed over.
+  pub readonly skips: Size,
+  // The zeros that were found and not skipped are those between these two heights.
+  pub readonly near: Integer,
+  pub readonly far: Integer,
+  steps: Size = 0,
+}
+  claim @found <= @asked and (@found == 0 or @skips == 0)
+  claim match @way {
+    :up => @start.from.value() <= @near.value() <= @far.value() <= @limit.value()
+    :down => @start.from.value() >= @near.value() >= @far.value() >= @limit.value()
+  }
+  claim @start.from.value() >= 0
+  claim @limit.value() == if @way == :up { max_height * power(10, @style.places) } else { 0 }
+
+pub fn Walk.new(way: Way, start: Route, style: Style, skips: Size, asked: Size) -> Walk {
+  top = power_of_ten(style.places).mul_int(max_height)
+  if start.from.compare(top) > 0 { panic("the start is above the greatest height") }
+
+  limit = if way == :up { top } else { Integer.from_int(0) }
+  Walk { way, style, start, limit, asked, skips, near: start.from, far: start.from }
+}
+
+pub fn Walk.is_finished(self) -> Bool { @found == @asked or @far == @limit }
+
+// Whether it reached its limit too soon.
+pub fn Walk.is_short(self) -> Bool { @found < @asked and @far == @limit }
+
+// Goes on for about as long as one batch of a range does. Returns the zeros to list, and the
+// undecided points that were passed.
+pub fn Walk.next_round(edit self, edit gauge: Gauge) -> Survey {
+  var round = Survey(@style, @far)
+  first_step = @steps
+  while not @is_finished() {
+    pace = @pace(gauge)
+    if @steps - first_step >= pace.round { break }
+
+    stretch = @next_stretch(pace.stretch, edit gauge)
+    round.extend(@select(stretch), @way)
+  }
+
+  round
+}
+
+fn Walk.pace(self, gauge: Gauge) -> Pace {
+  left = @skips + @asked - @found
+  Pace(
+    gauge.float_of(@far),
+    if @way == :up { left } else { -left },
+    gauge.float_of(@start.step),
+    @steps,
+    has_budget: gauge.budget is not none,
+  )
+}
+
+// Surveys about this many more steps. No bracket can span two stretches, so one that would end at
+// an undecided sample is done again, and longer.
+fn Walk.next_stretch(edit self, wanted: Size, edit gauge: Gauge) -> Survey {
+  var count = 0
+  loop {
+    // A route's short step is at its top, so the one that ends at 0 needs a route of its own.
+    longer = max(wanted, 2 * count)
+    count = if @steps_above_zero() is some(most) {
+      min(longer, max(most, count + 1))
+    } else {
+      longer
+    }
+
+    route = @route(count)
+    end = if @way == :up { route.to } else { route.from }
+    stretch = Survey.of(route, @style, edit gauge)
+    if end == @limit or not stretch.marks.has(end) {
+      @steps += count
+      return stretch
+    }
+  }
+}
+
+// How many whole steps are left on the way down. It's none if there's no end to them in sight.
+fn Walk.steps_above_zero(self) -> Int? {
+  if @way == :up { none } else { floor_div(@far, @start.step).to_int() }
+}
+
+// The next steps, or as many of them as are within the limit.
+fn Walk.route(self, count: Size) -> Route {
+  step = @start.step
+  is_first = @far == @start.from
+  distance = step.mul_int(count)
+  room = @limit.sub(@far).abs()
+  is_last = distance.compare(room) >= 0
+  match @way {
+    :up => Route {
+      ..@start,
+      from: @far,
+      to: if is_last { @limit } else { @far.add(distance) },
+      margin_below: if is_first { @start.margin_below } else { step },
+      margin_above: if is_last { @start.margin_above } else { least(step, room.sub(distance)) },
+    }
+    :down => Route {
+      ..@start,
+      from: if is_last { @limit } else { @far.sub(distance) },
+      to: @far,
+      margin_below: step,
+      margin_above: if is_first { @start.margin_above } else { step },
+    }
+  }
+}
+
+fn least(a: Integer, b: Integer) -> Integer {
+  if a.compare(b) <= 0 { a } else { b }
+}
+
+// Goes through the next stretch until it has enough zeros. Returns the ones that it didn't skip,
+// and all the marks that it passed.
+fn Walk.select(edit self, take stretch: Survey) -> Survey {
+  var passed = stretch.take_nearest(@skips, @way)
+  kept = stretch.take_nearest(@asked - @found, @way)
+  if @skips > 0 { @near = passed.far_end(@way) }
+  @skips -= passed.zeros.size
+  @found += kept.zeros.size
+  @far = kept.far_end(@way)
+
+  passed.drop_zeros()
+  passed.extend(kept, @way)
+  passed
+}
