@@ -64,6 +64,10 @@ pub fn power_of_ten(exponent: Size) -> Integer {
 
 pub fn Height.whole(n: Size) -> Height { Height { units: Integer.from_int(n), places: 0 } }
 
+pub fn Height.whole_part(self) -> Size {
+  floor_div(@units, power_of_ten(@places)).to_int() else panic("it's modest")
+}
+
 // The height in units of 10^-places.
 pub fn Height.in_units(self, places: Size) -> Integer {
   require places >= @places

@@ -24,10 +24,10 @@ fn height_past(height: F64, zeros: Int) -> F64 {
 }
 
 // A whole height that's above the next `zeros`, with room for the scan to miss one in a hundred.
-pub fn height_above(height: F64, zeros: Size) -> Size {
+pub fn height_above(height: Size, zeros: Size) -> Size {
   claim result <= max_height
 
-  height_past(height, zeros + zeros / 100 + 10).ceil().to_int_clamped(0, max_height)
+  height_past(F64(height), zeros + zeros / 100 + 10).ceil().to_int_clamped(0, max_height)
 }
 
 // How many steps to survey next, and how many to gather before their zeros are narrowed together.

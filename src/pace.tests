@@ -1,11 +1,11 @@
 // These are mpmath's zeros with those numbers.
 test "the height above so many zeros is above the last of them, but not by much" {
   (count, last) = each((1, 14.2), (10, 49.8), (10_000, 9877.8), (1_000_000, 600_269.7))
-  expect last + 1.0 < F64(height_above(0.0, count)) < 1.01 * last + 45.0
+  expect last + 1.0 < F64(height_above(0, count)) < 1.01 * last + 45.0
 }
 
 test "it stops at the greatest height" {
-  expect height_above(each(0.0, 1.0e8), 2_000_000_000) == max_height
+  expect height_above(each(0, max_height), 2_000_000_000) == max_height
 }
 
 test "a few zeros take one stretch of the sweep, and not a long one" {

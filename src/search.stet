@@ -1,7 +1,6 @@
 // Sets up a scan of the real function, and words what it finds.
 import big { Integer, power }
 import math
-import ./ball { floor_div }
 import ./finding { Finding, is_chain, take_unsure }
 import ./gauge { Gauge, batch_size }
 import ./height { Height, power_of_ten }
@@ -25,7 +24,7 @@ pub data Request {
 }
 
 // A sixth of the mean gap between zeros at this height, in hundredths.
-fn default_step(height: Size) -> Height {
+pub fn default_step(height: Size) -> Height {
   mean_gap = math.tau / (F64(max(height, 50)) / math.tau).ln()
   Height { units: Integer.from_int(Int(mean_gap / 6.0 * 100.0)), places: 2 }
 }
@@ -83,8 +82,7 @@ pub fn Search.new(request: Request) -> Search {
   require not request.to.is_above(Height.whole(max_height))
   claim result.request == request and result.listed == []
 
-  whole =
-    floor_div(request.to.units, power_of_ten(request.to.places)).to_int() else panic("it's modest")
+  whole = request.to.whole_part()
   step = request.step else default_step(whole)
   style = style_for(request.from, request.to, step, request.digits, request.shows_brackets)
   route = route_for(request.from, request.to, step, style)

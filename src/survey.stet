@@ -131,6 +131,19 @@ pub fn Survey.take_nearest(edit self, count: Size, way: Way) -> Survey {
   replace(edit self, rest)
 }
 
+// Removes and returns the nearest part, with a batch of zeros that are still to be narrowed.
+pub fn Survey.take_batch(edit self, way: Way) -> Survey {
+  var count = 0, costly = 0
+  while count < @zeros.size and costly < batch_size {
+    zero = @zeros[if way == :up { count } else { @zeros.size - 1 - count }]
+    costly += Int(zero.progress is not :ready(_))
+    count += 1
+  }
+
+  // The marks beyond the last zero go with it.
+  @take_nearest(if count == @zeros.size { count + 1 } else { count }, way)
+}
+
 // Removes and returns the part above a height, which has the zeros from `index` on.
 fn Survey.split_off(edit self, index: Size, take height: Integer) -> Survey {
   marks = @marks.split_off(@marks.partition_point(mark => mark.compare(height) < 0))

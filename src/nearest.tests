@@ -1,0 +1,106 @@
+import ./search { Search }
+
+fn decimal(units: Size, places: Size) -> Height {
+  Height { units: Integer.from_int(units), places }
+}
+
+data Run { lines: List<Text>, from: Height, to: Height, is_short: Bool }
+
+fn run(request: Request) -> Run {
+  var nearest = Nearest(request), text = ""
+  while not nearest.is_finished() { text.add(nearest.next_lines().text) }
+  (from, to) = nearest.range()
+  lines = text.lines().map(line => "{line}")
+  expect nearest.zero_count == lines.count(line => not line.starts_with("undecided"))
+  Run { lines, from, to, is_short: nearest.below.is_short() or nearest.above.is_short() }
+}
+
+// What a range prints, with the same options.
+fn range_lines(request: Request, from: Height, to: Height) -> List<Text> {
+  var text = ""
+  var range = Search(search.Request {
+    from,
+    to,
+    digits: request.digits,
+    step: request.step,
+    max_bits: request.max_bits,
+    shows_brackets: request.shows_brackets,
+  })
+
+  while not range.is_finished() { text.add(range.next_lines().text) }
+  text.lines().map(line => "{line}")
+}
+
+data Case { height: u16, step: u8, count: u8, other: u8, digits: u8, is_plain: Bool }
+
+// The steps go up to several gaps, where the scan misses zeros, and the limit on precision may keep
+// the sweep out.
+fn Case.request(self) -> Request {
+  step = if @step < 128 { 5 + Int(@step % 32) } else { 3 * Int(@step) - 300 }
+  Request {
+    height: decimal(@height % 30_000 / step * step, 2),
+    digits: @digits % 40,
+    step: decimal(step, 2),
+    max_bits: if @is_plain { 230 } else { none },
+    shows_brackets: true,
+  }
+}
+
+test "going up lists the lines of a long range, from the skip on" (case: Case) {
+  (count, skip) = (Int(case.count % 6) + 1, Int(case.other % 6))
+  request = Request { ..case.request(), after: count, skip }
+  found = run(request)
+  beyond = Height { ..found.to, units: found.to.units.add(power_of_ten(found.to.places + 1)) }
+  expect found.lines == range_lines(request, request.height, beyond)[skip..][..count]
+  expect not found.is_short and (found.from == request.height) == (skip == 0)
+}
+
+// The height is a whole number of steps, so this range has the same samples.
+test "going down lists the last lines of the range from 0" (case: Case) {
+  (count, skip) = (Int(case.count % 6) + 1, Int(case.other % 6))
+  request = Request { ..case.request(), before: count, skip }
+  all = range_lines(request, Height.whole(0), request.height)
+  found = run(request)
+  expect found.lines == all[..max(all.size - skip, 0)].last_items(count)
+  expect found.is_short == (all.size < skip + count)
+  if found.is_short { expect found.from.units.is_zero() }
+}
+
+test "both sides are the two sides alone" (case: Case) {
+  (before, after) = (Int(case.count % 6) + 1, Int(case.other % 6) + 1)
+  (lower, upper) =
+    (run(Request { ..case.request(), before }), run(Request { ..case.request(), after }))
+  expect run(Request { ..case.request(), before, after })
+    == Run { ..lower, lines: lower.lines + upper.lines, to: upper.to }
+}
+
+test "the range has just the listed zeros, and going on from its ends gives the next" (case: Case) {
+  (count, skip) = (Int(case.count % 6) + 1, Int(case.other % 6))
+  plain = Request { height: decimal(case.height, 1), digits: 8 + case.digits % 30 }
+  found = run(
+    if case.is_plain {
+      Request { ..plain, after: count, skip }
+    } else {
+      Request { ..plain, before: count, skip }
+    }
+  )
+  expect range_lines(plain, found.from, found.to) == found.lines
+
+  lower = run(Request { ..plain, height: found.from, before: 2 })
+  upper = run(Request { ..plain, height: found.to, after: 2 })
+  expect range_lines(plain, lower.from, upper.to) == lower.lines + found.lines + upper.lines
+}
+
+test "the lines below the height rise, though they're found in several rounds" {
+  request = Request { height: Height.whole(300), digits: 5, step: decimal(25, 2), max_bits: 200 }
+  expect run(Request { ..request, before: 1000, after: 30 }).lines
+    == range_lines(request, Height.whole(0), Height.whole(349))
+}
+
+test "the default step is no coarser than the range's" (height: u16, count: u8, skip: u8) {
+  var nearest =
+    Nearest(Request { height: decimal(height, 2), after: Int(count) + 1, skip, digits: 8 })
+  while not nearest.is_finished() { _ = nearest.next_lines() }
+  step = default_step(nearest.range().1.whole_part()).in_units(nearest.style.places)
+  expect nearest.above.start.step.compare(step) <= 0
+}
