@@ -1,28 +1,53 @@
 // zeta-zeros FROM TO [--digits N] [--brackets] [--step H] [--max-bits N]
+// zeta-zeros T [--before N] [--after N] [--skip K], with the same options
 import cli
 import io
 import ./height { Height }
 import ./ladder { Bits }
 import ./listing { text_of, texts_join }
+import ./nearest { Nearest }
 import ./search { Digits, Request, Search, max_height }
+
+type Count = Int where 1 <= it <= 1_000_000_000
+type Skip = Int where 0 <= it <= 1_000_000_000
 
 // Finds zeros 1/2 + it of the Riemann zeta function with FROM < t < TO, and prints the proven
 // digits of each t. It can miss zeros that are close together.
+//
+// Give one height T in place of FROM and TO, with --after or --before or both, to list the nearest
+// zeros that the scan finds. A missed zero shifts the count. Either end of the summary's range can
+// be the next run's T.
+//
+// If T, FROM or TO is undecided, the scan also samples a thousandth of a step away. The exit code
+// is 1 if a point was undecided, 2 for a wrong command line, 3 if output was lost, and otherwise 4
+// if a side reached 0 or 100000000 with too few zeros.
 data Options {
   from: Height,
-  to: Height,
+  to: Height?,
+  after: Count?,        // list the N nearest zeros above T
+  before: Count?,       // list the N nearest zeros below T
+  skip: Skip?,          // first pass over the K nearest (needs exactly one of --after and --before)
   digits: Digits = 30,  // decimal places to establish
   brackets: Bool,       // also print each bracket's ends, and the signs of Hardy's Z there
   step: Height?,        // how far apart to sample (default: a sixth of the mean gap between zeros)
   max_bits: Bits?,      // never raise the precision above N bits (default: 4 times what's needed)
 }
-  where not from.is_above(to), "FROM is above TO",
-    not to.is_above(Height.whole(max_height)), "TO is above 100000000",
+  where not (to is some(end) and from.is_above(end)), "FROM is above TO",
+    not (to is some(end) and end.is_above(Height.whole(max_height))), "TO is above 100000000",
+    not from.is_above(Height.whole(max_height)), "T is above 100000000",
+    to is not none or after is not none or before is not none, "give TO, --after or --before",
+    to is none or (after is none and before is none and skip is none),
+    "--after, --before and --skip go with one height, not two",
+    skip is none or after is none or before is none,
+    "--skip goes with just one of --after and --before",
     not (step is some(size) and size.units.is_zero()), "--step must be above 0"
 
 Options is cli.Cli {
   from as "FROM",
   to as "TO",
+  after as "--after N",
+  before as "--before N",
+  skip as "--skip K",
   digits as "-d --digits N",
   brackets as "-b --brackets",
   step as "--step H",
@@ -30,18 +55,17 @@ Options is cli.Cli {
 }
 
 // Nothing here counts the zeros that exist, so every summary says that there may be more.
-fn summary(options: Options, search: Search) -> Text {
+fn summary(from: Height, to: Height, zero_count: Size, undecided_count: Size) -> Text {
   claim result.ends_with(" The scan may have missed some.")
 
-  found = search.zero_count.with_noun("zero", "zeros")
-  count = search.undecided_count
-  undecided = if count == 0 {
+  found = zero_count.with_noun("zero", "zeros")
+  undecided = if undecided_count == 0 {
     ""
   } else {
-    ", and left {count.with_noun("point", "points")} undecided"
+    ", and left {undecided_count.with_noun("point", "points")} undecided"
   }
 
-  "Found {found} from {options.from} to {options.to}{undecided}. The scan may have missed some."
+  "Found {found} from {from} to {to}{undecided}. The scan may have missed some."
 }
 
 // Prints all the search's lines as they come, and nothing else.
@@ -61,23 +85,70 @@ fn print_all(edit search: Search) fails io.Error {
   }
 }
 
-fn main() -> u8 {
-  claim never uses Stdout except [print_all, cli.read, cli.report]
+// The same for the zeros nearest to a height.
+fn print_nearest(edit search: Nearest) fails io.Error {
+  proved require search.listed == []
+  claim search.request == old search.request
+  claim if succeeds { io.printed() == text_of(search.listed, search.style) }
+  claim if succeeds { search.is_finished() }
 
-  options = cli.read<Options>("zeta-zeros") catch e { return cli.report(e) }
+  while not search.is_finished() {
+    invariant io.printed() == text_of(search.listed, search.style)
+
+    spec earlier = search.listed
+    lines = search.next_lines()
+    proof texts_join(earlier, lines.entries, search.style)
+    io.with_stdout(print => print(lines.text))
+  }
+}
+
+fn list_range(options: Options, to: Height) -> u8 {
   var search = Search(Request {
     from: options.from,
-    to: options.to,
+    to,
     digits: options.digits,
     step: options.step,
     max_bits: options.max_bits,
     shows_brackets: options.brackets,
   })
 
-  print_all(edit search) catch e {
-    return io.report(3, "zeta-zeros: the output is incomplete: {e}")
+  print_all(edit search)
+  io.print_error(summary(options.from, to, search.zero_count, search.undecided_count))
+  if search.undecided_count == 0 { 0 } else { 1 }
+}
+
+fn list_nearest(options: Options) -> u8 {
+  var search = Nearest(nearest.Request {
+    height: options.from,
+    before: options.before else 0,
+    after: options.after else 0,
+    skip: options.skip else 0,
+    digits: options.digits,
+    step: options.step,
+    max_bits: options.max_bits,
+    shows_brackets: options.brackets,
+  })
+
+  print_nearest(edit search)
+  if search.below.is_short() {
+    io.print_error("The scan reached 0 with fewer than asked for.")
   }
 
-  io.print_error(summary(options, search))
-  if search.undecided_count == 0 { 0 } else { 1 }
+  if search.above.is_short() {
+    io.print_error("The scan reached {max_height} with fewer than asked for.")
+  }
+
+  (from, to) = search.range()
+  io.print_error(summary(from, to, search.zero_count, search.undecided_count))
+  is_short = search.below.is_short() or search.above.is_short()
+  if search.undecided_count > 0 { 1 } else if is_short { 4 } else { 0 }
+}
+
+fn main() -> u8 {
+  claim never uses Stdout except [print_all, print_nearest, cli.read, cli.report]
+
+  options = cli.read<Options>("zeta-zeros") catch e { return cli.report(e) }
+  (if options.to is some(to) { list_range(options, to) } else { list_nearest(options) }) catch e {
+    io.report(3, "zeta-zeros: the output is incomplete: {e}")
+  }
 }

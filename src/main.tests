@@ -166,6 +166,20 @@ test "a wrong command line is refused" with scenarios {
     ("0 10 --step 0.0", "--step must be above 0"),
     ("0 10 --digits 100001", "--digits"),
     ("0 10 --max-bits 59", "--max-bits"),
+    ("10 30 --after 2", "one height"),
+    ("10 30 --before 2", "one height"),
+    ("10 30 --skip 0", "one height"),
+    ("10 --skip 1", "--after or --before"),
+    ("10 --skip 0 --before 1 --after 1", "just one"),
+    ("10 --after 0", "--after"),
+    ("10 --before 0", "--before"),
+    ("10 --after 1000000001", "--after"),
+    ("10 --before 1000000001", "--before"),
+    ("10 --after 1 --skip 1000000001", "--skip"),
+    ("10 --after 1 --skip -1", "--skip"),
+    ("100000000.1 --before 1", "T is above 100000000"),
+    ("-1 --after 1", "not negative"),
+    ("10 --after 1 --step 0", "--step must be above 0"),
   )
 
   with_tool(() => {
@@ -176,8 +190,119 @@ test "a wrong command line is refused" with scenarios {
 
 test "a reader that goes away ends the tool with 141" with scenarios {
   with_tool(() => {
-    process = start_command("0 30")
+    process = start_command(each("0 30", "0 --after 3"))
     process.close_output()
     expect process.wait_for_exit(1m) == 141
   })
+}
+
+test "the zeros after a height, and the next from the summary's end" with scenarios {
+  with_tool(() => {
+    expect run_command("0 --after 3")
+      == CommandResult { stdout: first_ten[..102], stderr: found("3 zeros from 0 to 25.3") }
+    expect run_command("25.3 --after 7").stdout == "{first_ten[102..]}\n"
+  })
+}
+
+test "the zeros on both sides of a million" with scenarios {
+  with_tool(() => {
+    expect run_command("1000000 --before 2 --after 2 -d 9") == CommandResult {
+      stdout: "999999.372405066\n999999.793417127\n1000000.584097696\n1000000.828343490\n",
+      stderr: found("4 zeros from 999999.36 to 1000000.88"),
+    }
+  })
+}
+
+test "the zero after the next 9,999" with scenarios {
+  with_tool(() => {
+    expect run_command("0 --skip 9999 --after 1 -d 100") == CommandResult {
+      stdout: "9877.78265400550114277409907069012357762246805178111599600544827405895551191730350777"
+        + "41132662008561172706\n",
+      stderr: found("1 zero from 9876.58 to 9877.84"),
+    }
+  })
+}
+
+test "a skip can end between a close pair" with scenarios {
+  with_tool(() => {
+    expect run_command("7006 --before 2 --skip 1 -d 4 -b") == CommandResult {
+      stdout: """
+        7004.0437  Z(7004.0437) > 0 > Z(7004.0438)
+        7005.0628  Z(7005.0628) < 0 < Z(7005.0629)
+
+        """,
+      stderr: found("2 zeros from 7004.04 to 7005.09"),
+    }
+  })
+}
+
+test "the near end is T as it was given, and the far end is the same for any digits"
+    with scenarios {
+  digits = each(0, 5, 30, 120)
+  with_tool(() => {
+    expect run_command("7005.00 --after 1 -d {digits}").stderr
+      == found("1 zero from 7005.00 to 7005.07")
+    expect run_command("22.0 --before 1 --skip 0 -d {digits}").stderr
+      == found("1 zero from 21 to 22.0")
+  })
+}
+
+const short_below = "The scan reached 0 with fewer than asked for.\n"
+
+test "a side that runs out says so, and the other doesn't make up for it" with scenarios {
+  with_tool(() => {
+    expect run_command("30 --before 5 --after 1 -d 3") == CommandResult {
+      exit_code: 4,
+      stdout: "14.134\n21.022\n25.010\n30.424\n",
+      stderr: short_below + found("4 zeros from 0 to 30.44"),
+    }
+
+    expect run_command("30 --before 3 -d 3").exit_code == 0
+    expect run_command("30 --before 1000000000 --skip 1000000000")
+      == CommandResult { exit_code: 4, stderr: short_below + found("0 zeros from 0 to 0") }
+    expect run_command("100000000 --after 1") == CommandResult {
+      exit_code: 4,
+      stderr: "The scan reached 100000000 with fewer than asked for.\n"
+        + found("0 zeros from 100000000 to 100000000"),
+    }
+  })
+}
+
+test "an undecided T is marked once, and hides neither side" with scenarios {
+  with_tool(() => {
+    result = run_command("{lehmer_low} --before 1 --after 1 -d 5 --max-bits 60")
+    expect result.stdout == "7004.04372\nundecided at {lehmer_low}\n7005.10056\n"
+    expect result.exit_code == 1 and result.stderr.contains("2 zeros from 7003.94")
+    expect result.stderr.ends_with(", and left 1 point undecided. The scan may have missed some.\n")
+  })
+}
+
+test "an undecided T is marked after a skip, and outranks running out" with scenarios {
+  with_tool(() => {
+    expect run_command("{lehmer_high} --before 1 --skip 1 -d 5 --max-bits 60").stdout
+      == "7004.04372\nundecided at {lehmer_high}\n"
+    expect run_command("{first_zero} --before 1 -d 5") == CommandResult {
+      exit_code: 1,
+      stdout: "undecided at {first_zero}\n",
+      stderr: short_below + found("0 zeros from 0 to {first_zero}, and left 1 point undecided"),
+    }
+  })
+}
+
+test "a bracket that can't be narrowed counts as a zero, and a skipped one isn't tried"
+    with scenarios {
+  with_tool(() => {
+    result = run_command("0 --skip 1 --after 2 --max-bits 60")
+    [second, third] = result.stdout.lines() else panic("two were asked for")
+    expect second.starts_with("21.02203963") and third.starts_with("25.01085758")
+    expect result.exit_code == 1 and result.stderr.contains("left 2 points undecided")
+  })
+}
+
+test "zeros with the same digits count as two" with scenarios {
+  with_tool(() => expect run_command("7005 --after 2 -d 0").stdout == "7005\n7005\n")
+}
+
+test "the help says that a missed zero shifts the count" with scenarios {
+  with_tool(() => expect run_command("--help").stdout.contains("A missed zero shifts the count."))
 }
