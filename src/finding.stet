@@ -14,13 +14,15 @@ pub type Finding =
   | unsure(Integer, Integer)
   // What a sweep gives in place of the first two, if it's asked for singles.
   | single(Box<Single>)
+  // Or if it's asked for tallies, how many zeros there are from one sample to another.
+  | tally(Integer, Integer, Size)
 
 // Any zero that comes of a finding is between these two heights.
 pub fn Finding.from(self) -> read Integer {
   match self {
     :lines(listing) => listing.from
     :rough(zero) => zero.bracket.low.height
-    :unsure(from, _) => from
+    :unsure(from, _) | :tally(from, _, _) => from
     :single(zero) => zero.from
   }
 }
@@ -29,7 +31,7 @@ pub fn Finding.to(self) -> read Integer {
   match self {
     :lines(listing) => listing.to
     :rough(zero) => zero.bracket.high.height
-    :unsure(_, to) => to
+    :unsure(_, to) | :tally(_, to, _) => to
     :single(zero) => zero.to
   }
 }

@@ -251,7 +251,7 @@ fn Search.list_findings(edit self, edit lines: Listing) {
         next += 1
       }
       :unsure(_, _) => panic("the first loop stops at one")
-      :single(_) => panic("the sweep was asked for runs")
+      :single(_) | :tally(_, _, _) => panic("the sweep was asked for runs")
     }
   }
 }

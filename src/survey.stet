@@ -9,7 +9,7 @@ import ./newton { Rough }
 import ./scan { Route, Scan }
 import ./single { Single }
 import ./style { Style }
-import ./sweep { Sweep }
+import ./sweep { Detail, Sweep }
 
 pub type Way = down | up
 
@@ -34,13 +34,16 @@ pub fn Survey.new(style: Style, height: Integer) -> Survey {
 
 pub fn Survey.is_empty(self) -> Bool { @zeros.is_empty() and @marks.is_empty() }
 
-// Finds what a search of this route would.
-pub fn Survey.of(route: Route, style: Style, edit gauge: Gauge) -> Survey {
+// Finds what a search of this route would. It also returns how many more zeros were only tallied.
+pub fn Survey.of(route: Route, style: Style, detail: Detail, edit gauge: Gauge) -> (Survey, Size) {
+  require detail != :runs
   proved require gauge.scale.value() == power(10, style.places)
   claim gauge.is_like(old gauge)
-  claim result.style == style and result.from == route.from and result.to == route.to
+  claim result.0.style == style and result.0.from == route.from and result.0.to == route.to
 
-  var findings = findings_on(route, style, gauge), survey = Survey(style, route.from)
+  var findings = findings_on(route, style, detail, gauge)
+  var survey = Survey(style, route.from)
+  var tallied = 0
   while not findings.is_empty() {
     invariant gauge.is_like(old gauge) and survey.style == style and survey.from == route.from
     invariant is_chain(findings.items(), style, survey.to.value(), route.to.value())
@@ -48,23 +51,27 @@ pub fn Survey.of(route: Route, style: Style, edit gauge: Gauge) -> Survey {
     if findings.first() is :unsure(_, _) {
       (from, to) = take_unsure(edit findings)
       survey.scan(Route { ..route, from, to }, edit gauge)
-    } else {
-      some(:single(zero)) = findings.pop_front() else panic("the sweep was asked for singles")
-      survey.push(zero.value)
+      continue
+    }
+
+    match findings.pop_front() {
+      some(:single(zero)) => survey.push(zero.value)
+      some(:tally(_, _, count)) => tallied += count
+      else => panic("the sweep wasn't asked for runs")
     }
   }
 
   survey.to = route.to
-  survey
+  (survey, tallied)
 }
 
-fn findings_on(route: Route, style: Style, gauge: Gauge) -> Deque<Finding> {
+fn findings_on(route: Route, style: Style, detail: Detail, gauge: Gauge) -> Deque<Finding> {
   proved require gauge.scale.value() == power(10, style.places)
   claim is_chain(result.items(), style, route.from.value(), route.to.value())
 
   var findings = Deque<Finding>()
   if gauge.budget is some(budget)
-      and Sweep(route, gauge.scale, style, budget, :singles) is some(start) {
+      and Sweep(route, gauge.scale, style, budget, detail) is some(start) {
     var sweep = start
     while not sweep.is_finished() {
       invariant sweep.route == route and sweep.style == style

@@ -11,9 +11,12 @@ fn check_against_search(request: Request) -> Size {
   while not search.is_finished() { expected.add(search.next_lines().text) }
 
   var gauge = Gauge(search.gauge.scale, search.route, 7100, request.max_bits)
-  survey = Survey.of(search.route, search.style, edit gauge)
+  (survey, _) = Survey.of(search.route, search.style, :singles, edit gauge)
   lines = survey.lines(search.route.cell, edit gauge)
   expect lines.text == expected and lines.undecided_count == search.undecided_count
+
+  (rest, tallied) = Survey.of(search.route, search.style, :tallies, edit gauge)
+  expect tallied + rest.zeros.size == survey.zeros.size and rest.marks == survey.marks
   survey.zeros.size
 }
 

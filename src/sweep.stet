@@ -22,8 +22,9 @@ import ./style { Style }
 import ./view { View }
 import ./windows { Windows, tail_for }
 
-// A range prints its zeros in runs of lines, but a search that counts them needs each by itself.
-pub type Detail = runs | singles
+// A range prints its zeros in runs of lines, but a search that counts them needs each by itself,
+// or only a tally of those that it's sure to skip.
+pub type Detail = runs | singles | tallies
 
 pub type Sweep {
   pub readonly route: Route,
@@ -359,6 +360,10 @@ fn Sweep.findings_in(self, windows: Windows, slice: Slice) -> List<Finding>? {
 
   view = View { windows, window: slice.window, scale: @scale }
   found = try @crossings(view, slice)
+  if @detail == :tallies {
+    return [:tally(@height(slice.first), @height(slice.last), found.crossings.size)]
+  }
+
   var findings = List<Finding>(), cells = List<Cell>()
   cells.reserve(found.crossings.size)
   for at in 0..found.crossings.size by width {

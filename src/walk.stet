@@ -10,6 +10,7 @@ import ./scan { Route }
 import ./search { max_height }
 import ./style { Style }
 import ./survey { Survey, Way }
+import ./sweep { Detail }
 
 pub type Walk {
   pub readonly way: Way,
@@ -63,8 +64,13 @@ pub fn Walk.next_round(edit self, edit gauge: Gauge) -> Survey {
   round
 }
 
+// The sweep only tallies the zeros to skip, until there are about this many left.
+const last_skips = 20
+
+fn Walk.is_tallying(self) -> Bool { @skips > 2 * last_skips }
+
 fn Walk.pace(self, gauge: Gauge) -> Pace {
-  left = @skips + @asked - @found
+  left = if @is_tallying() { @skips - last_skips } else { @skips + @asked - @found }
   Pace(
     gauge.float_of(@far),
     if @way == :up { left } else { -left },
@@ -77,7 +83,7 @@ fn Walk.pace(self, gauge: Gauge) -> Pace {
 // Surveys about this many more steps. No bracket can span two stretches, so one that would end at
 // an undecided sample is done again, and longer.
 fn Walk.next_stretch(edit self, wanted: Size, edit gauge: Gauge) -> Survey {
-  var count = 0
+  var count = 0, detail: Detail = if @is_tallying() { :tallies } else { :singles }
   loop {
     // A route's short step is at its top, so the one that ends at 0 needs a route of its own.
     longer = max(wanted, 2 * count)
@@ -89,9 +95,13 @@ fn Walk.next_stretch(edit self, wanted: Size, edit gauge: Gauge) -> Survey {
 
     route = @route(count)
     end = if @way == :up { route.to } else { route.from }
-    stretch = Survey.of(route, @style, edit gauge)
-    if end == @limit or not stretch.marks.has(end) {
+    (stretch, tallied) = Survey.of(route, @style, detail, edit gauge)
+    if tallied > 0 and tallied + stretch.zeros.size >= @skips {
+      // The skip ends in this stretch after all, and a tally can't say where.
+      detail = :singles
+    } else if end == @limit or not stretch.marks.has(end) {
       @steps += count
+      @skips -= tallied
       return stretch
     }
   }

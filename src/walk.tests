@@ -13,13 +13,19 @@ data Ask {
   max_bits: Int? = none,
 }
 
-// The lines without their breaks, and then the near end and the far end.
-fn walked(ask: Ask) -> Text {
+fn set_out(ask: Ask) -> (Walk, Gauge) {
   (from, step) = (height_of(ask.from), height_of(ask.step))
   style = style_for(from, from, step, ask.digits, shows_brackets: false)
   start = route_for(from, from, step, style)
-  var gauge = Gauge(power_of_ten(style.places), start, 100, ask.max_bits)
-  var walk = Walk(ask.way, start, style, ask.skips, ask.count), all = Survey(style, start.from)
+  gauge = Gauge(power_of_ten(style.places), start, 100, ask.max_bits)
+  (Walk(ask.way, start, style, ask.skips, ask.count), gauge)
+}
+
+// The lines without their breaks, and then the near end and the far end.
+fn walked(ask: Ask) -> Text {
+  var (walk, gauge) = set_out(ask)
+  (start, style) = (copy walk.start, walk.style)
+  var all = Survey(style, start.from)
   while not walk.is_finished() { all.extend(walk.next_round(edit gauge), ask.way) }
 
   lines = all.lines(start.cell, edit gauge).text.replace("\n", " ")
@@ -70,4 +76,20 @@ test "an undecided sample is marked among skipped zeros, but not beyond the last
   expect walked(ask).starts_with("undecided at 14.13472514173469379 21.022 from 14.634")
   expect walked(Ask { ..ask, way: :down, from: "26{undecided[2..]}", skips: 1 })
     .starts_with("21.022 from")
+}
+
+test "a long skip ends at the right zero, going either way" {
+  ask = Ask { way: :up, from: "0", count: 1, skips: 99, step: "0.25", digits: each(3, 50) }
+  expect walked(ask).starts_with("236.524") and walked(ask).ends_with(" from 233.75 to 236.75")
+  down = walked(Ask { ..ask, way: :down, from: "237" })
+  expect down.starts_with("14.134") and down.ends_with(" from 21 to 14")
+}
+
+// There are 100 zeros in the first 948 steps.
+test "a stretch is only tallied if all of it is skipped" {
+  var (walk, gauge) = set_out(Ask { way: :up, from: "0", count: 1, skips: 101, step: "0.25" })
+  expect walk.next_stretch(948, edit gauge).zeros.is_empty() and walk.skips == 1
+
+  (walk, gauge) = set_out(Ask { way: :up, from: "0", count: 1, skips: 100, step: "0.25" })
+  expect walk.next_stretch(948, edit gauge).zeros.size >= 100 and walk.skips == 100
 }
