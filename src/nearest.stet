@@ -5,7 +5,8 @@ import ./height { Height, power_of_ten }
 import ./ladder { Bits }
 import ./listing { Entry, Listing }
 import ./pace { height_above }
-import ./search { Digits, default_step, max_height, route_for, style_for }
+import ./scan { Route }
+import ./search { Digits, default_step, dip_places, max_height, route_for, style_for }
 import ./style { Style }
 import ./survey { Survey }
 import ./walk { Walk }
@@ -51,7 +52,10 @@ pub fn Nearest.new(request: Request) -> Nearest {
 
   step = request.step else default_step(highest)
   style = style_for(height, height, step, request.digits, request.shows_brackets)
-  start = route_for(height, height, step, style)
+
+  // A sample in a dip may end the range, so it mustn't have more places when the digits do.
+  grain = power_of_ten(style.places - step.places - dip_places)
+  start = Route { ..route_for(height, height, step, style), grain }
   var gauge = Gauge(power_of_ten(style.places), start, highest, request.max_bits)
   var below = Walk(:down, start, style, request.skip, request.before)
   var above = Walk(:up, start, style, request.skip, request.after)

@@ -104,3 +104,9 @@ test "the default step is no coarser than the range's" (height: u16, count: u8, 
   step = default_step(nearest.range().1.whole_part()).in_units(nearest.style.places)
   expect nearest.above.start.step.compare(step) <= 0
 }
+
+test "a dip is searched to the same place, however many digits are asked for" {
+  nearest = Nearest(Request { height: Height.whole(20), after: 1, digits: each(0, 13, 60) })
+  grain = Height { units: nearest.above.start.grain, places: nearest.style.places }
+  expect grain.trimmed(0) == decimal(1, 12)
+}

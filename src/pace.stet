@@ -47,7 +47,7 @@ pub fn Pace.new(height: F64, zeros: Int, size: F64, steps_so_far: Size, has_budg
 
   // A window's cost grows with its height, and a few more zeros in it cost next to nothing.
   round = max(swept_steps, swept_length / step)
-  worthwhile = max(max(swept_steps, height / 50.0), half)
+  worthwhile = max(max(swept_steps, height / 20.0), half)
   swept = min(steps_past(height, zeros + 4 * zeros.sign(), step), min(worthwhile, round))
   top = if zeros > 0 { height + swept * step } else { height }
   if has_budget and is_sweepable(step, top.ceil().to_int_clamped(0, max_height)) {

@@ -26,5 +26,5 @@ test "a step that gets too coarse for the sweep has the plain scan's pace" {
 test "any step has a pace, at either end of the heights" {
   step = each(0.0, 1.0e-300, 1.0e-9, 1.0e300, F64.infinity())
   pace = Pace(each(0.0, 1.0e8), each(1, -1, 2_000_000_000), step, 0, has_budget: true)
-  expect pace.stretch <= 2_000_001
+  expect pace.stretch <= 5_000_001
 }

@@ -13,13 +13,16 @@ pub data Route {
   margin_above: Integer,
   // Brackets are narrowed until no multiple of this is inside.
   cell: Integer,
+  // The search of a dip moves by multiples of this.
+  grain: Integer = Integer.from_int(1),
 }
   where not from.negative,
     from.compare(to) <= 0,
     step.sign() > 0,
     margin_below.sign() > 0,
     margin_above.sign() > 0,
-    cell.sign() > 0
+    cell.sign() > 0,
+    grain.sign() > 0
 
 fn Route.first(self) -> Integer {
   if @from.compare(@margin_below) > 0 { @from.sub(@margin_below) } else { Integer.from_int(0) }
@@ -172,7 +175,7 @@ fn Scan.next_samples(edit self, curve: any Curve, count: Size) -> List<Sample> {
     regular.insert(at, sample(curve, height, step_bits))
   }
 
-  var samples = with_dips_searched(curve, regular)
+  var samples = with_dips_searched(curve, regular, @route.grain)
   @waiting = samples.split_off(if @is_finished() { samples.size } else { max(samples.size - 2, 0) })
   samples
 }
@@ -205,10 +208,10 @@ fn Scan.pass(edit self, samples: [Sample]) -> List<Bracket> {
 
 // Two zeros between neighboring samples leave no change of sign, but they usually leave a dip: a
 // sample that's nearer to zero than those on both sides of it.
-fn with_dips_searched(curve: any Curve, regular: [Sample]) -> List<Sample> {
+fn with_dips_searched(curve: any Curve, regular: [Sample], grain: Integer) -> List<Sample> {
   finds = parallel.filled_by(regular.size, i => {
     if 0 < i < regular.size - 1 {
-      search_dip(curve, regular[i - 1], regular[i], regular[i + 1])
+      search_dip(curve, regular[i - 1], regular[i], regular[i + 1], grain)
     } else {
       none
     }
@@ -230,7 +233,13 @@ fn with_dips_searched(curve: any Curve, regular: [Sample]) -> List<Sample> {
 const dip_rounds = 64
 
 // Walks down into a dip, until a sample has the other sign or is undecided.
-pub fn search_dip(curve: any Curve, before: Sample, middle: Sample, after: Sample) -> Sample? {
+pub fn search_dip(
+  curve: any Curve,
+  before: Sample,
+  middle: Sample,
+  after: Sample,
+  grain: Integer,
+) -> Sample? {
   sign = try middle.value.sign()
   if before.value.sign() != sign or after.value.sign() != sign { return none }
   if not is_smaller(middle, before) or is_smaller(after, middle) { return none }
@@ -239,7 +248,7 @@ pub fn search_dip(curve: any Curve, before: Sample, middle: Sample, after: Sampl
   for _ in 0..dip_rounds {
     goes_left = best.height.sub(left).compare(right.sub(best.height)) > 0
     gap = if goes_left { best.height.sub(left) } else { right.sub(best.height) }
-    half = gap.shr(1)
+    half = floor_div(gap.shr(1), grain).mul(grain)
     if half.is_zero() { break }
 
     height = if goes_left { best.height.sub(half) } else { best.height.add(half) }

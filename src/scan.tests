@@ -49,6 +49,21 @@ test "a close pair is found in any step, and across batches" {
   expect found == Found { brackets: [(low, low + 1), (low + 2, low + 3)] }
 }
 
+test "the sample between a close pair is a multiple of the grain" {
+  var scan = Scan(Route {
+    from: Integer.from_int(0),
+    to: Integer.from_int(300_000),
+    step: Integer.from_int(100_000),
+    margin_below: Integer.from_int(100_000),
+    margin_above: Integer.from_int(100_000),
+    cell: Integer.from_int(1),
+    grain: Integer.from_int(100),
+  })
+
+  (brackets, _) = scan.locate(rising_from([123_350, 123_450]), 100)
+  expect brackets.map(bracket => int(bracket.high.height)) == [123_400, 200_000]
+}
+
 test "a dip that doesn't reach zero gives no bracket" {
   expect scan_all(rising_from([1234, 1234]), 0, 2000, 100) == Found {}
 }

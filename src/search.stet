@@ -99,7 +99,7 @@ pub fn Search.new(request: Request) -> Search {
 }
 
 // A dip is searched to this many places below the step's.
-const dip_places = 10
+pub const dip_places = 10
 
 pub fn style_for(
   from: Height,

@@ -304,8 +304,13 @@ fn Sweep.crossings(self, view: View, slice: Slice) -> Crossings? {
     if not is_dip { continue }
 
     middle = @sample(view, index)
-    probe =
-      search_dip(view, @sample(view, index - 1), middle, @sample(view, index + 1)) else continue
+    probe = search_dip(
+      view,
+      @sample(view, index - 1),
+      middle,
+      @sample(view, index + 1),
+      @route.grain,
+    ) else continue
     value = try float_of(probe)
     step = if probe.height.compare(middle.height) < 0 { index - 1 } else { index }
     if not (slice.first <= step < slice.last) { continue }
