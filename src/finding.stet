@@ -82,27 +82,27 @@ pub fn rises_between(findings: [Finding], from: Integer, to: Integer) -> Bool {
 
 // Removes the unsure steps at the front, for as long as they touch, and returns their ends.
 pub fn take_unsure(edit findings: Deque<Finding>) -> (Integer, Integer) {
-  claim every style: Style, from: Int, to: Int {
-    if is_chain((old findings).items(), style, from, to) {
-      from <= result.0.value() <= result.1.value()
-        and is_chain(findings.items(), style, result.1.value(), to)
-    }
-  }
+  claim is_cut_from(findings.items(), (old findings).items(), result.0, result.1)
 
   some(:unsure(from, first_end)) = findings.pop_front() else panic("an unsure step is next")
   var to = first_end
   while findings.first() is :unsure(first, last) and first == to {
-    invariant every style: Style, start: Int, end: Int {
-      if is_chain((old findings).items(), style, start, end) {
-        start <= from.value() <= to.value() and is_chain(findings.items(), style, to.value(), end)
-      }
-    }
+    invariant is_cut_from(findings.items(), (old findings).items(), from, to)
 
     to = last
     _ = findings.pop_front()
   }
 
   (from, to)
+}
+
+// Whether `rest` is what's left of some findings without the first few, which span these heights.
+pub spec fn is_cut_from(rest: [Finding], all: [Finding], from: Integer, to: Integer) -> Bool {
+  count = all.size - rest.size
+  count > 0
+    and identical(rest, all[count..])
+    and from == all[0].from()
+    and to == all[count - 1].to()
 }
 
 pub proof fn chains_join(

@@ -93,6 +93,8 @@ pub fn Height.is_above(self, other: Height) -> Bool {
 pub fn Height.trimmed(self, fewest: Size) -> Height {
   claim numeral(result.units.value(), result.places)
     == trimmed_numeral(@units.value(), @places, fewest)
+  claim result.places <= @places
+    and result.units.value() * power(10, @places - result.places) == @units.value()
 
   digits = @padded_digits()
   var zeros = 0

@@ -50,6 +50,15 @@ pub spec fn is_in_order(entries: [Entry], style: Style, from: Int, to: Int) -> B
     }
 }
 
+// How many of the zeros are wholly below a height, and how many wholly above it.
+pub spec fn zeros_below(entries: [Entry], style: Style, height: Int) -> Int {
+  entries.count(entry => entry.ends(style) is some((_, high)) and high <= height)
+}
+
+pub spec fn zeros_above(entries: [Entry], style: Style, height: Int) -> Int {
+  entries.count(entry => entry.ends(style) is some((low, _)) and low >= height)
+}
+
 pub type Listing {
   pub readonly style: Style,
   pub readonly from: Integer,
@@ -73,7 +82,7 @@ pub fn Listing.new(style: Style, height: Integer) -> Listing {
 }
 
 pub fn Listing.of_zero(style: Style, zero: Narrowed) -> Listing {
-  claim result.style == style and result.entries == [:bracket(zero)]
+  claim result.style == style and result.entries == [:bracket(zero)] and result.zero_count == 1
   claim result.from == zero.bracket.low.height and result.to == zero.bracket.high.height
 
   var listing = Listing(style, zero.bracket.low.height)
@@ -85,6 +94,7 @@ pub fn listings_of(zeros: [Narrowed], style: Style) -> List<Listing> {
   claim result.size == zeros.size
   claim every i, zero in zeros {
     result[i].style == style
+      and result[i].zero_count == 1
       and result[i].from == zero.bracket.low.height
       and result[i].to == zero.bracket.high.height
   }
@@ -201,4 +211,17 @@ proof fn one_more_line(entries: [Entry], entry: Entry, style: Style) {
 
 pub proof fn texts_join(first: [Entry], second: [Entry], style: Style) {
   claim text_of(first + second, style) == text_of(first, style) + text_of(second, style)
+}
+
+// Lines that don't span a height have all their zeros on one side of it.
+pub proof fn zeros_are_on_one_side(lines: Listing, height: Int) {
+  claim if lines.to.value() <= height {
+    zeros_below(lines.entries, lines.style, height) == lines.zero_count
+      and zeros_above(lines.entries, lines.style, height) == 0
+  }
+
+  claim if lines.from.value() >= height {
+    zeros_above(lines.entries, lines.style, height) == lines.zero_count
+      and zeros_below(lines.entries, lines.style, height) == 0
+  }
 }

@@ -64,7 +64,7 @@ pub proof fn zeros_are_in_order(search: Search) {
   claim is_in_order(search.listed, search.style, search.route.from.value(), search.route.to.value())
 }
 
-spec fn is_in_units(height: Height, units: Integer, style: Style) -> Bool {
+pub spec fn is_in_units(height: Height, units: Integer, style: Style) -> Bool {
   height.places <= style.places
     and units.value() == height.units.value() * power(10, style.places - height.places)
 }

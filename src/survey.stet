@@ -4,7 +4,7 @@ import big { Integer, power }
 import ./bracket { Bracket, Narrowed }
 import ./finding { Finding, is_chain, take_unsure }
 import ./gauge { Gauge, batch_size }
-import ./listing { Listing, listings_of }
+import ./listing { Entry, Listing, listings_of, zeros_above, zeros_below }
 import ./newton { Rough }
 import ./scan { Route, Scan }
 import ./single { Single }
@@ -125,21 +125,41 @@ pub fn Survey.far_end(self, way: Way) -> read Integer {
   if way == :up { @to } else { @from }
 }
 
+pub spec fn Survey.near_end(self, way: Way) -> Integer {
+  if way == :up { @from } else { @to }
+}
+
+// Whether this is one survey and then another, for someone going this way.
+pub spec fn Survey.is_made_of(self, first: Survey, second: Survey, way: Way) -> Bool {
+  (lower, upper) = if way == :up { (first, second) } else { (second, first) }
+  lower.style == @style
+    and upper.style == @style
+    and lower.from == @from
+    and lower.to.value() <= upper.from.value()
+    and upper.to == @to
+    and identical(@zeros, lower.zeros + upper.zeros)
+}
+
 // Removes and returns the part that someone going this way meets first, as far as the sample just
 // past `count` zeros. That's all of it if there aren't so many.
 pub fn Survey.take_nearest(edit self, count: Size, way: Way) -> Survey {
+  require count > 0
+  claim (old self).is_made_of(result, self, way) and result.far_end(way) == @near_end(way)
+  claim result.zeros.size == min(count, old @zeros.size)
+  claim if count > old @zeros.size { @from == @to }
+
   size = @zeros.size
   if count > size { return replace(edit self, Survey(@style, @far_end(way))) }
-  if way == :down {
-    return @split_off(size - count, if count == 0 { @to } else { @zeros[size - count].from })
-  }
+  if way == :down { return @split_off(size - count, @zeros[size - count].from) }
 
-  rest = @split_off(count, if count == 0 { @from } else { @zeros[count - 1].to })
+  rest = @split_off(count, @zeros[count - 1].to)
   replace(edit self, rest)
 }
 
 // Removes and returns the nearest part, with a batch of zeros that are still to be narrowed.
 pub fn Survey.take_batch(edit self, way: Way) -> Survey {
+  claim (old self).is_made_of(result, self, way)
+
   var count = 0, costly = 0
   while count < @zeros.size and costly < batch_size {
     zero = @zeros[if way == :up { count } else { @zeros.size - 1 - count }]
@@ -153,16 +173,33 @@ pub fn Survey.take_batch(edit self, way: Way) -> Survey {
 
 // Removes and returns the part above a height, which has the zeros from `index` on.
 fn Survey.split_off(edit self, index: Size, take height: Integer) -> Survey {
+  proved require index <= @zeros.size and @from.value() <= height.value() <= @to.value()
+  proved require every i, zero in @zeros {
+    if i < index { zero.to.value() <= height.value() } else { height.value() <= zero.from.value() }
+  }
+
+  claim (old self).is_made_of(self, result, :up) and @zeros.size == index and @to == result.from
+
   marks = @marks.split_off(@marks.partition_point(mark => mark.compare(height) < 0))
   upper = Survey { style: @style, from: height, to: @to, zeros: @zeros.split_off(index), marks }
   @to = height
   upper
 }
 
-pub fn Survey.drop_zeros(edit self) { @zeros.clear() }
+// Keeps only the marks, and the far end.
+pub fn Survey.pass_over(edit self, way: Way) {
+  claim @style == old @style and @zeros.is_empty()
+  claim @from == (old self).far_end(way) and @to == @from
+
+  @zeros.clear()
+  if way == :up { @from = @to } else { @to = @from }
+}
 
 // Adds the survey that comes next for someone going this way.
 pub fn Survey.extend(edit self, take next: Survey, way: Way) {
+  proved require next.style == @style and @far_end(way) == next.near_end(way)
+  claim @is_made_of(old self, old next, way)
+
   if way == :down { swap(edit self, edit next) }
 
   // Both may have marked the height where they meet.
@@ -178,6 +215,9 @@ pub fn Survey.lines(self, cell: Integer, edit gauge: Gauge) -> Listing {
   claim gauge.is_like(old gauge)
   claim result.style == @style and result.from == @from and result.to.value() <= @to.value()
   claim result.zero_count == @zeros.size
+  claim every height: Integer {
+    is_on_same_sides(result.entries, @zeros, @style, height.value())
+  }
 
   by_newton = gauge.finish(@zeros.filter_map(zero => zero.rough()), cell)
   by_ladder = gauge.narrow_all(@zeros.filter_map(zero => zero.plain()), cell)
@@ -186,13 +226,24 @@ pub fn Survey.lines(self, cell: Integer, edit gauge: Gauge) -> Listing {
   // A height that stopped a bracket from narrowing is on that bracket's line.
   marks = @marks.filter(height => by_ladder.all(zero => zero.undecided != height))
   var lines = Listing(@style, @from), next_newton = 0, next_ladder = 0, marked = 0
-  for zero in @zeros {
+  for i, zero in @zeros {
+    invariant lines.style == @style and lines.from == @from and lines.to.value() <= @to.value()
+    invariant every later in i..@zeros.size { lines.to.value() <= @zeros[later].from.value() }
+    invariant lines.zero_count == i
+    invariant every height: Integer {
+      is_on_same_sides(lines.entries, @zeros[..i], @style, height.value())
+    }
+
+    invariant next_newton == @zeros[..i].filter_map(each => each.rough()).size
+      and next_ladder == @zeros[..i].filter_map(each => each.plain()).size
+
     line = match zero.progress {
       :ready(ready) => ready
       :for_newton(_) => newtons[next_newton]
       :for_ladder(_) => ladders[next_ladder]
     }
 
+    prove line.style == @style and line.zero_count == 1 and zero.is_around(line)
     next_newton += Int(zero.progress is :for_newton(_))
     next_ladder += Int(zero.progress is :for_ladder(_))
     while marks.get(marked) is some(height) and height.compare(line.to) < 0 {
@@ -205,4 +256,18 @@ pub fn Survey.lines(self, cell: Integer, edit gauge: Gauge) -> Listing {
 
   for height in marks[marked..] { lines.mark(height) }
   lines
+}
+
+pub spec fn singles_below(zeros: [Single], height: Int) -> Int {
+  zeros.count(zero => zero.to.value() <= height)
+}
+
+pub spec fn singles_above(zeros: [Single], height: Int) -> Int {
+  zeros.count(zero => zero.from.value() >= height)
+}
+
+// Whether the lines have at least as many zeros on each side of a height.
+pub spec fn is_on_same_sides(entries: [Entry], zeros: [Single], style: Style, height: Int) -> Bool {
+  zeros_below(entries, style, height) >= singles_below(zeros, height)
+    and zeros_above(entries, style, height) >= singles_above(zeros, height)
 }
