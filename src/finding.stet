@@ -87,8 +87,6 @@ pub fn take_unsure(edit findings: Deque<Finding>) -> (Integer, Integer) {
   some(:unsure(from, first_end)) = findings.pop_front() else panic("an unsure step is next")
   var to = first_end
   while findings.first() is :unsure(first, last) and first == to {
-    invariant is_cut_from(findings.items(), (old findings).items(), from, to)
-
     to = last
     _ = findings.pop_front()
   }

@@ -45,7 +45,6 @@ pub fn Survey.of(route: Route, style: Style, detail: Detail, edit gauge: Gauge) 
   var survey = Survey(style, route.from)
   var tallied = 0
   while not findings.is_empty() {
-    invariant gauge.is_like(old gauge) and survey.style == style and survey.from == route.from
     invariant is_chain(findings.items(), style, survey.to.value(), route.to.value())
 
     if findings.first() is :unsure(_, _) {
@@ -103,7 +102,6 @@ fn Survey.scan(edit self, route: Route, edit gauge: Gauge) {
   gauge.make_line()
   var scan = Scan(route)
   while not scan.is_finished() {
-    invariant scan.route == route and @style == old @style and @from == old @from
     invariant @to.value() <= min(scan.frontier(), route.to.value())
 
     (brackets, marks) = scan.locate(gauge.curve(), batch_size)

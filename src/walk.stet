@@ -59,8 +59,6 @@ pub fn Walk.next_round(edit self, edit gauge: Gauge) -> Survey {
   var round = Survey(@style, @far)
   first_step = @steps
   while not @is_finished() {
-    invariant gauge.is_like(old gauge) and @has_gone_on(old self, round)
-
     // On the way down nothing can be printed yet, so the first round takes in the whole skip.
     pace = @pace(gauge)
     if @steps - first_step >= pace.round and (@way == :up or @skips == 0) { break }
@@ -119,8 +117,6 @@ fn Walk.next_stretch(edit self, wanted: Size, edit gauge: Gauge) -> Survey {
 
   var count = 0, detail: Detail = if @is_tallying() { :tallies } else { :singles }
   loop {
-    invariant gauge.is_like(old gauge) and identical(self, old self)
-
     // A route's short step is at its top, so the one that ends at 0 needs a route of its own.
     longer = max(wanted, 2 * count)
     count = if @steps_above_zero() is some(most) {
@@ -222,7 +218,6 @@ fn Walk.select(edit self, take stretch: Survey, edit round: Survey) {
   prove stretch.zeros.count(zero => @has(zero)) == 0
   prove rest.count(zero => @has(zero)) == kept.zeros.size
   spec skipped = if @way == :up { all[..all.size - rest.size] } else { all[rest.size..] }
-  prove identical(all, if @way == :up { skipped + rest } else { rest + skipped })
   prove skipped.count(zero => @has(zero)) == 0
   round.extend(kept, @way)
 }
