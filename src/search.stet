@@ -183,6 +183,8 @@ fn Search.start_scan(edit self) {
   claim @has_lines_of(old self)
 
   (from, to) = take_unsure(edit @findings)
+
+  // allow(slow-guard): comparing two heights costs nothing beside a scan.
   @scan = Scan(Route { ..@route, from, to })
 }
 

@@ -20,4 +20,9 @@ if [ -w /dev/full ]; then
   "$PROGRAM" 14 15 > /dev/full 2> err || code=$?
   test "$code" = 3
   grep -q 'the output is incomplete' err
+
+  # Lost output outranks running out.
+  code=0
+  "$PROGRAM" 30 --before 5 > /dev/full 2> err || code=$?
+  test "$code" = 3
 fi
