@@ -15,12 +15,13 @@ type Skip = Int where 0 <= it <= 1_000_000_000
 // digits of each t. It can miss zeros that are close together.
 //
 // Give one height T in place of FROM and TO, with --after or --before or both, to list the nearest
-// zeros that the scan finds. A missed zero shifts the count. Either end of the summary's range can
-// be the next run's T.
+// zeros that the scan finds, in rising order. A missed zero shifts the count. Each bracket counts
+// as one zero, and an undecided point as none. Either end of the summary's range can be the next
+// run's T.
 //
 // If T, FROM or TO is undecided, the scan also samples a thousandth of a step away. The exit code
 // is 1 if a point was undecided, 2 for a wrong command line, 3 if output was lost, and otherwise 4
-// if a side reached 0 or 100000000 with too few zeros.
+// if a side reached 0 or 100000000 with fewer than asked for.
 data Options {
   from: Height,
   to: Height?,
