@@ -44,7 +44,8 @@ None.
 - N runs from 1, and K from 0, to 1,000,000,000. One height needs `--after` or `--before`, and two
   heights take neither. `--skip` needs exactly one of them, even as `--skip 0`.
 - The scan samples at whole steps from T. Both sides have the same step, and its default is that of a
-  range that ends a little above the highest zero that's asked for.
+  range that ends a little above the highest zero that's asked for. So is the default `--max-bits`,
+  which rises if a coarse step takes the search higher than that.
 - Each bracket counts as one zero, even if it shares its digits or couldn't be fully narrowed. An
   undecided point doesn't count.
 - A side stops at the sample just past its last zero, which is that end of the summary's range. Its
