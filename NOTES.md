@@ -1,7 +1,12 @@
 # Notes
 
 ## Open questions about the spec
-None.
+- `--end-digits P` clashes with rules 1 and 5 wherever an end with P places would have the wrong sign
+  or an undecided one, or would pass a neighbor, FROM, TO or T. The rules win: that end gets the fewest
+  more places that keep them. Would you rather that both of its line's ends got them?
+- With one height, a short end doesn't pass the summary's range either, since that range has always
+  held every listed bracket. So `0 --after 3 --end-digits 0` ends with `Z(25) < 0 < Z(25.1)`, as its
+  summary says "to 25.3". Is that wanted?
 
 ## Rules that must always hold
 1. Every reported bracket has ends with proven opposite signs, so there's a zero inside it.
@@ -16,6 +21,9 @@ None.
 8. I never get more zeros on a side of T than I asked for, and I get fewer only if it says so.
 9. Going on outward from an end of the summary's range never lists a zero again, and no zero that the
    scan found inside that range is left out.
+10. A shortened bracket contains the full one.
+11. `--end-digits` only changes the ends. The zeros that are listed, their digits, the summary and the
+    exit code are the same as with `--brackets` alone.
 
 ## Other rules
 - Heights run from 0 to 100,000,000, and places from 0 to 100,000. Nothing warns that a great height
@@ -56,3 +64,13 @@ None.
 - A side that reaches 0 or 100,000,000 too soon ends the summary's range there, and a line before the
   summary says `fewer than asked for`. If it was still skipping, both ends are there. The exit code is
   4, unless 1 or 3 applies. The other side lists no more for it.
+
+### Short ends
+- P runs from 0 to 100,000. An end is rounded outward to P places, and keeps its trailing zeros. One
+  that has P places or fewer stays as it is, and so does a line with an undecided point.
+- A short end has the full end's sign, proven at the decimal that's printed. If that sign stays
+  undecided, the end gets another place, and nothing is marked or counted.
+- A short bracket may hold an undecided point that has a line of its own, or pairs of zeros that the
+  scan missed.
+- With short ends, a zero's line and any marks after it wait until the next zero is found, or the
+  search ends.
