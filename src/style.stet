@@ -29,7 +29,7 @@ pub spec fn Style.mark_line(self, height: Int) -> [u8] {
   "undecided at " + @spelling(height) + "\n"
 }
 
-spec fn Style.spelling(self, height: Int) -> [u8] { trimmed_numeral(height, @places, @digits) }
+pub spec fn Style.spelling(self, height: Int) -> [u8] { trimmed_numeral(height, @places, @digits) }
 
 pub spec fn Style.line_for_bracket(self, zero: Narrowed) -> [u8] {
   (low, high) = (zero.bracket.low, zero.bracket.high)
@@ -61,7 +61,7 @@ pub fn Style.mark(self, height: Integer) -> Text {
   "undecided at {@exactly(height)}\n"
 }
 
-fn Style.exactly(self, units: Integer) -> Text {
+pub fn Style.exactly(self, units: Integer) -> Text {
   claim result == @spelling(units.value())
 
   "{Height { units, places: @places }.trimmed(@digits)}"

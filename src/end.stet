@@ -1,0 +1,144 @@
+// An end of a bracket, rounded outward to fewer places. That may carry it past another zero, even
+// one that the scan missed, so its sign is proved afresh. If it can't be, the end takes more
+// places.
+import big { Integer, power }
+import ./ball { Ball, Sign, floor_div }
+import ./bracket { Curve }
+import ./height { Height, power_of_ten }
+import ./numeral { numeral }
+import ./style { Style }
+import ./survey { Way }
+
+// A full end at `height`, which may move one way as far as `limit`. The bracket's other end is at
+// `inner`. All three are in the style's units.
+pub data Edge { height: Integer, inner: Integer, limit: Integer, way: Way, sign: Sign }
+
+// Whether a height is from the full end to the limit.
+pub spec fn Edge.has_room_for(self, height: Int) -> Bool {
+  match @way {
+    :down => 0 <= @limit.value() <= height <= @height.value()
+    :up => 0 <= @height.value() <= height <= @limit.value()
+  }
+}
+
+pub type End {
+  pub readonly edge: Edge,
+  pub readonly style: Style,
+  // The end with its own places, and in the style's units.
+  pub readonly rounded: Height,
+  pub readonly height: Integer,
+  // Whether it's known to have the full end's sign, and the error bound that shows it.
+  pub readonly is_settled: Bool,
+  pub readonly value: ProofOnly<Ball?> = proof_only(none),
+}
+  claim @rounded.places <= @style.places and @edge.has_room_for(@height.value())
+  claim {
+    last_place = power(10, @style.places - @rounded.places)
+    @height.value() == @rounded.units.value() * last_place
+      and -last_place < @height.value() - @edge.height.value() < last_place
+  }
+  claim @is_settled
+    == (@height.value() == @edge.height.value()
+      or (@value is some(ball) and ball.sign() == @edge.sign))
+
+// The end with the fewest places that it has room for, from `fewest` up.
+pub fn End.new(take edge: Edge, style: Style, fewest: Size) -> End {
+  require fewest <= style.places
+  proved require edge.has_room_for(edge.height.value())
+  claim result.edge == old edge and result.style == style and result.rounded.places >= fewest
+
+  (rounded, height) = edge.rounded(style, fewest) else edge.least_rounding(style, fewest + 1)
+  is_settled = height.compare(edge.height) == 0
+  End { edge, style, rounded, height, is_settled }
+}
+
+// Whether a decimal is the full end rounded outward, and is at this height within the limit.
+spec fn Edge.rounds_to(self, decimal: Height, height: Integer, style: Style) -> Bool {
+  last_place = power(10, style.places - decimal.places)
+  decimal.places <= style.places
+    and @has_room_for(height.value())
+    and height.value() == decimal.units.value() * last_place
+    and -last_place < height.value() - @height.value() < last_place
+}
+
+// It's none if that would pass the limit.
+fn Edge.rounded(self, style: Style, places: Size) -> (Height, Integer)? {
+  require places <= style.places
+  proved require @has_room_for(@height.value())
+  claim if result is some((decimal, height)) {
+    decimal.places == places and @rounds_to(decimal, height, style)
+  } else {
+    places < style.places
+  }
+
+  last_place = power_of_ten(style.places - places)
+  units = match @way {
+    :down => floor_div(@height, last_place)
+    :up => floor_div(@height.sub_int(1), last_place).add_int(1)
+  }
+
+  height = units.mul(last_place)
+  is_past = if @way == :up { height.compare(@limit) > 0 } else { height.compare(@limit) < 0 }
+  if is_past { none } else { (Height { units, places }, height) }
+}
+
+// One or two more places are nearly always enough. But beside a long FROM or TO it may take
+// thousands, so this goes in growing strides, and then bisects.
+fn Edge.least_rounding(self, style: Style, fewest: Size) -> (Height, Integer) {
+  require fewest <= style.places
+  proved require @has_room_for(@height.value())
+  claim result.0.places >= fewest and @rounds_to(result.0, result.1, style)
+
+  var best = (Height { units: @height, places: style.places }, copy @height), low = fewest
+  while low < best.0.places {
+    invariant fewest <= low <= best.0.places and @rounds_to(best.0, best.1, style)
+
+    places = min(low + (low - fewest) / 2, (low + best.0.places) / 2)
+    if @rounded(style, places) is some(shorter) { best = shorter } else { low = places + 1 }
+  }
+
+  best
+}
+
+// Takes the function's value at this end. Unless that has the right sign, the end gets longer.
+fn End.judge(edit self, value: Ball) {
+  proved require not @is_settled
+  claim @edge == old @edge and @style == old @style
+
+  if value.sign() == @edge.sign {
+    (@is_settled, @value) = (true, proof_only(value))
+  } else {
+    self = End(@edge, @style, @rounded.places + 1)
+  }
+}
+
+// Adds places until the sign is proved. At worst that's at the full end, whose sign is known.
+pub fn End.settled(take self, curve: any Curve) -> End {
+  claim result.is_settled and result.edge == old @edge and result.style == old @style
+
+  while not @is_settled {
+    @judge(curve.enclose(@height, @height.sub(@edge.inner).magnitude.bit_length()))
+  }
+
+  self
+}
+
+// A full end has at least as many places as the zero, and no trailing zeros beyond those. So one
+// that hasn't moved at so many places is short enough already.
+pub spec fn End.spelling(self) -> [u8] {
+  if @height.value() == @edge.height.value() and @rounded.places >= @style.digits {
+    @style.spelling(@height.value())
+  } else {
+    numeral(@rounded.units.value(), @rounded.places)
+  }
+}
+
+pub fn End.text(self) -> Text {
+  claim result == @spelling()
+
+  if @height.compare(@edge.height) == 0 and @rounded.places >= @style.digits {
+    @style.exactly(@height)
+  } else {
+    "{@rounded}"
+  }
+}
