@@ -4,6 +4,8 @@ import big { Integer }
 import parallel
 import ./bracket { Narrowed }
 import ./cell { Cell }
+import ./height { power_of_ten }
+import ./row { Row, Zero }
 import ./style { Style }
 
 pub spec type Entry = bracket(Narrowed) | cell(Cell) | mark(Int)
@@ -29,6 +31,27 @@ pub spec fn Entry.ends(self, style: Style) -> (Int, Int)? {
 
 pub spec fn Entry.is_undecided(self) -> Bool {
   self is :mark(_) or (self is :bracket(zero) and zero.undecided is not none)
+}
+
+// Whether a row has the numbers that are on this line.
+pub spec fn Entry.has_row(self, row: Row, style: Style) -> Bool {
+  match self {
+    :bracket(zero) => row is :zero(kept)
+      and kept.low == zero.bracket.low.height
+      and kept.high == zero.bracket.high.height
+      and kept.rises == zero.bracket.low.value.middle.negative
+      and kept.undecided == zero.undecided
+    :cell(cell) => row is :zero(kept)
+      and kept.low.value() == cell.low.units() * style.cell()
+      and kept.high.value() == cell.high.units() * style.cell()
+      and kept.rises == cell.rises
+      and kept.undecided is none
+    :mark(height) => row is :mark(kept) and kept.value() == height
+  }
+}
+
+pub spec fn have_rows(entries: [Entry], rows: [Row], style: Style) -> Bool {
+  rows.size == entries.size and every i, entry in entries { entry.has_row(rows[i], style) }
 }
 
 pub spec fn text_of(entries: [Entry], style: Style) -> [u8] {
@@ -64,11 +87,13 @@ pub type Listing {
   pub readonly from: Integer,
   pub readonly to: Integer,
   pub readonly text: Text = "",
+  pub readonly rows: List<Row> = [],
   pub readonly zero_count: Size = 0,
   pub readonly undecided_count: Size = 0,
   pub readonly entries: ProofOnly<List<Entry>> = proof_only([]),
 }
   claim @text == text_of(@entries, @style)
+  claim if @style.keeps_rows { have_rows(@entries, @rows, @style) }
   claim is_in_order(@entries, @style, @from.value(), @to.value())
   claim every entry in @entries {
     if entry is :cell(cell) { cell.low.places == @style.digits }
@@ -108,13 +133,21 @@ pub fn Listing.add_zero(edit self, zero: Narrowed) {
   claim @entries == old @entries + [:bracket(zero)]
 
   line = @style.describe(zero)
-  @add_line(line, proof_only(:bracket(zero)), zero.bracket.high.height, zero.undecided is not none)
+  row: Row? = if @style.keeps_rows { :zero(Zero.of(zero)) } else { none }
+  @add_line(
+    line,
+    row,
+    proof_only(:bracket(zero)),
+    zero.bracket.high.height,
+    zero.undecided is not none,
+  )
 }
 
 // This is apart from `add_zero` because its proof is far quicker with no bracket in sight.
 fn Listing.add_line(
   edit self,
   line: Str,
+  take row: Row?,
   entry: ProofOnly<Entry>,
   end: Integer,
   is_undecided: Bool,
@@ -122,6 +155,7 @@ fn Listing.add_line(
   proved require line == entry.line(@style)
     and entry is :bracket(_)
     and entry.is_undecided() == is_undecided
+  proved require if @style.keeps_rows { row is some(kept) and entry.has_row(kept, @style) }
   proved require entry.ends(@style) is some((low, high))
     and @to.value() <= low < high
     and high == end.value()
@@ -131,6 +165,7 @@ fn Listing.add_line(
   proof one_more_line(@entries, entry, @style)
   @to = end
   @text.add(line)
+  if take row is some(kept) { @rows.push(kept) }
   @zero_count += 1
   @undecided_count += Int(is_undecided)
   @entries = proof_only(@entries + [entry])
@@ -178,9 +213,22 @@ pub fn Listing.of_cells(style: Style, cells: [Cell]) -> Listing? {
     from,
     to,
     text,
+    rows: if style.keeps_rows { rows_of(cells, style) } else { [] },
     zero_count: cells.size,
     entries: proof_only(cells.map(cell => Entry.cell(cell))),
   }
+}
+
+fn rows_of(cells: [Cell], style: Style) -> List<Row> {
+  proved require every cell in cells { cell.low.places == style.digits }
+  claim have_rows(cells.map(cell => Entry.cell(cell)), result, style)
+
+  last_place = power_of_ten(style.places - style.digits)
+  cells.map(cell => {
+    low = cell.low.height().units.mul(last_place)
+    high = low.add(last_place)
+    Row.zero(Zero { low, high, rises: cell.rises, undecided: none })
+  })
 }
 
 pub fn Listing.mark(edit self, height: Integer) {
@@ -189,6 +237,7 @@ pub fn Listing.mark(edit self, height: Integer) {
 
   proof one_more_line(@entries, :mark(height.value()), @style)
   @text.add(@style.mark(height))
+  if @style.keeps_rows { @rows.push(:mark(height)) }
   @undecided_count += 1
   @entries = proof_only(@entries + [:mark(height.value())])
 }
@@ -200,6 +249,7 @@ pub fn Listing.append(edit self, later: Listing) {
 
   @to = later.to
   @text.add(later.text)
+  @rows.extend(later.rows)
   @zero_count += later.zero_count
   @undecided_count += later.undecided_count
   @entries = proof_only(@entries + later.entries)

@@ -3,7 +3,7 @@ import ./cell { Wedge, tick_bits }
 import ./digits
 import ./polynomial { Polynomial, int }
 
-const one_place = Style { places: 3, digits: 1, shows_brackets: true }
+const one_place = Style { places: 3, digits: 1, shows_brackets: true, keeps_rows: true }
 
 // The cell that starts at this many tenths.
 fn cell_at(tenths: Size, rises: Bool) -> Cell {
@@ -40,4 +40,21 @@ test "cells, brackets and marks are listed and counted together" {
     """
   expect (int(listing.from), int(listing.to)) == (300, 530)
   expect (listing.zero_count, listing.undecided_count) == (3, 2)
+  expect listing.rows == [
+    row_of(300, 400, true, none),
+    row_of(400, 500, false, none),
+    row_of(500, 530, true, Integer.from_int(525)),
+    :mark(Integer.from_int(2000)),
+  ]
+}
+
+fn row_of(low: Int, high: Int, rises: Bool, undecided: Integer?) -> Row {
+  :zero(Zero { low: Integer.from_int(low), high: Integer.from_int(high), rises, undecided })
+}
+
+test "rows are only kept if they're asked for" {
+  style = Style { ..one_place, keeps_rows: false }
+  var listing = Listing.of_cells(style, [cell_at(3, true)]) else panic("there's just one")
+  listing.mark(Integer.from_int(2000))
+  expect listing.rows.is_empty()
 }

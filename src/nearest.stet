@@ -21,6 +21,7 @@ pub data Request {
   step: Height? = none,
   max_bits: Bits? = none,
   shows_brackets: Bool = false,
+  keeps_rows: Bool = false,
 } where not height.is_above(Height.whole(max_height)), skip == 0 or before == 0 or after == 0
 
 pub type Nearest {
@@ -44,6 +45,7 @@ pub type Nearest {
   claim @below.way == :down and @below.asked == @request.before and @below.style == @style
   claim @above.way == :up and @above.asked == @request.after and @above.style == @style
   claim @style.digits == @request.digits and @style.shows_brackets == @request.shows_brackets
+  claim @style.keeps_rows == @request.keeps_rows
   claim @gauge.max_bits == @request.max_bits and @gauge.scale.value() == power(10, @style.places)
   claim @below.is_finished()
   claim @request.before == 0 or @request.after == 0 or @above.skips == 0
@@ -124,7 +126,8 @@ pub fn Nearest.new(request: Request) -> Nearest {
   }
 
   step = request.step else default_step(highest)
-  style = style_for(height, height, step, request.digits, request.shows_brackets)
+  style =
+    style_for(height, height, step, request.digits, request.shows_brackets, request.keeps_rows)
 
   // A sample in a dip may end the range, so it mustn't have more places when the digits do.
   grain = power_of_ten(style.places - step.places - dip_places)

@@ -21,6 +21,7 @@ pub data Request {
   step: Height? = none,
   max_bits: Bits? = none,
   shows_brackets: Bool = false,
+  keeps_rows: Bool = false,
 }
 
 // A sixth of the mean gap between zeros at this height, in hundredths.
@@ -48,7 +49,7 @@ pub type Search {
   claim is_in_units(@request.from, @route.from, @style)
     and is_in_units(@request.to, @route.to, @style)
   claim @style.digits == @request.digits and @style.shows_brackets == @request.shows_brackets
-  claim @gauge.max_bits == @request.max_bits
+  claim @style.keeps_rows == @request.keeps_rows and @gauge.max_bits == @request.max_bits
   claim @gauge.scale.value() == power(10, @style.places) and @route.cell.value() == @style.cell()
 
   claim is_in_order(@listed, @style, @route.from.value(), @reached.value())
@@ -84,7 +85,9 @@ pub fn Search.new(request: Request) -> Search {
 
   whole = request.to.whole_part()
   step = request.step else default_step(whole)
-  style = style_for(request.from, request.to, step, request.digits, request.shows_brackets)
+  style = style_for(
+    request.from, request.to, step, request.digits, request.shows_brackets, request.keeps_rows,
+  )
   route = route_for(request.from, request.to, step, style)
   scale = power_of_ten(style.places)
   gauge = Gauge(scale, route, whole, request.max_bits)
@@ -107,9 +110,10 @@ pub fn style_for(
   step: Height,
   digits: Size,
   shows_brackets: Bool,
+  keeps_rows: Bool = false,
 ) -> Style {
   places = max(max(digits, step.places + dip_places), max(from.places, to.places))
-  Style { places, digits, shows_brackets }
+  Style { places, digits, shows_brackets, keeps_rows }
 }
 
 pub fn route_for(from: Height, to: Height, step: Height, style: Style) -> Route {

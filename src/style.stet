@@ -7,7 +7,13 @@ import ./height { Height, shared_digits }
 import ./numeral { numeral, shared_numeral, trimmed_numeral, zeros_are_trimmed }
 
 // Heights are in units of 10^-places, and `digits` of those places were asked for.
-pub data Style { places: Size, digits: Size, shows_brackets: Bool } where digits <= places
+pub data Style {
+  places: Size,
+  digits: Size,
+  shows_brackets: Bool,
+  // Whether a listing also keeps its lines as numbers, so that their ends can be shortened.
+  keeps_rows: Bool = false,
+} where digits <= places
 
 // How many units make a last place.
 pub spec fn Style.cell(self) -> Int {
