@@ -62,6 +62,21 @@ pub fn Gauge.new(scale: Integer, route: Route, highest: Size, max_bits: Bits?) -
   Gauge { scale, max_bits, budget: Budget(top, accuracy, max_bits), top, accuracy }
 }
 
+// Another gauge for the same heights and limit, which only has to tell apart multiples of a cell
+// that may be coarser.
+pub fn Gauge.for_cell(self, cell: Integer) -> Gauge {
+  claim result.scale == @scale and result.max_bits == @max_bits
+
+  accuracy = min(accuracy_for(@scale, cell.magnitude.bit_length()), @accuracy)
+  Gauge {
+    scale: @scale,
+    max_bits: @max_bits,
+    budget: Budget(@top, accuracy, @max_bits),
+    top: @top,
+    accuracy,
+  }
+}
+
 // Lets the ladder reach a height, with some to spare so that it seldom has to be made again.
 pub fn Gauge.reach(edit self, height: Integer) {
   claim @is_like(old self)

@@ -1,5 +1,6 @@
-// zeta-zeros FROM TO [--digits N] [--brackets] [--step H] [--max-bits N]
+// zeta-zeros FROM TO [--digits N] [--brackets] [--end-digits P] [--step H] [--max-bits N]
 // zeta-zeros T [--before N] [--after N] [--skip K], with the same options
+import big { Integer }
 import cli
 import io
 import ./height { Height }
@@ -7,6 +8,7 @@ import ./ladder { Bits }
 import ./listing { text_of, texts_join }
 import ./nearest { Nearest }
 import ./search { Digits, Request, Search, max_height }
+import ./shortener { Shortener }
 
 type Count = Int where 1 <= it <= 1_000_000_000
 type Skip = Int where 0 <= it <= 1_000_000_000
@@ -19,6 +21,10 @@ type Skip = Int where 0 <= it <= 1_000_000_000
 // as one zero, and an undecided point as none. Either end of the summary's range can be the next
 // run's T.
 //
+// With --end-digits, each end of a bracket is rounded outward to P places, and its sign is proven
+// there. An end gets more places if it needs them to keep its sign, or to stay clear of the next
+// bracket, T and the ends of the summary's range. A line with an undecided point keeps its ends.
+//
 // If T, FROM or TO is undecided, the scan also samples a thousandth of a step away. The exit code
 // is 1 if a point was undecided, 2 for a wrong command line, 3 if output was lost, and otherwise 4
 // if a side reached 0 or 100000000 with fewer than asked for.
@@ -30,6 +36,7 @@ data Options {
   skip: Skip?,          // first pass over the K nearest (needs exactly one of --after and --before)
   digits: Digits = 30,  // decimal places to establish
   brackets: Bool,       // also print each bracket's ends, and the signs of Hardy's Z there
+  end_digits: Digits?,  // shorten those ends to P decimal places (turns on --brackets)
   step: Height?,        // how far apart to sample (default: a sixth of the mean gap between zeros)
   max_bits: Bits?,      // never raise the precision above N bits (default: 4 times what's needed)
 }
@@ -51,6 +58,7 @@ Options is cli.Cli {
   skip as "--skip K",
   digits as "-d --digits N",
   brackets as "-b --brackets",
+  end_digits as "--end-digits P",
   step as "--step H",
   max_bits as "--max-bits N"
 }
@@ -103,6 +111,25 @@ fn print_nearest(edit search: Nearest) fails io.Error {
   }
 }
 
+// The same two with short ends.
+fn print_all_short(edit search: Search, edit shortener: Shortener) fails io.Error {
+  while not search.is_finished() {
+    lines = search.next_lines()
+    to: Integer? = if search.is_finished() { copy search.route.to } else { none }
+    text = shortener.next_text(lines.rows, search.route.from, to)
+    io.with_stdout(print => print(text))
+  }
+}
+
+fn print_nearest_short(edit search: Nearest, edit shortener: Shortener) fails io.Error {
+  while not search.is_finished() {
+    lines = search.next_lines()
+    to: Integer? = if search.is_finished() { search.to() } else { none }
+    text = shortener.next_text(lines.rows, search.from(), to)
+    io.with_stdout(print => print(text))
+  }
+}
+
 fn list_range(options: Options, to: Height) -> u8 {
   var search = Search(Request {
     from: options.from,
@@ -111,9 +138,16 @@ fn list_range(options: Options, to: Height) -> u8 {
     step: options.step,
     max_bits: options.max_bits,
     shows_brackets: options.brackets,
+    keeps_rows: options.end_digits is not none,
   })
 
-  print_all(edit search)
+  if options.end_digits is some(places) {
+    var shortener = Shortener(search.style, search.gauge, search.route.from, places)
+    print_all_short(edit search, edit shortener)
+  } else {
+    print_all(edit search)
+  }
+
   io.print_error(summary(options.from, to, search.zero_count, search.undecided_count))
   if search.undecided_count == 0 { 0 } else { 1 }
 }
@@ -128,9 +162,16 @@ fn list_nearest(options: Options) -> u8 {
     step: options.step,
     max_bits: options.max_bits,
     shows_brackets: options.brackets,
+    keeps_rows: options.end_digits is not none,
   })
 
-  print_nearest(edit search)
+  if options.end_digits is some(places) {
+    var shortener = Shortener(search.style, search.gauge, search.above.start.from, places)
+    print_nearest_short(edit search, edit shortener)
+  } else {
+    print_nearest(edit search)
+  }
+
   if search.below.is_short() {
     io.print_error("The scan reached 0 with fewer than asked for.")
   }
@@ -146,7 +187,14 @@ fn list_nearest(options: Options) -> u8 {
 }
 
 fn main() -> u8 {
-  claim never uses Stdout except [print_all, print_nearest, cli.read, cli.report]
+  claim never uses Stdout except [
+    print_all,
+    print_nearest,
+    print_all_short,
+    print_nearest_short,
+    cli.read,
+    cli.report,
+  ]
 
   options = cli.read<Options>("zeta-zeros") catch e { return cli.report(e) }
   (if options.to is some(to) { list_range(options, to) } else { list_nearest(options) }) catch e {

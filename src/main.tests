@@ -180,6 +180,9 @@ test "a wrong command line is refused" with scenarios {
     ("100000000.1 --before 1", "T is above 100000000"),
     ("-1 --after 1", "not negative"),
     ("10 --after 1 --step 0", "--step must be above 0"),
+    ("10 30 --end-digits 100001", "--end-digits"),
+    ("10 30 --end-digits -1", "--end-digits"),
+    ("10 --after 1 --end-digits 1.5", "--end-digits"),
   )
 
   with_tool(() => {
@@ -190,7 +193,7 @@ test "a wrong command line is refused" with scenarios {
 
 test "a reader that goes away ends the tool with 141" with scenarios {
   with_tool(() => {
-    process = start_command(each("0 30", "0 --after 3"))
+    process = start_command(each("0 30", "0 --after 3", "0 30 --end-digits 1"))
     process.close_output()
     expect process.wait_for_exit(1m) == 141
   })
@@ -305,4 +308,98 @@ test "zeros with the same digits count as two" with scenarios {
 
 test "the help says that a missed zero shifts the count" with scenarios {
   with_tool(() => expect run_command("--help").stdout.contains("A missed zero shifts the count."))
+}
+
+// Short ends change nothing else, so this gives the ends alone.
+fn short_ends(arguments: Str, places: Int) -> Text {
+  (short, full) = (run_command("{arguments} --end-digits {places}"), run_command("{arguments} -b"))
+  expect short.exit_code == full.exit_code and short.stderr == full.stderr
+  expect short.stdout.lines().map(line => "{line.cut(' ').0}")
+    == full.stdout.lines().map(line => "{line.cut(' ').0}")
+  short.stdout.lines().map(line => "{line.cut_text("  ").1 else line}").join(", ")
+}
+
+test "ends are rounded outward, and keep their trailing zeros" with scenarios {
+  with_tool(() => {
+    expect run_command("10 30 --end-digits 3") == CommandResult {
+      stdout: """
+        14.134725141734693790457251983562  Z(14.134) < 0 < Z(14.135)
+        21.022039638771554992628479593896  Z(21.022) > 0 > Z(21.023)
+        25.010857580145688763213790992562  Z(25.010) < 0 < Z(25.011)
+
+        """,
+      stderr: found("3 zeros from 10 to 30"),
+    }
+
+    expect run_command("24 34 -d 10 -b --end-digits 1").stdout == """
+      25.0108575801  Z(25.0) < 0 < Z(25.1)
+      30.4248761258  Z(30.4) > 0 > Z(30.5)
+      32.9350615877  Z(32.9) < 0 < Z(33.0)
+
+      """
+    expect short_ends("10 23 -d 60", 0) == "Z(14) < 0 < Z(15), Z(21) > 0 > Z(22)"
+  })
+}
+
+test "ends are shortened with one height too" with scenarios {
+  with_tool(() => {
+    expect short_ends("0 --skip 9999 --after 1 -d 100", 5) == "Z(9877.78265) > 0 > Z(9877.78266)"
+    expect short_ends("30 --before 5 --after 1 -d 12", 4)
+      == "Z(14.1347) < 0 < Z(14.1348), Z(21.0220) > 0 > Z(21.0221), "
+        + "Z(25.0108) < 0 < Z(25.0109), Z(30.4248) > 0 > Z(30.4249)"
+  })
+}
+
+test "short ends and undecided lines stay as they are" with scenarios {
+  (arguments, places) = each(
+    ("14 15 -d 4", 10),
+    ("14 15 -d 4", 100_000),
+    ("14 15 -d 20 --max-bits 60", 3),
+    ("7005 7005.2 -d 0 --step 0.08", 2),
+  )
+
+  with_tool(() => {
+    expect run_command("{arguments} --end-digits {places}") == run_command("{arguments} -b")
+  })
+}
+
+test "a close pair's ends take the places that keep them apart" with scenarios {
+  with_tool(() => {
+    expect short_ends("7005 7006", 0) == "Z(7005) < 0 < Z(7005.1), Z(7005.1) > 0 > Z(7006)"
+    expect short_ends("7005 7005.2 -d 0 --step 0.08", 0)
+      == "Z(7005) < 0 < Z(7005.08), Z(7005.08) > 0 > Z(7005.2)"
+    expect short_ends("7005 7006", 1) == "Z(7005.0) < 0 < Z(7005.1), Z(7005.1) > 0 > Z(7005.2)"
+  })
+}
+
+// The second step passes over 150.925 and 153.024 together, so Z has the same sign at 150 and 151.
+test "an end doesn't pass a zero that the scan missed" with scenarios {
+  with_tool(() => {
+    expect short_ends("147.6 153.6 --step 3", 0) == "Z(150) < 0 < Z(150.1)"
+  })
+}
+
+test "an end doesn't pass FROM, TO, T or the summary's range" with scenarios {
+  with_tool(() => {
+    expect short_ends("14.1 14.14", 0) == "Z(14.1) < 0 < Z(14.14)"
+    expect short_ends("{first_zero[..25]} 15", 2) == "Z({first_zero[..25]}) < 0 < Z(14.14)"
+    expect short_ends("14.5 --before 1 --after 1 --step 2", 0)
+      == "Z(14) < 0 < Z(14.2), Z(21) > 0 > Z(22)"
+    expect short_ends("21.01 --before 1 --after 1 --step 2", 0)
+      == "Z(14) < 0 < Z(15), Z(21.02) > 0 > Z(22)"
+    expect short_ends("0 --skip 2 --after 1", 0) == "Z(25) < 0 < Z(25.1)"
+    expect short_ends("47.9 --skip 1 --after 1 --step 1.5", 0) == "Z(49.7) > 0 > Z(50)"
+  })
+}
+
+test "marks keep their places among short lines" with scenarios {
+  with_tool(() => {
+    expect short_ends("{lehmer_low} --before 1 --after 1 -d 5 --max-bits 60 --step 1", 0)
+      == "Z(7004) > 0 > Z(7005), undecided at {lehmer_low}, Z(7005.1) > 0 > Z(7006)"
+    expect short_ends("{first_zero} 14.5 -d 5", 0) == "undecided at {first_zero}"
+  })
+}
+
+test "the help covers short ends" with scenarios {
+  with_tool(() => expect run_command("--help").stdout.contains("--end-digits P"))
 }

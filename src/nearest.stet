@@ -27,7 +27,7 @@ pub data Request {
 pub type Nearest {
   pub readonly request: Request,
   pub readonly style: Style,
-  gauge: Gauge,
+  pub readonly gauge: Gauge,
   pub readonly below: Walk,
   pub readonly above: Walk,
   // The work that's left, in order: lines that wait, from the last to the first, then zeros that
@@ -231,9 +231,16 @@ pub fn Nearest.range(self) -> (Height, Height) {
   claim is_in_units(result.0, if @request.before > 0 { @below.far } else { @above.near }, @style)
   claim is_in_units(result.1, if @request.after > 0 { @above.far } else { @below.near }, @style)
 
-  from = if @request.before > 0 { @below.far } else { @above.near }
-  to = if @request.after > 0 { @above.far } else { @below.near }
-  (@as_height(from), @as_height(to))
+  (@as_height(@from()), @as_height(@to()))
+}
+
+// The same range in the style's units, as far as the search has gone.
+pub fn Nearest.from(self) -> read Integer {
+  if @request.before > 0 { @below.far } else { @above.near }
+}
+
+pub fn Nearest.to(self) -> read Integer {
+  if @request.after > 0 { @above.far } else { @below.near }
 }
 
 fn Nearest.as_height(self, units: Integer) -> Height {

@@ -15,3 +15,16 @@ pub fn Zero.of(zero: Narrowed) -> Zero {
     undecided: zero.undecided,
   }
 }
+
+// Whether the zeros are all between two heights, and each ends before any later one starts.
+pub spec fn rows_rise(rows: [Row], from: Int, to: Int) -> Bool {
+  from <= to
+    and (every row in rows {
+      if row is :zero(zero) { from <= zero.low.value() < zero.high.value() <= to }
+    })
+    and every j in 0..rows.size, i in 0..j {
+      if rows[i] is :zero(lower) and rows[j] is :zero(upper) {
+        lower.high.value() <= upper.low.value()
+      }
+    }
+}
