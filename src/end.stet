@@ -4,6 +4,7 @@
 import big { Integer, power }
 import ./ball { Ball, Sign, floor_div }
 import ./bracket { Curve }
+import ./chart { Chart, Question }
 import ./height { Height, power_of_ten }
 import ./numeral { numeral }
 import ./style { Style }
@@ -113,14 +114,34 @@ fn End.judge(edit self, value: Ball) {
 }
 
 // Adds places until the sign is proved. At worst that's at the full end, whose sign is known.
-pub fn End.settled(take self, curve: any Curve) -> End {
-  claim result.is_settled and result.edge == old @edge and result.style == old @style
+pub fn End.settle(edit self, curve: any Curve) {
+  claim @is_settled and @edge == old @edge and @style == old @style
 
   while not @is_settled {
     @judge(curve.enclose(@height, @height.sub(@edge.inner).magnitude.bit_length()))
   }
+}
 
-  self
+// The same for many ends, much faster, though it leaves any whose sign the chart can't decide.
+pub fn settle_by_chart(edit ends: [End?], chart: Chart) {
+  var open = List<Size>()
+  for i, end in ends {
+    if end?.is_settled == false { open.push(i) }
+  }
+
+  while not open.is_empty() {
+    values = chart.enclose_all(open.map(i => {
+      end = ends[i] else panic("it's open")
+      Question { height: end.height, inner: end.edge.inner }
+    }))
+
+    for k, i in replace(edit open, []) {
+      edit end = ends[i] else panic("it's open")
+      if values[k].sign() is none { continue }
+      end.judge(values[k])
+      if not end.is_settled { open.push(i) }
+    }
+  }
 }
 
 // A full end has at least as many places as the zero, and no trailing zeros beyond those. So one

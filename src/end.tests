@@ -16,7 +16,9 @@ fn edge_of(height: Int, limit: Int, curve: Polynomial) -> Edge {
 
 fn shortened(height: Int, limit: Int, places: Size, other_roots: [Int] = []) -> Text {
   curve = Polynomial { doubled_roots: [root] + other_roots }
-  End(edge_of(height, limit, curve), four_places, places).settled(curve).text()
+  var end = End(edge_of(height, limit, curve), four_places, places)
+  end.settle(curve)
+  end.text()
 }
 
 test "an end is rounded outward, and keeps its trailing zeros" {
@@ -57,7 +59,8 @@ test "an end has the fewest places that have room and the right sign" (case: Cas
   others = case.others.first_items(4).map(gap => 2 * height + way * (Int(gap) * Int(gap % 9) + 1))
   curve = Polynomial { doubled_roots: [root] + others }
   edge = edge_of(height, limit, curve)
-  end = End(edge, four_places, case.places % 7).settled(curve)
+  var end = End(edge, four_places, case.places % 7)
+  end.settle(curve)
   for places in Int(case.places % 7)..=6 {
     unit = Int(10).pow(6 - places)
     rounded = if case.is_up { height.round_up(unit) } else { height / unit * unit }

@@ -81,10 +81,14 @@ pub fn Gauge.for_cell(self, cell: Integer) -> Gauge {
 pub fn Gauge.reach(edit self, height: Integer) {
   claim @is_like(old self)
 
-  whole = floor_div(height, @scale).to_int() else panic("it's modest")
+  whole = @whole_of(height)
   if whole >= @top {
     (@top, @line) = (min(whole + whole / 4, max_height) + 2, none)
   }
+}
+
+pub fn Gauge.whole_of(self, height: Integer) -> Size {
+  floor_div(height, @scale).to_int() else panic("it's modest")
 }
 
 // A height or a step, roughly.

@@ -48,12 +48,12 @@ pub fn density(height: Size) -> F64 { (F64(max(height, 50)) / math.tau).ln() / m
 
 // The cheapest shape for `length` units of height around `height`, with windows that reach
 // `overlap` into their neighbors. Wide windows make each term serve more zeros, but need more
-// bands.
-pub fn Shape.cheapest(height: Size, length: Size, overlap: F64) -> Shape {
+// bands. They serve all the zeros there, unless a count is given.
+pub fn Shape.cheapest(height: Size, length: Size, overlap: F64, zero_count: F64? = none) -> Shape {
   require length > 0, 0.0 <= overlap <= 2.0
 
   terms = F64(height) / 5.0 + 24.0
-  zeros = F64(length) * density(height) + 4.0
+  zeros = (zero_count else (F64(length) * density(height))) + 4.0
   octaves = terms.log2()
   extra = Int((overlap * 8.0).ceil())
   var best = (0, 0), least_cost = F64.infinity()

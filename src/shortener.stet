@@ -2,8 +2,9 @@
 // own, so it can't change what's found.
 import big { Integer }
 import parallel
-import ./ball { Sign }
-import ./end { Edge, End }
+import ./ball { Sign, floor_div }
+import ./chart { Chart }
+import ./end { Edge, End, settle_by_chart }
 import ./gauge { Gauge }
 import ./height { power_of_ten, shared_digits }
 import ./row { Row, Zero }
@@ -38,23 +39,58 @@ pub fn Shortener.next_text(edit self, take rows: List<Row>, from: Integer, to: I
     @waiting = ready.split_off(last)
   }
 
+  chart = @prepare_for(ready)
   batch = Batch {
     rows: ready,
     from: @reached else from,
     to: if @waiting.first() is :zero(next) { next.low } else { to else from },
+    chart,
   }
 
-  if ready.last_where(row => row is :zero(_)) is :zero(last) {
-    @reached = last.high
-    @gauge.reach(last.high)
-    @gauge.make_line()
+  if ready.last_where(row => row is :zero(_)) is :zero(last) { @reached = last.high }
+  size = if batch.chart is none { 1 } else { rows_per_job }
+  parallel
+    .filled_by(
+      ready.size.ceil_div(size),
+      i => @text_for(batch, i * size, min((i + 1) * size, ready.size)),
+    )
+    .join("")
+}
+
+const rows_per_job = 64
+
+fn Shortener.may_move(self, row: Row) -> Bool {
+  :zero(zero) = row else return false
+  last_place = power_of_ten(@style.places - @places)
+  zero.undecided is none
+    and [zero.low, zero.high].any(end => floor_div(end, last_place).mul(last_place) != end)
+}
+
+// Zeros that are further apart than this on average are too few to share windows. Only the plain
+// scan finds such zeros, and it costs more than the ladder does here.
+const widest_gap = 16
+
+// Makes a chart for these rows or else the ladder, unless none of their ends moves.
+fn Shortener.prepare_for(edit self, rows: [Row]) -> Chart? {
+  if not rows.any(row => @may_move(row)) { return none }
+  :zero(first) = rows.first_where(row => row is :zero(_)) else panic("one may move")
+  :zero(last) = rows.last_where(row => row is :zero(_)) else panic("one may move")
+
+  // A bracket that was fully narrowed has no whole number inside it, so its short ends are in the
+  // same unit of height.
+  (start, end) = (@gauge.whole_of(first.low), @gauge.whole_of(last.low) + 1)
+  count = rows.count(row => row is :zero(_))
+  @gauge.reach(last.high)
+  if @gauge.budget is some(budget) and end - start <= widest_gap * count {
+    return Chart(start, end, count, @gauge.scale, budget)
   }
 
-  parallel.filled_by(ready.size, i => @text_for(batch, i, i + 1)).join("")
+  @gauge.make_line()
+  none
 }
 
 // Rows whose ends have to stay between two heights.
-data Batch { rows: [Row], from: Integer, to: Integer }
+data Batch { rows: [Row], from: Integer, to: Integer, chart: Chart? }
 
 // The lines for the rows from one index up to another.
 fn Shortener.text_for(self, batch: Batch, first: Size, last: Size) -> Text {
@@ -76,13 +112,29 @@ fn Shortener.text_for(self, batch: Batch, first: Size, last: Size) -> Text {
 
 // The lower or the upper end of each of those rows that has ends.
 fn Shortener.ends(self, batch: Batch, first: Size, last: Size, way: Way) -> List<End?> {
-  List.filled_by(last - first, i => {
+  var ends: List<End?> = List.filled_by(last - first, i => {
     :zero(zero) = batch.rows[first + i] else return none
 
     // A line with an undecided point keeps its full ends.
     places = if zero.undecided is none { @places } else { @style.places }
-    End(@edge(batch, first + i, zero, way), @style, places).settled(@gauge.curve())
+    End(@edge(batch, first + i, zero, way), @style, places)
   })
+
+  if batch.chart is some(chart) { settle_by_chart(edit ends, chart) }
+  for edit end in ends {
+    if edit end is some(open) and not open.is_settled { @settle_by_ladder(edit open) }
+  }
+
+  ends
+}
+
+// A chart leaves so few ends that the ladder is then made for just the one.
+fn Shortener.settle_by_ladder(self, edit end: End) {
+  if @gauge.line is some(line) { return end.settle(line) }
+
+  var gauge = copy @gauge
+  gauge.make_line()
+  end.settle(gauge.curve())
 }
 
 // An end may move as far as its neighbor's full end. Then the two can't cross, since the one with

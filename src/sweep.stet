@@ -90,7 +90,7 @@ const samples_per_batch = 131_072.0
 const windows_per_batch = 512
 
 // Above this height a run's terms take megabytes, so the cores work on one run at a time.
-const crowded_height = 200_000
+pub const crowded_height = 200_000
 
 // Goes on through the next windows, and queues what they have.
 pub fn Sweep.advance_onto(edit self, edit findings: Deque<Finding>) {

@@ -42,9 +42,9 @@ fn View.ratio(self, height: Integer) -> (Integer, Integer) {
   (offset.shl(3), @scale.mul_int(@windows.shape.eighths))
 }
 
-// The first lane. Each conversion loses less than a unit.
-fn ball_of(estimate: Estimate) -> Ball {
-  Ball(units_of(estimate.values[0]), units_of(estimate.errors[0]).add_int(2), bits)
+// One lane. Each conversion loses less than a unit.
+pub fn ball_of(estimate: Estimate, lane: Int = 0) -> Ball {
+  Ball(units_of(estimate.values[lane]), units_of(estimate.errors[lane]).add_int(2), bits)
 }
 
 fn units_of(x: F64) -> Integer {
