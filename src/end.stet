@@ -7,6 +7,7 @@ import ./bracket { Curve }
 import ./chart { Chart, Question }
 import ./height { Height, power_of_ten }
 import ./numeral { numeral }
+import ./row { Zero }
 import ./style { Style }
 import ./survey { Way }
 
@@ -19,6 +20,22 @@ pub spec fn Edge.has_room_for(self, height: Int) -> Bool {
   match @way {
     :down => 0 <= @limit.value() <= height <= @height.value()
     :up => 0 <= @height.value() <= height <= @limit.value()
+  }
+}
+
+// Whether it's a zero's lower or upper end, with the sign that the zero's line gives there.
+pub spec fn Edge.is_of(self, zero: Zero, way: Way) -> Bool {
+  @way == way and match way {
+    :down => @height == zero.low and @inner == zero.high and (@sign == :negative) == zero.rises
+    :up => @height == zero.high and @inner == zero.low and (@sign == :positive) == zero.rises
+  }
+}
+
+// Whether its limit keeps it from passing a height.
+pub spec fn Edge.stops_at(self, height: Int) -> Bool {
+  match @way {
+    :down => not (@limit.value() < height <= @height.value())
+    :up => not (@height.value() <= height < @limit.value())
   }
 }
 
@@ -42,11 +59,41 @@ pub type End {
     == (@height.value() == @edge.height.value()
       or (@value is some(ball) and ball.sign() == @edge.sign))
 
+// Whether it's the same end, with any places that it has had to add.
+pub spec fn End.continues(self, earlier: End) -> Bool {
+  identical(@edge, earlier.edge)
+    and @style == earlier.style
+    and @rounded.places >= earlier.rounded.places
+}
+
+// Two ends that move toward each other can't cross, if neither passes where the other began. The
+// one with fewer places is also a height that the other could have been rounded to.
+pub proof fn ends_do_not_cross(lower: End, upper: End) {
+  require lower.style == upper.style
+  require lower.height.value() <= upper.edge.height.value()
+  require lower.edge.height.value() <= upper.height.value()
+  claim lower.height.value() <= upper.height.value()
+
+  (a, b) = (lower.style.places - lower.rounded.places, upper.style.places - upper.rounded.places)
+  fine = min(a, b)
+  big.exponents_add(10, a - fine, fine)
+  big.exponents_add(10, b - fine, fine)
+  (x, y) = (
+    lower.rounded.units.value() * power(10, a - fine),
+    upper.rounded.units.value() * power(10, b - fine),
+  )
+  prove lower.height.value() == x * power(10, fine) and upper.height.value() == y * power(10, fine)
+  prove x * power(10, fine) < (y + 1) * power(10, fine)
+  prove x <= y
+}
+
 // The end with the fewest places that it has room for, from `fewest` up.
 pub fn End.new(take edge: Edge, style: Style, fewest: Size) -> End {
   require fewest <= style.places
   proved require edge.has_room_for(edge.height.value())
-  claim result.edge == old edge and result.style == style and result.rounded.places >= fewest
+  claim identical(result.edge, old edge)
+    and result.style == style
+    and result.rounded.places >= fewest
 
   (rounded, height) = edge.rounded(style, fewest) else edge.least_rounding(style, fewest + 1)
   is_settled = height.compare(edge.height) == 0
@@ -103,8 +150,8 @@ fn Edge.least_rounding(self, style: Style, fewest: Size) -> (Height, Integer) {
 
 // Takes the function's value at this end. Unless that has the right sign, the end gets longer.
 fn End.judge(edit self, value: Ball) {
-  proved require not @is_settled
-  claim @edge == old @edge and @style == old @style
+  require not @is_settled
+  claim @continues(old self)
 
   if value.sign() == @edge.sign {
     (@is_settled, @value) = (true, proof_only(value))
@@ -115,7 +162,7 @@ fn End.judge(edit self, value: Ball) {
 
 // Adds places until the sign is proved. At worst that's at the full end, whose sign is known.
 pub fn End.settle(edit self, curve: any Curve) {
-  claim @is_settled and @edge == old @edge and @style == old @style
+  claim @is_settled and @continues(old self)
 
   while not @is_settled {
     @judge(curve.enclose(@height, @height.sub(@edge.inner).magnitude.bit_length()))
@@ -124,23 +171,35 @@ pub fn End.settle(edit self, curve: any Curve) {
 
 // The same for many ends, much faster, though it leaves any whose sign the chart can't decide.
 pub fn settle_by_chart(edit ends: [End?], chart: Chart) {
+  claim are_same_ends(ends, old ends)
+
   var open = List<Size>()
   for i, end in ends {
     if end?.is_settled == false { open.push(i) }
   }
 
   while not open.is_empty() {
+    invariant are_same_ends(ends, old ends)
+
     values = chart.enclose_all(open.map(i => {
       end = ends[i] else panic("it's open")
       Question { height: end.height, inner: end.edge.inner }
     }))
 
     for k, i in replace(edit open, []) {
+      invariant are_same_ends(ends, old ends)
+
       edit end = ends[i] else panic("it's open")
       if values[k].sign() is none { continue }
       end.judge(values[k])
       if not end.is_settled { open.push(i) }
     }
+  }
+}
+
+spec fn are_same_ends(ends: [End?], earlier: [End?]) -> Bool {
+  ends.size == earlier.size and every i, end in ends {
+    if end is some(later) { earlier[i] is some(first) and later.continues(first) }
   }
 }
 

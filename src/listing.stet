@@ -5,7 +5,7 @@ import parallel
 import ./bracket { Narrowed }
 import ./cell { Cell }
 import ./height { power_of_ten }
-import ./row { Row, Zero }
+import ./row { Row, Zero, rows_rise }
 import ./style { Style }
 
 pub spec type Entry = bracket(Narrowed) | cell(Cell) | mark(Int)
@@ -261,6 +261,11 @@ proof fn one_more_line(entries: [Entry], entry: Entry, style: Style) {
 
 pub proof fn texts_join(first: [Entry], second: [Entry], style: Style) {
   claim text_of(first + second, style) == text_of(first, style) + text_of(second, style)
+}
+
+pub proof fn rows_are_in_order(entries: [Entry], rows: [Row], style: Style, from: Int, to: Int) {
+  require have_rows(entries, rows, style), is_in_order(entries, style, from, to)
+  claim rows_rise(rows, from, to)
 }
 
 // Lines that don't span a height have all their zeros on one side of it.

@@ -5,9 +5,11 @@ import cli
 import io
 import ./height { Height }
 import ./ladder { Bits }
-import ./listing { text_of, texts_join }
+import ./listing { Entry, have_rows, rows_are_in_order, text_of, texts_join }
 import ./nearest { Nearest }
+import ./row { rows_rise }
 import ./search { Digits, Request, Search, max_height }
+import ./short_lines { spelling_of, spellings_join }
 import ./shortener { Shortener }
 
 type Count = Int where 1 <= it <= 1_000_000_000
@@ -111,22 +113,104 @@ fn print_nearest(edit search: Nearest) fails io.Error {
   }
 }
 
+// Whether the shortener has had a row for each of these lines, and has kept them within a range.
+spec fn has_had(shortener: Shortener, listed: [Entry], from: Integer, to: Integer) -> Bool {
+  have_rows(listed, shortener.rows, shortener.style)
+    and rows_rise(shortener.rows, from.value(), to.value())
+    and every line in shortener.shown { line.is_within(from.value(), to.value()) }
+}
+
+// That matters because a skip moves the range's near end, until there's a zero.
+proof fn marks_alone_are_within_any_range(shortener: Shortener, listed: [Entry]) {
+  require have_rows(listed, shortener.rows, shortener.style)
+  claim if listed.count(entry => entry is not :mark(_)) == 0 {
+    every line in shortener.shown { line is :mark(_) }
+  }
+
+  if listed.count(entry => entry is not :mark(_)) == 0 {
+    prove every entry in listed { entry is :mark(_) }
+    prove every i in 0..shortener.shown.size { shortener.shown[i] is :mark(_) } by {
+      prove listed[i].has_row(shortener.rows[i], shortener.style)
+      prove shortener.shown[i].has_row(shortener.rows[i])
+    }
+  }
+}
+
 // The same two with short ends.
 fn print_all_short(edit search: Search, edit shortener: Shortener) fails io.Error {
+  proved require search.listed == [] and search.style.keeps_rows
+  proved require shortener.rows.size == 0
+    and not shortener.is_finished
+    and shortener.style == search.style
+  claim search.request == old search.request and shortener.continues(old shortener)
+  claim if succeeds { io.printed() == spelling_of(shortener.shown, search.style) }
+  claim if succeeds {
+    search.is_finished()
+      and shortener.shown.size == search.listed.size
+      and has_had(shortener, search.listed, search.route.from, search.route.to)
+  }
+
   while not search.is_finished() {
-    lines = search.next_lines()
-    to: Integer? = if search.is_finished() { copy search.route.to } else { none }
-    text = shortener.next_text(lines.rows, search.route.from, to)
-    io.with_stdout(print => print(text))
+    invariant io.printed() == spelling_of(shortener.shown, search.style)
+    invariant shortener.continues(old shortener) and search.style == shortener.style
+    invariant has_had(shortener, search.listed, search.route.from, search.route.to)
+    invariant if search.is_finished() {
+      shortener.shown.size == search.listed.size
+    } else {
+      not shortener.is_finished
+    }
+
+    spec earlier = shortener.shown
+    rows = search.next_lines().rows
+    proof rows_are_in_order(
+      search.listed,
+      shortener.rows + rows,
+      search.style,
+      search.route.from.value(),
+      search.route.to.value(),
+    )
+    lines = shortener.next_lines(rows, search.route.from, search.route.to, search.is_finished())
+    proof spellings_join(earlier, lines.lines, search.style)
+    io.with_stdout(print => print(lines.text))
   }
 }
 
 fn print_nearest_short(edit search: Nearest, edit shortener: Shortener) fails io.Error {
+  proved require search.listed == [] and search.style.keeps_rows
+  proved require shortener.rows.size == 0
+    and not shortener.is_finished
+    and shortener.style == search.style
+  claim search.request == old search.request and shortener.continues(old shortener)
+  claim if succeeds { io.printed() == spelling_of(shortener.shown, search.style) }
+  claim if succeeds {
+    search.is_finished()
+      and shortener.shown.size == search.listed.size
+      and has_had(shortener, search.listed, search.from(), search.to())
+  }
+
   while not search.is_finished() {
-    lines = search.next_lines()
-    to: Integer? = if search.is_finished() { search.to() } else { none }
-    text = shortener.next_text(lines.rows, search.from(), to)
-    io.with_stdout(print => print(text))
+    invariant io.printed() == spelling_of(shortener.shown, search.style)
+    invariant shortener.continues(old shortener) and search.style == shortener.style
+    invariant has_had(shortener, search.listed, search.from(), search.to())
+    invariant if search.is_finished() {
+      shortener.shown.size == search.listed.size
+    } else {
+      not shortener.is_finished
+    }
+
+    spec earlier = shortener.shown
+    proof marks_alone_are_within_any_range(shortener, search.listed)
+    rows = search.next_lines().rows
+    proof rows_are_in_order(
+      search.listed,
+      shortener.rows + rows,
+      search.style,
+      search.from().value(),
+      search.to().value(),
+    )
+    lines = shortener.next_lines(rows, search.from(), search.to(), search.is_finished())
+    proof spellings_join(earlier, lines.lines, search.style)
+    io.with_stdout(print => print(lines.text))
   }
 }
 

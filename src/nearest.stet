@@ -192,6 +192,9 @@ pub fn Nearest.next_lines(edit self) -> Listing {
   claim @request == old @request and @style == old @style and result.style == @style
   claim @listed == old @listed + result.entries
 
+  // The range only grows, once it has a zero in it.
+  claim @high() >= (old self).high() and (old @zero_count == 0 or @low() == (old self).low())
+
   if @held.is_empty() and @queue.is_empty() { @queue = @above.next_round(edit @gauge) }
   spec held = @held
   spec queue = @queue

@@ -136,7 +136,7 @@ pub fn Search.is_finished(self) -> Bool {
 // Goes on with the search, and returns a line for each zero and each undecided height, in order.
 pub fn Search.next_lines(edit self) -> Listing {
   claim @request == old @request and @style == old @style and result.style == @style
-  claim @listed == old @listed + result.entries
+  claim @listed == old @listed + result.entries and @route == old @route
 
   var lines = Listing(@style, @reached)
   if @scan is not none {

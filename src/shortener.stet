@@ -1,63 +1,175 @@
 // Words a search's rows again, with shorter ends. It comes after the search and has a gauge of its
 // own, so it can't change what's found.
-import big { Integer }
-import parallel
-import ./ball { Sign, floor_div }
+import big { Integer, power }
+import ./ball { floor_div }
+import ./batch { Batch }
 import ./chart { Chart }
-import ./end { Edge, End, settle_by_chart }
+import ./end { ends_do_not_cross }
 import ./gauge { Gauge }
-import ./height { power_of_ten, shared_digits }
-import ./row { Row, Zero }
+import ./height { power_of_ten }
+import ./row { Row, rows_rise }
+import ./short_lines { Line, Lines, lines_have_rows }
 import ./style { Style }
-import ./survey { Way }
 
 pub type Shortener {
   pub readonly style: Style,
   // How many places the ends should have.
-  pub readonly places: Size,
+  places: Size,
   pub readonly gauge: Gauge,
   // No bracket may have this height inside it.
   pub readonly start: Integer,
-  // The full upper end of the last zero that has been worded.
-  reached: Integer? = none,
+  // All the rows so far, and the lines for the first of them, whose full ends are up to `reached`.
+  pub readonly rows: ProofOnly<List<Row>> = proof_only([]),
+  pub readonly shown: ProofOnly<List<Line>> = proof_only([]),
+  reached: Integer = Integer.from_int(0),
   // The next zero and any marks after it. How far its upper end may go isn't known yet.
-  pub readonly waiting: List<Row> = [],
+  waiting: List<Row> = [],
+  pub readonly is_finished: Bool = false,
 } where places <= style.places
+  claim @gauge.scale.value() == power(10, @style.places)
+  claim @shown.size + @waiting.size == @rows.size
+    and lines_have_rows(@shown, @rows[..@shown.size])
+    and identical(@waiting, @rows[@shown.size..])
+  claim every line in @shown {
+    line.is_sound(@style) and line.stops_at(@start.value(), @start.value())
+  }
+  claim every line in @shown, row in @rows { line.is_clear_of(row) }
+  claim every line in @shown {
+    if line is :zero(zero, _, _) { zero.high.value() <= @reached.value() }
+  }
+  claim @reached.value() >= 0
+    and if @waiting.is_empty() {
+      @is_finished or @reached.value() == 0
+    } else {
+      not @is_finished and @waiting[0] is :zero(next) and @reached.value() <= next.low.value()
+    }
+
+// A short bracket contains the full one, and only has the start inside it if that does. If the full
+// brackets don't overlap, nor do the short ones.
+pub proof fn short_brackets_keep_the_rules(shortener: Shortener, from: Int, to: Int) {
+  require rows_rise(shortener.rows, from, to)
+  claim every line in shortener.shown {
+    if line is :zero(zero, low, high) {
+      (short, full) =
+        ((low.height.value(), high.height.value()), (zero.low.value(), zero.high.value()))
+      start = shortener.start.value()
+      short.0 <= full.0 < full.1 <= short.1
+        and (short.0 < start < short.1) == (full.0 < start < full.1)
+    }
+  }
+
+  claim every j in 0..shortener.shown.size, i in 0..j {
+    if shortener.shown[i] is :zero(_, _, end) and shortener.shown[j] is :zero(_, next, _) {
+      end.height.value() <= next.height.value()
+    }
+  } by {
+    if shortener.shown[i] is :zero(_, _, end) and shortener.shown[j] is :zero(_, next, _) {
+      prove shortener.shown[i].is_clear_of(shortener.rows[j])
+        and shortener.shown[j].is_clear_of(shortener.rows[i])
+      ends_do_not_cross(end, next)
+    }
+  }
+}
 
 // The style and the gauge are the search's.
 pub fn Shortener.new(style: Style, gauge: Gauge, start: Integer, places: Size) -> Shortener {
+  proved require gauge.scale.value() == power(10, style.places)
+  claim result.style == style and result.start == start and result.gauge.max_bits == gauge.max_bits
+  claim result.rows.size == 0 and not result.is_finished
+
   cell = power_of_ten(style.places - min(places, style.digits))
   Shortener { style, places: min(places, style.places), gauge: gauge.for_cell(cell), start }
 }
 
-// Takes the next rows of a range that starts at `from`, and returns the lines that are ready. If
-// they're the last rows, `to` is where the range ends.
-pub fn Shortener.next_text(edit self, take rows: List<Row>, from: Integer, to: Integer?) -> Text {
-  var ready = replace(edit @waiting, [])
-  ready.append(rows)
-  if to is none and ready.find_last_where(row => row is :zero(_)) is some(last) {
-    @waiting = ready.split_off(last)
+// Whether it's the same shortener, with any rows that it has had since.
+pub spec fn Shortener.continues(self, earlier: Shortener) -> Bool {
+  @style == earlier.style and @start == earlier.start and @gauge.is_like(earlier.gauge)
+}
+
+// Takes the next rows, and returns the lines that are ready. All the rows so far are between two
+// heights. The upper one may go on rising until the last rows, and the lower until the first zero.
+pub fn Shortener.next_lines(
+  edit self,
+  take rows: List<Row>,
+  from: Integer,
+  to: Integer,
+  is_last: Bool,
+) -> Lines {
+  proved require not @is_finished
+    and from.value() >= 0
+    and rows_rise(@rows + rows, from.value(), to.value())
+  claim @continues(old self) and @is_finished == is_last and identical(@rows, old @rows + old rows)
+  claim result.style == @style and identical(@shown, old @shown + result.lines)
+  claim every line in result.lines { line.is_within(from.value(), to.value()) }
+
+  spec all = @rows + rows
+  var ready = @waiting + rows
+  count = if is_last {
+    ready.size
+  } else {
+    ready.find_last_where(row => row is :zero(_)) else ready.size
   }
 
+  waiting = ready.split_off(count)
   chart = @prepare_for(ready)
   batch = Batch {
     rows: ready,
-    from: @reached else from,
-    to: if @waiting.first() is :zero(next) { next.low } else { to else from },
+    from: if @reached.compare(from) > 0 { @reached } else { from },
+    to: if waiting.first() is :zero(next) { next.low } else { to },
+    start: @start,
+    style: @style,
+    places: @places,
+    gauge: @gauge,
     chart,
   }
 
+  lines = batch.lines()
+  proof earlier_lines_stay_clear(old self, all, from.value(), to.value())
+  proof new_lines_are_clear(lines.lines, all, @shown.size, batch.from.value(), batch.to.value())
   if ready.last_where(row => row is :zero(_)) is :zero(last) { @reached = last.high }
-  size = if batch.chart is none { 1 } else { rows_per_job }
-  parallel
-    .filled_by(
-      ready.size.ceil_div(size),
-      i => @text_for(batch, i * size, min((i + 1) * size, ready.size)),
-    )
-    .join("")
+  (@rows, @shown) = (proof_only(all), proof_only(@shown + lines.lines))
+  (@waiting, @is_finished) = (waiting, is_last)
+  lines
 }
 
-const rows_per_job = 64
+// The lines so far stop short of the zero that waits, and so of any that come later.
+proof fn earlier_lines_stay_clear(shortener: Shortener, all: [Row], from: Int, to: Int) {
+  require not shortener.is_finished, rows_rise(all, from, to)
+  require all.size >= shortener.rows.size and identical(all[..shortener.rows.size], shortener.rows)
+  claim every line in shortener.shown, row in all { line.is_clear_of(row) }
+
+  prove every i in 0..shortener.shown.size, j in 0..all.size {
+    shortener.shown[i].is_clear_of(all[j])
+  } by {
+    if j < shortener.rows.size {
+      prove shortener.shown[i].is_clear_of(shortener.rows[j])
+    } else if shortener.shown[i] is :zero(_, _, _) {
+      prove shortener.shown[i].has_row(all[i])
+      prove not shortener.waiting.is_empty()
+      prove shortener.shown[i].is_clear_of(shortener.rows[shortener.shown.size])
+    }
+  }
+}
+
+// Lines that keep within a range are clear of the rows that are outside it.
+proof fn new_lines_are_clear(lines: [Line], all: [Row], first: Int, from: Int, to: Int) {
+  require first >= 0, first + lines.size <= all.size
+  require every line in lines { line.is_within(from, to) }
+  require every line in lines, row in all[first..first + lines.size] { line.is_clear_of(row) }
+  require every i, row in all {
+    if row is :zero(zero) {
+      zero.low.value() < zero.high.value()
+        and (i >= first or zero.high.value() <= from)
+        and (i < first + lines.size or to <= zero.low.value())
+    }
+  }
+
+  require every line in lines {
+    if line is :zero(zero, _, _) { from <= zero.low.value() < zero.high.value() <= to }
+  }
+
+  claim every line in lines, row in all { line.is_clear_of(row) }
+}
 
 fn Shortener.may_move(self, row: Row) -> Bool {
   :zero(zero) = row else return false
@@ -72,6 +184,8 @@ const widest_gap = 16
 
 // Makes a chart for these rows or else the ladder, unless none of their ends moves.
 fn Shortener.prepare_for(edit self, rows: [Row]) -> Chart? {
+  claim identical(self, Shortener { ..old self, gauge: @gauge }) and @gauge.is_like(old @gauge)
+
   if not rows.any(row => @may_move(row)) { return none }
   :zero(first) = rows.first_where(row => row is :zero(_)) else panic("one may move")
   :zero(last) = rows.last_where(row => row is :zero(_)) else panic("one may move")
@@ -87,84 +201,4 @@ fn Shortener.prepare_for(edit self, rows: [Row]) -> Chart? {
 
   @gauge.make_line()
   none
-}
-
-// Rows whose ends have to stay between two heights.
-data Batch { rows: [Row], from: Integer, to: Integer, chart: Chart? }
-
-// The lines for the rows from one index up to another.
-fn Shortener.text_for(self, batch: Batch, first: Size, last: Size) -> Text {
-  lows = @ends(batch, first, last, :down)
-  highs = @ends(batch, first, last, :up)
-  var text = ""
-  for i, row in batch.rows[first..last] {
-    match row {
-      :zero(zero) => {
-        (some(low), some(high)) = (lows[i], highs[i]) else panic("a zero has ends")
-        text.add(@zero_text(zero, low, high))
-      }
-      :mark(height) => text.add(@style.mark(height))
-    }
-  }
-
-  text
-}
-
-// The lower or the upper end of each of those rows that has ends.
-fn Shortener.ends(self, batch: Batch, first: Size, last: Size, way: Way) -> List<End?> {
-  var ends: List<End?> = List.filled_by(last - first, i => {
-    :zero(zero) = batch.rows[first + i] else return none
-
-    // A line with an undecided point keeps its full ends.
-    places = if zero.undecided is none { @places } else { @style.places }
-    End(@edge(batch, first + i, zero, way), @style, places)
-  })
-
-  if batch.chart is some(chart) { settle_by_chart(edit ends, chart) }
-  for edit end in ends {
-    if edit end is some(open) and not open.is_settled { @settle_by_ladder(edit open) }
-  }
-
-  ends
-}
-
-// A chart leaves so few ends that the ladder is then made for just the one.
-fn Shortener.settle_by_ladder(self, edit end: End) {
-  if @gauge.line is some(line) { return end.settle(line) }
-
-  var gauge = copy @gauge
-  gauge.make_line()
-  end.settle(gauge.curve())
-}
-
-// An end may move as far as its neighbor's full end. Then the two can't cross, since the one with
-// fewer places is also a height that the other could have been rounded to.
-fn Shortener.edge(self, batch: Batch, index: Size, zero: Zero, way: Way) -> Edge {
-  sign: Sign = if zero.rises == (way == :up) { :positive } else { :negative }
-  match way {
-    :down => {
-      below = batch.rows[..index].last_where(row => row is :zero(_))
-      free = if below is :zero(neighbor) { neighbor.high } else { batch.from }
-      limit = if is_between(free, @start, zero.low) { @start } else { free }
-      Edge { height: zero.low, inner: zero.high, limit, way, sign }
-    }
-    :up => {
-      above = batch.rows[index + 1..].first_where(row => row is :zero(_))
-      free = if above is :zero(neighbor) { neighbor.low } else { batch.to }
-      limit = if is_between(zero.high, @start, free) { @start } else { free }
-      Edge { height: zero.high, inner: zero.low, limit, way, sign }
-    }
-  }
-}
-
-fn is_between(low: Integer, height: Integer, high: Integer) -> Bool {
-  low.compare(height) <= 0 and height.compare(high) <= 0
-}
-
-fn Shortener.zero_text(self, zero: Zero, low: End, high: End) -> Text {
-  shared = shared_digits(zero.low, zero.high, @style.places, @style.digits)
-  digits = if shared is some(known) { "{known}" } else { "?" }
-  order = if zero.rises { ") < 0 < Z(" } else { ") > 0 > Z(" }
-  rest = if zero.undecided is some(height) { "  {@style.mark(height)}" } else { "\n" }
-  "{digits}  Z({low.text()}{order}{high.text()}){rest}"
 }

@@ -1,3 +1,4 @@
+import ./ball { Sign }
 import ./bracket { sample }
 import ./height { Height }
 import ./search { Request, Search }
@@ -11,17 +12,18 @@ fn height_of(text: Str) -> Height { Height.read(text) else panic("{text} isn't a
 // The search's full lines, and its short ones if the rows come this many at a time.
 fn both_texts(request: Request, places: Size, rows_at_once: Size) -> (Text, Text) {
   var search = Search(Request { ..request, shows_brackets: true, keeps_rows: true })
-  var shortener = Shortener(search.style, search.gauge, search.route.from, places)
+  (from, to) = (copy search.route.from, copy search.route.to)
+  var shortener = Shortener(search.style, search.gauge, from, places)
   var full = "", short = ""
   while not search.is_finished() {
     lines = search.next_lines()
     full.add(lines.text)
     for rows in lines.rows.chunks(rows_at_once) {
-      short.add(shortener.next_text(copy rows, search.route.from, none))
+      short.add(shortener.next_lines(copy rows, from, to, is_last: false).text)
     }
   }
 
-  (full, short + shortener.next_text([], search.route.from, search.route.to))
+  (full, short + shortener.next_lines([], from, to, is_last: true).text)
 }
 
 // The two ends that are spelled on a line, if it has any.
