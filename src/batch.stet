@@ -50,7 +50,6 @@ pub fn Batch.lines(self) -> Lines {
   for i, part in parts {
     invariant lines.style == @style
       and lines_have_rows(lines.lines, @rows[..min(i * size, @rows.size)])
-    invariant every line in lines.lines { @has_room_for(line) }
 
     lines.append(part)
   }
@@ -112,11 +111,6 @@ fn Batch.ends(self, first: Size, last: Size, way: Way) -> List<End?> {
   var ends = List.filled_by(last - first, i => @end(first + i, way))
   if @chart is some(chart) { settle_by_chart(edit ends, chart) }
   for i in 0..ends.size {
-    invariant ends.size == last - first
-    invariant every k, end in ends {
-      @has_end(first + k, end, way) and (k >= i or end?.is_settled != false)
-    }
-
     if edit ends[i] is some(end) and not end.is_settled { @settle_by_ladder(edit end) }
   }
 

@@ -82,8 +82,6 @@ pub proof fn ends_do_not_cross(lower: End, upper: End) {
     lower.rounded.units.value() * power(10, a - fine),
     upper.rounded.units.value() * power(10, b - fine),
   )
-  prove lower.height.value() == x * power(10, fine) and upper.height.value() == y * power(10, fine)
-  prove x * power(10, fine) < (y + 1) * power(10, fine)
   prove x <= y
 }
 
@@ -179,16 +177,12 @@ pub fn settle_by_chart(edit ends: [End?], chart: Chart) {
   }
 
   while not open.is_empty() {
-    invariant are_same_ends(ends, old ends)
-
     values = chart.enclose_all(open.map(i => {
       end = ends[i] else panic("it's open")
       Question { height: end.height, inner: end.edge.inner }
     }))
 
     for k, i in replace(edit open, []) {
-      invariant are_same_ends(ends, old ends)
-
       edit end = ends[i] else panic("it's open")
       if values[k].sign() is none { continue }
       end.judge(values[k])

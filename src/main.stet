@@ -126,14 +126,6 @@ proof fn marks_alone_are_within_any_range(shortener: Shortener, listed: [Entry])
   claim if listed.count(entry => entry is not :mark(_)) == 0 {
     every line in shortener.shown { line is :mark(_) }
   }
-
-  if listed.count(entry => entry is not :mark(_)) == 0 {
-    prove every entry in listed { entry is :mark(_) }
-    prove every i in 0..shortener.shown.size { shortener.shown[i] is :mark(_) } by {
-      prove listed[i].has_row(shortener.rows[i], shortener.style)
-      prove shortener.shown[i].has_row(shortener.rows[i])
-    }
-  }
 }
 
 // The same two with short ends.

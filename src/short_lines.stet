@@ -117,7 +117,6 @@ fn zero_text(zero: Zero, low: End, high: End, style: Style) -> Text {
 pub fn Lines.mark(edit self, height: Integer) {
   claim @style == old @style and identical(@lines, old @lines + [:mark(height)])
 
-  proof spellings_join(@lines, [:mark(height)], @style)
   @text.add(@style.mark(height))
   @lines = proof_only(@lines + [:mark(height)])
 }
@@ -126,7 +125,6 @@ pub fn Lines.append(edit self, later: Lines) {
   proved require later.style == @style
   claim @style == old @style and identical(@lines, old @lines + later.lines)
 
-  proof spellings_join(@lines, later.lines, @style)
   @text.add(later.text)
   @lines = proof_only(@lines + later.lines)
 }

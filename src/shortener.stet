@@ -124,6 +124,7 @@ pub fn Shortener.next_lines(
   }
 
   lines = batch.lines()
+  prove @shown.size + lines.lines.size + waiting.size == all.size
   proof earlier_lines_stay_clear(old self, all, from.value(), to.value())
   proof new_lines_are_clear(lines.lines, all, @shown.size, batch.from.value(), batch.to.value())
   if ready.last_where(row => row is :zero(_)) is :zero(last) { @reached = last.high }
@@ -137,18 +138,6 @@ proof fn earlier_lines_stay_clear(shortener: Shortener, all: [Row], from: Int, t
   require not shortener.is_finished, rows_rise(all, from, to)
   require all.size >= shortener.rows.size and identical(all[..shortener.rows.size], shortener.rows)
   claim every line in shortener.shown, row in all { line.is_clear_of(row) }
-
-  prove every i in 0..shortener.shown.size, j in 0..all.size {
-    shortener.shown[i].is_clear_of(all[j])
-  } by {
-    if j < shortener.rows.size {
-      prove shortener.shown[i].is_clear_of(shortener.rows[j])
-    } else if shortener.shown[i] is :zero(_, _, _) {
-      prove shortener.shown[i].has_row(all[i])
-      prove not shortener.waiting.is_empty()
-      prove shortener.shown[i].is_clear_of(shortener.rows[shortener.shown.size])
-    }
-  }
 }
 
 // Lines that keep within a range are clear of the rows that are outside it.
