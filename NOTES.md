@@ -67,7 +67,8 @@
 
 ### Short ends
 - P runs from 0 to 100,000. An end is rounded outward to P places, and keeps its trailing zeros. One
-  that has P places or fewer stays as it is, and so does a line with an undecided point.
+  that has P places or fewer stays as it is, and so does a line with an undecided point. No end gets
+  longer than with `--brackets` alone.
 - A short end has the full end's sign, proven at the decimal that's printed. If that sign stays
   undecided, the end gets another place, and nothing is marked or counted.
 - A short bracket may hold an undecided point that has a line of its own, or pairs of zeros that the
