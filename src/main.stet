@@ -8,7 +8,7 @@ import ./ladder { Bits }
 import ./listing { Entry, have_rows, rows_are_in_order, text_of, texts_join }
 import ./nearest { Nearest }
 import ./row { rows_rise }
-import ./search { Digits, Request, Search, max_height }
+import ./search { Digits, Request, Search, is_in_units, max_height }
 import ./short_lines { spelling_of, spellings_join }
 import ./shortener { Shortener }
 
@@ -134,6 +134,7 @@ fn print_all_short(edit search: Search, edit shortener: Shortener) fails io.Erro
   proved require shortener.rows.size == 0
     and not shortener.is_finished
     and shortener.style == search.style
+  proved require shortener.gauge.max_bits == search.request.max_bits
   claim search.request == old search.request and shortener.continues(old shortener)
   claim if succeeds { io.printed() == spelling_of(shortener.shown, search.style) }
   claim if succeeds {
@@ -172,6 +173,8 @@ fn print_nearest_short(edit search: Nearest, edit shortener: Shortener) fails io
   proved require shortener.rows.size == 0
     and not shortener.is_finished
     and shortener.style == search.style
+  proved require shortener.gauge.max_bits == search.request.max_bits
+  proved require is_in_units(search.request.height, shortener.start, search.style)
   claim search.request == old search.request and shortener.continues(old shortener)
   claim if succeeds { io.printed() == spelling_of(shortener.shown, search.style) }
   claim if succeeds {

@@ -103,6 +103,7 @@ pub fn Shortener.next_lines(
   claim every line in result.lines { line.is_within(from.value(), to.value()) }
 
   spec all = @rows + rows
+  spec first = @shown.size
   var ready = @waiting + rows
   count = if is_last {
     ready.size
@@ -111,6 +112,8 @@ pub fn Shortener.next_lines(
   }
 
   waiting = ready.split_off(count)
+  prove first + ready.size + waiting.size == all.size
+  prove identical(ready, all[first..first + ready.size])
   chart = @prepare_for(ready)
   batch = Batch {
     rows: ready,
@@ -124,9 +127,8 @@ pub fn Shortener.next_lines(
   }
 
   lines = batch.lines()
-  prove @shown.size + lines.lines.size + waiting.size == all.size
   proof earlier_lines_stay_clear(old self, all, from.value(), to.value())
-  proof new_lines_are_clear(lines.lines, all, @shown.size, batch.from.value(), batch.to.value())
+  proof new_lines_are_clear(batch, lines.lines, all, first)
   if ready.last_where(row => row is :zero(_)) is :zero(last) { @reached = last.high }
   (@rows, @shown) = (proof_only(all), proof_only(@shown + lines.lines))
   (@waiting, @is_finished) = (waiting, is_last)
@@ -141,20 +143,17 @@ proof fn earlier_lines_stay_clear(shortener: Shortener, all: [Row], from: Int, t
 }
 
 // Lines that keep within a range are clear of the rows that are outside it.
-proof fn new_lines_are_clear(lines: [Line], all: [Row], first: Int, from: Int, to: Int) {
-  require first >= 0, first + lines.size <= all.size
-  require every line in lines { line.is_within(from, to) }
-  require every line in lines, row in all[first..first + lines.size] { line.is_clear_of(row) }
+proof fn new_lines_are_clear(batch: Batch, lines: [Line], all: [Row], first: Int) {
+  require first >= 0, first + batch.rows.size <= all.size
+  require identical(batch.rows, all[first..first + batch.rows.size])
+  require batch.is_in_order(), lines_have_rows(lines, batch.rows)
+  require every line in lines { batch.has_room_for(line) }
   require every i, row in all {
     if row is :zero(zero) {
       zero.low.value() < zero.high.value()
-        and (i >= first or zero.high.value() <= from)
-        and (i < first + lines.size or to <= zero.low.value())
+        and (i >= first or zero.high.value() <= batch.from.value())
+        and (i < first + batch.rows.size or batch.to.value() <= zero.low.value())
     }
-  }
-
-  require every line in lines {
-    if line is :zero(zero, _, _) { from <= zero.low.value() < zero.high.value() <= to }
   }
 
   claim every line in lines, row in all { line.is_clear_of(row) }
