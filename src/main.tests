@@ -403,3 +403,29 @@ test "marks keep their places among short lines" with scenarios {
 test "the help covers short ends" with scenarios {
   with_tool(() => expect run_command("--help").stdout.contains("--end-digits P"))
 }
+
+test "a close pair beside another zero is listed, in a range and by count" with scenarios {
+  with_tool(() => {
+    expect run_command("2276676 2276678 -d 3") == CommandResult {
+      stdout: "2276676.076\n2276676.192\n2276676.207\n2276677.708\n",
+      stderr: found("4 zeros from 2276676 to 2276678"),
+    }
+
+    expect run_command("2276676 --skip 1 --after 2").stdout
+      == "2276676.192057325037934695463081042344\n2276676.207558816982195885811433782316\n"
+    expect run_command("442836.1424 --before 3 -d 9").stdout
+      == "442835.615658531\n442835.675991053\n442835.763934765\n"
+  })
+}
+
+test "such a pair's short ends keep clear of each other, and of the zero beside it" with scenarios {
+  with_tool(() => {
+    expect run_command("2276676 2276678 -d 10 --end-digits 0").stdout == """
+      2276676.0768309016  Z(2276676) > 0 > Z(2276676.1)
+      2276676.1920573250  Z(2276676.1) < 0 < Z(2276676.2)
+      2276676.2075588169  Z(2276676.2) > 0 > Z(2276677)
+      2276677.7088300441  Z(2276677) < 0 < Z(2276678)
+
+      """
+  })
+}
