@@ -110,3 +110,22 @@ test "a dip is searched to the same place, however many digits are asked for" {
   grain = Height { units: nearest.above.start.grain, places: nearest.style.places }
   expect grain.trimmed(0) == decimal(1, 12)
 }
+
+// Two of the tightest groups of three zeros, in thousandths.
+const groups = [
+  [442_835_615, 442_835_675, 442_835_763],
+  [2_276_676_076, 2_276_676_192, 2_276_676_207],
+]
+
+test "a close pair beside a zero is found wherever a search starts, going either way" (start: u16) {
+  set_time_limit(120s)
+  for group in groups {
+    // It starts within a few steps of the group, or inside it.
+    height = group[0] - 200 + Int(start) * 37 % 550
+    lines = group.map(zero => "{decimal(zero, 3)}")
+    before = group.count(zero => zero < height)
+    request = Request { height: decimal(height, 3), digits: 3, before, after: 3 - before }
+    expect run(request).lines == lines
+    expect range_lines(request, request.height, decimal(group[0] + 400, 3)) == lines[before..]
+  }
+}

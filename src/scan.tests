@@ -49,6 +49,25 @@ test "a close pair is found in any step, and across batches" {
   expect found == Found { brackets: [(low, low + 1), (low + 2, low + 3)] }
 }
 
+// The gaps run from one unit to a few steps, and are as often tiny as not.
+data Gap { size: u16, halvings: u8 }
+
+fn Gap.units(self) -> Int { ((Int(@size) * 37 % 4000) >> (@halvings % 8)) + 1 }
+
+data Group { gaps: (Gap, Gap), below: u16, above: u16, batch: u8 }
+
+test "three zeros are all found, however near they are to each other and to the range's ends" (
+  group: Group,
+) {
+  roots = [20_000 - group.gaps.0.units(), 20_000, 20_000 + group.gaps.1.units()]
+  for shift in 0..1000 by 97 {
+    (from, to) = (20_000 - shift - group.below % 5000, 20_001 + group.above % 5000)
+    found = scan_all(rising_from(roots), from, to, 1000, Int(group.batch % 8) + 1)
+    inside = roots.filter(root => from <= root < to)
+    expect found == Found { brackets: inside.map(root => (root, root + 1)) }
+  }
+}
+
 test "the sample between a close pair is a multiple of the grain" {
   var scan = Scan(Route {
     from: Integer.from_int(0),
