@@ -429,3 +429,14 @@ test "such a pair's short ends keep clear of each other, and of the zero beside 
       """
   })
 }
+
+test "raising TO by a hair loses no pair" with scenarios {
+  with_tool(() => {
+    expect run_command("17143.576 17143.836000000001 -d 6") == CommandResult {
+      stdout: "17143.786536\n17143.821843\n",
+      stderr: found("2 zeros from 17143.576 to 17143.836000000001"),
+    }
+
+    expect run_command("71732.7 71732.920000000001 -d 3").stdout == "71732.901\n71732.915\n"
+  })
+}
