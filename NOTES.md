@@ -36,7 +36,9 @@
 - FROM may equal TO, which finds nothing. FROM above TO is refused.
 - A height or a step is plain digits with at most one point. `1e6` is refused.
 - Zeros aren't numbered, since that would claim that none was missed.
-- If one step holds three zeros, just one of them is listed, and nothing says which.
+- The scan looks for a close pair beside a zero that it has found, as it does for one that stands
+  alone. It finds at most one pair in a step. If a step that's above 0.5 holds three zeros, just one of
+  them is listed, and nothing says which.
 - Two zeros that share all the digits asked for print the same digits, on two lines. A bracket is
   narrower than one last place if the scan or the range already made it so.
 - A bracket that establishes no digits, not even the whole part, prints `?` for them.

@@ -372,10 +372,14 @@ test "a close pair's ends take the places that keep them apart" with scenarios {
   })
 }
 
-// The second step passes over 150.925 and 153.024 together, so Z has the same sign at 150 and 151.
+// The one step also holds 150.925 and 153.024, so Z has the same sign at 150 and 151.
 test "an end doesn't pass a zero that the scan missed" with scenarios {
   with_tool(() => {
-    expect short_ends("147.6 153.6 --step 3", 0) == "Z(150) < 0 < Z(150.1)"
+    expect short_ends("147.6 153.6 --step 6", 0) == "Z(150) < 0 < Z(150.1)"
+
+    // With two steps, those are a pair beside a zero.
+    expect short_ends("147.6 153.6 --step 3", 0)
+      == "Z(150) < 0 < Z(150.1), Z(150.9) > 0 > Z(151), Z(153) < 0 < Z(153.1)"
   })
 }
 

@@ -129,7 +129,8 @@ pub fn Nearest.new(request: Request) -> Nearest {
   style =
     style_for(height, height, step, request.digits, request.shows_brackets, request.keeps_rows)
 
-  // A sample in a dip may end the range, so it mustn't have more places when the digits do.
+  // A sample that splits a pair may end the range, so it mustn't have more places when the digits
+  // do.
   grain = power_of_ten(style.places - step.places - dip_places)
   start = Route { ..route_for(height, height, step, style), grain }
   var gauge = Gauge(power_of_ten(style.places), start, highest, request.max_bits)

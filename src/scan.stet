@@ -2,19 +2,22 @@
 import big { Integer }
 import parallel
 import ./ball { floor_div }
-import ./bracket { Bracket, Curve, Narrowed, Sample, between, narrow, sample, sizes }
+import ./bracket { Bracket, Curve, Narrowed, Sample, between, narrow, sample }
+import ./pair { search_step }
 
 pub data Route {
   from: Integer,
   to: Integer,
   step: Integer,
-  // One more height is sampled this far beyond each end, so that a dip at an end can be seen.
+  // One more height is sampled this far beyond each end, so that a pair at an end can be seen.
   margin_below: Integer,
   margin_above: Integer,
   // Brackets are narrowed until no multiple of this is inside.
   cell: Integer,
-  // The search of a dip moves by multiples of this.
+  // The search for a pair moves by multiples of this.
   grain: Integer = Integer.from_int(1),
+  // Whether it also searches a step that has a change of sign.
+  splits_brackets: Bool = true,
 }
   where not from.negative,
     from.compare(to) <= 0,
@@ -78,8 +81,9 @@ fn Route.beside(self, height: Integer) -> Integer? {
 pub type Scan {
   pub readonly route: Route,
   next: Integer?,
-  // The last two samples, which wait for the next batch to show whether they're part of a dip.
+  // The last two samples, whose steps can't be searched until the next batch, and the one before.
   waiting: List<Sample> = [],
+  behind: List<Sample> = [],
   // The highest decided sample that has been passed. Every bracket so far is at or below it.
   passed: Sample? = none,
   // The undecided heights above that. They wait for the bracket that may be around them.
@@ -151,7 +155,7 @@ fn Scan.marks(edit self, samples: [Sample]) -> List<Integer> {
   marks
 }
 
-// The next samples in rising order, with any that were found in dips.
+// The next samples in rising order, with any that split a pair.
 fn Scan.next_samples(edit self, curve: any Curve, count: Size) -> List<Sample> {
   claim @route == old @route, @passed == old @passed
 
@@ -168,15 +172,28 @@ fn Scan.next_samples(edit self, curve: any Curve, count: Size) -> List<Sample> {
   // No bracket can start or stop at an undecided end, which would hide the whole step beside it.
   extra =
     fresh.filter_map(each => if each.is_decided() { none } else { @route.beside(each.height) })
-  var regular = @waiting + fresh
+  var regular = @behind + @waiting + fresh
   for height in extra {
     at = regular.partition_point(each => each.height.compare(height) < 0)
     if regular.get(at) is some(next) and next.height == height { continue }
     regular.insert(at, sample(curve, height, step_bits))
   }
 
-  var samples = with_dips_searched(curve, regular, @route.grain)
-  @waiting = samples.split_off(if @is_finished() { samples.size } else { max(samples.size - 2, 0) })
+  first = @behind.size
+  end = if @is_finished() { regular.size } else { max(regular.size - 2, first) }
+  steps = parallel.filled_by(end - first, i => @route.samples_in_step(curve, regular, first + i))
+  @waiting = regular.split_off(end)
+  @behind = copy regular.last_items(1)
+  steps.flatten()
+}
+
+// A sample, and any that split the step above it. The margins aren't searched.
+fn Route.samples_in_step(self, curve: any Curve, regular: [Sample], at: Size) -> List<Sample> {
+  var samples: List<Sample> = [regular[at]]
+  if @has(regular[at].height) and regular[at].height != @to {
+    samples.append(search_step(curve, regular, at, self))
+  }
+
   samples
 }
 
@@ -204,70 +221,4 @@ fn Scan.pass(edit self, samples: [Sample]) -> List<Bracket> {
   }
 
   brackets
-}
-
-// Two zeros between neighboring samples leave no change of sign, but they usually leave a dip: a
-// sample that's nearer to zero than those on both sides of it.
-fn with_dips_searched(curve: any Curve, regular: [Sample], grain: Integer) -> List<Sample> {
-  finds = parallel.filled_by(regular.size, i => {
-    if 0 < i < regular.size - 1 {
-      search_dip(curve, regular[i - 1], regular[i], regular[i + 1], grain)
-    } else {
-      none
-    }
-  })
-
-  var samples = List<Sample>()
-  for i, middle in regular {
-    samples.push(middle)
-    if finds[i] is some(found) {
-      is_before = found.height.compare(middle.height) < 0
-      samples.insert(samples.size - Int(is_before), found)
-    }
-  }
-
-  samples
-}
-
-// Two rounds halve a dip's width, so this finds zeros about a billionth of a step apart.
-const dip_rounds = 64
-
-// Walks down into a dip, until a sample has the other sign or is undecided.
-pub fn search_dip(
-  curve: any Curve,
-  before: Sample,
-  middle: Sample,
-  after: Sample,
-  grain: Integer,
-) -> Sample? {
-  sign = try middle.value.sign()
-  if before.value.sign() != sign or after.value.sign() != sign { return none }
-  if not is_smaller(middle, before) or is_smaller(after, middle) { return none }
-
-  var left = before.height, best = middle, right = after.height
-  for _ in 0..dip_rounds {
-    goes_left = best.height.sub(left).compare(right.sub(best.height)) > 0
-    gap = if goes_left { best.height.sub(left) } else { right.sub(best.height) }
-    half = floor_div(gap.shr(1), grain).mul(grain)
-    if half.is_zero() { break }
-
-    height = if goes_left { best.height.sub(half) } else { best.height.add(half) }
-    probe = sample(curve, height, half.magnitude.bit_length())
-    if probe.value.sign() != sign { return probe }
-    if is_smaller(probe, best) {
-      if goes_left { right = best.height } else { left = best.height }
-      best = probe
-    } else if goes_left {
-      left = height
-    } else {
-      right = height
-    }
-  }
-
-  none
-}
-
-fn is_smaller(a: Sample, b: Sample) -> Bool {
-  (first, second) = sizes(a, b)
-  first.compare(second) < 0
 }

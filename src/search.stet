@@ -101,7 +101,7 @@ pub fn Search.new(request: Request) -> Search {
   Search { request, route, style, gauge, scan, sweep, reached: route.from }
 }
 
-// A dip is searched to this many places below the step's.
+// A pair is searched for to this many places below the step's.
 pub const dip_places = 10
 
 pub fn style_for(
@@ -126,6 +126,9 @@ pub fn route_for(from: Height, to: Height, step: Height, style: Style) -> Route 
     margin_below: margin,
     margin_above: margin,
     cell: power_of_ten(style.places - style.digits),
+    // A step that's coarser than any default may hold five zeros. Splitting it for three of them
+    // could lose the one that it gives whole.
+    splits_brackets: not step.is_above(default_step(0)),
   }
 }
 

@@ -83,8 +83,19 @@ test "they agree on a close pair, wherever the range's ends fall" {
   expect check_against_scan(request_for(from, to, each(0, 1, 8, 40))) == count
 }
 
+test "they agree on a pair beside another zero" {
+  set_time_limit(120s)
+  expect check_against_scan(request_for("442835.6", "442835.78", 0)) == 3
+}
+
 test "they agree with a fine step, which cuts a window into slices" {
   expect check_against_scan(request_for("13.5", "15", each(2, 25), "0.002")) == 1
+}
+
+test "three zeros in one step are all listed, unless it's so coarse that it could hold five" {
+  (step, count) = each(("0.5", 3), ("0.51", 1))
+  set_time_limit(120s)
+  expect all_lines(Search(request_for("442835.5", "442836", 1, step))).1 == count
 }
 
 const first_zero =

@@ -1,5 +1,5 @@
-// The scan of scan.stet, done a window at a time. It samples the same heights and looks into the
-// same dips, but it does so eight at a time, and leaves whatever it can't decide to that scan.
+// The scan of scan.stet, done a window at a time. It samples the same heights and looks for the
+// same pairs, but it does so eight at a time, and leaves whatever it can't decide to that scan.
 import big { Integer, power }
 import parallel
 import ./ball { floor_div }
@@ -12,9 +12,10 @@ import ./finding { Finding, chains_join, is_chain, rises_between }
 import ./lanes { row_of, width }
 import ./listing { Listing }
 import ./newton { Rough, refine }
+import ./pair { Outline, search_step }
 import ./pin { Crossing, pin }
 import ./primes { Sieve }
-import ./scan { Route, search_dip }
+import ./scan { Route }
 import ./shape { Shape, density }
 import ./short { of_floats }
 import ./single { Single }
@@ -271,67 +272,72 @@ fn float_of(sample: Sample) -> F64? {
   (try sample.value.middle.to_float()).ldexp(-sample.value.bits)
 }
 
-// The end of a crossing is the sample with this index, or one that was found in a dip.
-type End = regular(Int) | in_dip(Box<Sample>)
+// Whether the step from sample i to the next is worth searching for a pair.
+inline fn Samples.may_hide_pair(self, i: Size) -> Bool {
+  if i == 0 { return @is_dip(1) }
+
+  (x, y) = (@positions[i - 1..][..4], @values[i - 1..][..4])
+  outline = Outline {
+    gaps: [x[1] - x[0], x[2] - x[1], x[3] - x[2]],
+    values: [y[0], y[1], y[2], y[3]],
+  }
+
+  @is_dip(i) or @is_dip(i + 1) or outline.may_hide_pair()
+}
+
+inline fn Samples.is_dip(self, i: Size) -> Bool {
+  (before, middle, after) = (@values[i - 1], @values[i], @values[i + 1])
+  if middle < 0.0 {
+    before < middle and after <= middle
+  } else {
+    before > middle and after >= middle
+  }
+}
+
+// The end of a crossing is the sample with this index, or one that splits a step.
+type End = regular(Int) | in_step(Box<Sample>)
+
+data Point { end: End, position: F64, value: F64 }
+
+inline fn Samples.point(self, i: Size) -> Point {
+  Point { end: :regular(@first + i), position: @positions[i], value: @values[i] }
+}
 
 data Crossings { crossings: List<Crossing> = [], ends: List<(End, End)> = [] }
 
+// Adds a crossing if the sign changes from one point to the next.
+inline fn Crossings.pass(edit self, low: Point, high: Point) {
+  if (low.value < 0.0) == (high.value < 0.0) { return }
+
+  @crossings.push(Crossing {
+    low: low.position,
+    high: high.position,
+    low_value: low.value,
+    high_value: high.value,
+  })
+
+  @ends.push((low.end, high.end))
+}
+
 // The changes of sign in a slice, or none if a sign is undecided.
 fn Sweep.crossings(self, view: View, slice: Slice) -> Crossings? {
-  Samples { first, positions, values } = try @samples(view, slice)
+  samples = try @samples(view, slice)
   var found = Crossings {}
-  for index in slice.first..=slice.last {
-    i = index - first
-    is_negative = values[i] < 0.0
-    if is_negative != (values[i + 1] < 0.0) {
-      if index == slice.last { break }
-      found.crossings.push(Crossing {
-        low: positions[i],
-        high: positions[i + 1],
-        low_value: values[i],
-        high_value: values[i + 1],
-      })
-
-      found.ends.push((:regular(index), :regular(index + 1)))
-      continue
+  for index in slice.first..slice.last {
+    i = index - samples.first
+    var low = samples.point(i)
+    if samples.may_hide_pair(i) {
+      at = min(i, 1)
+      around = List.filled_by(at + 3, k => @sample(view, index - at + k))
+      for probe in take search_step(view, around, at, @route) {
+        (position, value) = (view.position(probe.height), try float_of(probe))
+        high = Point { end: :in_step(Box.of(probe)), position, value }
+        found.pass(low, high)
+        low = high
+      }
     }
 
-    size = values[i].abs()
-    is_dip = i > 0
-      and is_negative == (values[i - 1] < 0.0)
-      and size < values[i - 1].abs()
-      and size <= values[i + 1].abs()
-    if not is_dip { continue }
-
-    middle = @sample(view, index)
-    probe = search_dip(
-      view,
-      @sample(view, index - 1),
-      middle,
-      @sample(view, index + 1),
-      @route.grain,
-    ) else continue
-    value = try float_of(probe)
-    step = if probe.height.compare(middle.height) < 0 { index - 1 } else { index }
-    if not (slice.first <= step < slice.last) { continue }
-
-    (j, position) = (step - first, view.position(probe.height))
-    found.crossings.push(Crossing {
-      low: positions[j],
-      high: position,
-      low_value: values[j],
-      high_value: value,
-    })
-
-    found.crossings.push(Crossing {
-      low: position,
-      high: positions[j + 1],
-      low_value: value,
-      high_value: values[j + 1],
-    })
-
-    found.ends.push((:regular(step), :in_dip(Box.of(copy probe))))
-    found.ends.push((:in_dip(Box.of(probe)), :regular(step + 1)))
+    found.pass(low, samples.point(i + 1))
   }
 
   found
@@ -432,7 +438,7 @@ fn Sweep.unsettled(self, view: View, ends: (End, End), guess: i128) -> Finding? 
 fn Sweep.end_sample(self, view: View, end: End) -> Sample {
   match end {
     :regular(index) => @sample(view, index)
-    :in_dip(found) => found
+    :in_step(found) => found
   }
 }
 
@@ -449,6 +455,6 @@ fn Sweep.single(self, ends: (End, End), take finding: Finding) -> Single? {
 fn Sweep.end_height(self, end: End) -> Integer {
   match end {
     :regular(index) => @height(index)
-    :in_dip(found) => found.height
+    :in_step(found) => found.height
   }
 }
