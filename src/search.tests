@@ -176,17 +176,18 @@ test "the plain scan only gets the steps around a sample that a window can't dec
   _ = check_against_scan(request)
 }
 
-// Pairs that are less than a step apart. The last is beside another zero.
+// Pairs that are less than a step apart. The last two are beside another zero.
 const close_zeros = [
   ["7005.062", "7005.100"][..],
   ["17143.786", "17143.821"][..],
   ["71732.901", "71732.915"][..],
   ["442835.615", "442835.675", "442835.763"][..],
+  ["2276676.076", "2276676.192", "2276676.207"][..],
 ]
 
 test "close zeros are all listed, however short the range's last step is" (above: u8, more: u8) {
   set_time_limit(120s)
-  (group, max_bits) = each((0, none), (0, 200), (1, none), (2, none), (3, none))
+  (group, max_bits) = each((0, none), (0, 200), (1, none), (2, none), (3, none), (4, none))
   zeros = close_zeros[group]
   last = Height.read(zeros[zeros.size - 1]) else panic("it's a height")
   step = default_step(last.whole_part()).in_units(3)
