@@ -117,15 +117,14 @@ const groups = [
   [2_276_676_076, 2_276_676_192, 2_276_676_207],
 ]
 
-test "a close pair beside a zero is found wherever a search starts, going either way" (start: u16) {
+// It starts within a few steps of the group, or inside it. test/pairs.sh tries many more starts.
+test "a close pair beside a zero is found wherever a search starts, going either way" {
   set_time_limit(120s)
-  for group in groups {
-    // It starts within a few steps of the group, or inside it.
-    height = group[0] - 200 + Int(start) * 37 % 550
-    lines = group.map(zero => "{decimal(zero, 3)}")
-    before = group.count(zero => zero < height)
-    request = Request { height: decimal(height, 3), digits: 3, before, after: 3 - before }
-    expect run(request).lines == lines
-    expect range_lines(request, request.height, decimal(group[0] + 400, 3)) == lines[before..]
-  }
+  group = groups[each(0, 1)]
+  height = group[0] - 200 + 67 * each(0..8)
+  lines = group.map(zero => "{decimal(zero, 3)}")
+  before = group.count(zero => zero < height)
+  request = Request { height: decimal(height, 3), digits: 3, before, after: 3 - before }
+  expect run(request).lines == lines
+  expect range_lines(request, request.height, decimal(group[0] + 400, 3)) == lines[before..]
 }

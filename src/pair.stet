@@ -119,9 +119,14 @@ fn rough_value(sample: Sample) -> F64 {
 // function is only nearly a cubic, so a bend counts for this many times as much.
 const caution = 4.0
 
+// A range's last step may be of any length. Over less than this share of a step, a change in value
+// may be mostly rounding, so it can't rule out a dip or a bend.
+const least_gap = 0.01
+
 pub inline fn Outline.may_hide_pair(self) -> Bool {
   [below, width, above] = @gaps
   [before, low, high, after] = @values
+  if min(below, above) < least_gap * width { return true }
 
   // These are second divided differences, with the step as the unit. Each is positive if the
   // function curves toward zero and back, on that end's side.

@@ -176,32 +176,38 @@ test "the plain scan only gets the steps around a sample that a window can't dec
   _ = check_against_scan(request)
 }
 
-// Pairs that are less than a step apart. The last two are beside another zero.
-const close_zeros = [
-  ["7005.062", "7005.100"][..],
-  ["17143.786", "17143.821"][..],
-  ["71732.901", "71732.915"][..],
-  ["442835.615", "442835.675", "442835.763"][..],
-  ["2276676.076", "2276676.192", "2276676.207"][..],
-]
-
-test "close zeros are all listed, however short the range's last step is" (above: u8, more: u8) {
-  set_time_limit(120s)
-  (group, max_bits) = each((0, none), (0, 200), (1, none), (2, none), (3, none), (4, none))
-  zeros = close_zeros[group]
-  last = Height.read(zeros[zeros.size - 1]) else panic("it's a height")
+// Two whole steps end some thousandths above the zeros, and TO is one last place above that.
+fn check_last_step(zeros: Str, thousandths: Int, places: Size, max_bits: Int? = none) {
+  last = Height.read(zeros.cut_last(' ').1 else zeros) else panic("it's a height")
   step = default_step(last.whole_part()).in_units(3)
-
-  // Two whole steps end a little above the zeros, and TO is one last place above that.
-  end = Height { units: last.units.add_int(1 + Int(above) * 7 % 25), places: 3 }
-  for places in [4 + more % 6, 10, 11, 12, 13, 14, 15, 16 + Int(more)] {
-    request = Request {
-      from: Height { units: end.units.sub(step.mul_int(2)), places: 3 },
-      to: Height { units: end.in_units(places).add_int(1), places },
-      digits: 3,
-      max_bits,
-    }
-
-    expect all_lines(Search(request)).0 == "{zeros.join("\n")}\n"
+  end = Height { units: last.units.add_int(thousandths), places: 3 }
+  request = Request {
+    from: Height { units: end.units.sub(step.mul_int(2)), places: 3 },
+    to: Height { units: end.in_units(places).add_int(1), places },
+    digits: 3,
+    max_bits,
   }
+
+  expect all_lines(Search(request)).0.replace("\n", " ") == "{zeros} "
+}
+
+data Hair { pair: u8, above: u8, places: u8 }
+
+test "a close pair is listed, however short the range's last step is" (hair: Hair) {
+  set_time_limit(120s)
+  pair = ["17143.786 17143.821", "71732.901 71732.915", "7005.062 7005.100"][hair.pair % 3]
+
+  // The plain scan only gets the lowest, since it's slow.
+  max_bits: Int? = if hair.pair % 6 == 5 { 200 } else { none }
+  for places in [4 + hair.places % 6, 10, 11, 12, 13, 14, 15, 16 + Int(hair.places)] {
+    check_last_step(pair, 1 + Int(hair.above) * 7 % 25, places, max_bits)
+  }
+}
+
+// These are too high to draw many of.
+test "so is a pair beside another zero" {
+  set_time_limit(120s)
+  zeros = each("442835.615 442835.675 442835.763", "2276676.076 2276676.192 2276676.207")
+  (thousandths, places) = each((1, 5), (1, 13), (8, 12), (15, 15), (22, 40), (1, 200))
+  check_last_step(zeros, thousandths, places)
 }
