@@ -211,3 +211,19 @@ test "so is a pair beside another zero" {
   (thousandths, places) = each((1, 5), (1, 13), (8, 12), (15, 15), (22, 40), (1, 200))
   check_last_step(zeros, thousandths, places)
 }
+
+// The lines, which mustn't need the ladder. It gives the same digits, but takes ten times as long.
+fn quick_lines(request: Request) -> Text {
+  var search = Search(Request { ..request, shows_brackets: false }), text = ""
+  while not search.is_finished() { text.add(search.next_lines().text) }
+  needs_ladder = search.gauge.line is not none
+  expect not needs_ladder
+  text
+}
+
+test "Newton's method gives all the places at a great height" {
+  set_time_limit(120s)
+  (zero, digits) =
+    ("1000000.5840976963450700185233799609031855382311391385054048055269", each(44, 58))
+  expect quick_lines(request_for("1000000.5", "1000000.6", digits)) == "{zero[..8 + digits]}\n"
+}
