@@ -65,6 +65,10 @@ fn Tangent.cut(self, take bracket: Bracket, cell: Integer) -> Bracket {
 // with N = 1, makes it 320 (top + 1)^(3/4).
 fn curvature_bits(top: Size) -> Size { 9 + (3 * (top + 1).bit_width()).ceil_div(4) }
 
+// A value's error bound should be below 2^this ulps. It grows with the count of terms, which is
+// about the number in parentheses.
+fn lost_bits(top: Size, accuracy: Size) -> Size { 14 + 3 * (top / 5 + accuracy / 7).bit_width() }
+
 fn Newton.new(top: Size, budget: Budget) -> Newton {
   require top < 1 << 27
   claim result.budget == budget
@@ -79,8 +83,7 @@ fn Newton.new(top: Size, budget: Budget) -> Newton {
     bits.push(bits[bits.size - 1] / 2 + 4)
   }
 
-  // The errors grow with the count of terms, which is about the number in parentheses.
-  lost = 14 + 3 * (top / 5 + accuracy / 7).bit_width()
+  lost = lost_bits(top, accuracy)
   words = bits.map(count => max((count + lost).ceil_div(word_bits), 3))
   prove lost <= 14 + 3 * 25
   prove every count in words { count * word_bits <= budget.max_bits }

@@ -49,6 +49,20 @@ test "the same at any height" (height: u16) {
   check_steps(130, [Int(height % 4096)])
 }
 
+data Work { height: u16, halvings: u8, words: u8 }
+
+// The finite sum would take too long up here, and its bound is the smaller. A value has the
+// correction times about t / sqrt N.
+test "the correction loses no more bits than are allowed for, at any height" (work: Work) {
+  top = ((100_000_002 - 700 * Int(work.height)) >> (work.halvings % 23)) + 2
+  words = 3 + work.words % 6
+  (terms, lows) = (cheapest_terms(F64(top), words), Lows { value: -words, slope: -3 })
+  tail = LongTail(F64(top), terms, lows, pi_with(pi_bits(terms, words) / word_bits))
+  Dual { value, slope } = tail.value(of_floats(splat(F64(top) - 0.3), -1), lows)
+  error = max(value.re.error, slope.re.error) * F64(top) / F64(terms).sqrt()
+  expect error.log2() + 2.0 <= F64(lost_bits(top, (words - 1) * word_bits))
+}
+
 // From mpmath.
 const first_zero =
   "14.134725141734693790457251983562470270784257115699243175685567460149963429809256764949"
