@@ -93,9 +93,11 @@ pub fn LongTail.new(top: F64, terms: Limit, lows: Lows, pi: Ball) -> LongTail {
   LongTail { terms, top, depths, slope_steps: half.size - 1, coefficients }
 }
 
-// A power of 2 pi N has to keep all its bits, so pi needs more of them than the result has.
+// Pi needs more bits than the result has. The factor from one row of coefficients to the next is
+// (2 pi N)^-16, which has to keep all of its own. And a row shares one error bound, so its first
+// coefficient has to be as exact as its last, which is up to that much smaller again.
 pub fn pi_bits(terms: Size, words: Size) -> Size {
-  (words + 3 + (2 * width * (terms.bit_width() + 3)).ceil_div(word_bits)) * word_bits
+  (words + 3 + (4 * width * (terms.bit_width() + 3)).ceil_div(word_bits)) * word_bits
 }
 
 // x + ys, for exact x and y. The true value is within a circle of `error` ulps around it.
