@@ -227,3 +227,11 @@ test "Newton's method gives all the places at a great height" {
     ("1000000.5840976963450700185233799609031855382311391385054048055269", each(44, 58))
   expect quick_lines(request_for("1000000.5", "1000000.6", digits)) == "{zero[..8 + digits]}\n"
 }
+
+test "it gives them for both of a close pair" {
+  expect quick_lines(request_for("71732.8", "71733", 60)) == """
+    71732.901207872357030627110094730648331668641583850558081330788524
+    71732.915909347749353803066508811196009112239729509615621666525409
+
+    """
+}
