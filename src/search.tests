@@ -235,3 +235,19 @@ test "it gives them for both of a close pair" {
 
     """
 }
+
+data Pair { pair: u8, below: u8, digits: u8 }
+
+test "no close pair needs the ladder, wherever the samples fall and for any places" (case: Pair) {
+  set_time_limit(120s)
+  low = [71_732_901, 17_143_786, 7_005_062][case.pair % 3]
+  for below in case.below % 40..120 by 40 {
+    request = Request {
+      from: Height { units: Integer.from_int(low - below), places: 3 },
+      to: Height { units: Integer.from_int(low + 100), places: 3 },
+      digits: (Int(case.digits) * 37 + 60) % 100,
+    }
+
+    expect quick_lines(request).lines().size == 2
+  }
+}
