@@ -251,3 +251,10 @@ test "no close pair needs the ladder, wherever the samples fall and for any plac
     expect quick_lines(request).lines().size == 2
   }
 }
+
+test "a printed bracket can be given back for more places" {
+  (from, to) = ("14.134725141734693790457251983562", "14.134725141734693790457251983563")
+  digits = each(250, 500)
+  expect quick_lines(request_for(from, each(to, "15"), digits))
+    == quick_lines(request_for("14", "15", digits))
+}
