@@ -258,3 +258,21 @@ test "a printed bracket can be given back for more places" {
   expect quick_lines(request_for(from, each(to, "15"), digits))
     == quick_lines(request_for("14", "15", digits))
 }
+
+data Near { zero: u8, shared: u8, sides: u8, digits: u8 }
+
+// A window can tell these zeros from heights that share about 34 places with them. At the greatest
+// heights that's under 30, so the ones that share more stand in for those.
+test "ends that share many places with a zero don't need the ladder" (case: Near) {
+  set_time_limit(120s)
+  (from, to) = [("14", "15"), ("7005", "7005.08"), ("236", "237")][case.zero % 3]
+  zero = quick_lines(request_for(from, to, 300)).trim()
+  point = zero.find('.') else panic("it has places")
+  for shared in [3 + case.shared % 9, 12 + case.shared % 19, 31 + case.shared % 8] {
+    low = Height.read(zero[..point + 1 + shared]) else panic("it's a height")
+    var request = request_for(from, to, 1 + (Int(case.digits) * 37 + 249) % 300)
+    if case.sides % 3 != 1 { request.from = low }
+    if case.sides % 3 != 2 { request.to = Height { ..low, units: low.units.add_int(1) } }
+    expect quick_lines(request) == "{zero[..point + 1 + request.digits]}\n"
+  }
+}
