@@ -70,10 +70,10 @@ pub fn Bracket.fits_in(self, cell: Integer) -> Bool {
   not @has(floor_div(@low.height, cell).add_int(1).mul(cell))
 }
 
-// Where the straight line between the ends crosses zero.
-fn Bracket.crossing(self) -> Integer {
+// Where the straight line between the ends crosses zero, with this many bits after the point.
+pub fn Bracket.crossing(self, bits: Size = 0) -> Integer {
   (below, above) = sizes(@low, @high)
-  @low.height.add(floor_div(@width().mul(below), below.add(above)))
+  @low.height.shl(bits).add(floor_div(@width().mul(below.shl(bits)), below.add(above)))
 }
 
 // Cuts the bracket at a height, if that's inside, and keeps the side with the change of sign.

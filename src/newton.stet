@@ -21,7 +21,7 @@ import ./turning { LongPoint, pi_with }
 // A bracket, and a guess at its zero in the fixed point of digits.stet.
 pub data Rough { bracket: Bracket, guess: i128 }
 
-// Nearly every guess has this many bits right.
+// A guess has this many bits right, since it comes from a bracket that a window has narrowed.
 const guess_bits = 66
 
 // A step takes heights with this many words after the point.

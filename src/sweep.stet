@@ -9,11 +9,12 @@ import ./budget { Budget }
 import ./cell { Cell }
 import ./digits { height_bits }
 import ./finding { Finding, chains_join, is_chain, rises_between }
+import ./height { power_of_ten }
 import ./lanes { row_of, width }
 import ./listing { Listing }
 import ./newton { Rough, refine }
 import ./pair { Outline, search_step }
-import ./pin { Crossing, pin }
+import ./pin { Crossing, most_places, pin }
 import ./primes { Sieve }
 import ./scan { Route }
 import ./shape { Shape, density }
@@ -36,10 +37,12 @@ pub type Sweep {
   pub readonly budget: Budget,
   detail: Detail,
   step: F64,
+  // The route's cell, or a wider one if that has more places than `places_in_view`.
+  cell_in_view: Integer,
   // The next window starts at this whole height, and the last ends at or above the other.
   next: Size,
   end: Size,
-}
+} where cell_in_view.sign() > 0
   claim @scale.value() == power(10, @style.places) and @route.takes(@steps)
 
 // Nothing that has been found ends above this height, and nothing later starts below it.
@@ -81,7 +84,19 @@ pub fn Sweep.new(
   if not is_sweepable(step, end) { return none }
 
   steps = route.steps().to_int() else panic("the step isn't tiny")
-  Sweep { route, steps, scale, style, budget, detail, step, next, end: max(end, next + 1) }
+  cell_in_view = power_of_ten(style.places - min(style.digits, places_in_view))
+  Sweep {
+    route,
+    steps,
+    scale,
+    style,
+    budget,
+    detail,
+    step,
+    cell_in_view,
+    next,
+    end: max(end, next + 1),
+  }
 }
 
 pub fn Sweep.is_finished(self) -> Bool { @next >= @end }
@@ -407,7 +422,7 @@ fn Sweep.findings_in(self, windows: Windows, slice: Slice) -> List<Finding>? {
   findings
 }
 
-// Up to this many places, a window's own values can narrow a bracket.
+// A window's own values narrow a bracket to this many places, which Newton's method can start from.
 const places_in_view = 20
 
 // Up to this many, a window settles all but one zero in thousands.
@@ -417,14 +432,19 @@ const places_seldom_rough = 30
 fn Sweep.unsettled(self, view: View, ends: (End, End), guess: i128) -> Finding? {
   claim if result is some(finding) { finding.has_style(@style) }
 
-  var bracket = try between(@end_sample(view, ends.0), @end_sample(view, ends.1))
-  if @style.digits <= places_in_view {
-    bracket.cut_around(view, Integer.from_i128(guess).mul(@scale).shr(height_bits), @route.cell)
-    narrowed = narrow(view, bracket, @route.cell)
-    if narrowed.undecided is none { return :lines(Listing.of_zero(@style, narrowed)) }
+  bracket = try between(@end_sample(view, ends.0), @end_sample(view, ends.1))
+
+  // The guess may be poor beside another zero or an end of the bracket, so it's only a start.
+  var start = copy bracket
+  start.cut_around(view, Integer.from_i128(guess).mul(@scale).shr(height_bits), @cell_in_view)
+  var inner = narrow(view, start, @cell_in_view).bracket
+  root = inner.crossing(height_bits)
+  if @style.digits <= most_places { inner.cut_around(view, root.shr(height_bits), @route.cell) }
+  if inner.fits_in(@route.cell) {
+    return :lines(Listing.of_zero(@style, Narrowed { bracket: inner, undecided: none }))
   }
 
-  rough = Rough { bracket, guess }
+  rough = Rough { bracket, guess: floor_div(root, @scale).to_i128() else panic("it's modest") }
   is_costly = @style.digits > places_seldom_rough or view.windows.centre(view.window) > 50_000
   if is_costly { return :rough(Box.of(rough)) }
 
