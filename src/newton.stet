@@ -42,7 +42,7 @@ pub fn refine(roughs: [Rough], scale: Integer, cell: Integer, budget: Budget) ->
   }
 
   highest = roughs.map(rough => rough.guess).max() else panic("there's at least one")
-  newton = Newton(Int(highest >> height_bits) + 2, budget)
+  newton = Newton(Int(highest >> height_bits) + 2, budget, guess_bits, budget.accuracy)
 
   // The highest zeros take longest, so they go first.
   groups = roughs.map(rough => rough.guess).reversed().chunks(width).map(group => copy group)
@@ -51,6 +51,22 @@ pub fn refine(roughs: [Rough], scale: Integer, cell: Integer, budget: Budget) ->
     later = roughs.size - 1 - i
     tangents[later / width][later % width].cut(roughs[i].bracket, cell)
   })
+}
+
+// About 42 places, which one step gives.
+const near_accuracy = 140
+
+// Tangents at up to eight heights that are too near a zero for a window to tell their signs.
+pub fn tangents_at(heights: [Integer], scale: Integer, budget: Budget) -> List<Tangent> {
+  require 0 < heights.size <= width, scale.sign() > 0
+
+  guesses = heights.map(height => {
+    floor_div(height.shl(height_bits), scale).to_i128() else panic("it's modest")
+  })
+
+  highest = guesses.max() else panic("there's at least one")
+  Newton(Int(highest >> height_bits) + 2, budget, height_bits, near_accuracy)
+    .tangents(guesses, scale)
 }
 
 fn Tangent.cut(self, take bracket: Bracket, cell: Integer) -> Bracket {
@@ -69,24 +85,18 @@ fn curvature_bits(top: Size) -> Size { 9 + (3 * (top + 1).bit_width()).ceil_div(
 // about the number in parentheses.
 fn lost_bits(top: Size, accuracy: Size) -> Size { 14 + 3 * (top / 5 + accuracy / 7).bit_width() }
 
-fn Newton.new(top: Size, budget: Budget) -> Newton {
+// Prepares to go from heights with `known_bits` right to values that are off by under 2^-accuracy.
+fn Newton.new(top: Size, budget: Budget, known_bits: Size, accuracy: Size) -> Newton {
   require top < 1 << 27
   claim result.budget == budget
 
-  accuracy = budget.accuracy
-
   // How many bits are right before each step and after it, from the last step back.
   var bits: List<Size> = [accuracy, (accuracy + curvature_bits(top)) / 2 + 4]
-  while bits[bits.size - 1] > guess_bits {
-    invariant every count in bits { count <= max(accuracy, 60) }
-
-    bits.push(bits[bits.size - 1] / 2 + 4)
-  }
+  while bits[bits.size - 1] > known_bits { bits.push(bits[bits.size - 1] / 2 + 4) }
 
   lost = lost_bits(top, accuracy)
-  words = bits.map(count => max((count + lost).ceil_div(word_bits), 3))
-  prove lost <= 14 + 3 * 25
-  prove every count in words { count * word_bits <= budget.max_bits }
+  most_words = budget.max_bits / word_bits
+  words = bits.map(count => (count + lost).ceil_div(word_bits).clamp(3, most_words))
   least_terms = parallel.map(words, count => cheapest_terms(F64(top), count))
 
   // There's always a prime within an eighth above a number that's at least 48.
@@ -189,7 +199,7 @@ fn lengthened(ball: Ball, bits: Size) -> Ball {
 }
 
 // The function's value and slope at a height, all with the same bits.
-type Tangent { height: Ball, value: Ball, slope: Ball, scale: Integer } where scale.sign() > 0
+pub type Tangent { height: Ball, value: Ball, slope: Ball, scale: Integer } where scale.sign() > 0
 
 // Where the tangent crosses zero, in the height's units, or that height if it's far off.
 fn Tangent.root(self) -> Integer {
@@ -202,7 +212,7 @@ fn Tangent.root(self) -> Integer {
   if @slope.middle.negative { @height.middle.add(step) } else { @height.middle.sub(step) }
 }
 
-Tangent is Curve {
+pub Tangent is Curve {
   fn enclose(self, height: Integer, _step_bits: Int) -> Ball {
     bits = @height.bits
     distance = Ball.ratio(height, @scale, bits).sub(@height)

@@ -12,7 +12,8 @@ fn complex_of(z: LongPoint, lane: Int) -> Complex {
 }
 
 fn newton_for(top: Size, accuracy: Size) -> Newton {
-  Newton(top, Budget(top, accuracy, none) else panic("there's no limit"))
+  budget = Budget(top, accuracy, none) else panic("there's no limit")
+  Newton(top, budget, guess_bits, accuracy)
 }
 
 fn check_steps(accuracy: Size, sixty_fourths: [Int]) {

@@ -12,7 +12,7 @@ import ./finding { Finding, chains_join, is_chain, rises_between }
 import ./height { power_of_ten }
 import ./lanes { row_of, width }
 import ./listing { Listing }
-import ./newton { Rough, refine }
+import ./newton { Rough, Tangent, refine, tangents_at }
 import ./pair { Outline, search_step }
 import ./pin { Crossing, most_places, pin }
 import ./primes { Sieve }
@@ -184,7 +184,11 @@ fn Sweep.in_run(self, windows: Windows) -> List<Finding> {
   spec from = @sample_above(left)
   var findings = List<Finding>()
   spec var reached = @count_below(left)
-  parts = parallel.map(slices, slice => @in_slice(windows, slice))
+  tangents = @end_tangents(windows, slices)
+  parts = parallel.map(slices, slice => {
+    @in_slice(View { windows, window: slice.window, scale: @scale, tangents }, slice)
+  })
+
   for i, part in take parts {
     invariant reached == if i == 0 { @count_below(left) } else { slices[i - 1].last }
     invariant is_chain(findings, @style, from, @route.at(reached))
@@ -197,6 +201,19 @@ fn Sweep.in_run(self, windows: Windows) -> List<Finding> {
   spec last = @count_below(left + windows.centres.count * spacing)
   proof mul_monotonic(reached, last, @route.step.value())
   findings
+}
+
+// An end of the route may be a zero that was printed before, and so too near it for a window. Any
+// such ends that these slices sample get tangents, which cost far less than the plain scan.
+fn Sweep.end_tangents(self, windows: Windows, slices: [Slice]) -> List<Tangent> {
+  var heights = List<Integer>()
+  for index in [0, @steps] {
+    slice = slices.first_where(each => each.first - 1 <= index <= each.last + 1) else continue
+    view = View { windows, window: slice.window, scale: @scale }
+    if not @sample(view, index).is_decided() { heights.push(@height(index)) }
+  }
+
+  if heights.is_empty() { [] } else { tangents_at(heights, @scale, @budget) }
 }
 
 // Whether the slices are all between two samples, and each ends before any later one starts.
@@ -361,30 +378,29 @@ fn Sweep.crossings(self, view: View, slice: Slice) -> Crossings? {
 // Floats say where each crossing is, so the findings' exact heights have to confirm their order.
 // If they don't, or a sign is undecided, the slice is halved until the trouble is in single steps.
 // The plain scan is far slower, so it only gets those.
-fn Sweep.in_slice(self, windows: Windows, slice: Slice) -> List<Finding> {
+fn Sweep.in_slice(self, view: View, slice: Slice) -> List<Finding> {
   require slice.first <= slice.last <= @steps
   decreases slice.last - slice.first
   claim is_chain(result, @style, @route.at(slice.first), @route.at(slice.last))
 
   (from, to) = (@height(slice.first), @height(slice.last))
-  if @findings_in(windows, slice) is some(findings) and rises_between(findings, from, to) {
+  if @findings_in(view, slice) is some(findings) and rises_between(findings, from, to) {
     return findings
   }
 
   if slice.last - slice.first <= 1 { return [:unsure(from, to)] }
 
   middle = (slice.first + slice.last) / 2
-  lower = @in_slice(windows, Slice { ..slice, last: middle })
-  upper = @in_slice(windows, Slice { ..slice, first: middle })
+  lower = @in_slice(view, Slice { ..slice, last: middle })
+  upper = @in_slice(view, Slice { ..slice, first: middle })
   lower + upper
 }
 
-fn Sweep.findings_in(self, windows: Windows, slice: Slice) -> List<Finding>? {
+fn Sweep.findings_in(self, view: View, slice: Slice) -> List<Finding>? {
   claim if result is some(findings) {
     every finding in findings { finding.has_style(@style) }
   }
 
-  view = View { windows, window: slice.window, scale: @scale }
   found = try @crossings(view, slice)
   if @detail == :tallies {
     return [:tally(@height(slice.first), @height(slice.last), found.crossings.size)]
@@ -396,7 +412,7 @@ fn Sweep.findings_in(self, windows: Windows, slice: Slice) -> List<Finding>? {
     invariant every finding in findings { finding.has_style(@style) }
 
     crossings = found.crossings[at..min(at + width, found.crossings.size)]
-    pinned = pin(windows, slice.window, crossings, @style.digits)
+    pinned = pin(view.windows, view.window, crossings, @style.digits)
     for lane in 0..crossings.size {
       if @detail == :runs and pinned[lane].cell is some(cell) {
         cells.push(cell)

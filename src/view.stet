@@ -4,11 +4,13 @@ import ./ball { Ball }
 import ./bracket { Curve }
 import ./ladder { accuracy_for }
 import ./lanes { word_bits }
+import ./newton { Tangent }
 import ./short { Short, scalar_of }
 import ./windows { Estimate, Windows }
 
-// Heights are in units of 1 / scale, and have to be in the window.
-pub data View { windows: read Windows, window: Size, scale: read Integer }
+// Heights are in units of 1 / scale, and have to be in the window. The tangents give some signs
+// that the window can't.
+pub data View { windows: read Windows, window: Size, scale: read Integer, tangents: [Tangent] = [] }
 
 const bits = 3 * word_bits + 16
 
@@ -27,7 +29,12 @@ pub View is Curve {
       if rough.sign() is not none { return rough }
     }
 
-    ball_of(@windows.estimate(@window, u, direction))
+    var value = ball_of(@windows.estimate(@window, u, direction))
+    for tangent in @tangents {
+      if value.sign() is none { value = tangent.enclose(height, step_bits) }
+    }
+
+    value
   }
 }
 
