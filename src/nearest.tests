@@ -128,3 +128,17 @@ test "a close pair beside a zero is found wherever a search starts, going either
   expect run(request).lines == lines
   expect range_lines(request, request.height, decimal(group[0] + 400, 3)) == lines[before..]
 }
+
+test "a search from a printed end gives more places without the ladder, going either way" {
+  zero = run(Request { height: Height.whole(14), after: 1, digits: 250 }).lines[0]
+  low = Height.read(zero[..3 + each(16, 30, 38)]) else panic("it's a height")
+  high = Height { ..low, units: low.units.add_int(1) }
+  var nearest = Nearest(
+    each(
+      Request { height: low, after: 1, digits: 250 },
+      Request { height: high, before: 1, digits: 250 },
+    )
+  )
+
+  expect nearest.next_lines().text == "{zero}\n" and nearest.gauge.line is none
+}

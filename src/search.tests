@@ -142,7 +142,7 @@ fn plain_steps(request: Request) -> Int {
 }
 
 test "a range that starts at a printed zero only needs the plain scan beside it" {
-  expect plain_steps(request_for(first_zero[..50], "50", 10)) <= 2
+  expect plain_steps(request_for(first_zero[..each(50, 82)], "50", 10)) <= 2
 }
 
 // The first zeros, to more places than a window can tell from them.

@@ -29,6 +29,16 @@ test "$("$PROGRAM" 0 10000 | cksum)" = "1190651395 364434"
 test "$("$PROGRAM" 0 237 -d 1000 | cksum)" = "1383195534 100471"
 test "$("$PROGRAM" 1000000 1000100 | cksum)" = "2807114559 7410"
 
+# Many places at a great height, for a close pair, and from a printed bracket.
+test "$("$PROGRAM" 10000000 --after 1 -d 200 | cksum)" = "1100067558 210"
+test "$("$PROGRAM" 71732.8 71733 -d 1000 | cksum)" = "1565079715 2014"
+near=14.13472514173469379045725198356
+test "$("$PROGRAM" ${near}2 ${near}3 -d 2000 | cksum)" = "1357971952 2004"
+
+# A window can't tell these ends from the zero, so tangents give their signs.
+near=10000003.710468014269540113003792455500000
+test "$("$PROGRAM" ${near}899 ${near}900 -d 60)" = "$("$PROGRAM" 10000003.7 10000003.8 -d 60)"
+
 # A tight limit on precision leaves all the work to the plain scan. The first range takes several
 # batches of windows, and in the second a long product takes several passes.
 for arguments in "199700 200400 -d 8 --max-bits 230" "14 22 -d 2000 --max-bits 20000"; do
