@@ -1,12 +1,7 @@
 # Notes
 
 ## Open questions about the spec
-- `--end-digits P` clashes with rules 1 and 5 wherever an end with P places would have the wrong sign
-  or an undecided one, or would pass a neighbor, FROM, TO or T. The rules win: that end gets the fewest
-  more places that keep them. Would you rather that both of its line's ends got them?
-- With one height, a short end doesn't pass the summary's range either, since that range has always
-  held every listed bracket. So `0 --after 3 --end-digits 0` ends with `Z(25) < 0 < Z(25.1)`, as its
-  summary says "to 25.3". Is that wanted?
+None.
 
 ## Rules that must always hold
 1. Every reported bracket has ends with proven opposite signs, so there's a zero inside it.
@@ -36,9 +31,9 @@
 - FROM may equal TO, which finds nothing. FROM above TO is refused.
 - A height or a step is plain digits with at most one point. `1e6` is refused.
 - Zeros aren't numbered, since that would claim that none was missed.
-- The scan looks for a close pair beside a zero that it has found, as it does for one that stands
-  alone. It finds at most one pair in a step. If a step that's above 0.5 holds three zeros, just one of
-  them is listed, and nothing says which.
+- Three zeros in one step are all listed if the step is at most 0.5, as every default is. With a
+  coarser one just one of them is, and nothing says which.
+- A range lists the same close pairs however short its last step is.
 - Two zeros that share all the digits asked for print the same digits, on two lines. A bracket is
   narrower than one last place if the scan or the range already made it so.
 - A bracket that establishes no digits, not even the whole part, prints `?` for them.
@@ -47,8 +42,8 @@
   or counted. If that sample is undecided too, it's marked too.
 - An undecided point is reported and counted once. If it stopped a bracket from narrowing, it's on that
   bracket's line, and otherwise it has a line of its own.
-- Lines are printed as the scan goes, so a run that's stopped early has printed only true results.
-  Those below T wait in memory until all of them are found.
+- Lines are printed as the scan goes, so a run that's stopped early has printed only true lines, except
+  that its last may be cut off anywhere. Those below T wait in memory until all of them are found.
 
 ### Zeros by how many
 - N runs from 1, and K from 0, to 1,000,000,000. One height needs `--after` or `--before`, and two
@@ -71,6 +66,8 @@
 - P runs from 0 to 100,000. An end is rounded outward to P places, and keeps its trailing zeros. One
   that has P places or fewer stays as it is, and so does a line with an undecided point. No end gets
   longer than with `--brackets` alone.
+- An end that would have the wrong sign with P places, or would pass a neighbor, FROM, TO, T or the
+  summary's range, gets the fewest more places that avoid that. The other end of its line doesn't.
 - A short end has the full end's sign, proven at the decimal that's printed. If that sign stays
   undecided, the end gets another place, and nothing is marked or counted.
 - A short bracket may hold an undecided point that has a line of its own, or pairs of zeros that the
