@@ -48,16 +48,19 @@ test "Lehmer's close pair, with its brackets" with scenarios {
 
 test "zeros with the same digits still have their own brackets" with scenarios {
   with_tool(() => {
-    expect run_command("7005 7005.2 -d 0 -b --step 0.08").stdout == """
-      7005  Z(7005) < 0 < Z(7005.08)
-      7005  Z(7005.08) > 0 > Z(7005.16)
+    expect run_command("7005 7005.2 -d 0 -b --step 0.08") == CommandResult {
+      stdout: """
+        7005  Z(7005) < 0 < Z(7005.08)
+        7005  Z(7005.08) > 0 > Z(7005.16)
 
-      """
+        """,
+      stderr: found("2 zeros from 7005 to 7005.2"),
+    }
   })
 }
 
 test "an empty result doesn't say that there's nothing to find" with scenarios {
-  range = each(("0", "0"), ("0", "14.1347"), ("14.1348", "21"))
+  range = each(("0", "0"), ("14.5", "14.5"), ("0", "14.1347"), ("14.1348", "21"))
   with_tool(() => {
     expect run_command("{range.0} {range.1}")
       == CommandResult { stderr: found("0 zeros from {range.0} to {range.1}") }
@@ -271,6 +274,28 @@ test "a side that runs out says so, and the other doesn't make up for it" with s
   })
 }
 
+test "a T that's a hair below a zero only has it on one side" with scenarios {
+  with_tool(() => {
+    expect run_command("{first_zero[..41]} --before 1 --after 1 -d 45") == CommandResult {
+      exit_code: 4,
+      stdout: "{first_zero[..48]}\n",
+      stderr: short_below + found("1 zero from 0 to 14.60{first_zero[5..41]}"),
+    }
+  })
+}
+
+test "an undecided sample among skipped zeros is marked and counted" with scenarios {
+  places = "13472514173469379"
+  with_tool(() => {
+    expect run_command("12.{places} --skip 1 --after 1 -d 3 --step 0.5 --max-bits 60")
+      == CommandResult {
+        exit_code: 1,
+        stdout: "undecided at 14.{places}\n21.022\n",
+        stderr: found("1 zero from 14.6{places[1..]} to 21.{places}, and left 1 point undecided"),
+      }
+  })
+}
+
 test "an undecided T is marked once, and hides neither side" with scenarios {
   with_tool(() => {
     result = run_command("{lehmer_low} --before 1 --after 1 -d 5 --max-bits 60")
@@ -365,6 +390,11 @@ test "short ends and undecided lines stay as they are" with scenarios {
 
 test "a close pair's ends take the places that keep them apart" with scenarios {
   with_tool(() => {
+    expect run_command("7005 7006 -d 4 --end-digits 0") == CommandResult {
+      stdout: "7005.0628  Z(7005) < 0 < Z(7005.1)\n7005.1005  Z(7005.1) > 0 > Z(7006)\n",
+      stderr: found("2 zeros from 7005 to 7006"),
+    }
+
     expect short_ends("7005 7006", 0) == "Z(7005) < 0 < Z(7005.1), Z(7005.1) > 0 > Z(7006)"
     expect short_ends("7005 7005.2 -d 0 --step 0.08", 0)
       == "Z(7005) < 0 < Z(7005.08), Z(7005.08) > 0 > Z(7005.2)"
@@ -385,6 +415,11 @@ test "an end doesn't pass a zero that the scan missed" with scenarios {
 
 test "an end doesn't pass FROM, TO, T or the summary's range" with scenarios {
   with_tool(() => {
+    expect run_command("14.1 14.14 -d 6 --end-digits 0") == CommandResult {
+      stdout: "14.134725  Z(14.1) < 0 < Z(14.14)\n",
+      stderr: found("1 zero from 14.1 to 14.14"),
+    }
+
     expect short_ends("14.1 14.14", 0) == "Z(14.1) < 0 < Z(14.14)"
     expect short_ends("{first_zero[..25]} 15", 2) == "Z({first_zero[..25]}) < 0 < Z(14.14)"
     expect short_ends("14.5 --before 1 --after 1 --step 2", 0)
@@ -431,6 +466,16 @@ test "such a pair's short ends keep clear of each other, and of the zero beside 
       2276677.7088300441  Z(2276677) < 0 < Z(2276678)
 
       """
+  })
+}
+
+test "three zeros in one step of 0.5 are all listed" with scenarios {
+  set_time_limit(120s)
+  with_tool(() => {
+    expect run_command("442835.5 442836 -d 3 --step 0.5") == CommandResult {
+      stdout: "442835.615\n442835.675\n442835.763\n",
+      stderr: found("3 zeros from 442835.5 to 442836"),
+    }
   })
 }
 

@@ -23,5 +23,13 @@ test "$(cat out)" = 99999999.93015744
 grep -q 'fewer than asked for' err
 grep -q 'Found 1 zero from 99999999.6 to 100000000\.' err
 
+code=0
+"$PROGRAM" 99999999 --after 5 -d 8 > out 2> err || code=$?
+test "$code" = 4
+test "$(cat out)" = "99999999.31754384
+99999999.58976497
+99999999.93015744"
+grep -q 'fewer than asked for' err
+
 # A very fine step only goes as far as it has to.
 test "$(timeout 60 "$PROGRAM" 14.1348 --before 1 --step 0.000000001 -d 5)" = 14.13472
