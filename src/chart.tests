@@ -2,6 +2,7 @@ import ./checks { encloses }
 import ./fixed { Words }
 import ./hardy
 import ./height { Height, power_of_ten }
+import ./known { first_zero, height_of }
 
 const places = 60
 
@@ -10,9 +11,7 @@ fn chart_over(start: Size, end: Size) -> Chart {
   Chart(start, end, end - start, power_of_ten(places), budget)
 }
 
-fn units_of(decimal: Str) -> Integer {
-  (Height.read(decimal) else panic("{decimal} isn't a height")).in_units(places)
-}
+fn units_of(decimal: Str) -> Integer { height_of(decimal).in_units(places) }
 
 // The direction is rough, which changes the values in proportion.
 test "a chart has the plain function's values, from one end to the other" (
@@ -38,10 +37,7 @@ test "a chart has the plain function's values, from one end to the other" (
 }
 
 // The first zero and the 5,000th, from mpmath.
-const zeros = [
-  "14.13472514173469379045725198356247027078425711569924",
-  "5447.861998301299856412158673464292167682967200607560729",
-]
+const zeros = [first_zero[..53], "5447.861998301299856412158673464292167682967200607560729"]
 
 test "a sign is told however near the zero it's asked for" {
   low = units_of(zeros[each(0, 1)]).sub(power_of_ten(11))

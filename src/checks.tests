@@ -4,6 +4,7 @@ import ./ball { Ball }
 import ./complex { Complex }
 import ./lanes { base, word_bits }
 import ./short { Point, Short }
+import ./turning { LongPoint }
 
 // The numbers that are within one last place of a decimal, such as "-3.14".
 pub fn about(decimal: Str, bits: Size) -> Ball {
@@ -45,6 +46,10 @@ pub fn ball_of<n>(x: Short<n>, lane: Int, error: Int = 0) -> Ball {
 
 pub fn complex_of<n>(z: Point<n>, lane: Int, error: Int) -> Complex {
   Complex { re: ball_of(z.re, lane, error), im: ball_of(z.im, lane, error) }
+}
+
+pub fn complex_of_long(z: LongPoint, lane: Int = 0) -> Complex {
+  Complex { re: z.re.ball(lane), im: z.im.ball(lane) }
 }
 
 // The same numbers, with more bits after the point.

@@ -1,6 +1,5 @@
 import big { Integer }
-
-fn height(text: Str) -> Height { Height.read(text) else panic("{text} isn't a height") }
+import ./known { height_of }
 
 fn reprinted(text: Str) -> Text? { Height.read(text).map(parsed => "{parsed}") }
 
@@ -26,11 +25,12 @@ test "a height reads back as itself" (units: u32, places: u8) {
 }
 
 test "heights compare by value" {
-  expect height("10").is_above(height("9.999"))
-  expect not height("10.0").is_above(height("10")) and not height("10").is_above(height("10.0"))
+  expect height_of("10").is_above(height_of("9.999"))
+  expect not height_of("10.0").is_above(height_of("10"))
+    and not height_of("10").is_above(height_of("10.0"))
 }
 
-fn trim(text: Str, fewest: Size) -> Text { "{height(text).trimmed(fewest)}" }
+fn trim(text: Str, fewest: Size) -> Text { "{height_of(text).trimmed(fewest)}" }
 
 test trim {
   "100.000", 0 => "100"
@@ -57,5 +57,5 @@ test shared {
 test "a wide bracket's digits are soon found, however many places were asked for" {
   unit = power_of_ten(100_000 - 4)
   digits = shared_digits(unit.mul_int(14_1347), unit.mul_int(14_1349), 100_000, 100_000)
-  expect digits == height("14.134")
+  expect digits == height_of("14.134")
 }

@@ -1,14 +1,11 @@
 import big { Integer }
 import ./ball { Ball }
 import ./checks { encloses }
-
-// The first zero, where Z rises, without its decimal point.
-const first_zero =
-  "1413472514173469379045725198356247027078425711569924317568556746014996342980925676494901039317"
+import ./known { first_zero, height_of }
 
 // The value at the first zero, cut to this many places, and then `nudge` more in the last place.
 fn near_zero(ladder: Ladder, places: Size, nudge: Int) -> Ball {
-  top = Integer.parse_decimal(first_zero[..places + 2]) else panic("it's a number")
+  top = height_of(first_zero[..3 + places]).units
   ladder.value(top.add_int(nudge), Integer.from_int(10).pow(places), 0)
 }
 

@@ -1,7 +1,7 @@
 // In newton.tests the finite sum's error could hide a shortfall here, so these take the correction
 // alone.
 import big { Integer }
-import ./checks { encloses_both, lengthened }
+import ./checks { complex_of_long, encloses_both, lengthened }
 import ./complex { Complex }
 import ./series
 
@@ -9,7 +9,6 @@ const fine = 14 * word_bits
 
 fn whole(n: Int) -> Complex { Complex.whole(n, fine) }
 fn real(x: Ball) -> Complex { Complex { re: x, im: Ball.whole(0, fine) } }
-fn complex_of(z: LongPoint) -> Complex { Complex { re: z.re.ball(0), im: z.im.ball(0) } }
 
 fn exactly(top: Int, bottom: Int, low: Int) -> Ball {
   middle = Ball.ratio(Integer.from_int(top), Integer.from_int(bottom), -low * word_bits).middle
@@ -44,8 +43,8 @@ test "a step holds the exact one, with all of the error that it's handed" (x: i1
   var value = Pair { x: zero(-3), y: zero(-3), error: 0.0 }, slope = copy value
   value.add_step(other, k, norm, 218.0)
   slope.add_slope_step(other, k, norm, 218.0)
-  expect encloses_both(complex_of(value.point(of_balls([height]))), exact.mul(factor), 38)
-  expect encloses_both(complex_of(slope.point(of_balls([height]))), exact.mul(derivative), 32)
+  expect encloses_both(complex_of_long(value.point(of_balls([height]))), exact.mul(factor), 38)
+  expect encloses_both(complex_of_long(slope.point(of_balls([height]))), exact.mul(derivative), 32)
 }
 
 test "a pair's circle takes in the errors of both of its parts" {
@@ -57,7 +56,7 @@ test "a pair's circle takes in the errors of both of its parts" {
 
   ulp = lengthened(Ball(Integer.from_int(1), Integer.from_int(0), 3 * word_bits), fine)
   exact = whole(x_error).add(s_at(height).mul(whole(y_error))).mul(real(ulp))
-  expect encloses_both(complex_of(pair.point(of_balls([height]))), exact, 15)
+  expect encloses_both(complex_of_long(pair.point(of_balls([height]))), exact, 15)
 }
 
 // a(1) and its derivative, by far more steps than three words need.
@@ -85,6 +84,6 @@ test "the bound on what's left out holds when the series is cut far too soon" {
   height = exactly(each(0, 599), 10, -1)
   found = short.value(of_balls([height]), lows)
   (value, slope) = plain_value(s_at(height), terms)
-  expect encloses_both(complex_of(found.value), value, 138)
-  expect encloses_both(complex_of(found.slope), slope, 138)
+  expect encloses_both(complex_of_long(found.value), value, 138)
+  expect encloses_both(complex_of_long(found.slope), slope, 138)
 }

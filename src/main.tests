@@ -1,5 +1,6 @@
 // These tests run the real main on a simulated machine. The zeros come from mpmath.
 import server/scenarios { CommandResult, run_command, start_command }
+import ./known { first_zero }
 
 fn with_tool(scene: fn()) { scenarios.run(main, autostart: false, scene) }
 
@@ -15,11 +16,6 @@ const first_ten = """
   48.005150881167159727942472749427
   49.773832477672302181916784678563
   """
-
-const first_zero =
-  "14.13472514173469379045725198356247027078425711569924317568556746014996342980925676"
-    + "49490103931715610127792029715487974367661426914698822545825053632394471377804133"
-    + "812372059705496219558658602005555667258360107737002054109826"
 
 fn found(what: Str) -> Text { "Found {what}. The scan may have missed some.\n" }
 

@@ -1,8 +1,5 @@
+import ./known { decimal, height_of }
 import ./search { Search }
-
-fn decimal(units: Size, places: Size) -> Height {
-  Height { units: Integer.from_int(units), places }
-}
 
 data Run { lines: List<Text>, from: Height, to: Height, is_short: Bool }
 
@@ -131,7 +128,7 @@ test "a close pair beside a zero is found wherever a search starts, going either
 
 test "a search from a printed end gives more places without the ladder, going either way" {
   zero = run(Request { height: Height.whole(14), after: 1, digits: 250 }).lines[0]
-  low = Height.read(zero[..3 + each(16, 30, 38)]) else panic("it's a height")
+  low = height_of(zero[..3 + each(16, 30, 38)])
   high = Height { ..low, units: low.units.add_int(1) }
   var nearest = Nearest(
     each(

@@ -1,14 +1,11 @@
-import ./checks { about, ball_of_float, encloses, encloses_both }
+import ./checks { about, ball_of_float, complex_of_long, encloses, encloses_both }
 import ./complex { Complex }
+import ./known { first_zero }
 import ./plain
 
 // (s - 1) zeta(s), by a series that has no Euler-Maclaurin sum in it.
 fn plain_value(t: Ball) -> Complex {
   plain.zeta(t).mul(Complex { re: Ball.whole(-1, t.bits).over_int(2), im: t })
-}
-
-fn complex_of(z: LongPoint, lane: Int) -> Complex {
-  Complex { re: z.re.ball(lane), im: z.im.ball(lane) }
 }
 
 fn newton_for(top: Size, accuracy: Size) -> Newton {
@@ -29,13 +26,13 @@ fn check_steps(accuracy: Size, sixty_fourths: [Int]) {
     for lane in 0..sixty_fourths.size {
       t = cut_to(heights[lane], 3 * bits)
       exact = plain_value(t)
-      expect encloses_both(complex_of(found.value, lane), exact, 32)
+      expect encloses_both(complex_of_long(found.value, lane), exact, 32)
 
       // The derivative by s is -i times that by t, which this quotient is well within 2^20 h of.
       h = Ball(Integer.from_int(1).shl(2 * bits - 30), Integer.from_int(0), 3 * bits)
       next = plain_value(t.add(h))
       slope = Complex { re: next.im.sub(exact.im).div(h), im: exact.re.sub(next.re).div(h) }
-      expect encloses_both(complex_of(found.slope, lane), slope.widened(h.middle.shl(20)), 46)
+      expect encloses_both(complex_of_long(found.slope, lane), slope.widened(h.middle.shl(20)), 46)
     }
   }
 }
@@ -63,10 +60,6 @@ test "the correction loses no more bits than are allowed for, at any height" (wo
   error = max(value.re.error, slope.re.error) * F64(top) / F64(terms).sqrt()
   expect error.log2() + 2.0 <= F64(lost_bits(top, (words - 1) * word_bits))
 }
-
-// From mpmath.
-const first_zero =
-  "14.134725141734693790457251983562470270784257115699243175685567460149963429809256764949"
 
 fn last_tangent(guess: Ball, accuracy: Size, scale: Integer) -> Tangent {
   start = cut_to(guess, height_bits).middle.to_i128() else panic("it's a modest height")

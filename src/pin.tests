@@ -1,11 +1,12 @@
 import ./bands { Centres }
 import ./digits { digits_of }
+import ./known { first_zero }
 import ./primes { Sieve }
 import ./shape { Shape }
 
 // From mpmath.
 const zeros = [
-  "14.134725141734693790457251983562470270784257",
+  first_zero[..45],
   "21.022039638771554992628479593896902777334340",
   "25.010857580145688763213790992562821818659549",
   "30.424876125859513210311897530584091320181560",

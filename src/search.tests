@@ -1,6 +1,6 @@
-import big { Integer }
 import ./bracket { Narrowed, between, sample }
 import ./height { Height }
+import ./known { decimal, first_zero, height_of }
 import ./polynomial { int }
 import ./scan { Scan }
 
@@ -50,8 +50,8 @@ fn check_against_scan(request: Request) -> Size {
 
 fn request_for(from: Str, to: Str, digits: Digits, step: Str = "") -> Request {
   Request {
-    from: Height.read(from) else panic("{from} isn't a height"),
-    to: Height.read(to) else panic("{to} isn't a height"),
+    from: height_of(from),
+    to: height_of(to),
     digits,
     step: Height.read(step),
     shows_brackets: true,
@@ -98,9 +98,6 @@ test "three zeros in one step are all listed, unless it's so coarse that it coul
   expect all_lines(Search(request_for("442835.5", "442836", 1, step))).1 == count
 }
 
-const first_zero =
-  "14.13472514173469379045725198356247027078425711569924317568556746014996342980925676"
-
 // These put a sample too near the zero for one word, for three, and for any precision that's
 // allowed.
 test "they agree where a sample is very near a zero" {
@@ -113,10 +110,10 @@ data Case { from: u32, length: u16, digits: u8, step: u8? }
 
 test "they agree on any range, and the sweep does all of it" (case: Case) {
   from = Int(case.from % 1_500_000)
-  step = case.step.map(size => Height { units: Integer.from_int(Int(size % 25) + 3), places: 2 })
+  step = case.step.map(size => decimal(Int(size % 25) + 3, 2))
   request = Request {
-    from: Height { units: Integer.from_int(from), places: 3 },
-    to: Height { units: Integer.from_int(from + case.length % 6000), places: 3 },
+    from: decimal(from, 3),
+    to: decimal(from + case.length % 6000, 3),
     digits: case.digits % 70,
     step,
     shows_brackets: case.digits % 2 == 0,
@@ -148,7 +145,7 @@ test "a range that starts at a printed zero only needs the plain scan beside it"
 // The first zeros, to more places than a window can tell from them.
 fn close_heights() -> List<Height> {
   (text, _, _) = all_lines(Search(Request { ..request_for("0", "35", 45), shows_brackets: false }))
-  text.lines().map(line => Height.read(line) else panic("{line} isn't a zero"))
+  text.lines().map(line => height_of(line))
 }
 
 data Trap { zero: u8, step: u8, steps_before: u8, ends_at_zero: Bool, digits: u8 }
@@ -156,7 +153,7 @@ data Trap { zero: u8, step: u8, steps_before: u8, ends_at_zero: Bool, digits: u8
 test "the plain scan only gets the steps around a sample that a window can't decide" (trap: Trap) {
   zeros = close_heights()
   (first, second) = (zeros[trap.zero % 4], zeros[trap.zero % 4 + 1])
-  step = Height { units: Integer.from_int(Int(trap.step % 50) + 1), places: 2 }
+  step = decimal(Int(trap.step % 50) + 1, 2)
   before = step.in_units(45).mul_int(trap.steps_before % 20)
   request = Request {
     from: Height { units: first.units.sub(before), places: 45 },
@@ -178,7 +175,7 @@ test "the plain scan only gets the steps around a sample that a window can't dec
 
 // Two whole steps end some thousandths above the zeros, and TO is one last place above that.
 fn check_last_step(zeros: Str, thousandths: Int, places: Size, max_bits: Int? = none) {
-  last = Height.read(zeros.cut_last(' ').1 else zeros) else panic("it's a height")
+  last = height_of(zeros.cut_last(' ').1 else zeros)
   step = default_step(last.whole_part()).in_units(3)
   end = Height { units: last.units.add_int(thousandths), places: 3 }
   request = Request {
@@ -243,8 +240,8 @@ test "no close pair needs the ladder, wherever the samples fall and for any plac
   low = [71_732_901, 17_143_786, 7_005_062][case.pair % 3]
   for below in case.below % 40..120 by 40 {
     request = Request {
-      from: Height { units: Integer.from_int(low - below), places: 3 },
-      to: Height { units: Integer.from_int(low + 100), places: 3 },
+      from: decimal(low - below, 3),
+      to: decimal(low + 100, 3),
       digits: (Int(case.digits) * 37 + 60) % 100,
     }
 
@@ -269,7 +266,7 @@ test "ends that share many places with a zero don't need the ladder" (case: Near
   zero = quick_lines(request_for(from, to, 300)).trim()
   point = zero.find('.') else panic("it has places")
   for shared in [3 + case.shared % 9, 12 + case.shared % 19, 31 + case.shared % 8] {
-    low = Height.read(zero[..point + 1 + shared]) else panic("it's a height")
+    low = height_of(zero[..point + 1 + shared])
     var request = request_for(from, to, 1 + (Int(case.digits) * 37 + 249) % 300)
     if case.sides % 3 != 1 { request.from = low }
     if case.sides % 3 != 2 { request.to = Height { ..low, units: low.units.add_int(1) } }

@@ -1,13 +1,8 @@
 import ./ball { Sign }
 import ./bracket { sample }
 import ./height { Height }
+import ./known { decimal, first_zero, height_of }
 import ./search { Request, Search }
-
-fn decimal(units: Size, places: Size) -> Height {
-  Height { units: Integer.from_int(units), places }
-}
-
-fn height_of(text: Str) -> Height { Height.read(text) else panic("{text} isn't a height") }
 
 // The search's full lines, and its short ones if the rows come this many at a time.
 fn both_texts(request: Request, places: Size, rows_at_once: Size) -> (Text, Text) {
@@ -112,8 +107,6 @@ test "the same through several jobs, and for zeros that are far apart" {
   step: Height? = each(none, decimal(401, 1))
   check(Request { from: decimal(0, 0), to: decimal(420, 0), digits: 8, step }, each(0, 7), 1000)
 }
-
-const first_zero = "14.13472514173469379045725198356247027078425711569924"
 
 // The lower end is FROM and a step, which is 10^-40 from the zero. The upper end is far off.
 test "the ladder decides what the chart can't" {

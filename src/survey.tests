@@ -1,9 +1,6 @@
 import ./height { Height }
+import ./known { first_zero, height_of }
 import ./search { Request, Search }
-
-const first_zero = "14.134725141734693790457251983562470270784257115699"
-
-fn height_of(text: Str) -> Height { Height.read(text) else panic("{text} isn't a height") }
 
 // A survey has to give just the lines that a search does. Returns how many zeros that is.
 fn check_against_search(request: Request) -> Size {
@@ -21,7 +18,7 @@ fn check_against_search(request: Request) -> Size {
 }
 
 test "a survey gives a search's lines, by the sweep, by Newton's method and by the plain scan" {
-  (from, to, count) = each(("0", "60", 13), ("7005", "7006", 2), (first_zero, "26", 3))
+  (from, to, count) = each(("0", "60", 13), ("7005", "7006", 2), (first_zero[..51], "26", 3))
   request = Request {
     from: height_of(from),
     to: height_of(to),

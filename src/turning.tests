@@ -1,4 +1,4 @@
-import ./checks { ball_of_float, encloses, encloses_both, lengthened }
+import ./checks { ball_of_float, complex_of_long, encloses, encloses_both, lengthened }
 import ./complex { Complex }
 import ./plain
 import ./series
@@ -55,8 +55,6 @@ fn off_by(x: Ball, ulps: Int) -> (Long, Ball) {
     lengthened(exact, fine),
   )
 }
-
-fn complex_of(z: LongPoint) -> Complex { Complex { re: z.re.ball(0), im: z.im.ball(0) } }
 
 // For |x| up to 1/8.
 fn plain_arctangent(x: Ball) -> Ball {
@@ -120,7 +118,7 @@ test "turning by levels holds the exact product" (top: i16, seeds: [u8; 7]) {
     exact = exact.mul(Complex { re: Ball.whole(1, fine), im: step_at(level, choice[0]) })
   }
 
-  expect encloses_both(complex_of(point), exact, 11)
+  expect encloses_both(complex_of_long(point), exact, 11)
 }
 
 test "a stretch holds the exact quotient, even far from the root" {
@@ -136,7 +134,7 @@ test "a power holds the true one, if its angle is off" (top: i32) {
   point = Turning(length, series.pi(fine)).power(angle, 4)
   turned = plain.rotation(exact)
   expect encloses_both(
-    complex_of(point),
+    complex_of_long(point),
     Complex { re: turned.re.over_int(2), im: turned.im.over_int(2) },
     36,
   )

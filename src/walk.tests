@@ -1,7 +1,6 @@
 import ./height { Height }
+import ./known { first_zero, height_of }
 import ./search { route_for, style_for }
-
-fn height_of(text: Str) -> Height { Height.read(text) else panic("{text} isn't a height") }
 
 data Ask {
   way: Way,
@@ -59,7 +58,7 @@ test "a walk can stop between a close pair, which is in one step" {
 }
 
 // One word can't tell this height from the first zero.
-const undecided = "14.134725141734693790"
+const undecided = first_zero[..21]
 
 // The plain scan's stretches are short, so for some of these one ends at the undecided sample.
 test "an undecided sample is marked once and hides nothing, wherever the stretches end" {
