@@ -8,7 +8,7 @@ import ./gauge { Gauge }
 import ./row { Row, Zero, rows_rise }
 import ./short_lines { Line, Lines, is_end_of, lines_have_rows }
 import ./style { Style }
-import ./survey { Way }
+import ./way { Way }
 
 pub data Batch {
   rows: [Row],

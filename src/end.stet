@@ -9,7 +9,7 @@ import ./height { Height, power_of_ten }
 import ./numeral { numeral }
 import ./row { Zero }
 import ./style { Style }
-import ./survey { Way }
+import ./way { Way }
 
 // A full end at `height`, which may move one way as far as `limit`. The bracket's other end is at
 // `inner`. All three are in the style's units.

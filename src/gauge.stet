@@ -5,10 +5,10 @@ import parallel
 import ./ball { Ball, floor_div }
 import ./bracket { Bracket, Curve, Narrowed, narrow }
 import ./budget { Budget }
+import ./height { max_height }
 import ./ladder { Bits, Ladder, accuracy_for }
 import ./newton { Rough, refine }
-import ./scan { Route }
-import ./search { max_height }
+import ./route { Route }
 
 // Enough heights or brackets to keep the cores busy, and few enough that lines soon appear.
 pub const batch_size = 192

@@ -6,6 +6,8 @@ import ./numeral {
   trimmed_numeral,
 }
 
+pub const max_height = 100_000_000
+
 // The number `units / 10^places`.
 pub data Height { units: Integer, places: Size } where not units.negative
 

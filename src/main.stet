@@ -3,12 +3,13 @@
 import big { Integer }
 import cli
 import io
-import ./height { Height }
+import ./height { Height, max_height }
 import ./ladder { Bits }
 import ./listing { Entry, have_rows, rows_are_in_order, text_of, texts_join }
 import ./nearest { Nearest }
 import ./row { rows_rise }
-import ./search { Digits, Request, Search, is_in_units, max_height }
+import ./search { Request, Search }
+import ./settings { Digits, is_in_units }
 import ./short_lines { spelling_of, spellings_join }
 import ./shortener { Shortener }
 

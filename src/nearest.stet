@@ -1,12 +1,13 @@
 // Lists the zeros that are nearest to a height, on one side of it or both.
 import big { Integer, power }
 import ./gauge { Gauge }
-import ./height { Height, power_of_ten }
+import ./height { Height, max_height, power_of_ten }
 import ./ladder { Bits }
 import ./listing { Entry, Listing, is_in_order, zeros_above, zeros_are_on_one_side, zeros_below }
 import ./pace { height_above }
-import ./scan { Route }
-import ./search { Digits, default_step, dip_places, is_in_units, max_height, route_for, style_for }
+import ./pair { pair_places }
+import ./route { Route }
+import ./settings { Digits, default_step, is_in_units, route_for, style_for }
 import ./style { Style }
 import ./survey { Survey, is_on_same_sides, singles_above, singles_below }
 import ./walk { Walk }
@@ -131,7 +132,7 @@ pub fn Nearest.new(request: Request) -> Nearest {
 
   // A sample that splits a pair may end the range, so it mustn't have more places when the digits
   // do.
-  grain = power_of_ten(style.places - step.places - dip_places)
+  grain = power_of_ten(style.places - step.places - pair_places)
   start = Route { ..route_for(height, height, step, style), grain }
   var gauge = Gauge(power_of_ten(style.places), start, highest, request.max_bits)
   var below = Walk(:down, start, style, request.skip, request.before)

@@ -2,7 +2,7 @@
 // share out its work, so a bad one can't change the count.
 import math
 import ./gauge { batch_size }
-import ./search { max_height }
+import ./height { max_height }
 import ./sweep { is_sweepable }
 
 // The Riemann-von Mangoldt formula, less its constant. The true count wavers around it by under 3.

@@ -3,10 +3,13 @@
 import big { Integer }
 import ./ball { floor_div }
 import ./bracket { Curve, Sample, sample, sizes }
-import ./scan { Route }
+import ./route { Route }
 
 // This finds zeros about a billionth of a step apart.
 const most_halvings = 32
+
+// Heights have at least this many more places than the step, which leaves room for those halvings.
+pub const pair_places = 10
 
 // Looks for a pair in the step from `samples[at]` to the next, with the help of one more sample on
 // each side. Returns the samples that split the step, in rising order, or one that's undecided.

@@ -1,18 +1,16 @@
-// Sets up a scan of the real function, and words what it finds.
+// Lists the zeros in a range of heights.
 import big { Integer, power }
-import math
 import ./finding { Finding, is_chain, take_unsure }
 import ./gauge { Gauge, batch_size }
-import ./height { Height, power_of_ten }
+import ./height { Height, max_height, power_of_ten }
 import ./ladder { Bits }
 import ./listing { Entry, Listing, is_in_order, listings_of }
 import ./newton { Rough }
-import ./scan { Route, Scan }
+import ./route { Route }
+import ./scan { Scan }
+import ./settings { Digits, default_step, is_in_units, route_for, style_for }
 import ./style { Style }
 import ./sweep { Sweep }
-
-pub const max_height = 100_000_000
-pub type Digits = Int where 0 <= it <= 100_000
 
 pub data Request {
   from: Height,
@@ -22,12 +20,6 @@ pub data Request {
   max_bits: Bits? = none,
   shows_brackets: Bool = false,
   keeps_rows: Bool = false,
-}
-
-// A sixth of the mean gap between zeros at this height, in hundredths.
-pub fn default_step(height: Size) -> Height {
-  mean_gap = math.tau / (F64(max(height, 50)) / math.tau).ln()
-  Height { units: Integer.from_int(Int(mean_gap / 6.0 * 100.0)), places: 2 }
 }
 
 pub type Search {
@@ -65,11 +57,6 @@ pub proof fn zeros_are_in_order(search: Search) {
   claim is_in_order(search.listed, search.style, search.route.from.value(), search.route.to.value())
 }
 
-pub spec fn is_in_units(height: Height, units: Integer, style: Style) -> Bool {
-  height.places <= style.places
-    and units.value() == height.units.value() * power(10, style.places - height.places)
-}
-
 // Whether the work that's left is in order, from this height to the end of the range.
 spec fn Search.has_work_above(self, height: Int) -> Bool {
   end = if @sweep is some(sweep) { sweep.frontier() } else { @route.to.value() }
@@ -99,37 +86,6 @@ pub fn Search.new(request: Request) -> Search {
 
   scan: Scan? = if sweep is none { Scan(route) } else { none }
   Search { request, route, style, gauge, scan, sweep, reached: route.from }
-}
-
-// A pair is searched for to this many places below the step's.
-pub const dip_places = 10
-
-pub fn style_for(
-  from: Height,
-  to: Height,
-  step: Height,
-  digits: Size,
-  shows_brackets: Bool,
-  keeps_rows: Bool = false,
-) -> Style {
-  places = max(max(digits, step.places + dip_places), max(from.places, to.places))
-  Style { places, digits, shows_brackets, keeps_rows }
-}
-
-pub fn route_for(from: Height, to: Height, step: Height, style: Style) -> Route {
-  margin =
-    (if step.is_above(Height.whole(1)) { Height.whole(1) } else { step }).in_units(style.places)
-  Route {
-    from: from.in_units(style.places),
-    to: to.in_units(style.places),
-    step: step.in_units(style.places),
-    margin_below: margin,
-    margin_above: margin,
-    cell: power_of_ten(style.places - style.digits),
-    // A step that's coarser than any default may hold five zeros. Splitting it for three of them
-    // could lose the one that it gives whole.
-    splits_brackets: not step.is_above(default_step(0)),
-  }
 }
 
 pub fn Search.is_finished(self) -> Bool {

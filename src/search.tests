@@ -14,14 +14,6 @@ test "a bracket that spans a whole number establishes no digits" {
     == "?  Z(13.0) < 0 < Z(15.0)  undecided at 14.0\n"
 }
 
-fn step_text(height: Size) -> Text { "{default_step(height)}" }
-
-test step_text {
-  0           => "0.50"
-  10_000      => "0.14"
-  100_000_000 => "0.06"
-}
-
 test "the sweep only runs if the limit on precision is at least its default" {
   (digits, usual) = each((5, 240), (30, 720), (200, 2788))
   request = request_for("14", "15", digits)

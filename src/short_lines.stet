@@ -6,7 +6,7 @@ import ./height { shared_digits }
 import ./numeral { shared_numeral }
 import ./row { Row, Zero }
 import ./style { Style }
-import ./survey { Way }
+import ./way { Way }
 
 pub spec type Line = zero(Zero, End, End) | mark(Integer)
 

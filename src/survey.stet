@@ -6,12 +6,12 @@ import ./finding { Finding, is_chain, take_unsure }
 import ./gauge { Gauge, batch_size }
 import ./listing { Entry, Listing, listings_of, zeros_above, zeros_below }
 import ./newton { Rough }
-import ./scan { Route, Scan }
+import ./route { Route }
+import ./scan { Scan }
 import ./single { Single }
 import ./style { Style }
 import ./sweep { Detail, Sweep }
-
-pub type Way = down | up
+import ./way { Way }
 
 pub type Survey {
   pub readonly style: Style,

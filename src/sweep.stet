@@ -16,7 +16,7 @@ import ./newton { Rough, Tangent, refine, tangents_at }
 import ./pair { Outline, search_step }
 import ./pin { Crossing, most_places, pin }
 import ./primes { Sieve }
-import ./scan { Route }
+import ./route { Route }
 import ./shape { Shape, density }
 import ./short { of_floats }
 import ./single { Single }

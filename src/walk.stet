@@ -4,14 +4,14 @@
 import big { Integer, power }
 import ./ball { floor_div }
 import ./gauge { Gauge }
-import ./height { power_of_ten }
+import ./height { max_height, power_of_ten }
 import ./pace { Pace }
-import ./scan { Route }
-import ./search { max_height }
+import ./route { Route }
 import ./single { Single }
 import ./style { Style }
-import ./survey { Survey, Way }
+import ./survey { Survey }
 import ./sweep { Detail }
+import ./way { Way }
 
 pub type Walk {
   pub readonly way: Way,

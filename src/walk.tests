@@ -1,6 +1,6 @@
 import ./height { Height }
 import ./known { first_zero, height_of }
-import ./search { route_for, style_for }
+import ./settings { route_for, style_for }
 
 data Ask {
   way: Way,
