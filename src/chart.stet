@@ -8,9 +8,9 @@ import ./budget { Budget }
 import ./digits { height_bits }
 import ./lanes { plus, splat, width, word_bits }
 import ./primes { Sieve }
+import ./runs { Runs, crowded_height }
 import ./shape { Shape }
 import ./short { Scalar, units, zero }
-import ./sweep { crowded_height }
 import ./view { ball_of }
 import ./windows { Estimate, Windows, tail_for }
 
@@ -29,19 +29,11 @@ pub fn Chart.new(
   require start < end, scale.sign() > 0
 
   shape = Shape.cheapest((start + end) / 2, end - start, 0.125, F64(zero_count) * share_of_a_zero)
-  count = (end - start).ceil_div(shape.spacing)
-  runs = List.filled_by(count.ceil_div(width), i => {
-    first = start + i * width * shape.spacing + shape.spacing / 2
-    Centres { first, count: min(count - i * width, width) }
-  })
-
-  tails = parallel.map(runs, centres => tail_for(shape, centres))
-  most_terms = tails.map(tail => tail.terms).max() else panic("there's at least one")
-  sieve = Sieve(most_terms + 2 * width)
+  runs = Runs(shape, start, (end - start).ceil_div(shape.spacing))
   windows = if end > crowded_height {
-    List.filled_by(runs.size, i => Windows(shape, sieve, runs[i], tails[i]))
+    List.filled_by(runs.centres.size, i => runs.windows(i))
   } else {
-    parallel.filled_by(runs.size, i => Windows(shape, sieve, runs[i], tails[i]))
+    parallel.filled_by(runs.centres.size, i => runs.windows(i))
   }
 
   Chart { start, runs: windows, scale }

@@ -17,6 +17,7 @@ import ./pair { Outline, search_step }
 import ./pin { Crossing, most_places, pin }
 import ./primes { Sieve }
 import ./route { Route }
+import ./runs { Runs, crowded_height }
 import ./shape { Shape, density }
 import ./short { of_floats }
 import ./single { Single }
@@ -105,9 +106,6 @@ pub fn Sweep.is_finished(self) -> Bool { @next >= @end }
 const samples_per_batch = 131_072.0
 const windows_per_batch = 512
 
-// Above this height a run's terms take megabytes, so the cores work on one run at a time.
-pub const crowded_height = 200_000
-
 // Goes on through the next windows, and queues what they have.
 pub fn Sweep.advance_onto(edit self, edit findings: Deque<Finding>) {
   claim @route == old @route and @style == old @style and @budget == old @budget
@@ -134,19 +132,11 @@ fn Sweep.advance(edit self) -> List<Finding> {
   shape = Shape.cheapest(@next + length / 2, length, 2.0 * @step)
   most = if @next + length > crowded_height { width } else { windows_per_batch }
   count = min(length.ceil_div(shape.spacing), most)
+  runs = Runs(shape, @next, count)
 
   // The highest runs take longest, so they go first.
-  run_count = count.ceil_div(width)
-  runs = List.filled_by(run_count, i => {
-    before = (run_count - 1 - i) * width
-    first = @next + before * shape.spacing + shape.spacing / 2
-    Centres { first, count: min(count - before, width) }
-  })
-
-  tails = parallel.map(runs, centres => tail_for(shape, centres))
-  most_terms = tails.map(tail => tail.terms).max() else panic("there's at least one")
-  sieve = Sieve(most_terms + 2 * width)
-  var found = parallel.filled_by(run_count, i => @in_run(Windows(shape, sieve, runs[i], tails[i])))
+  run_count = runs.centres.size
+  var found = parallel.filled_by(run_count, i => @in_run(runs.windows(run_count - 1 - i)))
 
   var findings = List<Finding>()
   spec var reached: Int = @next
@@ -154,10 +144,11 @@ fn Sweep.advance(edit self) -> List<Finding> {
     invariant reached == @next + min((run_count - found.size) * width, count) * shape.spacing
     invariant is_chain(findings, @style, @frontier(), @sample_above(reached))
 
-    spec end = reached + runs[found.size].count * shape.spacing
+    spec centres = runs.centres[run_count - 1 - found.size]
+    spec end = reached + centres.count * shape.spacing
 
     // Each run starts where the one before it ended.
-    prove runs[found.size].first - shape.spacing / 2 == reached
+    prove centres.first - shape.spacing / 2 == reached
     findings.append(run)
     spec reached = end
   }
