@@ -76,6 +76,9 @@ pub fn Ball.widened(take self, units: Integer) -> Ball {
   self
 }
 
+// The whole part of the middle, for a ball that's no greater than a height.
+pub fn Ball.whole_part(self) -> Int { @middle.shr(@bits).to_int() else panic("the ball is modest") }
+
 pub fn Ball.add(self, other: Ball) -> Ball {
   require other.bits == @bits
   claim every x: Fraction, y: Fraction {

@@ -2,7 +2,8 @@
 // be and how sure that is, and then whole numbers decide its digits and the signs at its ends.
 import big { power }
 import ./ball { Sign }
-import ./digits { Digits, Places, digits_of, height_bits }
+import ./binary_height { height_bits }
+import ./digits { Digits, Places, digits_of }
 
 // A tick is 2^-this of a last place.
 pub const tick_bits = 22

@@ -4,8 +4,8 @@ import big { Integer }
 import parallel
 import ./ball { Ball, floor_div }
 import ./bands { Centres }
+import ./binary_height { binary_of_whole, height_bits, to_binary, whole_of_binary }
 import ./budget { Budget }
-import ./digits { height_bits }
 import ./lanes { plus, splat, width, word_bits }
 import ./primes { Sieve }
 import ./runs { Runs, crowded_height }
@@ -72,11 +72,11 @@ const near_bits = 40
 type Spot { run: Size, window: Size, position: Scalar<2>, straying: F64 }
 
 fn Chart.spot(self, question: Question) -> Spot {
-  var height = floor_div(question.height.shl(height_bits), @scale).to_i128() else panic("it fits")
+  var height = to_binary(question.height, @scale)
   shape = @runs[0].shape
 
   // A height that two windows share goes to the lower, since the chart may end there.
-  index = max(Int((height - 1) >> height_bits) - @start, 0) / shape.spacing
+  index = max(whole_of_binary(height - 1) - @start, 0) / shape.spacing
   (run, window) = (index / width, index % width)
   windows = @runs[run]
 
@@ -88,7 +88,7 @@ fn Chart.spot(self, question: Question) -> Spot {
   }
 
   // Rounding to the nearest ulp leaves room for the fraction that the height has lost.
-  offset = height - (i128(windows.centre(window)) << height_bits)
+  offset = height - binary_of_whole(windows.centre(window))
   ulps = (offset + shape.eighths / 2).floor_div(shape.eighths)
   upper = (ulps + (1 << (word_bits - 1))) >> word_bits
   words = [F64(Int(upper)) * units[0], F64(Int(ulps - (upper << word_bits))) * units[1]]

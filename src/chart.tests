@@ -1,3 +1,4 @@
+import ./ball { floor_div }
 import ./checks { encloses }
 import ./fixed { Words }
 import ./hardy

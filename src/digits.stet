@@ -1,10 +1,8 @@
 // Heights with up to 36 places, in plain words, for the lines that can't afford big integers.
 import big { Integer, power }
+import ./binary_height { height_bits, whole_of_binary }
 import ./height { Height }
 import ./numeral { numeral, padded_join }
-
-// Heights in fixed point have this many bits after the point.
-pub const height_bits = 95
 
 pub type Places = Int where 1 <= it <= 2 * lower_places
 
@@ -41,7 +39,7 @@ pub fn digits_of(height: i128, places: Places) -> (Digits, i128) {
   (upper, after_upper) = next_digits(height & fraction_mask, upper_count)
   (lower, rest) = next_digits(after_upper, lower_count)
   proof big.exponents_add(10, upper_count, lower_count)
-  (Digits { whole: Int(height >> height_bits), upper, lower, places }, rest)
+  (Digits { whole: whole_of_binary(height), upper, lower, places }, rest)
 }
 
 const fraction_mask = (i128(1) << height_bits) - 1

@@ -5,7 +5,7 @@ import parallel
 import ./ball { Ball, floor_div }
 import ./bracket { Bracket, Curve, Narrowed, narrow }
 import ./budget { Budget }
-import ./height { max_height }
+import ./height { max_height, whole_of }
 import ./ladder { Bits, Ladder, accuracy_for }
 import ./newton { Rough, refine }
 import ./route { Route }
@@ -81,14 +81,10 @@ pub fn Gauge.for_cell(self, cell: Integer) -> Gauge {
 pub fn Gauge.reach(edit self, height: Integer) {
   claim @is_like(old self)
 
-  whole = @whole_of(height)
+  whole = whole_of(height, @scale)
   if whole >= @top {
     (@top, @line) = (min(whole + whole / 4, max_height) + 2, none)
   }
-}
-
-pub fn Gauge.whole_of(self, height: Integer) -> Size {
-  floor_div(height, @scale).to_int() else panic("it's modest")
 }
 
 // A height or a step, roughly.

@@ -66,8 +66,11 @@ pub fn power_of_ten(exponent: Size) -> Integer {
 
 pub fn Height.whole(n: Size) -> Height { Height { units: Integer.from_int(n), places: 0 } }
 
-pub fn Height.whole_part(self) -> Size {
-  floor_div(@units, power_of_ten(@places)).to_int() else panic("it's modest")
+pub fn Height.whole_part(self) -> Size { whole_of(@units, power_of_ten(@places)) }
+
+// The whole part of a height that's in units of 1 / scale.
+pub fn whole_of(units: Integer, scale: Integer) -> Size {
+  floor_div(units, scale).to_int() else panic("the height is modest")
 }
 
 // The height in units of 10^-places.

@@ -1,6 +1,6 @@
+import ./binary_height { binary_of_whole }
 import ./bracket { between, sample }
 import ./cell { Wedge, tick_bits }
-import ./digits
 import ./polynomial { Polynomial, int }
 
 const one_place = Style { places: 3, digits: 1, shows_brackets: true, keeps_rows: true }
@@ -8,7 +8,7 @@ const one_place = Style { places: 3, digits: 1, shows_brackets: true, keeps_rows
 // The cell that starts at this many tenths.
 fn cell_at(tenths: Size, rises: Bool) -> Cell {
   Wedge {
-    height: i128(tenths / 10) << digits.height_bits,
+    height: binary_of_whole(tenths / 10),
     places: 1,
     reach: 10 << tick_bits,
     rises,

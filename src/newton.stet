@@ -6,9 +6,9 @@
 import big { Integer }
 import parallel
 import ./ball { Ball, floor_div }
+import ./binary_height { height_bits, to_binary, whole_of_binary }
 import ./bracket { Bracket, Curve }
 import ./budget { Budget }
-import ./digits { height_bits }
 import ./direction { Direction, direction_at }
 import ./dual { Dual, Lows, constant }
 import ./lanes { negated, row_of, splat, width, word_bits }
@@ -18,7 +18,7 @@ import ./long_tail { LongTail, cheapest_terms, pi_bits }
 import ./primes { Sieve }
 import ./turning { LongPoint, pi_with }
 
-// A bracket, and a guess at its zero in the fixed point of digits.stet.
+// A bracket, and a guess at its zero in the fixed point of binary_height.stet.
 pub data Rough { bracket: Bracket, guess: i128 }
 
 // A guess has this many bits right, since it comes from a bracket that a window has narrowed.
@@ -41,12 +41,12 @@ pub fn refine(roughs: [Rough], scale: Integer, cell: Integer, budget: Budget) ->
     result[i].is_between(rough.bracket.low.height.value(), rough.bracket.high.height.value())
   }
 
-  highest = roughs.map(rough => rough.guess).max() else panic("there's at least one")
-  newton = Newton(Int(highest >> height_bits) + 2, budget, guess_bits, budget.accuracy)
+  guesses = roughs.map(rough => rough.guess)
+  newton = Newton.for_guesses(guesses, budget, guess_bits, budget.accuracy)
 
   // The highest zeros take longest, so they go first.
-  groups = roughs.map(rough => rough.guess).reversed().chunks(width).map(group => copy group)
-  tangents = parallel.map(groups, guesses => newton.tangents(guesses, scale))
+  groups = guesses.reversed().chunks(width).map(group => copy group)
+  tangents = parallel.map(groups, group => newton.tangents(group, scale))
   parallel.filled_by(roughs.size, i => {
     later = roughs.size - 1 - i
     tangents[later / width][later % width].cut(roughs[i].bracket, cell)
@@ -60,13 +60,8 @@ const near_accuracy = 140
 pub fn tangents_at(heights: [Integer], scale: Integer, budget: Budget) -> List<Tangent> {
   require 0 < heights.size <= width, scale.sign() > 0
 
-  guesses = heights.map(height => {
-    floor_div(height.shl(height_bits), scale).to_i128() else panic("it's modest")
-  })
-
-  highest = guesses.max() else panic("there's at least one")
-  Newton(Int(highest >> height_bits) + 2, budget, height_bits, near_accuracy)
-    .tangents(guesses, scale)
+  guesses = heights.map(height => to_binary(height, scale))
+  Newton.for_guesses(guesses, budget, height_bits, near_accuracy).tangents(guesses, scale)
 }
 
 fn Tangent.cut(self, take bracket: Bracket, cell: Integer) -> Bracket {
@@ -115,6 +110,12 @@ fn Newton.new(top: Size, budget: Budget, known_bits: Size, accuracy: Size) -> Ne
   )
 
   Newton { primes: tables, steps, budget }
+}
+
+// The same, for heights up to a little above the highest of these guesses.
+fn Newton.for_guesses(guesses: [i128], budget: Budget, known_bits: Size, accuracy: Size) -> Newton {
+  highest = guesses.max() else panic("there's at least one")
+  Newton(whole_of_binary(highest) + 2, budget, known_bits, accuracy)
 }
 
 // (s - 1) zeta(s), which is (s - 1) S + N^-s ((s - 1) (s a(1) - 1/2) + N) for the finite sum S.
@@ -217,7 +218,7 @@ pub Tangent is Curve {
     bits = @height.bits
     distance = Ball.ratio(height, @scale, bits).sub(@height)
     reach_bits = distance.reach().magnitude.bit_length()
-    whole = @height.middle.shr(bits).to_int() else panic("the height is modest")
+    whole = @height.whole_part()
     if whole < 2 or reach_bits > bits - longest_step_bits {
       return Ball.whole(0, bits).widened(Ball.whole(1 << 40, bits).middle)
     }

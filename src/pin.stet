@@ -3,8 +3,9 @@
 // Secant steps get near each zero, with as few words as each step can use. The last two values then
 // give a straight line, and a bound on the curvature says how far the function can stray from it.
 // That proves the signs at both ends of a last place, without evaluating anything there.
+import ./binary_height { binary_of_whole }
 import ./cell { Cell, Wedge, slope_bits, tick_bits }
-import ./digits { Places, height_bits }
+import ./digits { Places }
 import ./direction { Direction, direction_reach }
 import ./lanes { Row, row_of, splat, width, word_bits }
 import ./short { of_floats, units }
@@ -136,7 +137,7 @@ inline fn Probe.at<n>(self, wanted: Row) -> Values {
 }
 
 fn Probe.unsettled(self, offsets: Row) -> [Pinned; width] {
-  centre = i128(@windows.centre(@window)) << height_bits
+  centre = binary_of_whole(@windows.centre(@window))
   words = of_floats<2>(offsets).words
   var results = [Pinned { guess: 0, cell: none }; width]
   for lane in 0..width {

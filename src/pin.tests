@@ -1,4 +1,5 @@
 import ./bands { Centres }
+import ./binary_height { height_bits }
 import ./digits { digits_of }
 import ./known { first_zero }
 import ./primes { Sieve }

@@ -82,6 +82,6 @@ pub fn PowerSums.sum<T: Fixed>(self, t: Ball, count: Limit, circle: Circle<T>) -
 }
 
 fn split<T: Fixed>(t: Ball, bits: Size) -> Height<T> {
-  whole = t.middle.shr(t.bits).to_int() else panic("the height fits in a word")
+  whole = t.whole_part()
   Height { whole, fraction: real_of<T>(t.sub(Ball.whole(whole, t.bits)), bits) }
 }

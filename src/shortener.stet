@@ -6,7 +6,7 @@ import ./batch { Batch }
 import ./chart { Chart }
 import ./end { ends_do_not_cross }
 import ./gauge { Gauge }
-import ./height { power_of_ten }
+import ./height { power_of_ten, whole_of }
 import ./row { Row, rows_rise }
 import ./short_lines { Line, Lines, lines_have_rows }
 import ./style { Style }
@@ -180,7 +180,7 @@ fn Shortener.prepare_for(edit self, rows: [Row]) -> Chart? {
 
   // A bracket that was fully narrowed has no whole number inside it, so its short ends are in the
   // same unit of height.
-  (start, end) = (@gauge.whole_of(first.low), @gauge.whole_of(last.low) + 1)
+  (start, end) = (whole_of(first.low, @gauge.scale), whole_of(last.low, @gauge.scale) + 1)
   count = rows.count(row => row is :zero(_))
   @gauge.reach(last.high)
   if @gauge.budget is some(budget) and end - start <= widest_gap * count {

@@ -4,12 +4,12 @@ import big { Integer, power }
 import parallel
 import ./ball { floor_div }
 import ./bands { Centres }
+import ./binary_height { from_binary, height_bits, to_binary }
 import ./bracket { Narrowed, Sample, between, narrow, sample }
 import ./budget { Budget }
 import ./cell { Cell }
-import ./digits { height_bits }
 import ./finding { Finding, chains_join, is_chain, rises_between }
-import ./height { power_of_ten }
+import ./height { power_of_ten, whole_of }
 import ./lanes { row_of, width }
 import ./listing { Listing }
 import ./newton { Rough, Tangent, refine, tangents_at }
@@ -79,8 +79,8 @@ pub fn Sweep.new(
     sweep.route == route and sweep.style == style and sweep.budget == budget
   }
 
-  next = floor_div(route.from, scale).to_int() else panic("it's modest")
-  end = floor_div(route.to.add(scale).sub_int(1), scale).to_int() else panic("it's modest")
+  next = whole_of(route.from, scale)
+  end = whole_of(route.to.add(scale).sub_int(1), scale)
   step = try route.step.divide_to_float(scale)
   if not is_sweepable(step, end) { return none }
 
@@ -443,7 +443,7 @@ fn Sweep.unsettled(self, view: View, ends: (End, End), guess: i128) -> Finding? 
 
   // The guess may be poor beside another zero or an end of the bracket, so it's only a start.
   var start = copy bracket
-  start.cut_around(view, Integer.from_i128(guess).mul(@scale).shr(height_bits), @cell_in_view)
+  start.cut_around(view, from_binary(guess, @scale), @cell_in_view)
   var inner = narrow(view, start, @cell_in_view).bracket
   root = inner.crossing(height_bits)
   if @style.digits <= most_places { inner.cut_around(view, root.shr(height_bits), @route.cell) }
@@ -451,7 +451,7 @@ fn Sweep.unsettled(self, view: View, ends: (End, End), guess: i128) -> Finding? 
     return :lines(Listing.of_zero(@style, Narrowed { bracket: inner, undecided: none }))
   }
 
-  rough = Rough { bracket, guess: floor_div(root, @scale).to_i128() else panic("it's modest") }
+  rough = Rough { bracket, guess: to_binary(root, @scale.shl(height_bits)) }
   is_costly = @style.digits > places_seldom_rough or view.windows.centre(view.window) > 50_000
   if is_costly { return :rough(Box.of(rough)) }
 
