@@ -132,10 +132,10 @@ fn Batch.end(self, index: Size, way: Way) -> End? {
 fn Batch.settle_by_ladder(self, edit end: End) {
   claim end.is_settled and end.continues(old end)
 
-  if @gauge.line is some(line) { return end.settle(line) }
+  if @gauge.ladder_curve is some(curve) { return end.settle(curve) }
 
   var gauge = copy @gauge
-  gauge.make_line()
+  gauge.make_ladder()
   end.settle(gauge.curve())
 }
 

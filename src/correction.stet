@@ -12,7 +12,7 @@ import ./complex { Complex }
 import ./even_zeta
 import ./fixed { Fixed }
 import ./primes { Limit }
-import ./unit { Real, disc, empty_total, real_of, step_error, step_of }
+import ./unit { Real, disc, empty_total, increment_error, increment_of, real_of }
 
 // How many terms to take of the finite sum, N, and of the correction, M.
 pub data Plan { terms: Limit, corrections: Size } where terms % 2 == 1
@@ -60,13 +60,13 @@ pub fn Correction.factor<T: Fixed>(self, t: Ball, plan: Plan) -> Complex {
 
   // u(j) = (2j + 1) / (4 pi N) + it / (2 pi N).
   per_circle = Ball.whole(1, t.bits).div(@two_pi.times_int(plan.terms))
-  step = step_of<T>(per_circle.over_int(2), @bits)
+  increment = increment_of<T>(per_circle.over_int(2), @bits)
   im = real_of<T>(t.mul(per_circle), @bits)
 
-  var product = ratio(step, im, 0), total = empty_total<T>(@bits)
+  var product = ratio(increment, im, 0), total = empty_total<T>(@bits)
   for i in 0..plan.corrections {
     total.add(product.times(@coefficients[i]))
-    product = product.mul(ratio(step, im, 2 * i + 1)).mul(ratio(step, im, 2 * i + 2))
+    product = product.mul(ratio(increment, im, 2 * i + 1)).mul(ratio(increment, im, 2 * i + 2))
   }
 
   omitted = product.times(@coefficients[plan.corrections]).complex(@bits)
@@ -74,8 +74,8 @@ pub fn Correction.factor<T: Fixed>(self, t: Ball, plan: Plan) -> Complex {
   leading_terms(t.shortened(@bits), plan.terms).add(total.complex()).widened(remainder)
 }
 
-inline fn ratio<T: Fixed>(step: unit.Step<T>, im: Real<T>, j: Size) -> unit.Disc<T> {
-  disc(Real { value: step.multiple(2 * j + 1), error: step_error }, im)
+inline fn ratio<T: Fixed>(increment: unit.Increment<T>, im: Real<T>, j: Size) -> unit.Disc<T> {
+  disc(Real { value: increment.multiple(2 * j + 1), error: increment_error }, im)
 }
 
 // N / (s - 1) - 1/2, which is -N (2 + 4it) / (1 + 4t^2) - 1/2.

@@ -48,6 +48,6 @@ test "a plan with too few terms doesn't suit" {
 test "a ratio's real part is within its bound" (j: u16, terms: u16) {
   exact = Ball.whole(1, 124).over_int(13 * (Int(terms) + 11_000))
   nothing = Real { value: Words<1>.of(Integer.from_int(0), 60), error: 0 }
-  found = ratio(step_of<Words<1>>(exact, 60), nothing, j).complex(60)
+  found = ratio(increment_of<Words<1>>(exact, 60), nothing, j).complex(60)
   expect encloses(found.re, exact.times_int(2 * Int(j) + 1), 2)
 }

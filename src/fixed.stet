@@ -57,21 +57,21 @@ pub trait Fixed: Copy + Owned {
 
 // A word holds 60 bits, which leaves room to add up a whole column of products in an i128, with no
 // carry between one product and the next.
-pub const word_bits = 60
-const word_mask = (1 << word_bits) - 1
+pub const fixed_word_bits = 60
+const fixed_word_mask = (1 << fixed_word_bits) - 1
 
 // A number with 60n bits after the point, which stays in registers. The lowest word comes first.
 // The last is signed and also holds the whole part, and the others are in [0, 2^60).
 pub type Words<n> { words: [Int; n] }
 
 spec fn are_carried(words: [Int]) -> Bool {
-  every i in 0..words.size - 1 { 0 <= words[i] <= word_mask }
+  every i in 0..words.size - 1 { 0 <= words[i] <= fixed_word_mask }
 }
 
 spec fn weight(word: Int) -> Int {
   claim result >= 1
 
-  if word <= 0 { 1 } else { (1 << word_bits) * weight(word - 1) }
+  if word <= 0 { 1 } else { (1 << fixed_word_bits) * weight(word - 1) }
 }
 
 // What the first `count` words come to.
@@ -86,14 +86,17 @@ pub Words<n> is Fixed {
   spec fn is_carried(self) -> Bool { are_carried(@words) }
 
   fn of(units: Integer, bits: Size) -> Words<n> {
-    if bits != n * word_bits or units.magnitude.bit_length() > bits + 2 { panic("it doesn't fit") }
+    if bits != n * fixed_word_bits or units.magnitude.bit_length() > bits + 2 {
+      panic("it doesn't fit")
+    }
 
     limbs = units.magnitude.limbs
     var words = [0; n]
     for i in 0..n {
-      at = i * word_bits
+      at = i * fixed_word_bits
       pair = i128(limbs.get(at / 64) else 0) | i128.wrap(i128(limbs.get(at / 64 + 1) else 0) <<% 64)
-      words[i] = Int((pair >> (at % 64)) & if i < n - 1 { word_mask } else { Int.max_value() })
+      words[i] =
+        Int((pair >> (at % 64)) & if i < n - 1 { fixed_word_mask } else { Int.max_value() })
     }
 
     if units.negative { Words { words: [0; n] }.sub(Words { words }) } else { Words { words } }
@@ -101,7 +104,7 @@ pub Words<n> is Fixed {
 
   fn units(self) -> Integer {
     var units = Integer.from_int(@words[n - 1])
-    for i in reverse 0..n - 1 { units = units.shl(word_bits).add_int(@words[i]) }
+    for i in reverse 0..n - 1 { units = units.shl(fixed_word_bits).add_int(@words[i]) }
     units
   }
 
@@ -121,8 +124,8 @@ pub Words<n> is Fixed {
     var words = @words, carry = i128(ulps)
     for i in 0..n {
       carry += i128(@words[i]) * factor
-      words[i] = Int(carry & word_mask)
-      carry >>= word_bits
+      words[i] = Int(carry & fixed_word_mask)
+      carry >>= fixed_word_bits
     }
 
     (Int(carry), Words { words })
@@ -151,8 +154,8 @@ pub Words<n> is Fixed {
 
 inline fn carried<n>(take words: [Int; n]) -> Words<n> {
   for i in 0..n - 1 {
-    words[i + 1] += words[i] >> word_bits
-    words[i] &= word_mask
+    words[i + 1] += words[i] >> fixed_word_bits
+    words[i] &= fixed_word_mask
   }
 
   Words { words }
@@ -194,8 +197,8 @@ inline fn high_columns<n>(
       column += if sign > 0 { first + second } else if sign < 0 { first - second } else { first }
     }
 
-    if k > 0 { words[k - 1] = Int(column & word_mask) }
-    column >>= word_bits
+    if k > 0 { words[k - 1] = Int(column & fixed_word_mask) }
+    column >>= fixed_word_bits
   }
 
   words[n - 1] = Int(column)

@@ -106,7 +106,7 @@ proof fn weights_multiply(i: Int, j: Int) {
 }
 
 proof fn total_fits(words: [Int], count: Int) {
-  require 0 <= count <= words.size, every i in 0..count { 0 <= words[i] <= word_mask }
+  require 0 <= count <= words.size, every i in 0..count { 0 <= words[i] <= fixed_word_mask }
   decreases count
   claim 0 <= total(words, count) < weight(count)
 

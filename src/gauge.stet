@@ -13,10 +13,10 @@ import ./route { Route }
 // Enough heights or brackets to keep the cores busy, and few enough that lines soon appear.
 pub const batch_size = 192
 
-// The function, at heights that are in units of 1 / scale.
-pub type Line { pub readonly ladder: Ladder, scale: Integer } where scale.sign() > 0
+// The function as the ladder gives it, at heights that are in units of 1 / scale.
+pub type LadderCurve { pub readonly ladder: Ladder, scale: Integer } where scale.sign() > 0
 
-pub Line is Curve {
+pub LadderCurve is Curve {
   fn enclose(self, height: Integer, step_bits: Int) -> Ball {
     @ladder.value(height, @scale, accuracy_for(@scale, step_bits))
   }
@@ -32,18 +32,18 @@ pub type Gauge {
   // What the ladder is for. Few searches need it, so it's only made when one does.
   top: Size,
   accuracy: Size,
-  pub readonly line: Line? = none,
+  pub readonly ladder_curve: LadderCurve? = none,
 } where scale.sign() > 0
   // Both ways to evaluate have that limit.
   claim if @budget is some(budget) { @has_limit(budget.max_bits) }
-  claim if @line is some(line) { @suits(line) }
+  claim if @ladder_curve is some(curve) { @suits(curve) }
 
 spec fn Gauge.has_limit(self, bits: Int) -> Bool {
   if @max_bits is some(limit) { bits == limit } else { true }
 }
 
-spec fn Gauge.suits(self, line: Line) -> Bool {
-  @has_limit(line.ladder.max_bits) and line.scale == @scale
+spec fn Gauge.suits(self, curve: LadderCurve) -> Bool {
+  @has_limit(curve.ladder.max_bits) and curve.scale == @scale
 }
 
 // Whether only the ladder has changed.
@@ -83,7 +83,7 @@ pub fn Gauge.reach(edit self, height: Integer) {
 
   whole = whole_of(height, @scale)
   if whole >= @top {
-    (@top, @line) = (min(whole + whole / 4, max_height) + 2, none)
+    (@top, @ladder_curve) = (min(whole + whole / 4, max_height) + 2, none)
   }
 }
 
@@ -92,16 +92,18 @@ pub fn Gauge.float_of(self, units: Integer) -> F64 {
   units.divide_to_float(@scale) else F64.infinity()
 }
 
-pub fn Gauge.make_line(edit self) {
-  claim @is_like(old self) and @line is not none
+pub fn Gauge.make_ladder(edit self) {
+  claim @is_like(old self) and @ladder_curve is not none
 
-  if @line is none {
-    @line = Line { ladder: Ladder(@top, @accuracy, @max_bits), scale: @scale }
+  if @ladder_curve is none {
+    @ladder_curve = LadderCurve { ladder: Ladder(@top, @accuracy, @max_bits), scale: @scale }
   }
 }
 
 // The function, for the plain scan.
-pub fn Gauge.curve(self) -> read Line { @line else panic("the line is made first") }
+pub fn Gauge.curve(self) -> read LadderCurve {
+  @ladder_curve else panic("the ladder is made first")
+}
 
 // Narrows brackets by Newton's method, and then by the ladder if that wasn't enough.
 pub fn Gauge.finish(edit self, rough: [Rough], cell: Integer) -> List<Narrowed> {
@@ -130,6 +132,6 @@ pub fn Gauge.narrow_all(edit self, brackets: [Bracket], cell: Integer) -> List<N
     return brackets.map(bracket => Narrowed { bracket, undecided: none })
   }
 
-  @make_line()
+  @make_ladder()
   parallel.map(brackets, bracket => narrow(@curve(), bracket, cell))
 }

@@ -2,10 +2,10 @@
 // at higher ones for as long as its error bound includes zero.
 import big { Integer }
 import ./ball { Ball }
-import ./fixed { Wide, Words, word_bits }
+import ./fixed { Wide, Words, fixed_word_bits }
 import ./hardy { Hardy, lost_bits }
 
-pub type Bits = Int where word_bits <= it <= 1 << 21
+pub type Bits = Int where fixed_word_bits <= it <= 1 << 21
 
 // Each of these lengths gets its own copy of the inner loops.
 const word_counts = [1, 2, 3, 4, 6, 8]
@@ -72,7 +72,7 @@ pub fn Ladder.new(max_height: Size, accuracy: Size, max_bits: Bits?) -> Ladder {
   claim if max_bits is some(given) { result.max_bits == given }
 
   limit = max_bits else (4 * bits_for(max_height, accuracy))
-  var sizes: List<Bits> = [word_bits]
+  var sizes: List<Bits> = [fixed_word_bits]
   for halvings in reverse 0..accuracy.bit_width() {
     invariant every bits in sizes { bits <= limit }
 
@@ -105,8 +105,12 @@ pub fn bits_for(max_height: Size, accuracy: Size) -> Bits {
   claim result >= accuracy
 
   // The loss grows so slowly with the precision that a rough guess at that will do.
-  bits = accuracy + lost_bits(max_height, accuracy + word_bits)
-  if word_counts.first_where(n => n * word_bits >= bits) is some(n) { n * word_bits } else { bits }
+  bits = accuracy + lost_bits(max_height, accuracy + fixed_word_bits)
+  if word_counts.first_where(n => n * fixed_word_bits >= bits) is some(n) {
+    n * fixed_word_bits
+  } else {
+    bits
+  }
 }
 
 // The function's value at `top / bottom`.

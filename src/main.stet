@@ -9,7 +9,7 @@ import ./listing { Entry, have_rows, rows_are_in_order, text_of, texts_join }
 import ./nearest { Nearest }
 import ./row { rows_rise }
 import ./search { Request, Search }
-import ./settings { Digits, is_in_units }
+import ./settings { PlaceCount, is_in_units }
 import ./short_lines { spelling_of, spellings_join }
 import ./shortener { Shortener }
 
@@ -34,14 +34,14 @@ type Skip = Int where 0 <= it <= 1_000_000_000
 data Options {
   from: Height,
   to: Height?,
-  after: Count?,        // list the N nearest zeros above T
-  before: Count?,       // list the N nearest zeros below T
-  skip: Skip?,          // first pass over the K nearest (needs exactly one of --after and --before)
-  digits: Digits = 30,  // decimal places to establish
-  brackets: Bool,       // also print each bracket's ends, and the signs of Hardy's Z there
-  end_digits: Digits?,  // shorten those ends to P decimal places (turns on --brackets)
-  step: Height?,        // how far apart to sample (default: a sixth of the mean gap between zeros)
-  max_bits: Bits?,      // never raise the precision above N bits (default: 4 times what's needed)
+  after: Count?,  // list the N nearest zeros above T
+  before: Count?,  // list the N nearest zeros below T
+  skip: Skip?,  // first pass over the K nearest (needs exactly one of --after and --before)
+  digits: PlaceCount = 30,  // decimal places to establish
+  brackets: Bool,  // also print each bracket's ends, and the signs of Hardy's Z there
+  end_digits: PlaceCount?,  // shorten those ends to P decimal places (turns on --brackets)
+  step: Height?,  // how far apart to sample (default: a sixth of the mean gap between zeros)
+  max_bits: Bits?,  // never raise the precision above N bits (default: 4 times what's needed)
 }
   where not (to is some(end) and from.is_above(end)), "FROM is above TO",
     not (to is some(end) and end.is_above(Height.whole(max_height))), "TO is above 100000000",

@@ -7,7 +7,7 @@ import ./listing { Entry, Listing, is_in_order, zeros_above, zeros_are_on_one_si
 import ./pace { height_above }
 import ./pair { pair_places }
 import ./route { Route }
-import ./settings { Digits, default_step, is_in_units, route_for, style_for }
+import ./settings { PlaceCount, default_step, is_in_units, route_for, style_for }
 import ./style { Style }
 import ./survey { Survey, is_on_same_sides, singles_above, singles_below }
 import ./walk { Walk }
@@ -18,7 +18,7 @@ pub data Request {
   before: Size = 0,
   after: Size = 0,
   skip: Size = 0,
-  digits: Digits,
+  digits: PlaceCount,
   step: Height? = none,
   max_bits: Bits? = none,
   shows_brackets: Bool = false,

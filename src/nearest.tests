@@ -137,5 +137,5 @@ test "a search from a printed end gives more places without the ladder, going ei
     )
   )
 
-  expect nearest.next_lines().text == "{zero}\n" and nearest.gauge.line is none
+  expect nearest.next_lines().text == "{zero}\n" and nearest.gauge.ladder_curve is none
 }

@@ -24,12 +24,12 @@ pub data Rough { bracket: Bracket, guess: i128 }
 // A guess has this many bits right, since it comes from a bracket that a window has narrowed.
 const guess_bits = 66
 
-// A step takes heights with this many words after the point.
-data Step { height_words: Size, lows: Lows, tail: LongTail }
+// What one step needs. It takes heights with this many words after the point.
+data Iteration { height_words: Size, lows: Lows, tail: LongTail }
 
-type Newton { primes: Primes, steps: List<Step>, budget: Budget }
-  claim every step in @steps {
-    max(-step.lows.value, -step.lows.slope) * word_bits <= @budget.max_bits
+type Newton { primes: Primes, iterations: List<Iteration>, budget: Budget }
+  claim every iteration in @iterations {
+    max(-iteration.lows.value, -iteration.lows.slope) * word_bits <= @budget.max_bits
   }
 
 // Cuts each bracket down to the multiples of `cell` around its zero, as far as their signs can be
@@ -100,16 +100,16 @@ fn Newton.new(top: Size, budget: Budget, known_bits: Size, accuracy: Size) -> Ne
   sieve = Sieve(most_terms)
   terms = least_terms.map(least => sieve.primes[sieve.count_up_to(least - 1)])
   limit = terms.max() else panic("there's at least one")
-  (tables, steps) = parallel.both_complete(
+  (tables, iterations) = parallel.both_complete(
     () => Primes(limit, words[0], pi.shortened((words[0] + 2) * word_bits)),
     () => parallel.filled_by(bits.size - 1, i => {
       lows = Lows { value: -words[i], slope: -words[i + 1] }
       tail = LongTail(F64(top), terms[i], lows, pi.shortened(pi_bits(terms[i], words[i])))
-      Step { height_words: (bits[i + 1] + 4).ceil_div(word_bits), lows, tail }
+      Iteration { height_words: (bits[i + 1] + 4).ceil_div(word_bits), lows, tail }
     }),
   )
 
-  Newton { primes: tables, steps, budget }
+  Newton { primes: tables, iterations, budget }
 }
 
 // The same, for heights up to a little above the highest of these guesses.
@@ -119,10 +119,10 @@ fn Newton.for_guesses(guesses: [i128], budget: Budget, known_bits: Size, accurac
 }
 
 // (s - 1) zeta(s), which is (s - 1) S + N^-s ((s - 1) (s a(1) - 1/2) + N) for the finite sum S.
-fn Newton.value(self, step: Step, t: Long) -> Dual {
-  (lows, terms) = (step.lows, step.tail.terms)
+fn Newton.value(self, iteration: Iteration, t: Long) -> Dual {
+  (lows, terms) = (iteration.lows, iteration.tail.terms)
   (tail, (sum, last)) =
-    parallel.both_complete(() => step.tail.value(t, lows), () => @primes.sum(t, terms, lows))
+    parallel.both_complete(() => iteration.tail.value(t, lows), () => @primes.sum(t, terms, lows))
 
   var factor = constant(of_floats(splat(0.5), -1), t, lows)
   factor.slope.re.add(of_floats(splat(1.0), 0))
@@ -150,18 +150,18 @@ fn Newton.tangents(self, guesses: [i128], scale: Integer) -> List<Tangent> {
     row_of(lane => F64(Int(guesses[min(lane, guesses.size - 1)] >> 64)).ldexp(64 - height_bits))
   direction = direction_at(floats, splat(0.0), 1.0)
   var tangents = List<Tangent>()
-  for step in reverse @steps {
-    heights = heights.map(height => cut_to(height, step.height_words * word_bits))
+  for iteration in reverse @iterations {
+    heights = heights.map(height => cut_to(height, iteration.height_words * word_bits))
 
     // Any lanes that are left over repeat the last height.
     t = of_balls(List.filled_by(width, lane => heights[min(lane, heights.size - 1)]))
-    Dual { value, slope } = @value(step, t)
+    Dual { value, slope } = @value(iteration, t)
 
     // The derivative by t is i times that by s.
     values = real_part(value, direction)
     slopes = real_part(slope, Direction { re: negated(direction.im), im: direction.re })
     tangents = List.filled_by(heights.size, lane => {
-      bits = -step.lows.value * word_bits
+      bits = -iteration.lows.value * word_bits
       Tangent {
         height: cut_to(heights[lane], bits),
         value: values.ball(lane),

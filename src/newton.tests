@@ -15,14 +15,14 @@ fn newton_for(top: Size, accuracy: Size) -> Newton {
 
 fn check_steps(accuracy: Size, sixty_fourths: [Int]) {
   newton = newton_for(64, accuracy)
-  for step in newton.steps {
+  for iteration in newton.iterations {
     heights = List.filled_by(width, lane => {
       top = Integer.from_int(sixty_fourths[lane % sixty_fourths.size])
       cut_to(Ball(top, Integer.from_int(0), 6), word_bits)
     })
 
-    found = newton.value(step, of_balls(heights))
-    bits = -step.lows.value * word_bits
+    found = newton.value(iteration, of_balls(heights))
+    bits = -iteration.lows.value * word_bits
     for lane in 0..sixty_fourths.size {
       t = cut_to(heights[lane], 3 * bits)
       exact = plain_value(t)

@@ -157,16 +157,16 @@ fn Probe.settle(self, edit results: [Pinned; width], far: Values, near: Values, 
   for lane, edit result in results {
     if result.cell is not none { continue }
     crossing = @crossings[lane]
-    line = Line.through(far, near, lane, curvature)
+    secant = Secant.through(far, near, lane, curvature)
 
     // Both ends of the cell that has the line's root are this near.
-    reach = (line.value / line.slope).abs() + 1.01 * last_place
+    reach = (secant.value / secant.slope).abs() + 1.01 * last_place
     position = @start[lane] + near.offsets[lane]
     is_inside = crossing.low + 2.0 * position_error < position - reach
       and position + reach < crossing.high - 2.0 * position_error
       and (near.offsets[lane].abs() + reach) * radius < direction_reach
-    if is_inside and (line.slope > 0.0) == (crossing.low_value < 0.0) {
-      wedge = line.wedge(result.guess, places, last_place, reach) else continue
+    if is_inside and (secant.slope > 0.0) == (crossing.low_value < 0.0) {
+      wedge = secant.wedge(result.guess, places, last_place, reach) else continue
       result.cell = wedge.cell()
     }
   }
@@ -175,23 +175,23 @@ fn Probe.settle(self, edit results: [Pinned; width], far: Values, near: Values, 
 // More than the relative error that a few dozen operations on floats can make.
 const rounding = 1.0e-14
 
-// At a distance x from the near point, the function is within `error + |x| (slope_error + curvature
-// |x| / 2)` of `value + slope x`.
-type Line { value: F64, error: F64, slope: F64, slope_error: F64, curvature: F64 }
+// The line through two points. At a distance x from the near one, the function is within
+// `error + |x| (slope_error + curvature |x| / 2)` of `value + slope x`.
+type Secant { value: F64, error: F64, slope: F64, slope_error: F64, curvature: F64 }
 
-fn Line.through(far: Values, near: Values, lane: Int, curvature: F64) -> Line {
+fn Secant.through(far: Values, near: Values, lane: Int, curvature: F64) -> Secant {
   gap = near.offsets[lane] - far.offsets[lane]
   (value, error) = (near.estimate.values[lane], near.estimate.errors[lane])
   slope = (value - far.estimate.values[lane]) / gap
   from_values = (error + far.estimate.errors[lane]) / gap.abs()
   slope_error = from_values + curvature * gap.abs() / 2.0 + slope.abs() * rounding
-  Line { value, error, slope, slope_error, curvature }
+  Secant { value, error, slope, slope_error, curvature }
 }
 
 // The same bound in whole numbers, up to the distance `reach` from the near point, which is at
 // `height`. It's none if that's too far or too vague to count in ticks, or if the two points were
 // the same, which makes the slope no number.
-fn Line.wedge(self, height: i128, places: Places, last_place: F64, reach: F64) -> Wedge? {
+fn Secant.wedge(self, height: i128, places: Places, last_place: F64, reach: F64) -> Wedge? {
   tick = last_place / F64(1 << tick_bits)
   root = -@value / @slope / tick
   error = @error / @slope.abs() / tick * (1.0 + rounding) + root.abs() * rounding

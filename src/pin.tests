@@ -72,7 +72,7 @@ test "a guess is good for more places than can be settled" {
 }
 
 test "a line gives no sign where its error reaches zero" {
-  line = Line { value: 1.0, error: 0.25, slope: -1.0, slope_error: 0.125, curvature: 0.125 }
+  secant = Secant { value: 1.0, error: 0.25, slope: -1.0, slope_error: 0.125, curvature: 0.125 }
 
   // The cell from `low` to `high`, measured from the near point.
   for (low, high, has_signs) in [
@@ -84,7 +84,7 @@ test "a line gives no sign where its error reaches zero" {
   ] {
     last_place = high - low
     before = i128((1.0 - low / last_place) / 10.0 * F64(2).powi(height_bits))
-    wedge = line.wedge(before, 1, last_place, high * 1.001)
+    wedge = secant.wedge(before, 1, last_place, high * 1.001)
     expect (wedge is some(bound) and bound.cell() is not none) == has_signs
   }
 }
@@ -107,12 +107,12 @@ test "a wedge holds the worst function that fits its two values" {
       near = values_of(0.0, 0.25 + side * near_error, near_error)
       at_far = 0.25 - slope * gap + bend * gap * gap / 2.0
       far = values_of(-gap, at_far - side * far_error, far_error)
-      line = Line.through(far, near, 0, curvature)
-      wedge = line.wedge(0, 1, 1.0, reach) else panic("the slope is clear")
+      secant = Secant.through(far, near, 0, curvature)
+      wedge = secant.wedge(0, 1, 1.0, reach) else panic("the slope is clear")
       tick = 1.0 / F64(1 << tick_bits)
       expect F64(wedge.reach) * tick <= reach and wedge.rises == (slope > 0.0)
       for x in [-reach, 0.0, reach] {
-        exact = (0.25 + slope * x + bend * x * x / 2.0) / line.slope
+        exact = (0.25 + slope * x + bend * x * x / 2.0) / secant.slope
         error = F64(wedge.error) * tick + F64(wedge.slope_error).ldexp(-slope_bits) * x.abs()
         expect (exact - (x - F64(wedge.root) * tick)).abs() <= error < 0.05
       }
@@ -122,14 +122,14 @@ test "a wedge holds the worst function that fits its two values" {
 
 test "a wedge allows for the rounding of its root, however far off that is" {
   places = each(1, 6, 12)
-  line = Line { value: 1.0, error: 0.0, slope: -3.0, slope_error: 0.0, curvature: 0.0 }
-  wedge = line.wedge(0, places, 1.0 / F64(10).powi(places), 0.5) else panic("it's near enough")
+  secant = Secant { value: 1.0, error: 0.0, slope: -3.0, slope_error: 0.0, curvature: 0.0 }
+  wedge = secant.wedge(0, places, 1.0 / F64(10).powi(places), 0.5) else panic("it's near enough")
   expect (3 * wedge.root - (Int(10).pow(places) << tick_bits)).abs() <= 3 * wedge.error
 }
 
 test "two points that are the same give no wedge" {
   near = values_of(0.0, 0.25, 1.0e-3)
-  expect Line.through(near, near, 0, 0.0).wedge(0, 1, 1.0, 1.0) is none
+  expect Secant.through(near, near, 0, 0.0).wedge(0, 1, 1.0, 1.0) is none
 }
 
 // Starts within an ulp of one word from each zero.

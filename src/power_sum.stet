@@ -7,16 +7,16 @@ import ./circle { Circle }
 import ./complex { Complex }
 import ./fixed { Fixed }
 import ./primes { Limit, Sieve }
-import ./unit { Disc, Real, Step, empty_total, real_of, step_error, step_of }
+import ./unit { Disc, Increment, Real, empty_total, increment_error, increment_of, real_of }
 
-type Height<T> { whole: unit.Factor, fraction: Real<T> }
+type SplitHeight<T> { whole: unit.Factor, fraction: Real<T> }
 
 // -ln p / 2 pi, which is how fast p^-s turns as t grows, and 1 / sqrt p.
-type Prime<T> { speed: Step<T>, size: Real<T> }
+type Prime<T> { speed: Increment<T>, size: Real<T> }
 
 pub type PowerSums<T> { sieve: Sieve, primes: List<Prime<T>>, bits: Size }
 
-pub data Sum { total: Complex, last_term: Complex }
+pub data FiniteSum { total: Complex, last_term: Complex }
 
 // Prepares for sums of up to `limit` terms. `two_pi` needs 64 more bits than the result has.
 pub fn new<T: Fixed>(limit: Limit, two_pi: Ball, bits: Size) -> PowerSums<T> {
@@ -31,20 +31,20 @@ pub fn new<T: Fixed>(limit: Limit, two_pi: Ball, bits: Size) -> PowerSums<T> {
 fn prime<T: Fixed>(p: Int, speed: Ball, bits: Size) -> Prime<T> {
   root = floor_div(Integer.from_int(1).shl(2 * bits), Integer.from_int(p)).magnitude.sqrt()
   size = Real { value: T.of(root.to_integer(), bits), error: 1 }
-  Prime { speed: step_of<T>(speed, bits), size }
+  Prime { speed: increment_of<T>(speed, bits), size }
 }
 
-fn Prime.power<T: Fixed>(self, t: Height<T>, circle: Circle<T>) -> Disc<T> {
+fn Prime.power<T: Fixed>(self, t: SplitHeight<T>, circle: Circle<T>) -> Disc<T> {
   (_, turns) = @speed.multiple(t.whole).add(@speed.value.mul(t.fraction.value)).scale(1, 0)
 
   // Both parts have the speed's error. The fraction's part also has its own error times the speed,
   // which is below 4 for any prime in a sieve, and the product's rounding.
-  error = 2 * step_error + 4 * t.fraction.error + T.slack
+  error = 2 * increment_error + 4 * t.fraction.error + T.slack
   circle.rotation(turns, error).times(@size)
 }
 
 // Adds up the terms from 1 to `count`.
-pub fn PowerSums.sum<T: Fixed>(self, t: Ball, count: Limit, circle: Circle<T>) -> Sum {
+pub fn PowerSums.sum<T: Fixed>(self, t: Ball, count: Limit, circle: Circle<T>) -> FiniteSum {
   require count % 2 == 1
 
   height = split<T>(t, @bits)
@@ -78,10 +78,10 @@ pub fn PowerSums.sum<T: Fixed>(self, t: Ball, count: Limit, circle: Circle<T>) -
     total = total.mul(two).add(odd_total.complex())
   }
 
-  Sum { total, last_term: term.complex(@bits) }
+  FiniteSum { total, last_term: term.complex(@bits) }
 }
 
-fn split<T: Fixed>(t: Ball, bits: Size) -> Height<T> {
+fn split<T: Fixed>(t: Ball, bits: Size) -> SplitHeight<T> {
   whole = t.whole_part()
-  Height { whole, fraction: real_of<T>(t.sub(Ball.whole(whole, t.bits)), bits) }
+  SplitHeight { whole, fraction: real_of<T>(t.sub(Ball.whole(whole, t.bits)), bits) }
 }

@@ -19,7 +19,7 @@ pub type Scan {
 }
 
 // Both lists are in rising order. A height that stopped a zero's narrowing isn't in the second.
-pub data Batch { zeros: List<Narrowed>, undecided: List<Integer> }
+pub data Scanned { zeros: List<Narrowed>, undecided: List<Integer> }
 
 pub fn Scan.new(route: Route) -> Scan { Scan { route, next: route.first() } }
 
@@ -32,7 +32,7 @@ pub spec fn Scan.frontier(self) -> Int {
 }
 
 // Samples up to `count` more heights.
-pub fn Scan.advance(edit self, curve: any Curve, count: Size) -> Batch {
+pub fn Scan.advance(edit self, curve: any Curve, count: Size) -> Scanned {
   claim @route == old @route, @frontier() >= (old self).frontier()
   claim every zero in result.zeros {
     zero.bracket.is_between((old self).frontier(), min(@frontier(), @route.to.value()))
@@ -45,7 +45,7 @@ pub fn Scan.advance(edit self, curve: any Curve, count: Size) -> Batch {
   (brackets, marks) = @locate(curve, count)
   zeros = parallel.map(brackets, bracket => narrow(curve, bracket, @route.cell))
   undecided = marks.filter(height => zeros.all(zero => zero.undecided != height))
-  Batch { zeros, undecided }
+  Scanned { zeros, undecided }
 }
 
 // The same without the narrowing. It returns the brackets and the undecided heights.

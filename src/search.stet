@@ -8,14 +8,14 @@ import ./listing { Entry, Listing, is_in_order, listings_of }
 import ./newton { Rough }
 import ./route { Route }
 import ./scan { Scan }
-import ./settings { Digits, default_step, is_in_units, route_for, style_for }
+import ./settings { PlaceCount, default_step, is_in_units, route_for, style_for }
 import ./style { Style }
 import ./sweep { Sweep }
 
 pub data Request {
   from: Height,
   to: Height,
-  digits: Digits,
+  digits: PlaceCount,
   step: Height? = none,
   max_bits: Bits? = none,
   shows_brackets: Bool = false,
@@ -155,20 +155,20 @@ fn Search.scan_on(edit self, edit lines: Listing) {
   proved require @is_ready_for(lines)
   claim @has_lines_of(old self) and @is_ready_for(lines)
 
-  @gauge.make_line()
+  @gauge.make_ladder()
   edit scan = @scan else panic("there's a scan to go on with")
   spec start = scan.frontier()
-  batch = scan.advance(@gauge.curve(), batch_size)
+  scanned = scan.advance(@gauge.curve(), batch_size)
   spec end = min(scan.frontier(), scan.route.to.value())
 
   var marked = 0
-  for i, zero in batch.zeros {
+  for i, zero in scanned.zeros {
     invariant lines.style == @style and lines.from == @reached and lines.to.value() <= end
-    invariant every later in i..batch.zeros.size {
-      lines.to.value() <= batch.zeros[later].bracket.low.height.value()
+    invariant every later in i..scanned.zeros.size {
+      lines.to.value() <= scanned.zeros[later].bracket.low.height.value()
     }
 
-    while batch.undecided.get(marked) is some(height)
+    while scanned.undecided.get(marked) is some(height)
         and height.compare(zero.bracket.high.height) < 0 {
       lines.mark(height)
       marked += 1
@@ -177,7 +177,7 @@ fn Search.scan_on(edit self, edit lines: Listing) {
     lines.add_zero(zero)
   }
 
-  for height in batch.undecided[marked..] { lines.mark(height) }
+  for height in scanned.undecided[marked..] { lines.mark(height) }
   if scan.is_finished() { @scan = none }
 }
 

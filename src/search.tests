@@ -6,9 +6,9 @@ import ./scan { Scan }
 
 test "a bracket that spans a whole number establishes no digits" {
   var search = Search(Request { from: Height.whole(0), to: Height.whole(20), digits: 1 })
-  search.gauge.make_line()
-  (line, unit) = (search.gauge.curve(), search.gauge.scale)
-  (low, high) = (sample(line, unit.mul_int(13), 40), sample(line, unit.mul_int(15), 40))
+  search.gauge.make_ladder()
+  (curve, unit) = (search.gauge.curve(), search.gauge.scale)
+  (low, high) = (sample(curve, unit.mul_int(13), 40), sample(curve, unit.mul_int(15), 40))
   bracket = between(low, high) else panic("the first zero is between them")
   expect Listing.of_zero(search.style, Narrowed { bracket, undecided: unit.mul_int(14) }).text
     == "?  Z(13.0) < 0 < Z(15.0)  undecided at 14.0\n"
@@ -18,7 +18,7 @@ test "the sweep only runs if the limit on precision is at least its default" {
   (digits, usual) = each((5, 240), (30, 720), (200, 2788))
   request = request_for("14", "15", digits)
   var search = Search(request)
-  search.gauge.make_line()
+  search.gauge.make_ladder()
   expect search.gauge.curve().ladder.max_bits == usual
   expect Search(Request { ..request, max_bits: usual }).sweep is not none
   expect Search(Request { ..request, max_bits: usual - 1 }).sweep is none
@@ -40,7 +40,7 @@ fn check_against_scan(request: Request) -> Size {
   found.1
 }
 
-fn request_for(from: Str, to: Str, digits: Digits, step: Str = "") -> Request {
+fn request_for(from: Str, to: Str, digits: PlaceCount, step: Str = "") -> Request {
   Request {
     from: height_of(from),
     to: height_of(to),
@@ -60,7 +60,7 @@ test "Newton's method gives more places than a window has, with no need for the 
 
   var search = Search(request_for(from, to, digits))
   while not search.is_finished() { _ = search.next_lines() }
-  expect search.gauge.line is none
+  expect search.gauge.ladder_curve is none
 }
 
 test "they agree on a close pair, wherever the range's ends fall" {
@@ -205,7 +205,7 @@ test "so is a pair beside another zero" {
 fn quick_lines(request: Request) -> Text {
   var search = Search(Request { ..request, shows_brackets: false }), text = ""
   while not search.is_finished() { text.add(search.next_lines().text) }
-  needs_ladder = search.gauge.line is not none
+  needs_ladder = search.gauge.ladder_curve is not none
   expect not needs_ladder
   text
 }

@@ -6,7 +6,7 @@ import ./pair { pair_places }
 import ./route { Route }
 import ./style { Style }
 
-pub type Digits = Int where 0 <= it <= 100_000
+pub type PlaceCount = Int where 0 <= it <= 100_000
 
 // A sixth of the mean gap between zeros at this height, in hundredths.
 pub fn default_step(height: Size) -> Height {

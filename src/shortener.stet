@@ -187,6 +187,6 @@ fn Shortener.prepare_for(edit self, rows: [Row]) -> Chart? {
     return Chart(start, end, count, @gauge.scale, budget)
   }
 
-  @gauge.make_line()
+  @gauge.make_ladder()
   none
 }

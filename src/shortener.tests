@@ -28,7 +28,7 @@ fn ends_on(line: Str) -> List<Text> { line.split('(').list()[1..].map(rest => "{
 fn by_hand(request: Request, full: Str, places: Size) -> Text {
   search = Search(request)
   var gauge = copy search.gauge, text = ""
-  gauge.make_line()
+  gauge.make_ladder()
   (curve, fine) = (gauge.curve(), search.style.places)
   all = ["{request.from}"] + full.lines().flat_map(line => ends_on(line)) + ["{request.to}"]
   var at = 0

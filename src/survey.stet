@@ -99,7 +99,7 @@ fn Survey.scan(edit self, route: Route, edit gauge: Gauge) {
   claim @style == old @style and @from == old @from and @to.value() <= route.to.value()
 
   gauge.reach(route.to.add(route.margin_above))
-  gauge.make_line()
+  gauge.make_ladder()
   var scan = Scan(route)
   while not scan.is_finished() {
     invariant @to.value() <= min(scan.frontier(), route.to.value())

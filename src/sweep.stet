@@ -318,18 +318,18 @@ inline fn Samples.is_dip(self, i: Size) -> Bool {
 }
 
 // The end of a crossing is the sample with this index, or one that splits a step.
-type End = regular(Int) | in_step(Box<Sample>)
+type SampleRef = regular(Int) | in_step(Box<Sample>)
 
-data Point { end: End, position: F64, value: F64 }
+data Reading { end: SampleRef, position: F64, value: F64 }
 
-inline fn Samples.point(self, i: Size) -> Point {
-  Point { end: :regular(@first + i), position: @positions[i], value: @values[i] }
+inline fn Samples.point(self, i: Size) -> Reading {
+  Reading { end: :regular(@first + i), position: @positions[i], value: @values[i] }
 }
 
-data Crossings { crossings: List<Crossing> = [], ends: List<(End, End)> = [] }
+data Crossings { crossings: List<Crossing> = [], ends: List<(SampleRef, SampleRef)> = [] }
 
 // Adds a crossing if the sign changes from one point to the next.
-inline fn Crossings.pass(edit self, low: Point, high: Point) {
+inline fn Crossings.pass(edit self, low: Reading, high: Reading) {
   if (low.value < 0.0) == (high.value < 0.0) { return }
 
   @crossings.push(Crossing {
@@ -354,7 +354,7 @@ fn Sweep.crossings(self, view: View, slice: Slice) -> Crossings? {
       around = List.filled_by(at + 3, k => @sample(view, index - at + k))
       for probe in take search_step(view, around, at, @route) {
         (position, value) = (view.position(probe.height), try float_of(probe))
-        high = Point { end: :in_step(Box.of(probe)), position, value }
+        high = Reading { end: :in_step(Box.of(probe)), position, value }
         found.pass(low, high)
         low = high
       }
@@ -436,7 +436,7 @@ const places_in_view = 20
 const places_seldom_rough = 30
 
 // It's none if the sign at one of the ends is undecided after all.
-fn Sweep.unsettled(self, view: View, ends: (End, End), guess: i128) -> Finding? {
+fn Sweep.unsettled(self, view: View, ends: (SampleRef, SampleRef), guess: i128) -> Finding? {
   claim if result is some(finding) { finding.has_style(@style) }
 
   bracket = try between(@end_sample(view, ends.0), @end_sample(view, ends.1))
@@ -462,14 +462,14 @@ fn Sweep.unsettled(self, view: View, ends: (End, End), guess: i128) -> Finding? 
   :lines(Listing.of_zero(@style, Narrowed { bracket: refined, undecided: none }))
 }
 
-fn Sweep.end_sample(self, view: View, end: End) -> Sample {
+fn Sweep.end_sample(self, view: View, end: SampleRef) -> Sample {
   match end {
     :regular(index) => @sample(view, index)
     :in_step(found) => found
   }
 }
 
-fn Sweep.single(self, ends: (End, End), take finding: Finding) -> Single? {
+fn Sweep.single(self, ends: (SampleRef, SampleRef), take finding: Finding) -> Single? {
   claim if result is some(zero) and finding.has_style(@style) { zero.has_style(@style) }
 
   match take finding {
@@ -479,7 +479,7 @@ fn Sweep.single(self, ends: (End, End), take finding: Finding) -> Single? {
   }
 }
 
-fn Sweep.end_height(self, end: End) -> Integer {
+fn Sweep.end_height(self, end: SampleRef) -> Integer {
   match end {
     :regular(index) => @height(index)
     :in_step(found) => found.height

@@ -173,22 +173,25 @@ const max_spare_error = 8
 
 pub type Factor = Int where 0 <= it < 1 << 29
 
-// A number below 4 in size, whose `value` and whose multiples are off by at most `step_error` ulps.
-pub type Step<T> { pub readonly value: T, spare: u32 }
+// A number below 4 in size. Its `value` and its multiples are off by at most `increment_error`
+// ulps.
+pub type Increment<T> { pub readonly value: T, spare: u32 }
 
-pub const step_error = 2
+pub const increment_error = 2
 
-pub fn step_of<T: Fixed>(ball: Ball, bits: Size) -> Step<T> {
+pub fn increment_of<T: Fixed>(ball: Ball, bits: Size) -> Increment<T> {
   long = ball.shortened(bits + spare_bits)
-  if long.radius.compare(Integer.from_int(max_spare_error)) > 0 { panic("the step is too rough") }
+  if long.radius.compare(Integer.from_int(max_spare_error)) > 0 {
+    panic("the increment is too rough")
+  }
 
   high = long.middle.shr(spare_bits)
   spare = long.middle.sub(high.shl(spare_bits)).to_int() else panic("it has 32 bits")
-  Step { value: T.of(high, bits), spare: u32(spare) }
+  Increment { value: T.of(high, bits), spare: u32(spare) }
 }
 
 // A multiple, less its whole part.
-pub inline fn Step.multiple<T: Fixed>(self, factor: Factor) -> T {
+pub inline fn Increment.multiple<T: Fixed>(self, factor: Factor) -> T {
   (_, fraction) = @value.scale(factor, (factor * @spare) >> spare_bits)
   fraction
 }
