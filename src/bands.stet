@@ -1,11 +1,11 @@
 // The finite sum in a run of windows, as one polynomial for each band of each window. shape.stet
 // says what those are.
 import parallel
+import ./compact { Compact, Point, empty_sum, origin, zero }
 import ./elementary { whole }
 import ./lanes { row_of, splat, width }
 import ./primes { Sieve }
 import ./shape { Shape, truncation }
-import ./short { Point, Short, empty_sum, origin, zero }
 import ./terms { Factors, lane_with, power_error, powers_of_two, row_with, step_error }
 
 // The heights at the windows' centres are `first`, and then each of the shape's spacings above it.
@@ -77,9 +77,9 @@ type Source {
   factors: read Factors,
   windows: Size,
   // log2 N, in every lane.
-  last_log: Short<4>,
+  last_log: Compact<4>,
   // The shape's, times the scale.
-  weights: List<Short<3>>,
+  weights: List<Compact<3>>,
 }
 
 // A band spans at most an octave, so the odd terms of a chunk come to less than 8 in size.
@@ -127,7 +127,7 @@ simd fn Source.add_chunk(
   (pair_start, pair_end) = (start / 2 * 2, end.round_up(2))
 
   // For each term, a row with a group's powers of y, and y^8 to take it to the next group.
-  var powers = List.filled(width * rows, zero<3>()), eighth_powers = List<Short<3>>()
+  var powers = List.filled(width * rows, zero<3>()), eighth_powers = List<Compact<3>>()
   eighth_powers.reserve(rows)
   for row, log in terms.logs {
     var sum = empty_sum<4>()
@@ -170,7 +170,7 @@ simd fn Source.add_chunk(
 }
 
 // Gives each lane of y a row of its own, with the powers from 0 to 7, and returns the eighth.
-inline fn first_powers(y: Short<3>, edit rows: [Short<3>]) -> Short<3> {
+inline fn first_powers(y: Compact<3>, edit rows: [Compact<3>]) -> Compact<3> {
   require rows.size == width
 
   var powers = [whole<3>(1.0); width]
@@ -183,7 +183,7 @@ inline fn first_powers(y: Short<3>, edit rows: [Short<3>]) -> Short<3> {
   powers[4].mul(powers[4])
 }
 
-inline fn raise<n>(edit powers: [Short<3>], factors: [Short<3>], start: Size, end: Size) {
+inline fn raise<n>(edit powers: [Compact<3>], factors: [Compact<3>], start: Size, end: Size) {
   for i in start..end {
     raised = powers[i].resized<n>().mul(factors[i / width].lane(i % width).spread<n>())
     for word in 0..n { powers[i].words[word] = raised.words[word] }
@@ -191,7 +191,12 @@ inline fn raise<n>(edit powers: [Short<3>], factors: [Short<3>], start: Size, en
 }
 
 // The sum of each term times its powers. Two sums of each part keep the processor from waiting.
-inline fn moments_of<n>(terms: [Point<3>], powers: [Short<3>], start: Size, end: Size) -> Point<3> {
+inline fn moments_of<n>(
+  terms: [Point<3>],
+  powers: [Compact<3>],
+  start: Size,
+  end: Size,
+) -> Point<3> {
   var re = [empty_sum<n>(); 2], im = [empty_sum<n>(); 2]
   for block in start..end by 20 {
     for i in block..min(block + 20, end) by 2 {

@@ -1,8 +1,8 @@
 // The sweep's numbers have a fixed length, so it can't keep to a tight limit on precision. It only
 // runs with a budget, which there is if the limit is at least its default.
+import ./compact { units }
 import ./ladder { Bits, bits_for }
 import ./lanes { word_bits }
-import ./short { units }
 
 // Values aim to be off by less than 2^-accuracy.
 pub type Budget { pub readonly accuracy: Size, pub readonly max_bits: Bits }

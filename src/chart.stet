@@ -6,11 +6,11 @@ import ./ball { Ball, floor_div }
 import ./bands { Centres }
 import ./binary_height { binary_of_whole, height_bits, to_binary, whole_of_binary }
 import ./budget { Budget }
+import ./compact { Scalar, units, zero }
 import ./lanes { plus, splat, width, word_bits }
 import ./primes { Sieve }
 import ./runs { Runs, crowded_height }
 import ./shape { Shape }
-import ./short { Scalar, units, zero }
 import ./view { ball_of }
 import ./windows { Estimate, Windows, tail_for }
 

@@ -1,9 +1,9 @@
 // Comparisons that several modules' tests share.
 import big { Integer }
 import ./ball { Ball }
+import ./compact { Compact, Point }
 import ./complex { Complex }
 import ./lanes { base, word_bits }
-import ./short { Point, Short }
 import ./turning { LongPoint }
 
 // The numbers that are within one last place of a decimal, such as "-3.14".
@@ -32,11 +32,11 @@ pub fn ball_of_float(x: F64, bits: Size) -> Ball {
   Ball(Integer.from_float(x.ldexp(bits)) else panic("it's finite"), Integer.from_int(0), bits)
 }
 
-// One lane of a short number, with an error bound in ulps.
-pub fn ball_of<n>(x: Short<n>, lane: Int, error: Int = 0) -> Ball {
+// One lane of a compact number, with an error bound in ulps.
+pub fn ball_of<n>(x: Compact<n>, lane: Int, error: Int = 0) -> Ball {
   var count = Integer.from_int(0)
   for i in 0..n {
-    word = x.words[i][lane] / short.units[i]
+    word = x.words[i][lane] / compact.units[i]
     if word != word.round() or (i > 0 and word.abs() > base / 2.0) { panic("{word} isn't a word") }
     count = count.shl(word_bits).add_int(Int(word))
   }

@@ -3,9 +3,9 @@
 // It's the phase of hardy.stet, which may be off by 1/2 radian from the true one. Any angle within
 // pi / 2 leaves a real part with the sign of Z, and these floats are off by less than a thousandth.
 import math
+import ./compact { of_floats }
 import ./elementary { rotation }
 import ./lanes { Row, fused, minus, rounded, row_of, splat }
-import ./short { of_floats }
 
 pub data Direction { re: Row, im: Row }
 

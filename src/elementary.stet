@@ -1,8 +1,8 @@
-// Rotations, logarithms and square roots of short numbers.
+// Rotations, logarithms and square roots of compact numbers.
 import ./ball { Ball }
+import ./compact { Compact, Point, Scalar, empty_sum, of_floats, scalar_of, units, zero }
 import ./lanes { Row, fused, minus, negated, plus, rounded, row_of, splat, times, word_bits }
 import ./series
-import ./short { Point, Scalar, Short, empty_sum, of_floats, scalar_of, units, zero }
 
 // The constants are worked out with this many bits, as the program is built.
 pub const constant_bits = 4 * word_bits + 32
@@ -40,7 +40,7 @@ fn taylor_coefficients(count: Size) -> List<Scalar<3>> {
 pub const rotation_error = 20.0
 
 // e^(2 pi i turns), for up to three words.
-pub inline fn rotation<n>(turns: Short<n>) -> Point<n> {
+pub inline fn rotation<n>(turns: Compact<n>) -> Point<n> {
   quarters = rounded(turns.words[0], 0.25)
   var rest = turns
   rest.words[0] = minus(rest.words[0], quarters)
@@ -77,7 +77,7 @@ inline fn quarter_turned<n>(z: Point<n>, turns: Row) -> Point<n> {
 
 // x / divisor, by long division, for a whole divisor from 1 to 2^40. It's off by less than an ulp,
 // beside its share of x's error.
-pub inline fn quotient<n>(x: Short<n>, divisor: Row) -> Short<n> {
+pub inline fn quotient<n>(x: Compact<n>, divisor: Row) -> Compact<n> {
   inverse = row_of(lane => 1.0 / divisor[lane])
   var result = zero<n>(), remainder = splat(0.0)
   for i in 0..n {
@@ -90,14 +90,14 @@ pub inline fn quotient<n>(x: Short<n>, divisor: Row) -> Short<n> {
   result.sum().total()
 }
 
-pub inline fn whole<n>(value: F64) -> Short<n> {
+pub inline fn whole<n>(value: F64) -> Compact<n> {
   var result = zero<n>()
   result.words[0] = splat(value)
   result
 }
 
 // 1 / sqrt(p), for a whole number below 2^32. It's off by less than an ulp.
-pub inline fn inverse_root(p: Row) -> Short<3> {
+pub inline fn inverse_root(p: Row) -> Compact<3> {
   square = quotient(whole<4>(1.0), p)
   half_root = row_of(lane => p[lane].sqrt() / 2.0)
   var root = of_floats<4>(row_of(lane => 2.0 * half_root[lane] / p[lane]))
@@ -117,7 +117,7 @@ const odd_inverses: List<Scalar<4>> =
 
 // log2((d + 1) / (d - 1)), which is 2 artanh(1/d) / ln 2, for a whole number d whose size is from
 // `least` to 2^40. It's off by less than 32 ulps.
-pub inline fn log_step(d: Row, least: Int) -> Short<4> {
+pub inline fn log_step(d: Row, least: Int) -> Compact<4> {
   require least >= 7
 
   size = quotient(whole<4>(1.0), row_of(lane => d[lane].abs()))

@@ -1,5 +1,5 @@
 // Eight fixed-point numbers of any length, one in each lane, with an error bound that they share.
-// As in short.stet the words are held in floats, but here each is a whole number.
+// As in compact.stet the words are held in floats, but here each is a whole number.
 import big { Integer, Nat }
 import ./ball { Ball }
 import ./lanes {

@@ -5,10 +5,10 @@
 // That proves the signs at both ends of a last place, without evaluating anything there.
 import ./binary_height { binary_of_whole }
 import ./cell { Cell, Wedge, slope_bits, tick_bits }
+import ./compact { of_floats, units }
 import ./digits { Places }
 import ./direction { Direction, direction_reach }
 import ./lanes { Row, row_of, splat, width, word_bits }
-import ./short { of_floats, units }
 import ./windows { Estimate, Windows }
 
 // A change of sign, from one position to a higher one. The values have proven signs.

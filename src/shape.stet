@@ -11,9 +11,9 @@
 // and then the band is a polynomial in u, however many terms it has.
 import math
 import ./ball { Ball }
+import ./compact { Compact, Scalar, scalar_of, zero }
 import ./elementary { constant_bits, ln_2_ball, two_pi_ball }
 import ./lanes { base, width }
-import ./short { Scalar, Short, scalar_of, zero }
 
 // The Taylor series has eight terms in each group.
 pub const max_groups = 7
@@ -26,7 +26,7 @@ pub const truncation = 512.0
 
 // The Taylor coefficients of e^(i r x) for eight powers of x, without the i of the odd powers. They
 // are small enough that what they multiply only needs this many words.
-pub data Group { weights: Short<3>, words: Int }
+pub data Group { weights: Compact<3>, words: Int }
 
 pub type Shape {
   // The distance from one centre to the next, which is even.

@@ -8,6 +8,7 @@ import ./binary_height { from_binary, height_bits, to_binary }
 import ./bracket { Narrowed, Sample, between, narrow, sample }
 import ./budget { Budget }
 import ./cell { Cell }
+import ./compact { of_floats }
 import ./finding { Finding, chains_join, is_chain, rises_between }
 import ./height { power_of_ten, whole_of }
 import ./lanes { row_of, width }
@@ -19,7 +20,6 @@ import ./primes { Sieve }
 import ./route { Route }
 import ./runs { Runs, crowded_height }
 import ./shape { Shape, density }
-import ./short { of_floats }
 import ./single { Single }
 import ./style { Style }
 import ./view { View }

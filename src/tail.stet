@@ -1,14 +1,14 @@
-// The Euler-Maclaurin correction of correction.stet, in short numbers and for eight heights at
+// The Euler-Maclaurin correction of correction.stet, in compact numbers and for eight heights at
 // once. With k = 1 / (2 pi N) and u(j) = (s + j) k, the series is u(0) a(1), where
 //
 //   a(j) = (-1)^(j + 1) zeta(2j) / pi + q(j) a(j + 1),
 //   q(j) = u(2j - 1) u(2j) = (4j^2 - 1/4) k^2 - (tk)^2 + 4jk (tk) i.
 import math
 import ./ball { Ball }
+import ./compact { Compact, Point, Scalar, origin, scalar_of, zero }
 import ./elementary { one_over_two_pi, quotient, two_pi_ball, whole }
 import ./even_zeta
 import ./lanes { base, row_of, splat, width }
-import ./short { Point, Scalar, Short, origin, scalar_of, zero }
 
 // From here on zeta(2j) is 1, to within far less than an ulp.
 const coefficient_count = 80
@@ -110,7 +110,7 @@ pub inline fn Tail.value<n>(self, u: Point<n>) -> Point<n> {
 inline fn Tail.steps<n>(
   self,
   start: Point<3>,
-  height: Short<3>,
+  height: Compact<3>,
   first: Size,
   end: Size,
 ) -> Point<3> {

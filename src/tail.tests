@@ -4,7 +4,7 @@ import ./correction { Plan }
 import ./fixed { Wide }
 import ./series
 
-// The series less 1/2, from the long correction with more terms than any short one takes.
+// The series less 1/2, from the long correction with more terms than any compact one takes.
 fn plain_value(tail: Tail, height: Size) -> Complex {
   plan = Plan { terms: tail.terms, corrections: tail.counts[2] + 3 }
   t = Ball.whole(height, 264)

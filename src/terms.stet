@@ -1,9 +1,9 @@
 // The odd terms of the finite sum at a whole height, eight to a row. Only a prime needs a logarithm
 // and a rotation. Any other term is the product of two earlier ones.
+import ./compact { Compact, Point, of_floats, origin, zero }
 import ./elementary { inverse_root, log_step, octave_speed, rotation, whole }
 import ./lanes { Row, row_of, splat, width }
 import ./primes { Sieve }
-import ./short { Point, Short, of_floats, origin, zero }
 
 // A prime's power is off by at most 27 / sqrt p + 4 ulps, so by 20 if it's odd. A product is off by
 // 6 more than its factors' errors, each times the other's size, which never brings it to this.
@@ -22,7 +22,7 @@ pub inline fn lane_with(odd: Size) -> Int { odd / 2 % width }
 pub data Terms {
   // log2 n. It's off by less than 2^12 ulps, which even the greatest height leaves far below an ulp
   // of a power.
-  logs: List<Short<4>>,
+  logs: List<Compact<4>>,
   // n^-(1/2 + it).
   powers: List<Point<3>>,
   // n^-(i spacing), which moves a power to the next height. It's empty if there's no next height.
@@ -189,7 +189,7 @@ simd fn Terms.multiply(edit self, others: Terms) {
 
 // The logarithms, powers and steps of up to eight primes. log2 p is a short step from the logarithm
 // of whichever of its neighbors 4 divides.
-simd fn Known.of_primes(self, primes: [Int]) -> (Short<4>, Point<3>, Point<3>) {
+simd fn Known.of_primes(self, primes: [Int]) -> (Compact<4>, Point<3>, Point<3>) {
   var parts = zero<4>(), twos = splat(0.0), divisors = splat(0.0), values = splat(0.0)
   for lane in 0..width {
     p = primes[min(lane, primes.size - 1)]
@@ -217,7 +217,7 @@ simd fn Known.of_primes(self, primes: [Int]) -> (Short<4>, Point<3>, Point<3>) {
 }
 
 // e^(-2 pi i speed height). It's off by at most 27 ulps.
-simd fn turned_back(speeds: Short<4>, height: Size) -> Point<3> {
+simd fn turned_back(speeds: Compact<4>, height: Size) -> Point<3> {
   rotation(speeds.fraction_of_multiple(splat(-F64(height))).resized<3>())
 }
 

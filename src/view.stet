@@ -2,10 +2,10 @@
 import big { Integer }
 import ./ball { Ball }
 import ./bracket { Curve }
+import ./compact { Compact, scalar_of }
 import ./ladder { accuracy_for }
 import ./lanes { word_bits }
 import ./newton { Tangent }
-import ./short { Short, scalar_of }
 import ./windows { Estimate, Windows }
 
 // Heights are in units of 1 / scale, and have to be in the window. The tangents give some signs

@@ -7,12 +7,12 @@
 // its real part with the sign of Z, so the angle needs no fixed point.
 import math
 import ./bands { Bands, Centres }
+import ./compact { Compact, Point, Sum, empty_sum, origin, units, zero }
 import ./direction { Direction, direction_at }
 import ./elementary { one_over_two_pi, quotient, rotation, whole }
 import ./lanes { Row, fused, is_zero, negated, plus, row_of, splat, times, width }
 import ./primes { Sieve }
 import ./shape { Shape, density, max_groups }
-import ./short { Point, Short, Sum, empty_sum, origin, units, zero }
 import ./tail { Tail }
 
 pub type Windows {
@@ -26,12 +26,12 @@ pub type Windows {
   // The most groups that any band needs, with one, two and three words.
   group_counts: [Size; 3],
   // k times each window's centre, in that window's lane.
-  centre_heights: Short<3>,
+  centre_heights: Compact<3>,
   // ln N, roughly.
   log_of_terms: F64,
   // k R and k / 2, in every lane.
-  radius: Short<3>,
-  half: Short<3>,
+  radius: Compact<3>,
+  half: Compact<3>,
   // Bounds on G's error with one, two and three words.
   errors: [F64; 3],
 }
@@ -122,7 +122,12 @@ pub simd fn Windows.direction(self, window: Size, positions: Row) -> Direction {
 }
 
 // The real part of G times the direction. Each position is from -1 to 1.
-pub simd fn Windows.estimate<n>(self, window: Size, u: Short<n>, direction: Direction) -> Estimate {
+pub simd fn Windows.estimate<n>(
+  self,
+  window: Size,
+  u: Compact<n>,
+  direction: Direction,
+) -> Estimate {
   g = @value(window, u)
   (re, im) = (g.re.floats(), g.im.floats())
   error = @errors[n - 1]
@@ -144,7 +149,7 @@ pub simd fn Windows.estimate<n>(self, window: Size, u: Short<n>, direction: Dire
 // (16 |s - 1| / 3 + 1) 4.3 sqrt N, as X is below 7N. Cauchy's estimate multiplies that by 32.
 pub fn Windows.curvature(self) -> F64 { 1400.0 * F64(@tail.terms).sqrt() * @shape.radius().powi(2) }
 
-inline fn Windows.value<n>(self, window: Size, u: Short<n>) -> Point<n> {
+inline fn Windows.value<n>(self, window: Size, u: Compact<n>) -> Point<n> {
   groups = @shape.groups.size
   var powers = [zero<n>(); max_groups * width]
   powers[0] = whole<n>(1.0)
@@ -181,7 +186,7 @@ inline fn Windows.value<n>(self, window: Size, u: Short<n>) -> Point<n> {
 // The sums of a polynomial's even powers and of its odd ones.
 type Halves<n> { re: [Sum<n>; 2], im: [Sum<n>; 2] }
 
-inline fn polynomial_at<n>(rows: [Point<3>], depths: [u8; 2], powers: [Short<n>]) -> Point<n> {
+inline fn polynomial_at<n>(rows: [Point<3>], depths: [u8; 2], powers: [Compact<n>]) -> Point<n> {
   var halves = Halves { re: [empty_sum<n>(); 2], im: [empty_sum<n>(); 2] }
   (first, second) = (Int(depths[0]), Int(depths[1]))
   for g in 0..first { halves.add_group(g, rows[g], powers, 0) }
@@ -203,7 +208,7 @@ inline fn Halves.add_group<n>(
   edit self,
   group: Size,
   row: Point<3>,
-  powers: [Short<n>],
+  powers: [Compact<n>],
   zeros: Int,
 ) {
   own = powers[group * width..][..width]

@@ -2,6 +2,7 @@ import big { Integer }
 import ./ball { Ball }
 import ./bands { Centres }
 import ./checks { ball_of_float, complex_of, encloses, encloses_both, lengthened }
+import ./compact { of_floats }
 import ./complex { Complex }
 import ./fixed { Words }
 import ./hardy
@@ -9,7 +10,6 @@ import ./plain
 import ./primes { Sieve }
 import ./series
 import ./shape { Shape }
-import ./short { of_floats }
 import ./view { View }
 
 // The function of hardy.stet at this many 1024ths, as the nearest float.
@@ -65,7 +65,7 @@ test "the error bound holds at a zero, where a float's rounding can't hide anyth
 
   shape = Shape(20, 96, 1)
   windows = windows_at(shape, Centres { first: centre, count: 1 })
-  u = short.scalar_of<3>(checks.about(decimal, 200).over_int(12)).spread<3>()
+  u = compact.scalar_of<3>(checks.about(decimal, 200).over_int(12)).spread<3>()
   direction = windows.direction(0, u.floats())
   check_estimate(windows.estimate(0, u.resized<1>(), direction), splat(0.0), 1.0e-5)
   check_estimate(windows.estimate(0, u.resized<2>(), direction), splat(0.0), 1.0e-19)
@@ -94,7 +94,7 @@ fn turned(value: Complex, direction: Direction) -> Ball {
 }
 
 // The position loses its lower words on the way, as the bounds allow it to.
-fn check_bound<n>(windows: Windows, window: Size, u: Short<3>, exact: Complex) {
+fn check_bound<n>(windows: Windows, window: Size, u: Compact<3>, exact: Complex) {
   error = Int(windows.errors[n - 1] / units[n - 1])
   expect encloses_both(complex_of(windows.value(window, u.resized<n>()), 0, error), exact, 30)
 
@@ -111,7 +111,7 @@ fn check_bounds(shape: Shape, centres: Centres, position: Int) {
   window = centres.count - 1
   precise = Ball.whole(position, exact_bits).over_int(1009)
   exact = exact_value(windows, window, precise)
-  u = short.scalar_of<3>(precise).spread<3>()
+  u = compact.scalar_of<3>(precise).spread<3>()
   check_bound<1>(windows, window, u, exact)
   check_bound<2>(windows, window, u, exact)
   check_bound<3>(windows, window, u, exact)

@@ -16,12 +16,12 @@ pub const units = [
 
 // The first word also holds the whole part, which is below 32. Each later word has its own sign,
 // and is at most half a unit of the word before.
-pub data Short<n> { words: [Row; n] }
+pub data Compact<n> { words: [Row; n] }
 
 // A single number.
 pub data Scalar<n> { words: [F64; n] }
 
-pub inline fn zero<n>() -> Short<n> { Short { words: [splat(0.0); n] } }
+pub inline fn zero<n>() -> Compact<n> { Compact { words: [splat(0.0); n] } }
 
 // The words of a ball that's narrower than half an ulp, so they're off by less than one.
 pub fn scalar_of<n>(ball: Ball) -> Scalar<n> {
@@ -40,31 +40,31 @@ pub fn scalar_of<n>(ball: Ball) -> Scalar<n> {
 }
 
 // The first m words in every lane. If that drops any, it's off by about half an ulp more.
-pub inline fn Scalar.spread<n, m>(self) -> Short<m> {
+pub inline fn Scalar.spread<n, m>(self) -> Compact<m> {
   var result = zero<m>()
   for i in 0..min(m, n) { result.words[i] = splat(@words[i]) }
   result
 }
 
 // The same, with each lane keeping its own number.
-pub inline fn Short.resized<n, m>(self) -> Short<m> {
+pub inline fn Compact.resized<n, m>(self) -> Compact<m> {
   var result = zero<m>()
   for i in 0..min(m, n) { result.words[i] = @words[i] }
   result
 }
 
-pub inline fn Short.lane<n>(self, lane: Int) -> Scalar<n> {
+pub inline fn Compact.lane<n>(self, lane: Int) -> Scalar<n> {
   var words = [0.0; n]
   for i in 0..n { words[i] = @words[i][lane] }
   Scalar { words }
 }
 
-pub inline fn Short.set_lane<n>(edit self, lane: Int, value: Scalar<n>) {
+pub inline fn Compact.set_lane<n>(edit self, lane: Int, value: Scalar<n>) {
   for i in 0..n { @words[i][lane] = value.words[i] }
 }
 
 // Floats, rounded to the nearest ulp.
-pub inline fn of_floats<n>(floats: Row) -> Short<n> {
+pub inline fn of_floats<n>(floats: Row) -> Compact<n> {
   var result = zero<n>(), rest = floats
   for i in 0..n {
     result.words[i] = rounded(rest, units[i])
@@ -75,13 +75,13 @@ pub inline fn of_floats<n>(floats: Row) -> Short<n> {
 }
 
 // The nearest floats, give or take one part in 2^51.
-pub inline fn Short.floats<n>(self) -> Row {
+pub inline fn Compact.floats<n>(self) -> Row {
   var sum = @words[n - 1]
   for i in reverse 0..n - 1 { sum = plus(sum, @words[i]) }
   sum
 }
 
-pub inline fn Short.negated<n>(self) -> Short<n> {
+pub inline fn Compact.negated<n>(self) -> Compact<n> {
   var result = self
   for i in 0..n { result.words[i] = negated(@words[i]) }
   result
@@ -101,17 +101,17 @@ pub inline fn empty_sum<n>() -> Sum<n> {
   Sum { columns }
 }
 
-pub inline fn Short.sum<n>(self) -> Sum<n> {
+pub inline fn Compact.sum<n>(self) -> Sum<n> {
   var sum = empty_sum<n>()
   sum.add(self)
   sum
 }
 
-pub inline fn Sum.add<n>(edit self, x: Short<n>) {
+pub inline fn Sum.add<n>(edit self, x: Compact<n>) {
   for i in 0..n { @columns[i] = plus(@columns[i], x.words[i]) }
 }
 
-pub inline fn Sum.subtract<n>(edit self, x: Short<n>) {
+pub inline fn Sum.subtract<n>(edit self, x: Compact<n>) {
   for i in 0..n { @columns[i] = minus(@columns[i], x.words[i]) }
 }
 
@@ -135,7 +135,7 @@ inline fn Sum.add_words<n>(edit self, column: Int, a: Row, b: Row) {
 // out, at about a quarter each. That's at most n ulps, and just over 2 with three words.
 //
 // The first `zeros` words of `a` have to be zero, and are skipped.
-pub inline fn Sum.add_product<n>(edit self, a: Short<n>, b: Short<n>, zeros: Int = 0) {
+pub inline fn Sum.add_product<n>(edit self, a: Compact<n>, b: Compact<n>, zeros: Int = 0) {
   for column in reverse 0..n {
     for i in 0..n {
       if zeros <= i <= column { @add_words(column, a.words[i], b.words[column - i]) }
@@ -144,7 +144,7 @@ pub inline fn Sum.add_product<n>(edit self, a: Short<n>, b: Short<n>, zeros: Int
 }
 
 // Adds x times a whole number below 2^40, exactly, but leaves out `whole`.
-pub inline fn Sum.add_multiple<n>(edit self, x: Short<n>, factor: Row, whole: Row = [0.0; 8]) {
+pub inline fn Sum.add_multiple<n>(edit self, x: Compact<n>, factor: Row, whole: Row = [0.0; 8]) {
   @columns[0] = plus(@columns[0], fused(x.words[0], factor, negated(whole)))
   for i in 1..n { @add_words(i - 1, x.words[i], factor) }
 }
@@ -158,7 +158,7 @@ pub inline fn Sum.carry<n>(edit self) {
   }
 }
 
-pub inline fn Sum.total<n>(self) -> Short<n> {
+pub inline fn Sum.total<n>(self) -> Compact<n> {
   var result = zero<n>(), column = @columns[n - 1]
   for i in reverse 1..n {
     word = minus(column, splat(bias * units[i]))
@@ -170,45 +170,45 @@ pub inline fn Sum.total<n>(self) -> Short<n> {
   result
 }
 
-pub inline fn Short.add<n>(self, other: Short<n>) -> Short<n> {
+pub inline fn Compact.add<n>(self, other: Compact<n>) -> Compact<n> {
   var sum = @sum()
   sum.add(other)
   sum.total()
 }
 
-pub inline fn Short.sub<n>(self, other: Short<n>) -> Short<n> {
+pub inline fn Compact.sub<n>(self, other: Compact<n>) -> Compact<n> {
   var sum = @sum()
   sum.subtract(other)
   sum.total()
 }
 
-pub inline fn Short.mul<n>(self, other: Short<n>) -> Short<n> {
+pub inline fn Compact.mul<n>(self, other: Compact<n>) -> Compact<n> {
   var sum = empty_sum<n>()
   sum.add_product(self, other)
   sum.total()
 }
 
-pub inline fn Short.mul_add<n>(self, other: Short<n>, addend: Short<n>) -> Short<n> {
+pub inline fn Compact.mul_add<n>(self, other: Compact<n>, addend: Compact<n>) -> Compact<n> {
   var sum = addend.sum()
   sum.add_product(self, other)
   sum.total()
 }
 
-pub inline fn Short.multiple<n>(self, factor: Row) -> Short<n> {
+pub inline fn Compact.multiple<n>(self, factor: Row) -> Compact<n> {
   var sum = empty_sum<n>()
   sum.add_multiple(self, factor)
   sum.total()
 }
 
 // A multiple, less a whole number that brings it within 1 of zero.
-pub inline fn Short.fraction_of_multiple<n>(self, factor: Row) -> Short<n> {
+pub inline fn Compact.fraction_of_multiple<n>(self, factor: Row) -> Compact<n> {
   var sum = empty_sum<n>()
   sum.add_multiple(self, factor, rounded(row_of(lane => @words[0][lane] * factor[lane]), 1.0))
   sum.total()
 }
 
 // Complex numbers. Their errors are distances in the plane.
-pub data Point<n> { re: Short<n>, im: Short<n> }
+pub data Point<n> { re: Compact<n>, im: Compact<n> }
 
 pub inline fn origin<n>() -> Point<n> { Point { re: zero<n>(), im: zero<n>() } }
 
@@ -248,6 +248,6 @@ inline fn Point.product_onto<n>(self, other: Point<n>, re_sum: Sum<n>, im_sum: S
   Point { re: re.total(), im: im.total() }
 }
 
-pub inline fn Point.times<n>(self, factor: Short<n>) -> Point<n> {
+pub inline fn Point.times<n>(self, factor: Compact<n>) -> Point<n> {
   Point { re: @re.mul(factor), im: @im.mul(factor) }
 }

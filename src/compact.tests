@@ -1,4 +1,4 @@
-// Short numbers are compared with exact arithmetic on their counts of ulps.
+// Compact numbers are compared with exact arithmetic on their counts of ulps.
 import big { Integer }
 import ./ball { Ball }
 import ./checks { ball_of, encloses }
@@ -9,7 +9,7 @@ type Word = lowest | nothing | highest | mixed(u64)
 data Pattern { words: [Word; 4] }
 
 // A number whose first word is at most `size`.
-fn Pattern.number<n>(self, size: F64) -> Short<n> {
+fn Pattern.number<n>(self, size: F64) -> Compact<n> {
   var result = zero<n>()
   for i in 0..n {
     word = match @words[i] {
@@ -25,9 +25,9 @@ fn Pattern.number<n>(self, size: F64) -> Short<n> {
   result
 }
 
-fn ulps<n>(x: Short<n>) -> Integer { ball_of(x, 3).middle }
+fn ulps<n>(x: Compact<n>) -> Integer { ball_of(x, 3).middle }
 
-fn is_within<n>(x: Short<n>, error: Int, product: Integer) -> Bool {
+fn is_within<n>(x: Compact<n>, error: Int, product: Integer) -> Bool {
   encloses(ball_of(x, 3, error), Ball(product, Integer.from_int(0), 2 * n * word_bits), 10)
 }
 
