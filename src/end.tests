@@ -1,7 +1,7 @@
 import ./polynomial { Polynomial, int }
 
 // The bracket from 14.1347 to 14.1348, in millionths, has the curve's root at 14.1347255.
-const four_places = Style { places: 6, digits: 4, shows_brackets: true }
+const four_places = Style { places: 6, digits: 4, ends: :full }
 const root = 28_269_451
 
 fn edge_of(height: Int, limit: Int, curve: Polynomial) -> Edge {

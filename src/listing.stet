@@ -93,7 +93,7 @@ pub type Listing {
   pub readonly entries: ProofOnly<List<Entry>> = proof_only([]),
 }
   claim @text == text_of(@entries, @style)
-  claim if @style.keeps_rows { have_rows(@entries, @rows, @style) }
+  claim if @style.keeps_rows() { have_rows(@entries, @rows, @style) }
   claim is_in_order(@entries, @style, @from.value(), @to.value())
   claim every entry in @entries {
     if entry is :cell(cell) { cell.low.places == @style.digits }
@@ -133,7 +133,7 @@ pub fn Listing.add_zero(edit self, zero: Narrowed) {
   claim @entries == old @entries + [:bracket(zero)]
 
   line = @style.describe(zero)
-  row: Row? = if @style.keeps_rows { :zero(Zero.of(zero)) } else { none }
+  row: Row? = if @style.keeps_rows() { :zero(Zero.of(zero)) } else { none }
   @add_line(
     line,
     row,
@@ -155,7 +155,7 @@ fn Listing.add_line(
   proved require line == entry.line(@style)
     and entry is :bracket(_)
     and entry.is_undecided() == is_undecided
-  proved require if @style.keeps_rows { row is some(kept) and entry.has_row(kept, @style) }
+  proved require if @style.keeps_rows() { row is some(kept) and entry.has_row(kept, @style) }
   proved require entry.ends(@style) is some((low, high))
     and @to.value() <= low < high
     and high == end.value()
@@ -213,7 +213,7 @@ pub fn Listing.of_cells(style: Style, cells: [Cell]) -> Listing? {
     from,
     to,
     text,
-    rows: if style.keeps_rows { rows_of(cells, style) } else { [] },
+    rows: if style.keeps_rows() { rows_of(cells, style) } else { [] },
     zero_count: cells.size,
     entries: proof_only(cells.map(cell => Entry.cell(cell))),
   }
@@ -237,7 +237,7 @@ pub fn Listing.mark(edit self, height: Integer) {
 
   proof one_more_line(@entries, :mark(height.value()), @style)
   @text.add(@style.mark(height))
-  if @style.keeps_rows { @rows.push(:mark(height)) }
+  if @style.keeps_rows() { @rows.push(:mark(height)) }
   @undecided_count += 1
   @entries = proof_only(@entries + [:mark(height.value())])
 }

@@ -2,8 +2,9 @@ import ./binary_height { binary_of_whole }
 import ./bracket { between, sample }
 import ./cell { Wedge, tick_bits }
 import ./polynomial { Polynomial, int }
+import ./style { Ends }
 
-const one_place = Style { places: 3, digits: 1, shows_brackets: true, keeps_rows: true }
+const one_place = Style { places: 3, digits: 1, ends: :full }
 
 // The cell that starts at this many tenths.
 fn cell_at(tenths: Size, rises: Bool) -> Cell {
@@ -23,14 +24,19 @@ test "cells are only listed if they rise" {
     is none
 }
 
-test "cells, brackets and marks are listed and counted together" {
+fn one_of_each(style: Style) -> Listing {
   var listing =
-    Listing.of_cells(one_place, [cell_at(3, true), cell_at(4, false)]) else panic("they rise")
+    Listing.of_cells(style, [cell_at(3, true), cell_at(4, false)]) else panic("they rise")
   curve = Polynomial { doubled_roots: [1051] }
   (low, high) = (sample(curve, Integer.from_int(500), 0), sample(curve, Integer.from_int(530), 0))
   bracket = between(low, high) else panic("the root is between them")
-  listing.append(Listing.of_zero(one_place, Narrowed { bracket, undecided: Integer.from_int(525) }))
+  listing.append(Listing.of_zero(style, Narrowed { bracket, undecided: Integer.from_int(525) }))
   listing.mark(Integer.from_int(2000))
+  listing
+}
+
+test "cells, brackets and marks are listed and counted together" {
+  listing = one_of_each(one_place)
   expect listing.text == """
     0.3  Z(0.3) < 0 < Z(0.4)
     0.4  Z(0.4) > 0 > Z(0.5)
@@ -40,7 +46,7 @@ test "cells, brackets and marks are listed and counted together" {
     """
   expect (int(listing.from), int(listing.to)) == (300, 530)
   expect (listing.zero_count, listing.undecided_count) == (3, 2)
-  expect listing.rows == [
+  expect one_of_each(Style { ..one_place, ends: :short(0) }).rows == [
     row_of(300, 400, true, none),
     row_of(400, 500, false, none),
     row_of(500, 530, true, Integer.from_int(525)),
@@ -53,7 +59,7 @@ fn row_of(low: Int, high: Int, rises: Bool, undecided: Integer?) -> Row {
 }
 
 test "rows are only kept if they're asked for" {
-  style = Style { ..one_place, keeps_rows: false }
+  style = Style { ..one_place, ends: each(Ends.hidden, Ends.full) }
   var listing = Listing.of_cells(style, [cell_at(3, true)]) else panic("there's just one")
   listing.mark(Integer.from_int(2000))
   expect listing.rows.is_empty()

@@ -9,9 +9,10 @@ import ./listing { Entry, have_rows, rows_are_in_order, text_of, texts_join }
 import ./nearest { Nearest }
 import ./row { rows_rise }
 import ./search { Request, Search }
-import ./settings { PlaceCount, is_in_units }
+import ./settings { PlaceCount, Settings, is_in_units }
 import ./short_lines { spelling_of, spellings_join }
 import ./shortener { Shortener }
+import ./style { Ends }
 
 type Count = Int where 1 <= it <= 1_000_000_000
 type Skip = Int where 0 <= it <= 1_000_000_000
@@ -64,6 +65,14 @@ Options is cli.Cli {
   end_digits as "--end-digits P",
   step as "--step H",
   max_bits as "--max-bits N"
+}
+
+fn Options.settings(self) -> Settings {
+  Settings { digits: @digits, step: @step, max_bits: @max_bits, ends: @ends() }
+}
+
+fn Options.ends(self) -> Ends {
+  if @end_digits is some(places) { :short(places) } else if @brackets { :full } else { :hidden }
 }
 
 // Nothing here counts the zeros that exist, so every summary says that there may be more.
@@ -131,11 +140,11 @@ proof fn marks_alone_are_within_any_range(shortener: Shortener, listed: [Entry])
 
 // The same two with short ends.
 fn print_all_short(edit search: Search, edit shortener: Shortener) fails io.Error {
-  proved require search.listed == [] and search.style.keeps_rows
+  proved require search.listed == [] and search.style.keeps_rows()
   proved require shortener.rows.size == 0
     and not shortener.is_finished
     and shortener.style == search.style
-  proved require shortener.gauge.max_bits == search.request.max_bits
+  proved require shortener.gauge.max_bits == search.request.settings.max_bits
   claim search.request == old search.request and shortener.continues(old shortener)
   claim if succeeds { io.printed() == spelling_of(shortener.shown, search.style) }
   claim if succeeds {
@@ -170,11 +179,11 @@ fn print_all_short(edit search: Search, edit shortener: Shortener) fails io.Erro
 }
 
 fn print_nearest_short(edit search: Nearest, edit shortener: Shortener) fails io.Error {
-  proved require search.listed == [] and search.style.keeps_rows
+  proved require search.listed == [] and search.style.keeps_rows()
   proved require shortener.rows.size == 0
     and not shortener.is_finished
     and shortener.style == search.style
-  proved require shortener.gauge.max_bits == search.request.max_bits
+  proved require shortener.gauge.max_bits == search.request.settings.max_bits
   proved require is_in_units(search.request.height, shortener.start, search.style)
   claim search.request == old search.request and shortener.continues(old shortener)
   claim if succeeds { io.printed() == spelling_of(shortener.shown, search.style) }
@@ -211,17 +220,9 @@ fn print_nearest_short(edit search: Nearest, edit shortener: Shortener) fails io
 }
 
 fn list_range(options: Options, to: Height) -> u8 {
-  var search = Search(Request {
-    from: options.from,
-    to,
-    digits: options.digits,
-    step: options.step,
-    max_bits: options.max_bits,
-    shows_brackets: options.brackets,
-    keeps_rows: options.end_digits is not none,
-  })
+  var search = Search(Request { from: options.from, to, settings: options.settings() })
 
-  if options.end_digits is some(places) {
+  if search.style.ends is :short(places) {
     var shortener = Shortener(search.style, search.gauge, search.route.from, places)
     print_all_short(edit search, edit shortener)
   } else {
@@ -238,14 +239,10 @@ fn list_nearest(options: Options) -> u8 {
     before: options.before else 0,
     after: options.after else 0,
     skip: options.skip else 0,
-    digits: options.digits,
-    step: options.step,
-    max_bits: options.max_bits,
-    shows_brackets: options.brackets,
-    keeps_rows: options.end_digits is not none,
+    settings: options.settings(),
   })
 
-  if options.end_digits is some(places) {
+  if search.style.ends is :short(places) {
     var shortener = Shortener(search.style, search.gauge, search.above.start.from, places)
     print_nearest_short(edit search, edit shortener)
   } else {

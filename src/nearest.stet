@@ -2,12 +2,11 @@
 import big { Integer, power }
 import ./gauge { Gauge }
 import ./height { Height, max_height, power_of_ten }
-import ./ladder { Bits }
 import ./listing { Entry, Listing, is_in_order, zeros_above, zeros_are_on_one_side, zeros_below }
 import ./pace { height_above }
 import ./pair { pair_places }
 import ./route { Route }
-import ./settings { PlaceCount, default_step, is_in_units, route_for, style_for }
+import ./settings { Settings, default_step, is_in_units, route_for, style_for }
 import ./style { Style }
 import ./survey { Survey, is_on_same_sides, singles_above, singles_below }
 import ./walk { Walk }
@@ -18,11 +17,7 @@ pub data Request {
   before: Size = 0,
   after: Size = 0,
   skip: Size = 0,
-  digits: PlaceCount,
-  step: Height? = none,
-  max_bits: Bits? = none,
-  shows_brackets: Bool = false,
-  keeps_rows: Bool = false,
+  settings: Settings,
 } where not height.is_above(Height.whole(max_height)), skip == 0 or before == 0 or after == 0
 
 pub type Nearest {
@@ -45,9 +40,9 @@ pub type Nearest {
   claim is_in_units(@request.height, @above.start.from, @style) and @below.start == @above.start
   claim @below.way == :down and @below.asked == @request.before and @below.style == @style
   claim @above.way == :up and @above.asked == @request.after and @above.style == @style
-  claim @style.digits == @request.digits and @style.shows_brackets == @request.shows_brackets
-  claim @style.keeps_rows == @request.keeps_rows
-  claim @gauge.max_bits == @request.max_bits and @gauge.scale.value() == power(10, @style.places)
+  claim @style.digits == @request.settings.digits and @style.ends == @request.settings.ends
+  claim @gauge.max_bits == @request.settings.max_bits
+  claim @gauge.scale.value() == power(10, @style.places)
   claim @below.is_finished()
   claim @request.before == 0 or @request.after == 0 or @above.skips == 0
 
@@ -126,15 +121,14 @@ pub fn Nearest.new(request: Request) -> Nearest {
     height_above(height.whole_part() + 1, count_above)
   }
 
-  step = request.step else default_step(highest)
-  style =
-    style_for(height, height, step, request.digits, request.shows_brackets, request.keeps_rows)
+  step = request.settings.step else default_step(highest)
+  style = style_for(height, height, step, request.settings)
 
   // A sample that splits a pair may end the range, so it mustn't have more places when the digits
   // do.
   grain = power_of_ten(style.places - step.places - pair_places)
   start = Route { ..route_for(height, height, step, style), grain }
-  var gauge = Gauge(power_of_ten(style.places), start, highest, request.max_bits)
+  var gauge = Gauge(power_of_ten(style.places), start, highest, request.settings.max_bits)
   var below = Walk(:down, start, style, request.skip, request.before)
   var above = Walk(:up, start, style, request.skip, request.after)
 

@@ -15,15 +15,7 @@ fn run(request: Request) -> Run {
 // What a range prints, with the same options.
 fn range_lines(request: Request, from: Height, to: Height) -> List<Text> {
   var text = ""
-  var range = Search(search.Request {
-    from,
-    to,
-    digits: request.digits,
-    step: request.step,
-    max_bits: request.max_bits,
-    shows_brackets: request.shows_brackets,
-  })
-
+  var range = Search(search.Request { from, to, settings: request.settings })
   while not range.is_finished() { text.add(range.next_lines().text) }
   text.lines().map(line => "{line}")
 }
@@ -34,13 +26,14 @@ data Case { height: u16, step: u8, count: u8, other: u8, digits: u8, is_plain: B
 // the sweep out.
 fn Case.request(self) -> Request {
   step = if @step < 128 { 5 + Int(@step % 32) } else { 3 * Int(@step) - 300 }
-  Request {
-    height: decimal(@height % 30_000 / step * step, 2),
+  settings = Settings {
     digits: @digits % 40,
     step: decimal(step, 2),
     max_bits: if @is_plain { 230 } else { none },
-    shows_brackets: true,
+    ends: :full,
   }
+
+  Request { height: decimal(@height % 30_000 / step * step, 2), settings }
 }
 
 test "going up lists the lines of a long range, from the skip on" (case: Case) {
@@ -73,7 +66,8 @@ test "both sides are the two sides alone" (case: Case) {
 
 test "the range has just the listed zeros, and going on from its ends gives the next" (case: Case) {
   (count, skip) = (Int(case.count % 6) + 1, Int(case.other % 6))
-  plain = Request { height: decimal(case.height, 1), digits: 8 + case.digits % 30 }
+  settings = Settings { digits: 8 + case.digits % 30 }
+  plain = Request { height: decimal(case.height, 1), settings }
   found = run(
     if case.is_plain {
       Request { ..plain, after: count, skip }
@@ -89,21 +83,24 @@ test "the range has just the listed zeros, and going on from its ends gives the 
 }
 
 test "the lines below the height rise, though they're found in several rounds" {
-  request = Request { height: Height.whole(300), digits: 5, step: decimal(25, 2), max_bits: 200 }
+  settings = Settings { digits: 5, step: decimal(25, 2), max_bits: 200 }
+  request = Request { height: Height.whole(300), settings }
   expect run(Request { ..request, before: 1000, after: 30 }).lines
     == range_lines(request, Height.whole(0), Height.whole(349))
 }
 
 test "the default step is no coarser than the range's" (height: u16, count: u8, skip: u8) {
+  settings = Settings { digits: 8 }
   var nearest =
-    Nearest(Request { height: decimal(height, 2), after: Int(count) + 1, skip, digits: 8 })
+    Nearest(Request { height: decimal(height, 2), after: Int(count) + 1, skip, settings })
   while not nearest.is_finished() { _ = nearest.next_lines() }
   step = default_step(nearest.range().1.whole_part()).in_units(nearest.style.places)
   expect nearest.above.start.step.compare(step) <= 0
 }
 
 test "a dip is searched to the same place, however many digits are asked for" {
-  nearest = Nearest(Request { height: Height.whole(20), after: 1, digits: each(0, 13, 60) })
+  settings = Settings { digits: each(0, 13, 60) }
+  nearest = Nearest(Request { height: Height.whole(20), after: 1, settings })
   grain = Height { units: nearest.above.start.grain, places: nearest.style.places }
   expect grain.trimmed(0) == decimal(1, 12)
 }
@@ -121,20 +118,19 @@ test "a close pair beside a zero is found wherever a search starts, going either
   height = group[0] - 200 + 67 * each(0..8)
   lines = group.map(zero => "{decimal(zero, 3)}")
   before = group.count(zero => zero < height)
-  request = Request { height: decimal(height, 3), digits: 3, before, after: 3 - before }
+  settings = Settings { digits: 3 }
+  request = Request { height: decimal(height, 3), before, after: 3 - before, settings }
   expect run(request).lines == lines
   expect range_lines(request, request.height, decimal(group[0] + 400, 3)) == lines[before..]
 }
 
 test "a search from a printed end gives more places without the ladder, going either way" {
-  zero = run(Request { height: Height.whole(14), after: 1, digits: 250 }).lines[0]
+  settings = Settings { digits: 250 }
+  zero = run(Request { height: Height.whole(14), after: 1, settings }).lines[0]
   low = height_of(zero[..3 + each(16, 30, 38)])
   high = Height { ..low, units: low.units.add_int(1) }
   var nearest = Nearest(
-    each(
-      Request { height: low, after: 1, digits: 250 },
-      Request { height: high, before: 1, digits: 250 },
-    )
+    each(Request { height: low, after: 1, settings }, Request { height: high, before: 1, settings })
   )
 
   expect nearest.next_lines().text == "{zero}\n" and nearest.gauge.ladder_curve is none

@@ -3,24 +3,15 @@ import big { Integer, power }
 import ./finding { Finding, is_chain, take_unsure }
 import ./gauge { Gauge, batch_size }
 import ./height { Height, max_height, power_of_ten }
-import ./ladder { Bits }
 import ./listing { Entry, Listing, is_in_order, listings_of }
 import ./newton { Rough }
 import ./route { Route }
 import ./scan { Scan }
-import ./settings { PlaceCount, default_step, is_in_units, route_for, style_for }
+import ./settings { Settings, default_step, is_in_units, route_for, style_for }
 import ./style { Style }
 import ./sweep { Sweep }
 
-pub data Request {
-  from: Height,
-  to: Height,
-  digits: PlaceCount,
-  step: Height? = none,
-  max_bits: Bits? = none,
-  shows_brackets: Bool = false,
-  keeps_rows: Bool = false,
-}
+pub data Request { from: Height, to: Height, settings: Settings }
 
 pub type Search {
   pub readonly request: Request,
@@ -40,8 +31,8 @@ pub type Search {
   // The range and the lines are the ones that were asked for.
   claim is_in_units(@request.from, @route.from, @style)
     and is_in_units(@request.to, @route.to, @style)
-  claim @style.digits == @request.digits and @style.shows_brackets == @request.shows_brackets
-  claim @style.keeps_rows == @request.keeps_rows and @gauge.max_bits == @request.max_bits
+  claim @style.digits == @request.settings.digits and @style.ends == @request.settings.ends
+  claim @gauge.max_bits == @request.settings.max_bits
   claim @gauge.scale.value() == power(10, @style.places) and @route.cell.value() == @style.cell()
 
   claim is_in_order(@listed, @style, @route.from.value(), @reached.value())
@@ -71,13 +62,11 @@ pub fn Search.new(request: Request) -> Search {
   claim result.request == request and result.listed == []
 
   whole = request.to.whole_part()
-  step = request.step else default_step(whole)
-  style = style_for(
-    request.from, request.to, step, request.digits, request.shows_brackets, request.keeps_rows,
-  )
+  step = request.settings.step else default_step(whole)
+  style = style_for(request.from, request.to, step, request.settings)
   route = route_for(request.from, request.to, step, style)
   scale = power_of_ten(style.places)
-  gauge = Gauge(scale, route, whole, request.max_bits)
+  gauge = Gauge(scale, route, whole, request.settings.max_bits)
   sweep = if gauge.budget is some(enough) {
     Sweep(route, scale, style, enough, :runs)
   } else {

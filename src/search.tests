@@ -3,9 +3,11 @@ import ./height { Height }
 import ./known { decimal, first_zero, height_of }
 import ./polynomial { int }
 import ./scan { Scan }
+import ./settings { PlaceCount }
+import ./style { Ends }
 
 test "a bracket that spans a whole number establishes no digits" {
-  var search = Search(Request { from: Height.whole(0), to: Height.whole(20), digits: 1 })
+  var search = Search(with_ends(request_for("0", "20", 1), :hidden))
   search.gauge.make_ladder()
   (curve, unit) = (search.gauge.curve(), search.gauge.scale)
   (low, high) = (sample(curve, unit.mul_int(13), 40), sample(curve, unit.mul_int(15), 40))
@@ -16,12 +18,14 @@ test "a bracket that spans a whole number establishes no digits" {
 
 test "the sweep only runs if the limit on precision is at least its default" {
   (digits, usual) = each((5, 240), (30, 720), (200, 2788))
-  request = request_for("14", "15", digits)
+  var request = request_for("14", "15", digits)
   var search = Search(request)
   search.gauge.make_ladder()
   expect search.gauge.curve().ladder.max_bits == usual
-  expect Search(Request { ..request, max_bits: usual }).sweep is not none
-  expect Search(Request { ..request, max_bits: usual - 1 }).sweep is none
+  request.settings.max_bits = usual
+  expect Search(request).sweep is not none
+  request.settings.max_bits = usual - 1
+  expect Search(request).sweep is none
 }
 
 fn all_lines(take search: Search) -> (Text, Size, Size) {
@@ -44,10 +48,12 @@ fn request_for(from: Str, to: Str, digits: PlaceCount, step: Str = "") -> Reques
   Request {
     from: height_of(from),
     to: height_of(to),
-    digits,
-    step: Height.read(step),
-    shows_brackets: true,
+    settings: Settings { digits, step: Height.read(step), ends: :full },
   }
+}
+
+pub fn with_ends(request: Request, ends: Ends) -> Request {
+  Request { ..request, settings: Settings { ..request.settings, ends } }
 }
 
 test "the sweep agrees with the plain scan, through several runs of windows" {
@@ -103,12 +109,11 @@ data Case { from: u32, length: u16, digits: u8, step: u8? }
 test "they agree on any range, and the sweep does all of it" (case: Case) {
   from = Int(case.from % 1_500_000)
   step = case.step.map(size => decimal(Int(size % 25) + 3, 2))
+  ends: Ends = if case.digits % 2 == 0 { :full } else { :hidden }
   request = Request {
     from: decimal(from, 3),
     to: decimal(from + case.length % 6000, 3),
-    digits: case.digits % 70,
-    step,
-    shows_brackets: case.digits % 2 == 0,
+    settings: Settings { digits: case.digits % 70, step, ends },
   }
 
   _ = check_against_scan(request)
@@ -136,7 +141,7 @@ test "a range that starts at a printed zero only needs the plain scan beside it"
 
 // The first zeros, to more places than a window can tell from them.
 fn close_heights() -> List<Height> {
-  (text, _, _) = all_lines(Search(Request { ..request_for("0", "35", 45), shows_brackets: false }))
+  (text, _, _) = all_lines(Search(with_ends(request_for("0", "35", 45), :hidden)))
   text.lines().map(line => height_of(line))
 }
 
@@ -150,8 +155,7 @@ test "the plain scan only gets the steps around a sample that a window can't dec
   request = Request {
     from: Height { units: first.units.sub(before), places: 45 },
     to: if trap.ends_at_zero { second } else { Height.whole(36) },
-    digits: trap.digits % 40,
-    step,
+    settings: Settings { digits: trap.digits % 40, step },
   }
 
   reach = step.in_units(45).mul_int(2)
@@ -173,8 +177,7 @@ fn check_last_step(zeros: Str, thousandths: Int, places: Size, max_bits: Int? = 
   request = Request {
     from: Height { units: end.units.sub(step.mul_int(2)), places: 3 },
     to: Height { units: end.in_units(places).add_int(1), places },
-    digits: 3,
-    max_bits,
+    settings: Settings { digits: 3, max_bits },
   }
 
   expect all_lines(Search(request)).0.replace("\n", " ") == "{zeros} "
@@ -203,7 +206,7 @@ test "so is a pair beside another zero" {
 
 // The lines, which mustn't need the ladder. It gives the same digits, but takes ten times as long.
 fn quick_lines(request: Request) -> Text {
-  var search = Search(Request { ..request, shows_brackets: false }), text = ""
+  var search = Search(with_ends(request, :hidden)), text = ""
   while not search.is_finished() { text.add(search.next_lines().text) }
   needs_ladder = search.gauge.ladder_curve is not none
   expect not needs_ladder
@@ -234,7 +237,7 @@ test "no close pair needs the ladder, wherever the samples fall and for any plac
     request = Request {
       from: decimal(low - below, 3),
       to: decimal(low + 100, 3),
-      digits: (Int(case.digits) * 37 + 60) % 100,
+      settings: Settings { digits: (Int(case.digits) * 37 + 60) % 100 },
     }
 
     expect quick_lines(request).lines().size == 2
@@ -262,6 +265,6 @@ test "ends that share many places with a zero don't need the ladder" (case: Near
     var request = request_for(from, to, 1 + (Int(case.digits) * 37 + 249) % 300)
     if case.sides % 3 != 1 { request.from = low }
     if case.sides % 3 != 2 { request.to = Height { ..low, units: low.units.add_int(1) } }
-    expect quick_lines(request) == "{zero[..point + 1 + request.digits]}\n"
+    expect quick_lines(request) == "{zero[..point + 1 + request.settings.digits]}\n"
   }
 }

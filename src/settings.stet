@@ -1,12 +1,21 @@
-// What both kinds of search make of the options: a step, a style and a route.
+// The options that both kinds of search have, and the step, the style and the route that they give.
 import big { Integer, power }
 import math
 import ./height { Height, power_of_ten }
+import ./ladder { Bits }
 import ./pair { pair_places }
 import ./route { Route }
-import ./style { Style }
+import ./style { Ends, Style }
 
 pub type PlaceCount = Int where 0 <= it <= 100_000
+
+// A step or a limit that's none has its default, which depends on the heights.
+pub data Settings {
+  digits: PlaceCount,
+  step: Height? = none,
+  max_bits: Bits? = none,
+  ends: Ends = :hidden,
+}
 
 // A sixth of the mean gap between zeros at this height, in hundredths.
 pub fn default_step(height: Size) -> Height {
@@ -14,16 +23,10 @@ pub fn default_step(height: Size) -> Height {
   Height { units: Integer.from_int(Int(mean_gap / 6.0 * 100.0)), places: 2 }
 }
 
-pub fn style_for(
-  from: Height,
-  to: Height,
-  step: Height,
-  digits: Size,
-  shows_brackets: Bool,
-  keeps_rows: Bool = false,
-) -> Style {
-  places = max(max(digits, step.places + pair_places), max(from.places, to.places))
-  Style { places, digits, shows_brackets, keeps_rows }
+// It has enough places for the digits, both ends and every sample.
+pub fn style_for(from: Height, to: Height, step: Height, settings: Settings) -> Style {
+  places = max(max(settings.digits, step.places + pair_places), max(from.places, to.places))
+  Style { places, digits: settings.digits, ends: settings.ends }
 }
 
 pub fn route_for(from: Height, to: Height, step: Height, style: Style) -> Route {

@@ -45,7 +45,7 @@ spec fn zero_line(zero: Zero, low: [u8], high: [u8], style: Style) -> [u8] {
 
 // Given the full ends, that's just the line that --brackets prints.
 pub proof fn only_the_ends_differ(zero: Zero, style: Style) {
-  require style.shows_brackets
+  require style.ends is :full
   claim {
     (low, high) = (zero.low.value(), zero.high.value())
     undecided: Int? = if zero.undecided is some(height) { height.value() } else { none }

@@ -2,18 +2,20 @@ import ./ball { Sign }
 import ./bracket { sample }
 import ./height { Height }
 import ./known { decimal, first_zero, height_of }
-import ./search { Request, Search }
+import ./search { Request, Search, with_ends }
+import ./settings { Settings }
 
 // The search's full lines, and its short ones if the rows come this many at a time.
 fn both_texts(request: Request, places: Size, rows_at_once: Size) -> (Text, Text) {
-  var search = Search(Request { ..request, shows_brackets: true, keeps_rows: true })
+  var search = Search(with_ends(request, :full)), full = ""
+  while not search.is_finished() { full.add(search.next_lines().text) }
+
+  search = Search(with_ends(request, :short(places)))
   (from, to) = (copy search.route.from, copy search.route.to)
   var shortener = Shortener(search.style, search.gauge, from, places)
-  var full = "", short = ""
+  var short = ""
   while not search.is_finished() {
-    lines = search.next_lines()
-    full.add(lines.text)
-    for rows in lines.rows.chunks(rows_at_once) {
+    for rows in search.next_lines().rows.chunks(rows_at_once) {
       short.add(shortener.next_lines(copy rows, from, to, is_last: false).text)
     }
   }
@@ -84,9 +86,7 @@ data Case { from: u32, length: u16, digits: u8, places: u8, step: u8?, rows: u8,
 // the chart out, or leave points undecided.
 test "short lines are those of a plain version, however the rows come" (case: Case) {
   from = Int(case.from % 1_500_000)
-  request = Request {
-    from: decimal(from, 3),
-    to: decimal(from + case.length % 8000, 3),
+  settings = Settings {
     digits: case.digits % 45,
     step: case.step.map(size => decimal(Int(size) * 13 + 50, 3)),
     max_bits: match case.limit % 8 {
@@ -97,15 +97,15 @@ test "short lines are those of a plain version, however the rows come" (case: Ca
   }
 
   check(
-    request,
+    Request { from: decimal(from, 3), to: decimal(from + case.length % 8000, 3), settings },
     if case.places < 128 { case.places % 3 } else { case.places % 47 },
     case.rows % 5 + 1,
   )
 }
 
 test "the same through several jobs, and for zeros that are far apart" {
-  step: Height? = each(none, decimal(401, 1))
-  check(Request { from: decimal(0, 0), to: decimal(420, 0), digits: 8, step }, each(0, 7), 1000)
+  settings = Settings { digits: 8, step: each(none, decimal(401, 1)) }
+  check(Request { from: decimal(0, 0), to: decimal(420, 0), settings }, each(0, 7), 1000)
 }
 
 // The lower end is FROM and a step, which is 10^-40 from the zero. The upper end is far off.
@@ -113,8 +113,7 @@ test "the ladder decides what the chart can't" {
   request = Request {
     from: height_of("13{first_zero[2..43]}"),
     to: decimal(15, 0),
-    digits: 3,
-    step: decimal(5, 1),
+    settings: Settings { digits: 3, step: decimal(5, 1) },
   }
 
   (_, short) = both_texts(request, 35, 1)
@@ -124,6 +123,6 @@ test "the ladder decides what the chart can't" {
 // A test may only take so many steps, so this fails if each place is tried in turn.
 test "an end that's a very long FROM takes little work" {
   from = "14.1341{"0".repeat(5000)}1"
-  request = Request { from: height_of(from), to: decimal(15, 0), digits: 3 }
+  request = Request { from: height_of(from), to: decimal(15, 0), settings: Settings { digits: 3 } }
   expect both_texts(request, 0, 1).1 == "14.134  Z({from}) < 0 < Z(15)\n"
 }

@@ -6,14 +6,15 @@ import ./cell { Cell }
 import ./height { Height, shared_digits }
 import ./numeral { numeral, shared_numeral, trimmed_numeral, zeros_are_trimmed }
 
+// What a line shows of its bracket's ends: nothing, all their places, or about this many.
+pub type Ends = hidden | full | short(Size)
+
 // Heights are in units of 10^-places, and `digits` of those places were asked for.
-pub data Style {
-  places: Size,
-  digits: Size,
-  shows_brackets: Bool,
-  // Whether a listing also keeps its lines as numbers, so that their ends can be shortened.
-  keeps_rows: Bool = false,
-} where digits <= places
+pub data Style { places: Size, digits: Size, ends: Ends } where digits <= places
+
+// Short ends are worked out after the search, from its lines as numbers. So a listing keeps those,
+// and since its own text is then never printed, that goes without ends.
+pub fn Style.keeps_rows(self) -> Bool { @ends is :short(_) }
 
 // How many units make a last place.
 pub spec fn Style.cell(self) -> Int {
@@ -28,7 +29,7 @@ pub spec fn Style.zero_line(self, low: Int, high: Int, rises: Bool, undecided: I
   order = if rises { ") < 0 < Z(" } else { ") > 0 > Z(" }
   signs = "  Z(" + @spelling(low) + order + @spelling(high) + ")"
   if undecided is some(height) { return digits + signs + "  " + @mark_line(height) }
-  if @shows_brackets { digits + signs + "\n" } else { digits + "\n" }
+  if @ends is :full { digits + signs + "\n" } else { digits + "\n" }
 }
 
 pub spec fn Style.mark_line(self, height: Int) -> [u8] {
@@ -53,7 +54,7 @@ pub fn Style.describe(self, zero: Narrowed) -> Text {
   (low, high) = (zero.bracket.low, zero.bracket.high)
   shared = shared_digits(low.height, high.height, @places, @digits)
   var line = if shared is some(known) { "{known}" } else { "?" }
-  if @shows_brackets or zero.undecided is not none {
+  if @ends is :full or zero.undecided is not none {
     order = if low.value.sign() == :negative { ") < 0 < Z(" } else { ") > 0 > Z(" }
     line.add("  Z({@exactly(low.height)}{order}{@exactly(high.height)})")
   }
@@ -84,7 +85,7 @@ pub fn Style.write(self, cell: Cell, edit text: Text) {
     == numeral(cell.low.units(), @digits)
 
   cell.low.write(edit text)
-  if @shows_brackets {
+  if @ends is :full {
     text.add("  Z(")
     cell.low.write(edit text)
     text.add(if cell.rises { ") < 0 < Z(" } else { ") > 0 > Z(" })

@@ -1,6 +1,6 @@
 import ./height { Height }
 import ./known { first_zero, height_of }
-import ./settings { route_for, style_for }
+import ./settings { Settings, route_for, style_for }
 
 data Ask {
   way: Way,
@@ -14,7 +14,7 @@ data Ask {
 
 fn set_out(ask: Ask) -> (Walk, Gauge) {
   (from, step) = (height_of(ask.from), height_of(ask.step))
-  style = style_for(from, from, step, ask.digits, shows_brackets: false)
+  style = style_for(from, from, step, Settings { digits: ask.digits })
   start = route_for(from, from, step, style)
   gauge = Gauge(power_of_ten(style.places), start, 100, ask.max_bits)
   (Walk(ask.way, start, style, ask.skips, ask.count), gauge)
