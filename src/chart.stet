@@ -2,17 +2,15 @@
 // time.
 import big { Integer }
 import parallel
-import ./ball { Ball, floor_div }
-import ./bands { Centres }
+import ./ball { Ball }
 import ./binary_height { binary_of_whole, height_bits, to_binary, whole_of_binary }
 import ./budget { Budget }
 import ./compact { Scalar, units, zero }
 import ./lanes { plus, splat, width, word_bits }
-import ./primes { Sieve }
 import ./runs { Runs, crowded_height }
 import ./shape { Shape }
 import ./view { ball_of }
-import ./windows { Estimate, Windows, tail_for }
+import ./windows { Estimate, Windows }
 
 // Heights are in units of 1 / scale. The windows start at a whole height, and fill each run in
 // turn.

@@ -1,6 +1,6 @@
 // Rotations, logarithms and square roots of compact numbers.
 import ./ball { Ball }
-import ./compact { Compact, Point, Scalar, empty_sum, of_floats, scalar_of, units, zero }
+import ./compact { Compact, Point, Scalar, of_floats, scalar_of, units, zero }
 import ./lanes { Row, fused, minus, negated, plus, rounded, row_of, splat, times, word_bits }
 import ./series
 

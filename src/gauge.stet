@@ -2,7 +2,7 @@
 // ladder for the plain scan.
 import big { Integer }
 import parallel
-import ./ball { Ball, floor_div }
+import ./ball { Ball }
 import ./bracket { Bracket, Curve, Narrowed, narrow }
 import ./budget { Budget }
 import ./height { max_height, whole_of }

@@ -1,17 +1,13 @@
 // zeta-zeros FROM TO [--digits N] [--brackets] [--end-digits P] [--step H] [--max-bits N]
 // zeta-zeros T [--before N] [--after N] [--skip K], with the same options
-import big { Integer }
 import cli
 import io
 import ./height { Height, max_height }
 import ./ladder { Bits }
-import ./listing { Entry, have_rows, rows_are_in_order, text_of, texts_join }
 import ./nearest { Nearest }
-import ./row { rows_rise }
+import ./output { print_as_listed, print_lines, print_shortened }
 import ./search { Request, Search }
-import ./settings { PlaceCount, Settings, is_in_units }
-import ./short_lines { spelling_of, spellings_join }
-import ./shortener { Shortener }
+import ./settings { PlaceCount, Settings }
 import ./style { Ends }
 
 type Count = Int where 1 <= it <= 1_000_000_000
@@ -89,146 +85,9 @@ fn summary(from: Height, to: Height, zero_count: Size, undecided_count: Size) ->
   "Found {found} from {from} to {to}{undecided}. The scan may have missed some."
 }
 
-// Prints all the search's lines as they come, and nothing else.
-fn print_all(edit search: Search) fails io.Error {
-  proved require search.listed == []
-  claim search.request == old search.request
-  claim if succeeds { io.printed() == text_of(search.listed, search.style) }
-  claim if succeeds { search.is_finished() }
-
-  while not search.is_finished() {
-    invariant io.printed() == text_of(search.listed, search.style)
-
-    spec earlier = search.listed
-    lines = search.next_lines()
-    proof texts_join(earlier, lines.entries, search.style)
-    io.with_stdout(print => print(lines.text))
-  }
-}
-
-// The same for the zeros nearest to a height.
-fn print_nearest(edit search: Nearest) fails io.Error {
-  proved require search.listed == []
-  claim search.request == old search.request
-  claim if succeeds { io.printed() == text_of(search.listed, search.style) }
-  claim if succeeds { search.is_finished() }
-
-  while not search.is_finished() {
-    invariant io.printed() == text_of(search.listed, search.style)
-
-    spec earlier = search.listed
-    lines = search.next_lines()
-    proof texts_join(earlier, lines.entries, search.style)
-    io.with_stdout(print => print(lines.text))
-  }
-}
-
-// Whether the shortener has had a row for each of these lines, and has kept them within a range.
-spec fn has_had(shortener: Shortener, listed: [Entry], from: Integer, to: Integer) -> Bool {
-  have_rows(listed, shortener.rows, shortener.style)
-    and rows_rise(shortener.rows, from.value(), to.value())
-    and every line in shortener.shown { line.is_within(from.value(), to.value()) }
-}
-
-// That matters because a skip moves the range's near end, until there's a zero.
-proof fn marks_alone_are_within_any_range(shortener: Shortener, listed: [Entry]) {
-  require have_rows(listed, shortener.rows, shortener.style)
-  claim if listed.count(entry => entry is not :mark(_)) == 0 {
-    every line in shortener.shown { line is :mark(_) }
-  }
-}
-
-// The same two with short ends.
-fn print_all_short(edit search: Search, edit shortener: Shortener) fails io.Error {
-  proved require search.listed == [] and search.style.keeps_rows()
-  proved require shortener.rows.size == 0
-    and not shortener.is_finished
-    and shortener.style == search.style
-  proved require shortener.gauge.max_bits == search.request.settings.max_bits
-  claim search.request == old search.request and shortener.continues(old shortener)
-  claim if succeeds { io.printed() == spelling_of(shortener.shown, search.style) }
-  claim if succeeds {
-    search.is_finished()
-      and shortener.shown.size == search.listed.size
-      and has_had(shortener, search.listed, search.route.from, search.route.to)
-  }
-
-  while not search.is_finished() {
-    invariant io.printed() == spelling_of(shortener.shown, search.style)
-    invariant shortener.continues(old shortener) and search.style == shortener.style
-    invariant has_had(shortener, search.listed, search.route.from, search.route.to)
-    invariant if search.is_finished() {
-      shortener.shown.size == search.listed.size
-    } else {
-      not shortener.is_finished
-    }
-
-    spec earlier = shortener.shown
-    rows = search.next_lines().rows
-    proof rows_are_in_order(
-      search.listed,
-      shortener.rows + rows,
-      search.style,
-      search.route.from.value(),
-      search.route.to.value(),
-    )
-    lines = shortener.next_lines(rows, search.route.from, search.route.to, search.is_finished())
-    proof spellings_join(earlier, lines.lines, search.style)
-    io.with_stdout(print => print(lines.text))
-  }
-}
-
-fn print_nearest_short(edit search: Nearest, edit shortener: Shortener) fails io.Error {
-  proved require search.listed == [] and search.style.keeps_rows()
-  proved require shortener.rows.size == 0
-    and not shortener.is_finished
-    and shortener.style == search.style
-  proved require shortener.gauge.max_bits == search.request.settings.max_bits
-  proved require is_in_units(search.request.height, shortener.start, search.style)
-  claim search.request == old search.request and shortener.continues(old shortener)
-  claim if succeeds { io.printed() == spelling_of(shortener.shown, search.style) }
-  claim if succeeds {
-    search.is_finished()
-      and shortener.shown.size == search.listed.size
-      and has_had(shortener, search.listed, search.from(), search.to())
-  }
-
-  while not search.is_finished() {
-    invariant io.printed() == spelling_of(shortener.shown, search.style)
-    invariant shortener.continues(old shortener) and search.style == shortener.style
-    invariant has_had(shortener, search.listed, search.from(), search.to())
-    invariant if search.is_finished() {
-      shortener.shown.size == search.listed.size
-    } else {
-      not shortener.is_finished
-    }
-
-    spec earlier = shortener.shown
-    proof marks_alone_are_within_any_range(shortener, search.listed)
-    rows = search.next_lines().rows
-    proof rows_are_in_order(
-      search.listed,
-      shortener.rows + rows,
-      search.style,
-      search.from().value(),
-      search.to().value(),
-    )
-    lines = shortener.next_lines(rows, search.from(), search.to(), search.is_finished())
-    proof spellings_join(earlier, lines.lines, search.style)
-    io.with_stdout(print => print(lines.text))
-  }
-}
-
 fn list_range(options: Options, to: Height) -> u8 {
   var search = Search(Request { from: options.from, to, settings: options.settings() })
-
-  if search.style.ends is :short(places) {
-    var shortener = Shortener(search.style, search.gauge, search.route.from, places)
-    print_all_short(edit search, edit shortener)
-  } else {
-    print_all(edit search)
-  }
-
+  print_lines(edit search)
   io.print_error(summary(options.from, to, search.zero_count, search.undecided_count))
   if search.undecided_count == 0 { 0 } else { 1 }
 }
@@ -242,13 +101,7 @@ fn list_nearest(options: Options) -> u8 {
     settings: options.settings(),
   })
 
-  if search.style.ends is :short(places) {
-    var shortener = Shortener(search.style, search.gauge, search.above.start.from, places)
-    print_nearest_short(edit search, edit shortener)
-  } else {
-    print_nearest(edit search)
-  }
-
+  print_lines(edit search)
   if search.below.is_short() {
     io.print_error("The scan reached 0 with fewer than asked for.")
   }
@@ -264,14 +117,7 @@ fn list_nearest(options: Options) -> u8 {
 }
 
 fn main() -> u8 {
-  claim never uses Stdout except [
-    print_all,
-    print_nearest,
-    print_all_short,
-    print_nearest_short,
-    cli.read,
-    cli.report,
-  ]
+  claim never uses Stdout except [print_as_listed, print_shortened, cli.read, cli.report]
 
   options = cli.read<Options>("zeta-zeros") catch e { return cli.report(e) }
   (if options.to is some(to) { list_range(options, to) } else { list_nearest(options) }) catch e {

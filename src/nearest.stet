@@ -2,6 +2,7 @@
 import big { Integer, power }
 import ./gauge { Gauge }
 import ./height { Height, max_height, power_of_ten }
+import ./lister { Lister }
 import ./listing { Entry, Listing, is_in_order, zeros_above, zeros_are_on_one_side, zeros_below }
 import ./pace { height_above }
 import ./pair { pair_places }
@@ -178,51 +179,62 @@ fn remaining_lines(edit walk: Walk, edit gauge: Gauge) -> List<Listing> {
   held
 }
 
-pub fn Nearest.is_finished(self) -> Bool {
-  @held.is_empty() and @queue.is_empty() and @above.is_finished()
-}
+pub Nearest is Lister {
+  Request = Request
 
-// Goes on with the search, and returns a line for each zero and each undecided height, in order.
-pub fn Nearest.next_lines(edit self) -> Listing {
-  require not @is_finished()
-  claim @request == old @request and @style == old @style and result.style == @style
-  claim @listed == old @listed + result.entries
+  spec fn request(self) -> Request { @request }
+  fn style(self) -> Style { @style }
+  fn gauge(self) -> read Gauge { @gauge }
+  fn start(self) -> read Integer { @above.start.from }
 
-  // The range only grows, once it has a zero in it.
-  claim @high() >= (old self).high() and (old @zero_count == 0 or @low() == (old self).low())
-
-  if @held.is_empty() and @queue.is_empty() { @queue = @above.next_round(edit @gauge) }
-  spec held = @held
-  spec queue = @queue
-  lines = if @held.pop() is some(waiting) {
-    proof zeros_are_on_one_side(waiting, @height())
-    waiting
-  } else {
-    batch = @queue.take_batch(:up)
-    worded = batch.lines(@above.start.cell, edit @gauge)
-    prove is_on_same_sides(worded.entries, batch.zeros, @style, @height())
-    prove singles_below(queue.zeros, @height())
-      == singles_below(batch.zeros, @height()) + singles_below(@queue.zeros, @height())
-    prove singles_above(queue.zeros, @height())
-      == singles_above(batch.zeros, @height()) + singles_above(@queue.zeros, @height())
-    worded
+  fn from(self) -> read Integer {
+    if @request.before > 0 { @below.far } else { @above.near }
   }
 
-  prove zero_total(held) == zero_total(@held) + if held.is_empty() { 0 } else { lines.zero_count }
-  prove zeros_below(lines.entries, @style, @height())
-      + zero_total(@held)
-      + singles_below(@queue.zeros, @height())
-    >= zero_total(held) + singles_below(queue.zeros, @height())
-  prove zeros_above(lines.entries, @style, @height()) + singles_above(@queue.zeros, @height())
-    >= singles_above(queue.zeros, @height())
-  prove singles_below(queue.zeros, @height()) >= singles_below(old @queue.zeros, @height())
-  prove singles_above(queue.zeros, @height()) - @above.found
-    >= singles_above(old @queue.zeros, @height()) - old @above.found
-  @zero_count += lines.zero_count
-  @undecided_count += lines.undecided_count
-  @listed = proof_only(@listed + lines.entries)
-  @reached = lines.to
-  lines
+  fn to(self) -> read Integer {
+    if @request.after > 0 { @above.far } else { @below.near }
+  }
+
+  spec fn listed(self) -> [Entry] { @listed }
+
+  fn is_finished(self) -> Bool {
+    @held.is_empty() and @queue.is_empty() and @above.is_finished()
+  }
+
+  fn next_lines(edit self) -> Listing {
+    if @held.is_empty() and @queue.is_empty() { @queue = @above.next_round(edit @gauge) }
+    spec held = @held
+    spec queue = @queue
+    lines = if @held.pop() is some(waiting) {
+      proof zeros_are_on_one_side(waiting, @height())
+      waiting
+    } else {
+      batch = @queue.take_batch(:up)
+      worded = batch.lines(@above.start.cell, edit @gauge)
+      prove is_on_same_sides(worded.entries, batch.zeros, @style, @height())
+      prove singles_below(queue.zeros, @height())
+        == singles_below(batch.zeros, @height()) + singles_below(@queue.zeros, @height())
+      prove singles_above(queue.zeros, @height())
+        == singles_above(batch.zeros, @height()) + singles_above(@queue.zeros, @height())
+      worded
+    }
+
+    prove zero_total(held) == zero_total(@held) + if held.is_empty() { 0 } else { lines.zero_count }
+    prove zeros_below(lines.entries, @style, @height())
+        + zero_total(@held)
+        + singles_below(@queue.zeros, @height())
+      >= zero_total(held) + singles_below(queue.zeros, @height())
+    prove zeros_above(lines.entries, @style, @height()) + singles_above(@queue.zeros, @height())
+      >= singles_above(queue.zeros, @height())
+    prove singles_below(queue.zeros, @height()) >= singles_below(old @queue.zeros, @height())
+    prove singles_above(queue.zeros, @height()) - @above.found
+      >= singles_above(old @queue.zeros, @height()) - old @above.found
+    @zero_count += lines.zero_count
+    @undecided_count += lines.undecided_count
+    @listed = proof_only(@listed + lines.entries)
+    @reached = lines.to
+    lines
+  }
 }
 
 // The range that holds the listed zeros, and no other that the scan has found.
@@ -231,15 +243,6 @@ pub fn Nearest.range(self) -> (Height, Height) {
   claim is_in_units(result.1, if @request.after > 0 { @above.far } else { @below.near }, @style)
 
   (@as_height(@from()), @as_height(@to()))
-}
-
-// The same range in the style's units, as far as the search has gone.
-pub fn Nearest.from(self) -> read Integer {
-  if @request.before > 0 { @below.far } else { @above.near }
-}
-
-pub fn Nearest.to(self) -> read Integer {
-  if @request.after > 0 { @above.far } else { @below.near }
 }
 
 fn Nearest.as_height(self, units: Integer) -> Height {

@@ -1,7 +1,6 @@
 // Walks up a range of heights, a batch at a time, and brackets each change of sign that it sees.
 import big { Integer }
 import parallel
-import ./ball { floor_div }
 import ./bracket { Bracket, Curve, Narrowed, Sample, between, narrow, sample }
 import ./pair { search_step }
 import ./route { Route }

@@ -3,6 +3,7 @@ import big { Integer, power }
 import ./finding { Finding, is_chain, take_unsure }
 import ./gauge { Gauge, batch_size }
 import ./height { Height, max_height, power_of_ten }
+import ./lister { Lister }
 import ./listing { Entry, Listing, is_in_order, listings_of }
 import ./newton { Rough }
 import ./route { Route }
@@ -77,31 +78,39 @@ pub fn Search.new(request: Request) -> Search {
   Search { request, route, style, gauge, scan, sweep, reached: route.from }
 }
 
-pub fn Search.is_finished(self) -> Bool {
-  @scan is none and @findings.is_empty() and @sweep is none
-}
+pub Search is Lister {
+  Request = Request
 
-// Goes on with the search, and returns a line for each zero and each undecided height, in order.
-pub fn Search.next_lines(edit self) -> Listing {
-  claim @request == old @request and @style == old @style and result.style == @style
-  claim @listed == old @listed + result.entries and @route == old @route
+  spec fn request(self) -> Request { @request }
+  fn style(self) -> Style { @style }
+  fn gauge(self) -> read Gauge { @gauge }
+  fn start(self) -> read Integer { @route.from }
+  fn from(self) -> read Integer { @route.from }
+  fn to(self) -> read Integer { @route.to }
+  spec fn listed(self) -> [Entry] { @listed }
 
-  var lines = Listing(@style, @reached)
-  if @scan is not none {
-    @scan_on(edit lines)
-  } else if @needs_findings() {
-    @sweep_on()
-  } else if @findings.first() is :unsure(_, _) {
-    @start_scan()
-  } else {
-    @list_findings(edit lines)
+  fn is_finished(self) -> Bool { @scan is none and @findings.is_empty() and @sweep is none }
+
+  fn next_lines(edit self) -> Listing {
+    claim @route == old @route
+
+    var lines = Listing(@style, @reached)
+    if @scan is not none {
+      @scan_on(edit lines)
+    } else if @needs_findings() {
+      @sweep_on()
+    } else if @findings.first() is :unsure(_, _) {
+      @start_scan()
+    } else {
+      @list_findings(edit lines)
+    }
+
+    @zero_count += lines.zero_count
+    @undecided_count += lines.undecided_count
+    @listed = proof_only(@listed + lines.entries)
+    @reached = lines.to
+    lines
   }
-
-  @zero_count += lines.zero_count
-  @undecided_count += lines.undecided_count
-  @listed = proof_only(@listed + lines.entries)
-  @reached = lines.to
-  lines
 }
 
 // Unsure steps that touch are scanned as one, since the samples that they share may be undecided.

@@ -1,11 +1,9 @@
 // The zeros and undecided points in a stretch of heights, before any costly narrowing. So a search
 // can count the zeros first, and only take those that it wants to many places.
 import big { Integer, power }
-import ./bracket { Bracket, Narrowed }
 import ./finding { Finding, is_chain, take_unsure }
 import ./gauge { Gauge, batch_size }
 import ./listing { Entry, Listing, listings_of, zeros_above, zeros_below }
-import ./newton { Rough }
 import ./route { Route }
 import ./scan { Scan }
 import ./single { Single }

@@ -3,7 +3,6 @@
 import big { Integer, power }
 import parallel
 import ./ball { floor_div }
-import ./bands { Centres }
 import ./binary_height { from_binary, height_bits, to_binary }
 import ./bracket { Narrowed, Sample, between, narrow, sample }
 import ./budget { Budget }
@@ -16,14 +15,13 @@ import ./listing { Listing }
 import ./newton { Rough, Tangent, refine, tangents_at }
 import ./pair { Outline, search_step }
 import ./pin { Crossing, most_places, pin }
-import ./primes { Sieve }
 import ./route { Route }
 import ./runs { Runs, crowded_height }
 import ./shape { Shape, density }
 import ./single { Single }
 import ./style { Style }
 import ./view { View }
-import ./windows { Windows, tail_for }
+import ./windows { Windows }
 
 // A range prints its zeros in runs of lines, but a search that counts them needs each by itself,
 // or only a tally of those that it's sure to skip.

@@ -4,7 +4,6 @@
 //   a(j) = (-1)^(j + 1) zeta(2j) / pi + q(j) a(j + 1),
 //   q(j) = u(2j - 1) u(2j) = (4j^2 - 1/4) k^2 - (tk)^2 + 4jk (tk) i.
 import math
-import ./ball { Ball }
 import ./compact { Compact, Point, Scalar, origin, scalar_of, zero }
 import ./elementary { one_over_two_pi, quotient, two_pi_ball, whole }
 import ./even_zeta

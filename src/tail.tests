@@ -1,3 +1,4 @@
+import ./ball { Ball }
 import ./checks { complex_of, encloses_both }
 import ./complex { Complex }
 import ./correction { Plan }

@@ -1,7 +1,7 @@
 // The odd terms of the finite sum at a whole height, eight to a row. Only a prime needs a logarithm
 // and a rotation. Any other term is the product of two earlier ones.
 import ./compact { Compact, Point, of_floats, origin, zero }
-import ./elementary { inverse_root, log_step, octave_speed, rotation, whole }
+import ./elementary { inverse_root, log_step, octave_speed, rotation }
 import ./lanes { Row, row_of, splat, width }
 import ./primes { Sieve }
 

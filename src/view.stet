@@ -2,7 +2,7 @@
 import big { Integer }
 import ./ball { Ball }
 import ./bracket { Curve }
-import ./compact { Compact, scalar_of }
+import ./compact { scalar_of }
 import ./ladder { accuracy_for }
 import ./lanes { word_bits }
 import ./newton { Tangent }
