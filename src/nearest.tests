@@ -1,23 +1,21 @@
 import ./known { decimal, height_of }
+import ./lister { run_to_end }
 import ./search { Search }
 
 data Run { lines: List<Text>, from: Height, to: Height, is_short: Bool }
 
 fn run(request: Request) -> Run {
-  var nearest = Nearest(request), text = ""
-  while not nearest.is_finished() { text.add(nearest.next_lines().text) }
+  var nearest = Nearest(request)
+  lines = run_to_end(edit nearest).lines().map(line => "{line}")
   (from, to) = nearest.range()
-  lines = text.lines().map(line => "{line}")
   expect nearest.zero_count == lines.count(line => not line.starts_with("undecided"))
   Run { lines, from, to, is_short: nearest.below.is_short() or nearest.above.is_short() }
 }
 
 // What a range prints, with the same options.
 fn range_lines(request: Request, from: Height, to: Height) -> List<Text> {
-  var text = ""
   var range = Search(search.Request { from, to, settings: request.settings })
-  while not range.is_finished() { text.add(range.next_lines().text) }
-  text.lines().map(line => "{line}")
+  run_to_end(edit range).lines().map(line => "{line}")
 }
 
 data Case { height: u16, step: u8, count: u8, other: u8, digits: u8, is_plain: Bool }
@@ -93,7 +91,7 @@ test "the default step is no coarser than the range's" (height: u16, count: u8, 
   settings = Settings { digits: 8 }
   var nearest =
     Nearest(Request { height: decimal(height, 2), after: Int(count) + 1, skip, settings })
-  while not nearest.is_finished() { _ = nearest.next_lines() }
+  _ = run_to_end(edit nearest)
   step = default_step(nearest.range().1.whole_part()).in_units(nearest.style.places)
   expect nearest.above.start.step.compare(step) <= 0
 }

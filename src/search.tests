@@ -1,6 +1,7 @@
 import ./bracket { Narrowed, between, sample }
 import ./height { Height }
 import ./known { decimal, first_zero, height_of }
+import ./lister { run_to_end }
 import ./polynomial { int }
 import ./scan { Scan }
 import ./settings { PlaceCount }
@@ -29,8 +30,7 @@ test "the sweep only runs if the limit on precision is at least its default" {
 }
 
 fn all_lines(take search: Search) -> (Text, Size, Size) {
-  var text = ""
-  while not search.is_finished() { text.add(search.next_lines().text) }
+  text = run_to_end(edit search)
   (text, search.zero_count, search.undecided_count)
 }
 
@@ -65,7 +65,7 @@ test "Newton's method gives more places than a window has, with no need for the 
   expect check_against_scan(request_for(from, to, digits)) > 0
 
   var search = Search(request_for(from, to, digits))
-  while not search.is_finished() { _ = search.next_lines() }
+  _ = run_to_end(edit search)
   expect search.gauge.ladder_curve is none
 }
 
@@ -206,8 +206,8 @@ test "so is a pair beside another zero" {
 
 // The lines, which mustn't need the ladder. It gives the same digits, but takes ten times as long.
 fn quick_lines(request: Request) -> Text {
-  var search = Search(with_ends(request, :hidden)), text = ""
-  while not search.is_finished() { text.add(search.next_lines().text) }
+  var search = Search(with_ends(request, :hidden))
+  text = run_to_end(edit search)
   needs_ladder = search.gauge.ladder_curve is not none
   expect not needs_ladder
   text

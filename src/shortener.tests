@@ -2,13 +2,14 @@ import ./ball { Sign }
 import ./bracket { sample }
 import ./height { Height }
 import ./known { decimal, first_zero, height_of }
+import ./lister { run_to_end }
 import ./search { Request, Search, with_ends }
 import ./settings { Settings }
 
 // The search's full lines, and its short ones if the rows come this many at a time.
 fn both_texts(request: Request, places: Size, rows_at_once: Size) -> (Text, Text) {
-  var search = Search(with_ends(request, :full)), full = ""
-  while not search.is_finished() { full.add(search.next_lines().text) }
+  var search = Search(with_ends(request, :full))
+  full = run_to_end(edit search)
 
   search = Search(with_ends(request, :short(places)))
   (from, to) = (copy search.route.from, copy search.route.to)

@@ -1,12 +1,13 @@
 import ./height { Height }
 import ./known { first_zero, height_of }
+import ./lister { run_to_end }
 import ./search { Request, Search }
 import ./settings { Settings }
 
 // A survey has to give just the lines that a search does. Returns how many zeros that is.
 fn check_against_search(request: Request) -> Size {
-  var search = Search(request), expected = ""
-  while not search.is_finished() { expected.add(search.next_lines().text) }
+  var search = Search(request)
+  expected = run_to_end(edit search)
 
   var gauge = Gauge(search.gauge.scale, search.route, 7100, request.settings.max_bits)
   (survey, _) = Survey.of(search.route, search.style, :singles, edit gauge)
