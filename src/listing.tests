@@ -2,6 +2,7 @@ import ./binary_height { binary_of_whole }
 import ./bracket { between, sample }
 import ./cell { Wedge, tick_bits }
 import ./polynomial { Polynomial, int }
+import ./search { Search, request_for, with_ends }
 import ./style { Ends }
 
 const one_place = Style { places: 3, digits: 1, ends: :full }
@@ -63,4 +64,15 @@ test "rows are only kept if they're asked for" {
   var listing = Listing.of_cells(style, [cell_at(3, true)]) else panic("there's just one")
   listing.mark(Integer.from_int(2000))
   expect listing.rows.is_empty()
+}
+
+test "a bracket that spans a whole number establishes no digits" {
+  search = Search(with_ends(request_for("0", "20", 1), :hidden))
+  var gauge = copy search.gauge
+  gauge.make_ladder()
+  (curve, unit) = (gauge.curve(), gauge.scale)
+  (low, high) = (sample(curve, unit.mul_int(13), 40), sample(curve, unit.mul_int(15), 40))
+  bracket = between(low, high) else panic("the first zero is between them")
+  expect Listing.of_zero(search.style, Narrowed { bracket, undecided: unit.mul_int(14) }).text
+    == "?  Z(13.0) < 0 < Z(15.0)  undecided at 14.0\n"
 }

@@ -1,7 +1,12 @@
 import ./checks { about, ball_of_float, complex_of_long, encloses, encloses_both }
 import ./complex { Complex }
-import ./known { first_zero }
+import ./height { Height }
+import ./known { decimal, first_zero, height_of }
+import ./lister { run_to_end }
 import ./plain
+import ./search { Request, Search, request_for, with_ends }
+import ./settings { Settings }
+import ./sweep { check_against_scan }
 
 // (s - 1) zeta(s), by a series that has no Euler-Maclaurin sum in it.
 fn plain_value(t: Ball) -> Complex {
@@ -112,4 +117,79 @@ test "a flat tangent holds the parabola that curves the most" {
 test "a guess that's far off stays where it is" {
   tangent = last_tangent(Ball.whole(17, 0), 200, Integer.from_int(1))
   expect encloses(tangent.height, Ball.whole(17, 300), 0)
+}
+
+// A range's lines, which mustn't need the ladder. That gives the same digits, but takes ten times
+// as long.
+fn quick_lines(request: Request) -> Text {
+  var search = Search(with_ends(request, :hidden))
+  text = run_to_end(edit search)
+  needs_ladder = search.gauge.ladder_curve is not none
+  expect not needs_ladder
+  text
+}
+
+test "Newton's method gives more places than a window has, with no need for the ladder" {
+  (from, to, digits) = each(("10", "50", 34), ("10", "26", 400), ("7005", "7006", 90))
+  expect check_against_scan(request_for(from, to, digits)) > 0
+
+  var search = Search(request_for(from, to, digits))
+  _ = run_to_end(edit search)
+  expect search.gauge.ladder_curve is none
+}
+
+test "Newton's method gives all the places at a great height" {
+  set_time_limit(120s)
+  (zero, digits) =
+    ("1000000.5840976963450700185233799609031855382311391385054048055269", each(44, 58))
+  expect quick_lines(request_for("1000000.5", "1000000.6", digits)) == "{zero[..8 + digits]}\n"
+}
+
+test "it gives them for both of a close pair" {
+  expect quick_lines(request_for("71732.8", "71733", 60)) == """
+    71732.901207872357030627110094730648331668641583850558081330788524
+    71732.915909347749353803066508811196009112239729509615621666525409
+
+    """
+}
+
+data Pair { pair: u8, below: u8, digits: u8 }
+
+test "no close pair needs the ladder, wherever the samples fall and for any places" (case: Pair) {
+  set_time_limit(120s)
+  low = [71_732_901, 17_143_786, 7_005_062][case.pair % 3]
+  for below in case.below % 40..120 by 40 {
+    request = Request {
+      from: decimal(low - below, 3),
+      to: decimal(low + 100, 3),
+      settings: Settings { digits: (Int(case.digits) * 37 + 60) % 100 },
+    }
+
+    expect quick_lines(request).lines().size == 2
+  }
+}
+
+test "a printed bracket can be given back for more places" {
+  (from, to) = ("14.134725141734693790457251983562", "14.134725141734693790457251983563")
+  digits = each(250, 500)
+  expect quick_lines(request_for(from, each(to, "15"), digits))
+    == quick_lines(request_for("14", "15", digits))
+}
+
+data Near { zero: u8, shared: u8, sides: u8, digits: u8 }
+
+// A window can tell these zeros from heights that share about 34 places with them. At the greatest
+// heights that's under 30, so the ones that share more stand in for those.
+test "ends that share many places with a zero don't need the ladder" (case: Near) {
+  set_time_limit(120s)
+  (from, to) = [("14", "15"), ("7005", "7005.08"), ("236", "237")][case.zero % 3]
+  zero = quick_lines(request_for(from, to, 300)).trim()
+  point = zero.find('.') else panic("it has places")
+  for shared in [3 + case.shared % 9, 12 + case.shared % 19, 31 + case.shared % 8] {
+    low = height_of(zero[..point + 1 + shared])
+    var request = request_for(from, to, 1 + (Int(case.digits) * 37 + 249) % 300)
+    if case.sides % 3 != 1 { request.from = low }
+    if case.sides % 3 != 2 { request.to = Height { ..low, units: low.units.add_int(1) } }
+    expect quick_lines(request) == "{zero[..point + 1 + request.settings.digits]}\n"
+  }
 }
