@@ -2,13 +2,13 @@
 // same pairs, but it does so eight at a time, and leaves whatever it can't decide to that scan.
 import big { Integer, power }
 import parallel
-import ./ball { floor_div }
 import ./binary_height { from_binary, height_bits, to_binary }
 import ./bracket { Narrowed, Sample, between, narrow, sample }
 import ./budget { Budget }
 import ./cell { Cell }
 import ./compact { of_floats }
 import ./finding { Finding, chains_join, is_chain, rises_between }
+import ./grid { Grid, Slice }
 import ./height { power_of_ten, whole_of }
 import ./lanes { row_of, width }
 import ./listing { Listing }
@@ -28,36 +28,23 @@ import ./windows { Windows }
 pub type Detail = runs | singles | tallies
 
 pub type Sweep {
-  pub readonly route: Route,
-  steps: Size,
-  // Heights are in units of 1 / scale.
-  scale: Integer,
+  pub readonly grid: Grid,
   pub readonly style: Style,
   pub readonly budget: Budget,
   detail: Detail,
-  step: F64,
   // The route's cell, or a wider one if that has more places than `places_in_view`.
   cell_in_view: Integer,
   // The next window starts at this whole height, and the last ends at or above the other.
   next: Size,
   end: Size,
 } where cell_in_view.sign() > 0
-  claim @scale.value() == power(10, @style.places) and @route.takes(@steps)
+  claim @grid.scale.value() == power(10, @style.places)
 
 // Nothing that has been found ends above this height, and nothing later starts below it.
 pub spec fn Sweep.frontier(self) -> Int {
-  claim @route.from.value() <= result <= @route.to.value()
+  claim @grid.route.from.value() <= result <= @grid.route.to.value()
 
-  @sample_above(@next)
-}
-
-// The first sample that's at or above a whole height, or else the last.
-spec fn Sweep.sample_above(self, height: Int) -> Int { @route.at(@count_below(height)) }
-
-spec fn Sweep.count_below(self, height: Int) -> Int {
-  step = @route.step.value()
-  distance = @scale.value() * height - @route.from.value()
-  min(max(distance + step - 1, 0) / step, @steps)
+  @grid.sample_above(@next)
 }
 
 // A step mustn't be so coarse that it could hold three zeros, or too fine for a position.
@@ -74,7 +61,7 @@ pub fn Sweep.new(
   require scale.sign() > 0
   proved require scale.value() == power(10, style.places)
   claim if result is some(sweep) {
-    sweep.route == route and sweep.style == style and sweep.budget == budget
+    sweep.grid.route == route and sweep.style == style and sweep.budget == budget
   }
 
   next = whole_of(route.from, scale)
@@ -82,16 +69,12 @@ pub fn Sweep.new(
   step = try route.step.divide_to_float(scale)
   if not is_sweepable(step, end) { return none }
 
-  steps = route.steps().to_int() else panic("the step isn't tiny")
   cell_in_view = power_of_ten(style.places - min(style.digits, places_in_view))
   Sweep {
-    route,
-    steps,
-    scale,
+    grid: Grid(route, scale, step),
     style,
     budget,
     detail,
-    step,
     cell_in_view,
     next,
     end: max(end, next + 1),
@@ -106,7 +89,7 @@ const windows_per_batch = 512
 
 // Goes on through the next windows, and queues what they have.
 pub fn Sweep.advance_onto(edit self, edit findings: Deque<Finding>) {
-  claim @route == old @route and @style == old @style and @budget == old @budget
+  claim @grid.route == old @grid.route and @style == old @style and @budget == old @budget
   claim every from: Int {
     if is_chain((old findings).items(), @style, from, (old self).frontier()) {
       is_chain(findings.items(), @style, from, @frontier())
@@ -123,11 +106,11 @@ pub fn Sweep.advance_onto(edit self, edit findings: Deque<Finding>) {
 }
 
 fn Sweep.advance(edit self) -> List<Finding> {
-  claim @route == old @route and @style == old @style and @budget == old @budget
+  claim @grid.route == old @grid.route and @style == old @style and @budget == old @budget
   claim is_chain(result, @style, (old self).frontier(), @frontier())
 
-  length = min(@end - @next, Int(samples_per_batch * @step) + 1)
-  shape = Shape.cheapest(@next + length / 2, length, 2.0 * @step)
+  length = min(@end - @next, Int(samples_per_batch * @grid.step) + 1)
+  shape = Shape.cheapest(@next + length / 2, length, 2.0 * @grid.step)
   most = if @next + length > crowded_height { width } else { windows_per_batch }
   count = min(length.ceil_div(shape.spacing), most)
   runs = Runs(shape, @next, count)
@@ -140,7 +123,7 @@ fn Sweep.advance(edit self) -> List<Finding> {
   spec var reached: Int = @next
   while found.pop() is some(run) {
     invariant reached == @next + min((run_count - found.size) * width, count) * shape.spacing
-    invariant is_chain(findings, @style, @frontier(), @sample_above(reached))
+    invariant is_chain(findings, @style, @frontier(), @grid.sample_above(reached))
 
     spec centres = runs.centres[run_count - 1 - found.size]
     spec end = reached + centres.count * shape.spacing
@@ -155,40 +138,42 @@ fn Sweep.advance(edit self) -> List<Finding> {
   findings
 }
 
-// The steps from one sample to another, all of which start in the same window.
-data Slice { window: Size, first: Size, last: Size }
-
-const steps_per_slice = 400
-
 fn Sweep.in_run(self, windows: Windows) -> List<Finding> {
   claim {
     left = windows.centres.first - windows.shape.spacing / 2
     right = left + windows.centres.count * windows.shape.spacing
-    is_chain(result, @style, @sample_above(left), @sample_above(right))
+    is_chain(result, @style, @grid.sample_above(left), @grid.sample_above(right))
   }
 
   spacing = windows.shape.spacing
   left = windows.centres.first - spacing / 2
-  slices = @slices(left, spacing, windows.centres.count)
-  spec from = @sample_above(left)
+  slices = @grid.slices(left, spacing, windows.centres.count)
+  spec from = @grid.sample_above(left)
   var findings = List<Finding>()
-  spec var reached = @count_below(left)
+  spec var reached = @grid.count_below(left)
   tangents = @end_tangents(windows, slices)
   parts = parallel.map(slices, slice => {
-    @in_slice(View { windows, window: slice.window, scale: @scale, tangents }, slice)
+    @in_slice(View { windows, window: slice.window, scale: @grid.scale, tangents }, slice)
   })
 
   for i, part in take parts {
-    invariant reached == if i == 0 { @count_below(left) } else { slices[i - 1].last }
-    invariant is_chain(findings, @style, from, @route.at(reached))
+    invariant reached == if i == 0 { @grid.count_below(left) } else { slices[i - 1].last }
+    invariant is_chain(findings, @style, from, @grid.route.at(reached))
 
-    proof chains_join(findings, part, @style, from, @route.at(reached), @route.at(slices[i].last))
+    proof chains_join(
+      findings,
+      part,
+      @style,
+      from,
+      @grid.route.at(reached),
+      @grid.route.at(slices[i].last),
+    )
     findings.append(part)
     spec reached = slices[i].last
   }
 
-  spec last = @count_below(left + windows.centres.count * spacing)
-  proof mul_monotonic(reached, last, @route.step.value())
+  spec last = @grid.count_below(left + windows.centres.count * spacing)
+  proof mul_monotonic(reached, last, @grid.route.step.value())
   findings
 }
 
@@ -196,62 +181,13 @@ fn Sweep.in_run(self, windows: Windows) -> List<Finding> {
 // such ends that these slices sample get tangents, which cost far less than the plain scan.
 fn Sweep.end_tangents(self, windows: Windows, slices: [Slice]) -> List<Tangent> {
   var heights = List<Integer>()
-  for index in [0, @steps] {
+  for index in [0, @grid.steps] {
     slice = slices.first_where(each => each.first - 1 <= index <= each.last + 1) else continue
-    view = View { windows, window: slice.window, scale: @scale }
-    if not @sample(view, index).is_decided() { heights.push(@height(index)) }
+    view = View { windows, window: slice.window, scale: @grid.scale }
+    if not @grid.sample(view, index).is_decided() { heights.push(@grid.height(index)) }
   }
 
-  if heights.is_empty() { [] } else { tangents_at(heights, @scale, @budget) }
-}
-
-// Whether the slices are all between two samples, and each ends before any later one starts.
-spec fn slices_rise(slices: [Slice], first: Int, last: Int) -> Bool {
-  first <= last
-    and (every slice in slices { first <= slice.first <= slice.last <= last })
-    and every i in 1..slices.size { slices[i - 1].last <= slices[i].first }
-}
-
-// Cuts up the steps in some windows, of which the first starts at the height `start`.
-fn Sweep.slices(self, start: Size, spacing: Size, window_count: Size) -> List<Slice> {
-  claim slices_rise(result, @count_below(start), @count_below(start + window_count * spacing))
-
-  var slices = List<Slice>()
-  for window in 0..window_count {
-    invariant slices_rise(slices, @count_below(start), @count_below(start + window * spacing))
-
-    left = start + window * spacing
-    (first, last) = (@steps_below(left), @steps_below(left + spacing))
-
-    // A range with no steps still has a sample.
-    count = max((last - first).ceil_div(steps_per_slice), Int(@steps == 0))
-    var reached = first
-    for _ in 0..count {
-      invariant first <= reached <= last and slices_rise(slices, @count_below(start), reached)
-
-      end = min(reached + (last - first).ceil_div(count), last)
-      slices.push(Slice { window, first: reached, last: end })
-      reached = end
-    }
-  }
-
-  slices
-}
-
-// How many steps start below a whole height.
-fn Sweep.steps_below(self, height: Size) -> Size {
-  claim result == @count_below(height)
-
-  distance = @scale.mul_int(height).sub(@route.from)
-  count =
-    floor_div(distance.add(@route.step).sub_int(1), @route.step).to_int() else panic("it fits")
-  count.clamp(0, @steps)
-}
-
-fn Sweep.height(self, index: Int) -> Integer { @route.height(index, @steps) }
-
-fn Sweep.sample(self, view: View, index: Int) -> Sample {
-  sample(view, @height(index), @route.step.magnitude.bit_length())
+  if heights.is_empty() { [] } else { tangents_at(heights, @grid.scale, @budget) }
 }
 
 // Samples from `first` on, whose signs are all proven.
@@ -259,16 +195,16 @@ data Samples { first: Int, positions: List<F64>, values: List<F64> }
 
 // A slice's samples and one more at each end, or none if a sign is undecided.
 simd fn Sweep.samples(self, view: View, slice: Slice) -> Samples? {
-  first = if slice.first == 0 and @route.from.is_zero() { 0 } else { slice.first - 1 }
+  first = if slice.first == 0 and @grid.route.from.is_zero() { 0 } else { slice.first - 1 }
   count = slice.last + 2 - first
-  start = view.position(@height(slice.first))
-  stride = @step / view.windows.shape.radius()
+  start = view.position(@grid.height(slice.first))
+  stride = @grid.step / view.windows.shape.radius()
   positions = List.filled_by(count, i => {
     index = first + i
-    if 0 <= index < @steps {
+    if 0 <= index < @grid.steps {
       F64(index - slice.first).mul_add(stride, start)
     } else {
-      view.position(@height(index))
+      view.position(@grid.height(index))
     }
   })
 
@@ -280,7 +216,7 @@ simd fn Sweep.samples(self, view: View, slice: Slice) -> Samples? {
     for lane in 0..width { values[at + lane] = estimate.values[lane] }
     for lane in 0..min(width, count - at) {
       if estimate.values[lane].abs() > estimate.errors[lane] { continue }
-      values[at + lane] = try float_of(@sample(view, first + at + lane))
+      values[at + lane] = try float_of(@grid.sample(view, first + at + lane))
     }
   }
 
@@ -349,8 +285,8 @@ fn Sweep.crossings(self, view: View, slice: Slice) -> Crossings? {
     var low = samples.point(i)
     if samples.may_hide_pair(i) {
       at = min(i, 1)
-      around = List.filled_by(at + 3, k => @sample(view, index - at + k))
-      for probe in take search_step(view, around, at, @route) {
+      around = List.filled_by(at + 3, k => @grid.sample(view, index - at + k))
+      for probe in take search_step(view, around, at, @grid.route) {
         (position, value) = (view.position(probe.height), try float_of(probe))
         high = Reading { end: :in_step(Box.of(probe)), position, value }
         found.pass(low, high)
@@ -368,11 +304,11 @@ fn Sweep.crossings(self, view: View, slice: Slice) -> Crossings? {
 // If they don't, or a sign is undecided, the slice is halved until the trouble is in single steps.
 // The plain scan is far slower, so it only gets those.
 fn Sweep.in_slice(self, view: View, slice: Slice) -> List<Finding> {
-  require slice.first <= slice.last <= @steps
+  require slice.first <= slice.last <= @grid.steps
   decreases slice.last - slice.first
-  claim is_chain(result, @style, @route.at(slice.first), @route.at(slice.last))
+  claim is_chain(result, @style, @grid.route.at(slice.first), @grid.route.at(slice.last))
 
-  (from, to) = (@height(slice.first), @height(slice.last))
+  (from, to) = (@grid.height(slice.first), @grid.height(slice.last))
   if @findings_in(view, slice) is some(findings) and rises_between(findings, from, to) {
     return findings
   }
@@ -392,7 +328,7 @@ fn Sweep.findings_in(self, view: View, slice: Slice) -> List<Finding>? {
 
   found = try @crossings(view, slice)
   if @detail == :tallies {
-    return [:tally(@height(slice.first), @height(slice.last), found.crossings.size)]
+    return [:tally(@grid.height(slice.first), @grid.height(slice.last), found.crossings.size)]
   }
 
   var findings = List<Finding>(), cells = List<Cell>()
@@ -441,28 +377,31 @@ fn Sweep.unsettled(self, view: View, ends: (SampleRef, SampleRef), guess: i128) 
 
   // The guess may be poor beside another zero or an end of the bracket, so it's only a start.
   var start = copy bracket
-  start.cut_around(view, from_binary(guess, @scale), @cell_in_view)
+  start.cut_around(view, from_binary(guess, @grid.scale), @cell_in_view)
   var inner = narrow(view, start, @cell_in_view).bracket
   root = inner.crossing(height_bits)
-  if @style.digits <= most_places { inner.cut_around(view, root.shr(height_bits), @route.cell) }
-  if inner.fits_in(@route.cell) {
+  if @style.digits <= most_places {
+    inner.cut_around(view, root.shr(height_bits), @grid.route.cell)
+  }
+
+  if inner.fits_in(@grid.route.cell) {
     return :lines(Listing.of_zero(@style, Narrowed { bracket: inner, undecided: none }))
   }
 
-  rough = Rough { bracket, guess: to_binary(root, @scale.shl(height_bits)) }
+  rough = Rough { bracket, guess: to_binary(root, @grid.scale.shl(height_bits)) }
   is_costly = @style.digits > places_seldom_rough or view.windows.centre(view.window) > 50_000
   if is_costly { return :rough(Box.of(rough)) }
 
   // Few zeros are this near a multiple of the cell, and down here the tables for one are soon made.
   // So it needn't wait until the other cores have nothing to do.
-  [refined] = refine([copy rough], @scale, @route.cell, @budget) else panic("there's one")
-  if not refined.fits_in(@route.cell) { return :rough(Box.of(rough)) }
+  [refined] = refine([copy rough], @grid.scale, @grid.route.cell, @budget) else panic("there's one")
+  if not refined.fits_in(@grid.route.cell) { return :rough(Box.of(rough)) }
   :lines(Listing.of_zero(@style, Narrowed { bracket: refined, undecided: none }))
 }
 
 fn Sweep.end_sample(self, view: View, end: SampleRef) -> Sample {
   match end {
-    :regular(index) => @sample(view, index)
+    :regular(index) => @grid.sample(view, index)
     :in_step(found) => found
   }
 }
@@ -479,7 +418,7 @@ fn Sweep.single(self, ends: (SampleRef, SampleRef), take finding: Finding) -> Si
 
 fn Sweep.end_height(self, end: SampleRef) -> Integer {
   match end {
-    :regular(index) => @height(index)
+    :regular(index) => @grid.height(index)
     :in_step(found) => found.height
   }
 }
