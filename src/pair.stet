@@ -16,15 +16,18 @@ pub const pair_places = 10
 pub fn search_step(curve: any Curve, samples: [Sample], at: Size, route: Route) -> List<Sample> {
   require at + 2 < samples.size
 
+  // Only the step from height 0 has no sample below it. A bend would need that sample, and so would
+  // a dip at the step's lower end.
+  has_sample_below = at > 0
   (low, high) = (samples[at], samples[at + 1])
-  for i in max(at, 1)..=at + 1 {
+  for i in (if has_sample_below { at } else { at + 1 })..=at + 1 {
     probe = search_dip(curve, samples[i - 1], samples[i], samples[i + 1], route.grain) else continue
     if low.height.compare(probe.height) < 0 and probe.height.compare(high.height) < 0 {
       return [probe]
     }
   }
 
-  if at == 0 or (low.is_opposite(high) and not route.splits_brackets) { return [] }
+  if not has_sample_below or (low.is_opposite(high) and not route.splits_brackets) { return [] }
   step = Step { before: samples[at - 1], low, high, after: samples[at + 2] }
   search_bend(curve, step, route.grain, most_halvings)
 }

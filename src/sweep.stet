@@ -3,18 +3,17 @@
 import big { Integer, power }
 import parallel
 import ./binary_height { from_binary, height_bits, to_binary }
-import ./bracket { Narrowed, Sample, between, narrow, sample }
+import ./bracket { Bracket, Narrowed, narrow }
 import ./budget { Budget }
 import ./cell { Cell }
-import ./compact { of_floats }
+import ./crossings { Crossings }
 import ./finding { Finding, chains_join, is_chain, rises_between }
 import ./grid { Grid, Slice }
 import ./height { power_of_ten, whole_of }
-import ./lanes { row_of, width }
+import ./lanes { width }
 import ./listing { Listing }
 import ./newton { Rough, Tangent, refine, tangents_at }
-import ./pair { Outline, search_step }
-import ./pin { Crossing, most_places, pin }
+import ./pin { most_places }
 import ./route { Route }
 import ./runs { Runs, crowded_height }
 import ./shape { Shape, density }
@@ -190,116 +189,6 @@ fn Sweep.end_tangents(self, windows: Windows, slices: [Slice]) -> List<Tangent> 
   if heights.is_empty() { [] } else { tangents_at(heights, @grid.scale, @budget) }
 }
 
-// Samples from `first` on, whose signs are all proven.
-data Samples { first: Int, positions: List<F64>, values: List<F64> }
-
-// A slice's samples and one more at each end, or none if a sign is undecided.
-simd fn Sweep.samples(self, view: View, slice: Slice) -> Samples? {
-  first = if slice.first == 0 and @grid.route.from.is_zero() { 0 } else { slice.first - 1 }
-  count = slice.last + 2 - first
-  start = view.position(@grid.height(slice.first))
-  stride = @grid.step / view.windows.shape.radius()
-  positions = List.filled_by(count, i => {
-    index = first + i
-    if 0 <= index < @grid.steps {
-      F64(index - slice.first).mul_add(stride, start)
-    } else {
-      view.position(@grid.height(index))
-    }
-  })
-
-  var values = List.filled(count.round_up(width), 0.0)
-  for at in 0..count by width {
-    row = row_of(lane => positions[min(at + lane, count - 1)])
-    direction = view.windows.direction(view.window, row)
-    estimate = view.windows.estimate(view.window, of_floats<1>(row), direction)
-    for lane in 0..width { values[at + lane] = estimate.values[lane] }
-    for lane in 0..min(width, count - at) {
-      if estimate.values[lane].abs() > estimate.errors[lane] { continue }
-      values[at + lane] = try float_of(@grid.sample(view, first + at + lane))
-    }
-  }
-
-  Samples { first, positions, values }
-}
-
-// None if the sign is undecided.
-fn float_of(sample: Sample) -> F64? {
-  if not sample.is_decided() { return none }
-  (try sample.value.middle.to_float()).ldexp(-sample.value.bits)
-}
-
-// Whether the step from sample i to the next is worth searching for a pair.
-inline fn Samples.may_hide_pair(self, i: Size) -> Bool {
-  if i == 0 { return @is_dip(1) }
-
-  (x, y) = (@positions[i - 1..][..4], @values[i - 1..][..4])
-  outline = Outline {
-    gaps: [x[1] - x[0], x[2] - x[1], x[3] - x[2]],
-    values: [y[0], y[1], y[2], y[3]],
-  }
-
-  @is_dip(i) or @is_dip(i + 1) or outline.may_hide_pair()
-}
-
-inline fn Samples.is_dip(self, i: Size) -> Bool {
-  (before, middle, after) = (@values[i - 1], @values[i], @values[i + 1])
-  if middle < 0.0 {
-    before < middle and after <= middle
-  } else {
-    before > middle and after >= middle
-  }
-}
-
-// The end of a crossing is the sample with this index, or one that splits a step.
-type SampleRef = regular(Int) | in_step(Box<Sample>)
-
-data Reading { end: SampleRef, position: F64, value: F64 }
-
-inline fn Samples.point(self, i: Size) -> Reading {
-  Reading { end: :regular(@first + i), position: @positions[i], value: @values[i] }
-}
-
-data Crossings { crossings: List<Crossing> = [], ends: List<(SampleRef, SampleRef)> = [] }
-
-// Adds a crossing if the sign changes from one point to the next.
-inline fn Crossings.pass(edit self, low: Reading, high: Reading) {
-  if (low.value < 0.0) == (high.value < 0.0) { return }
-
-  @crossings.push(Crossing {
-    low: low.position,
-    high: high.position,
-    low_value: low.value,
-    high_value: high.value,
-  })
-
-  @ends.push((low.end, high.end))
-}
-
-// The changes of sign in a slice, or none if a sign is undecided.
-fn Sweep.crossings(self, view: View, slice: Slice) -> Crossings? {
-  samples = try @samples(view, slice)
-  var found = Crossings {}
-  for index in slice.first..slice.last {
-    i = index - samples.first
-    var low = samples.point(i)
-    if samples.may_hide_pair(i) {
-      at = min(i, 1)
-      around = List.filled_by(at + 3, k => @grid.sample(view, index - at + k))
-      for probe in take search_step(view, around, at, @grid.route) {
-        (position, value) = (view.position(probe.height), try float_of(probe))
-        high = Reading { end: :in_step(Box.of(probe)), position, value }
-        found.pass(low, high)
-        low = high
-      }
-    }
-
-    found.pass(low, samples.point(i + 1))
-  }
-
-  found
-}
-
 // Floats say where each crossing is, so the findings' exact heights have to confirm their order.
 // If they don't, or a sign is undecided, the slice is halved until the trouble is in single steps.
 // The plain scan is far slower, so it only gets those.
@@ -326,37 +215,32 @@ fn Sweep.findings_in(self, view: View, slice: Slice) -> List<Finding>? {
     every finding in findings { finding.has_style(@style) }
   }
 
-  found = try @crossings(view, slice)
+  found = try Crossings.of(@grid, view, slice)
   if @detail == :tallies {
-    return [:tally(@grid.height(slice.first), @grid.height(slice.last), found.crossings.size)]
+    return [:tally(@grid.height(slice.first), @grid.height(slice.last), found.count())]
   }
 
   var findings = List<Finding>(), cells = List<Cell>()
-  cells.reserve(found.crossings.size)
-  for at in 0..found.crossings.size by width {
+  cells.reserve(found.count())
+  for i, pinned in found.pinned(@style.digits) {
     invariant every finding in findings { finding.has_style(@style) }
 
-    crossings = found.crossings[at..min(at + width, found.crossings.size)]
-    pinned = pin(view.windows, view.window, crossings, @style.digits)
-    for lane in 0..crossings.size {
-      if @detail == :runs and pinned[lane].cell is some(cell) {
-        cells.push(cell)
-        continue
-      }
-
-      if not cells.is_empty() { findings.push(:lines(try Listing.of_cells(@style, cells))) }
-      cells.clear()
-      ends = found.ends[at + lane]
-      finding: Finding = if pinned[lane].cell is some(cell) {
-        :lines(try Listing.of_cells(@style, [cell]))
-      } else {
-        try @unsettled(view, ends, pinned[lane].guess)
-      }
-
-      findings.push(
-        if @detail == :runs { finding } else { :single(Box.of(try @single(ends, finding))) }
-      )
+    if @detail == :runs and pinned.cell is some(cell) {
+      cells.push(cell)
+      continue
     }
+
+    if not cells.is_empty() { findings.push(:lines(try Listing.of_cells(@style, cells))) }
+    cells.clear()
+    finding: Finding = if pinned.cell is some(cell) {
+      :lines(try Listing.of_cells(@style, [cell]))
+    } else {
+      @unsettled(view, try found.bracket(i), pinned.guess)
+    }
+
+    findings.push(
+      if @detail == :runs { finding } else { :single(Box.of(try @single(found, i, finding))) }
+    )
   }
 
   if not cells.is_empty() { findings.push(:lines(try Listing.of_cells(@style, cells))) }
@@ -369,11 +253,8 @@ const places_in_view = 20
 // Up to this many, a window settles all but one zero in thousands.
 const places_seldom_rough = 30
 
-// It's none if the sign at one of the ends is undecided after all.
-fn Sweep.unsettled(self, view: View, ends: (SampleRef, SampleRef), guess: i128) -> Finding? {
-  claim if result is some(finding) { finding.has_style(@style) }
-
-  bracket = try between(@end_sample(view, ends.0), @end_sample(view, ends.1))
+fn Sweep.unsettled(self, view: View, bracket: Bracket, guess: i128) -> Finding {
+  claim result.has_style(@style)
 
   // The guess may be poor beside another zero or an end of the bracket, so it's only a start.
   var start = copy bracket
@@ -399,26 +280,15 @@ fn Sweep.unsettled(self, view: View, ends: (SampleRef, SampleRef), guess: i128) 
   :lines(Listing.of_zero(@style, Narrowed { bracket: refined, undecided: none }))
 }
 
-fn Sweep.end_sample(self, view: View, end: SampleRef) -> Sample {
-  match end {
-    :regular(index) => @grid.sample(view, index)
-    :in_step(found) => found
-  }
-}
-
-fn Sweep.single(self, ends: (SampleRef, SampleRef), take finding: Finding) -> Single? {
+fn Sweep.single(self, found: Crossings, index: Size, take finding: Finding) -> Single? {
   claim if result is some(zero) and finding.has_style(@style) { zero.has_style(@style) }
 
   match take finding {
-    :lines(line) => Single.of_line(@end_height(ends.0), @end_height(ends.1), line)
+    :lines(line) => {
+      (from, to) = found.heights(index)
+      Single.of_line(from, to, line)
+    }
     :rough(zero) => Single.of_rough(zero.value)
     else => panic("a crossing gives a line or a rough bracket")
-  }
-}
-
-fn Sweep.end_height(self, end: SampleRef) -> Integer {
-  match end {
-    :regular(index) => @grid.height(index)
-    :in_step(found) => found.height
   }
 }
