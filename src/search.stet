@@ -39,7 +39,9 @@ pub type Search {
   claim is_in_order(@listed, @style, @route.from.value(), @reached.value())
   claim @has_work_above(@reached.value())
   claim if @sweep is some(sweep) {
-    sweep.grid.route == @route and sweep.style == @style and @gauge.budget == sweep.budget
+    sweep.grid.route == @route
+      and sweep.style() == @style
+      and @gauge.budget == sweep.finisher.budget
   }
   claim @zero_count == @listed.count(entry => entry is not :mark(_))
   claim @undecided_count == @listed.count(entry => entry.is_undecided())

@@ -71,7 +71,7 @@ fn findings_on(route: Route, style: Style, detail: Detail, gauge: Gauge) -> Dequ
       and Sweep(route, gauge.scale, style, budget, detail) is some(start) {
     var sweep = start
     while not sweep.is_finished() {
-      invariant sweep.grid.route == route and sweep.style == style
+      invariant sweep.grid.route == route and sweep.style() == style
       invariant is_chain(findings.items(), style, route.from.value(), sweep.frontier())
 
       sweep.advance_onto(edit findings)

@@ -2,18 +2,16 @@
 // same pairs, but it does so eight at a time, and leaves whatever it can't decide to that scan.
 import big { Integer, power }
 import parallel
-import ./binary_height { from_binary, height_bits, to_binary }
-import ./bracket { Bracket, Narrowed, narrow }
 import ./budget { Budget }
 import ./cell { Cell }
 import ./crossings { Crossings }
 import ./finding { Finding, chains_join, is_chain, rises_between }
+import ./finisher { Finisher }
 import ./grid { Grid, Slice }
-import ./height { power_of_ten, whole_of }
+import ./height { whole_of }
 import ./lanes { width }
 import ./listing { Listing }
-import ./newton { Rough, Tangent, refine, tangents_at }
-import ./pin { most_places }
+import ./newton { Tangent, tangents_at }
 import ./route { Route }
 import ./runs { Runs, crowded_height }
 import ./shape { Shape, density }
@@ -28,16 +26,22 @@ pub type Detail = runs | singles | tallies
 
 pub type Sweep {
   pub readonly grid: Grid,
-  pub readonly style: Style,
-  pub readonly budget: Budget,
+  pub readonly finisher: Finisher,
   detail: Detail,
-  // The route's cell, or a wider one if that has more places than `places_in_view`.
-  cell_in_view: Integer,
   // The next window starts at this whole height, and the last ends at or above the other.
   next: Size,
   end: Size,
-} where cell_in_view.sign() > 0
-  claim @grid.scale.value() == power(10, @style.places)
+}
+  claim @grid.scale.value() == power(10, @style().places)
+
+pub fn Sweep.style(self) -> Style { @finisher.style }
+
+// Whether it's the same sweep, which may have gone further.
+pub spec fn Sweep.continues(self, earlier: Sweep) -> Bool {
+  @grid.route == earlier.grid.route
+    and @style() == earlier.style()
+    and @finisher.budget == earlier.finisher.budget
+}
 
 // Nothing that has been found ends above this height, and nothing later starts below it.
 pub spec fn Sweep.frontier(self) -> Int {
@@ -60,7 +64,7 @@ pub fn Sweep.new(
   require scale.sign() > 0
   proved require scale.value() == power(10, style.places)
   claim if result is some(sweep) {
-    sweep.grid.route == route and sweep.style == style and sweep.budget == budget
+    sweep.grid.route == route and sweep.style() == style and sweep.finisher.budget == budget
   }
 
   next = whole_of(route.from, scale)
@@ -68,13 +72,10 @@ pub fn Sweep.new(
   step = try route.step.divide_to_float(scale)
   if not is_sweepable(step, end) { return none }
 
-  cell_in_view = power_of_ten(style.places - min(style.digits, places_in_view))
   Sweep {
     grid: Grid(route, scale, step),
-    style,
-    budget,
+    finisher: Finisher(style, budget, route.cell),
     detail,
-    cell_in_view,
     next,
     end: max(end, next + 1),
   }
@@ -88,10 +89,10 @@ const windows_per_batch = 512
 
 // Goes on through the next windows, and queues what they have.
 pub fn Sweep.advance_onto(edit self, edit findings: Deque<Finding>) {
-  claim @grid.route == old @grid.route and @style == old @style and @budget == old @budget
+  claim @continues(old self)
   claim every from: Int {
-    if is_chain((old findings).items(), @style, from, (old self).frontier()) {
-      is_chain(findings.items(), @style, from, @frontier())
+    if is_chain((old findings).items(), @style(), from, (old self).frontier()) {
+      is_chain(findings.items(), @style(), from, @frontier())
     }
   }
 
@@ -105,8 +106,8 @@ pub fn Sweep.advance_onto(edit self, edit findings: Deque<Finding>) {
 }
 
 fn Sweep.advance(edit self) -> List<Finding> {
-  claim @grid.route == old @grid.route and @style == old @style and @budget == old @budget
-  claim is_chain(result, @style, (old self).frontier(), @frontier())
+  claim @continues(old self)
+  claim is_chain(result, @style(), (old self).frontier(), @frontier())
 
   length = min(@end - @next, Int(samples_per_batch * @grid.step) + 1)
   shape = Shape.cheapest(@next + length / 2, length, 2.0 * @grid.step)
@@ -122,7 +123,7 @@ fn Sweep.advance(edit self) -> List<Finding> {
   spec var reached: Int = @next
   while found.pop() is some(run) {
     invariant reached == @next + min((run_count - found.size) * width, count) * shape.spacing
-    invariant is_chain(findings, @style, @frontier(), @grid.sample_above(reached))
+    invariant is_chain(findings, @style(), @frontier(), @grid.sample_above(reached))
 
     spec centres = runs.centres[run_count - 1 - found.size]
     spec end = reached + centres.count * shape.spacing
@@ -141,7 +142,7 @@ fn Sweep.in_run(self, windows: Windows) -> List<Finding> {
   claim {
     left = windows.centres.first - windows.shape.spacing / 2
     right = left + windows.centres.count * windows.shape.spacing
-    is_chain(result, @style, @grid.sample_above(left), @grid.sample_above(right))
+    is_chain(result, @style(), @grid.sample_above(left), @grid.sample_above(right))
   }
 
   spacing = windows.shape.spacing
@@ -157,12 +158,12 @@ fn Sweep.in_run(self, windows: Windows) -> List<Finding> {
 
   for i, part in take parts {
     invariant reached == if i == 0 { @grid.count_below(left) } else { slices[i - 1].last }
-    invariant is_chain(findings, @style, from, @grid.route.at(reached))
+    invariant is_chain(findings, @style(), from, @grid.route.at(reached))
 
     proof chains_join(
       findings,
       part,
-      @style,
+      @style(),
       from,
       @grid.route.at(reached),
       @grid.route.at(slices[i].last),
@@ -186,7 +187,7 @@ fn Sweep.end_tangents(self, windows: Windows, slices: [Slice]) -> List<Tangent> 
     if not @grid.sample(view, index).is_decided() { heights.push(@grid.height(index)) }
   }
 
-  if heights.is_empty() { [] } else { tangents_at(heights, @grid.scale, @budget) }
+  if heights.is_empty() { [] } else { tangents_at(heights, @grid.scale, @finisher.budget) }
 }
 
 // Floats say where each crossing is, so the findings' exact heights have to confirm their order.
@@ -195,7 +196,7 @@ fn Sweep.end_tangents(self, windows: Windows, slices: [Slice]) -> List<Tangent> 
 fn Sweep.in_slice(self, view: View, slice: Slice) -> List<Finding> {
   require slice.first <= slice.last <= @grid.steps
   decreases slice.last - slice.first
-  claim is_chain(result, @style, @grid.route.at(slice.first), @grid.route.at(slice.last))
+  claim is_chain(result, @style(), @grid.route.at(slice.first), @grid.route.at(slice.last))
 
   (from, to) = (@grid.height(slice.first), @grid.height(slice.last))
   if @findings_in(view, slice) is some(findings) and rises_between(findings, from, to) {
@@ -212,7 +213,7 @@ fn Sweep.in_slice(self, view: View, slice: Slice) -> List<Finding> {
 
 fn Sweep.findings_in(self, view: View, slice: Slice) -> List<Finding>? {
   claim if result is some(findings) {
-    every finding in findings { finding.has_style(@style) }
+    every finding in findings { finding.has_style(@style()) }
   }
 
   found = try Crossings.of(@grid, view, slice)
@@ -222,20 +223,20 @@ fn Sweep.findings_in(self, view: View, slice: Slice) -> List<Finding>? {
 
   var findings = List<Finding>(), cells = List<Cell>()
   cells.reserve(found.count())
-  for i, pinned in found.pinned(@style.digits) {
-    invariant every finding in findings { finding.has_style(@style) }
+  for i, pinned in found.pinned(@style().digits) {
+    invariant every finding in findings { finding.has_style(@style()) }
 
     if @detail == :runs and pinned.cell is some(cell) {
       cells.push(cell)
       continue
     }
 
-    if not cells.is_empty() { findings.push(:lines(try Listing.of_cells(@style, cells))) }
+    if not cells.is_empty() { findings.push(:lines(try Listing.of_cells(@style(), cells))) }
     cells.clear()
     finding: Finding = if pinned.cell is some(cell) {
-      :lines(try Listing.of_cells(@style, [cell]))
+      :lines(try Listing.of_cells(@style(), [cell]))
     } else {
-      @unsettled(view, try found.bracket(i), pinned.guess)
+      @finisher.finish(view, try found.bracket(i), pinned.guess)
     }
 
     findings.push(
@@ -243,45 +244,12 @@ fn Sweep.findings_in(self, view: View, slice: Slice) -> List<Finding>? {
     )
   }
 
-  if not cells.is_empty() { findings.push(:lines(try Listing.of_cells(@style, cells))) }
+  if not cells.is_empty() { findings.push(:lines(try Listing.of_cells(@style(), cells))) }
   findings
 }
 
-// A window's own values narrow a bracket to this many places, which Newton's method can start from.
-const places_in_view = 20
-
-// Up to this many, a window settles all but one zero in thousands.
-const places_seldom_rough = 30
-
-fn Sweep.unsettled(self, view: View, bracket: Bracket, guess: i128) -> Finding {
-  claim result.has_style(@style)
-
-  // The guess may be poor beside another zero or an end of the bracket, so it's only a start.
-  var start = copy bracket
-  start.cut_around(view, from_binary(guess, @grid.scale), @cell_in_view)
-  var inner = narrow(view, start, @cell_in_view).bracket
-  root = inner.crossing(height_bits)
-  if @style.digits <= most_places {
-    inner.cut_around(view, root.shr(height_bits), @grid.route.cell)
-  }
-
-  if inner.fits_in(@grid.route.cell) {
-    return :lines(Listing.of_zero(@style, Narrowed { bracket: inner, undecided: none }))
-  }
-
-  rough = Rough { bracket, guess: to_binary(root, @grid.scale.shl(height_bits)) }
-  is_costly = @style.digits > places_seldom_rough or view.windows.centre(view.window) > 50_000
-  if is_costly { return :rough(Box.of(rough)) }
-
-  // Few zeros are this near a multiple of the cell, and down here the tables for one are soon made.
-  // So it needn't wait until the other cores have nothing to do.
-  [refined] = refine([copy rough], @grid.scale, @grid.route.cell, @budget) else panic("there's one")
-  if not refined.fits_in(@grid.route.cell) { return :rough(Box.of(rough)) }
-  :lines(Listing.of_zero(@style, Narrowed { bracket: refined, undecided: none }))
-}
-
 fn Sweep.single(self, found: Crossings, index: Size, take finding: Finding) -> Single? {
-  claim if result is some(zero) and finding.has_style(@style) { zero.has_style(@style) }
+  claim if result is some(zero) and finding.has_style(@style()) { zero.has_style(@style()) }
 
   match take finding {
     :lines(line) => {
