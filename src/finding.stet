@@ -1,51 +1,44 @@
 // What a sweep finds, and what it means for that to be in order.
 import big { Integer }
-import ./listing { Listing }
-import ./newton { Rough }
-import ./single { Single }
 import ./style { Style }
 
-pub type Finding =
-  // Zeros that are ready to print.
-  | lines(Listing)
-  // A bracket that needs more precision than a window has.
-  | rough(Box<Rough>)
+pub trait Span: Copy + Owned {
+  // Any zero that comes of it is between these two heights.
+  from(self) -> read Integer
+  to(self) -> read Integer
+
+  // Whether any lines that it has are in this style.
+  spec has_style(self, style: Style) -> Bool
+}
+
+// T is one of the types in detail.stet, as the search chooses.
+pub type Finding<T> =
+  | sure(T)
   // The heights from one sample to another, where some sign needs more precision.
   | unsure(Integer, Integer)
-  // What a sweep gives in place of the first two, if it's asked for singles.
-  | single(Box<Single>)
-  // Or if it's asked for tallies, how many zeros there are from one sample to another.
-  | tally(Integer, Integer, Size)
 
-// Any zero that comes of a finding is between these two heights.
-pub fn Finding.from(self) -> read Integer {
-  match self {
-    :lines(listing) => listing.from
-    :rough(zero) => zero.bracket.low.height
-    :unsure(from, _) | :tally(from, _, _) => from
-    :single(zero) => zero.from
+pub Finding<T: Span> is Span {
+  fn from(self) -> read Integer {
+    match self {
+      :sure(found) => found.from()
+      :unsure(from, _) => from
+    }
   }
-}
 
-pub fn Finding.to(self) -> read Integer {
-  match self {
-    :lines(listing) => listing.to
-    :rough(zero) => zero.bracket.high.height
-    :unsure(_, to) | :tally(_, to, _) => to
-    :single(zero) => zero.to
+  fn to(self) -> read Integer {
+    match self {
+      :sure(found) => found.to()
+      :unsure(_, to) => to
+    }
   }
-}
 
-pub spec fn Finding.has_style(self, style: Style) -> Bool {
-  match self {
-    :lines(listing) => listing.style == style
-    :single(zero) => zero.has_style(style)
-    else => true
+  spec fn has_style(self, style: Style) -> Bool {
+    if self is :sure(found) { found.has_style(style) } else { true }
   }
 }
 
 // Whether the findings are all between two heights, and each ends before any later one starts.
-pub spec fn is_chain(findings: [Finding], style: Style, from: Int, to: Int) -> Bool {
+pub spec fn is_chain<T: Span>(findings: [T], style: Style, from: Int, to: Int) -> Bool {
   from <= to
     and (every finding in findings {
       finding.has_style(style) and from <= finding.from().value() <= finding.to().value() <= to
@@ -56,7 +49,7 @@ pub spec fn is_chain(findings: [Finding], style: Style, from: Int, to: Int) -> B
 }
 
 // Whether the findings rise from one height to another.
-pub fn rises_between(findings: [Finding], from: Integer, to: Integer) -> Bool {
+pub fn rises_between<T: Span>(findings: [T], from: Integer, to: Integer) -> Bool {
   claim every style: Style {
     if result and every finding in findings { finding.has_style(style) } {
       is_chain(findings, style, from.value(), to.value())
@@ -80,8 +73,43 @@ pub fn rises_between(findings: [Finding], from: Integer, to: Integer) -> Bool {
   reached.compare(to) <= 0
 }
 
+pub fn sure_findings<T: Span>(take all: List<T>) -> List<Finding<T>> {
+  claim result.size == (old all).size
+  claim every i, finding in result { finding is :sure(found) and identical(found, (old all)[i]) }
+
+  var findings = List<Finding<T>>()
+  findings.reserve(all.size)
+  for i, found in take all {
+    invariant findings.size == i
+    invariant every k, finding in findings {
+      finding is :sure(each) and identical(each, (old all)[k])
+    }
+
+    findings.push(:sure(found))
+  }
+
+  findings
+}
+
+// Removes the first finding and returns what it has, unless it's unsure.
+pub fn take_sure<T: Span>(edit findings: Deque<Finding<T>>) -> T? {
+  claim if result is some(found) {
+    identical((old findings).items(), [:sure(found)] + findings.items())
+  } else {
+    identical(findings.items(), (old findings).items())
+  }
+
+  match try findings.pop_front() {
+    :sure(found) => found
+    :unsure(from, to) => {
+      findings.push_front(:unsure(from, to))
+      none
+    }
+  }
+}
+
 // Removes the unsure steps at the front, for as long as they touch, and returns their ends.
-pub fn take_unsure(edit findings: Deque<Finding>) -> (Integer, Integer) {
+pub fn take_unsure<T: Span>(edit findings: Deque<Finding<T>>) -> (Integer, Integer) {
   claim is_cut_from(findings.items(), (old findings).items(), result.0, result.1)
 
   some(:unsure(from, first_end)) = findings.pop_front() else panic("an unsure step is next")
@@ -95,7 +123,7 @@ pub fn take_unsure(edit findings: Deque<Finding>) -> (Integer, Integer) {
 }
 
 // Whether `rest` is what's left of some findings without the first few, which span these heights.
-pub spec fn is_cut_from(rest: [Finding], all: [Finding], from: Integer, to: Integer) -> Bool {
+pub spec fn is_cut_from<T: Span>(rest: [T], all: [T], from: Integer, to: Integer) -> Bool {
   count = all.size - rest.size
   count > 0
     and identical(rest, all[count..])
@@ -103,9 +131,9 @@ pub spec fn is_cut_from(rest: [Finding], all: [Finding], from: Integer, to: Inte
     and to == all[count - 1].to()
 }
 
-pub proof fn chains_join(
-  first: [Finding],
-  second: [Finding],
+pub proof fn chains_join<T: Span>(
+  first: [T],
+  second: [T],
   style: Style,
   from: Int,
   middle: Int,

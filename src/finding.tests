@@ -1,5 +1,11 @@
+import ./single { Single }
+
+fn unsure(from: Int, to: Int) -> Finding<Single> {
+  :unsure(Integer.from_int(from), Integer.from_int(to))
+}
+
 fn rises(ends: [(Int, Int)]) -> Bool {
-  findings = ends.map(((from, to)) => Finding.unsure(Integer.from_int(from), Integer.from_int(to)))
+  findings = ends.map(((from, to)) => unsure(from, to))
   rises_between(findings, Integer.from_int(10), Integer.from_int(20))
 }
 

@@ -6,13 +6,39 @@ import big { Integer }
 import ./binary_height { from_binary, height_bits, to_binary }
 import ./bracket { Bracket, Narrowed, narrow }
 import ./budget { Budget }
-import ./finding { Finding }
+import ./finding { Span }
 import ./height { power_of_ten }
 import ./listing { Listing }
 import ./newton { Rough, refine }
 import ./pin { most_places }
 import ./style { Style }
 import ./view { View }
+
+pub type Zeros =
+  // Zeros that are ready to print.
+  | lines(Listing)
+  // A bracket that needs more precision than a window has.
+  | rough(Box<Rough>)
+
+pub Zeros is Span {
+  fn from(self) -> read Integer {
+    match self {
+      :lines(listing) => listing.from
+      :rough(zero) => zero.bracket.low.height
+    }
+  }
+
+  fn to(self) -> read Integer {
+    match self {
+      :lines(listing) => listing.to
+      :rough(zero) => zero.bracket.high.height
+    }
+  }
+
+  spec fn has_style(self, style: Style) -> Bool {
+    if self is :lines(listing) { listing.style == style } else { true }
+  }
+}
 
 pub type Finisher {
   pub readonly style: Style,
@@ -35,7 +61,7 @@ pub fn Finisher.new(style: Style, budget: Budget, cell: Integer) -> Finisher {
 }
 
 // Takes a crossing's bracket, and the guess that `pin` made at its zero.
-pub fn Finisher.finish(self, view: View, take bracket: Bracket, guess: i128) -> Finding {
+pub fn Finisher.finish(self, view: View, take bracket: Bracket, guess: i128) -> Zeros {
   claim result.has_style(@style)
 
   (inner, better_guess) = @narrow_in_view(view, bracket, guess)
@@ -80,7 +106,7 @@ fn Finisher.is_cheap_alone(self, view: View) -> Bool {
     and view.windows.centre(view.window) <= height_of_small_tables
 }
 
-fn Finisher.finished(self, take bracket: Bracket) -> Finding {
+fn Finisher.finished(self, take bracket: Bracket) -> Zeros {
   claim result.has_style(@style)
 
   :lines(Listing.of_zero(@style, Narrowed { bracket, undecided: none }))

@@ -1,6 +1,7 @@
 // Lists the zeros in a range of heights.
 import big { Integer, power }
-import ./finding { Finding, is_chain, take_unsure }
+import ./finding { Finding, is_chain, take_sure, take_unsure }
+import ./finisher { Zeros }
 import ./gauge { Gauge, batch_size }
 import ./height { Height, max_height, power_of_ten }
 import ./lister { Lister }
@@ -21,7 +22,7 @@ pub type Search {
   pub readonly gauge: Gauge,
   // The work that's left, in order: a plain scan, what the sweep has found, and the sweep.
   scan: Scan?,
-  findings: Deque<Finding> = Deque(),
+  findings: Deque<Finding<Zeros>> = Deque(),
   sweep: Sweep?,
   // The lines so far, whose zeros are all below `reached`.
   pub readonly listed: ProofOnly<List<Entry>> = proof_only([]),
@@ -70,12 +71,7 @@ pub fn Search.new(request: Request) -> Search {
   route = route_for(request.from, request.to, step, style)
   scale = power_of_ten(style.places)
   gauge = Gauge(scale, route, whole, request.settings.max_bits)
-  sweep = if gauge.budget is some(enough) {
-    Sweep(route, scale, style, enough, :runs)
-  } else {
-    none
-  }
-
+  sweep = if gauge.budget is some(enough) { Sweep(route, scale, style, enough) } else { none }
   scan: Scan? = if sweep is none { Scan(route) } else { none }
   Search { request, route, style, gauge, scan, sweep, reached: route.from }
 }
@@ -186,15 +182,15 @@ fn Search.list_findings(edit self, edit lines: Listing) {
   proved require @scan is none and @is_ready_for(lines)
   claim @has_lines_of(old self) and @is_ready_for(lines)
 
-  var taken = List<Finding>(), rough = List<Rough>()
+  var taken = List<Zeros>(), rough = List<Rough>()
   spec end = if @sweep is some(sweep) { sweep.frontier() } else { @route.to.value() }
   spec var middle = lines.to.value()
-  while rough.size < batch_size and @findings.first() is not :unsure(_, _) {
+  while rough.size < batch_size {
     invariant is_chain(taken, @style, lines.to.value(), middle)
     invariant is_chain(@findings.items(), @style, middle, end)
     invariant rough == rough_in(taken)
 
-    finding = @findings.pop_front() else break
+    finding = take_sure(edit @findings) else break
     if finding is :rough(zero) { rough.push(zero.value) }
     spec middle = finding.to().value()
     taken.push(finding)
@@ -215,12 +211,10 @@ fn Search.list_findings(edit self, edit lines: Listing) {
         lines.append(finished[next])
         next += 1
       }
-      :unsure(_, _) => panic("the first loop stops at one")
-      :single(_) | :tally(_, _, _) => panic("the sweep was asked for runs")
     }
   }
 }
 
-spec fn rough_in(findings: [Finding]) -> [Rough] {
+spec fn rough_in(findings: [Zeros]) -> [Rough] {
   findings.flat_map(finding => if finding is :rough(zero) { [zero.value] } else { [] })
 }

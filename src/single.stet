@@ -1,6 +1,7 @@
 // One zero that the scan has found, for a search that counts them and may stop at any.
 import big { Integer }
 import ./bracket { Bracket }
+import ./finding { Span }
 import ./listing { Listing }
 import ./newton { Rough }
 import ./style { Style }
@@ -26,8 +27,13 @@ pub spec fn Single.is_around(self, line: Listing) -> Bool {
   @from.value() <= line.from.value() and line.to.value() <= @to.value()
 }
 
-pub spec fn Single.has_style(self, style: Style) -> Bool {
-  if @progress is :ready(line) { line.style == style } else { true }
+pub Single is Span {
+  fn from(self) -> read Integer { @from }
+  fn to(self) -> read Integer { @to }
+
+  spec fn has_style(self, style: Style) -> Bool {
+    if @progress is :ready(line) { line.style == style } else { true }
+  }
 }
 
 // It's none unless the line is between the samples. Only floats have put it there so far.

@@ -1,14 +1,15 @@
 // The zeros and undecided points in a stretch of heights, before any costly narrowing. So a search
 // can count the zeros first, and only take those that it wants to many places.
 import big { Integer, power }
-import ./finding { Finding, is_chain, take_unsure }
+import ./detail { Detail, Tally }
+import ./finding { Finding, is_chain, take_sure, take_unsure }
 import ./gauge { Gauge, batch_size }
 import ./listing { Entry, Listing, listings_of, zeros_above, zeros_below }
 import ./route { Route }
 import ./scan { Scan }
 import ./single { Single }
 import ./style { Style }
-import ./sweep { Detail, Sweep }
+import ./sweep { Sweep }
 import ./way { Way }
 
 pub type Survey {
@@ -32,29 +33,45 @@ pub fn Survey.new(style: Style, height: Integer) -> Survey {
 
 pub fn Survey.is_empty(self) -> Bool { @zeros.is_empty() and @marks.is_empty() }
 
-// Finds what a search of this route would. It also returns how many more zeros were only tallied.
-pub fn Survey.of(route: Route, style: Style, detail: Detail, edit gauge: Gauge) -> (Survey, Size) {
-  require detail != :runs
+// Finds what a search of this route would.
+pub fn Survey.of(route: Route, style: Style, edit gauge: Gauge) -> Survey {
+  proved require gauge.scale.value() == power(10, style.places)
+  claim gauge.is_like(old gauge)
+  claim result.style == style and result.from == route.from and result.to == route.to
+
+  var findings = findings_on<Single>(route, style, gauge), survey = Survey(style, route.from)
+  while not findings.is_empty() {
+    invariant is_chain(findings.items(), style, survey.to.value(), route.to.value())
+
+    if take_sure(edit findings) is some(zero) {
+      survey.push(zero)
+    } else {
+      (from, to) = take_unsure(edit findings)
+      survey.scan(Route { ..route, from, to }, edit gauge)
+    }
+  }
+
+  survey.to = route.to
+  survey
+}
+
+// The same, but it only has the zeros that the plain scan finds. It also returns how many more the
+// sweep tallied.
+pub fn Survey.tally(route: Route, style: Style, edit gauge: Gauge) -> (Survey, Size) {
   proved require gauge.scale.value() == power(10, style.places)
   claim gauge.is_like(old gauge)
   claim result.0.style == style and result.0.from == route.from and result.0.to == route.to
 
-  var findings = findings_on(route, style, detail, gauge)
-  var survey = Survey(style, route.from)
+  var findings = findings_on<Tally>(route, style, gauge), survey = Survey(style, route.from)
   var tallied = 0
   while not findings.is_empty() {
     invariant is_chain(findings.items(), style, survey.to.value(), route.to.value())
 
-    if findings.first() is :unsure(_, _) {
+    if take_sure(edit findings) is some(tally) {
+      tallied += tally.count
+    } else {
       (from, to) = take_unsure(edit findings)
       survey.scan(Route { ..route, from, to }, edit gauge)
-      continue
-    }
-
-    match findings.pop_front() {
-      some(:single(zero)) => survey.push(zero.value)
-      some(:tally(_, _, count)) => tallied += count
-      else => panic("the sweep wasn't asked for runs")
     }
   }
 
@@ -62,13 +79,12 @@ pub fn Survey.of(route: Route, style: Style, detail: Detail, edit gauge: Gauge) 
   (survey, tallied)
 }
 
-fn findings_on(route: Route, style: Style, detail: Detail, gauge: Gauge) -> Deque<Finding> {
+fn findings_on<T: Detail>(route: Route, style: Style, gauge: Gauge) -> Deque<Finding<T>> {
   proved require gauge.scale.value() == power(10, style.places)
   claim is_chain(result.items(), style, route.from.value(), route.to.value())
 
-  var findings = Deque<Finding>()
-  if gauge.budget is some(budget)
-      and Sweep(route, gauge.scale, style, budget, detail) is some(start) {
+  var findings = Deque<Finding<T>>()
+  if gauge.budget is some(budget) and Sweep(route, gauge.scale, style, budget) is some(start) {
     var sweep = start
     while not sweep.is_finished() {
       invariant sweep.grid.route == route and sweep.style() == style

@@ -10,11 +10,11 @@ fn check_against_search(request: Request) -> Size {
   expected = run_to_end(edit search)
 
   var gauge = Gauge(search.gauge.scale, search.route, 7100, request.settings.max_bits)
-  (survey, _) = Survey.of(search.route, search.style, :singles, edit gauge)
+  survey = Survey.of(search.route, search.style, edit gauge)
   lines = survey.lines(search.route.cell, edit gauge)
   expect lines.text == expected and lines.undecided_count == search.undecided_count
 
-  (rest, tallied) = Survey.of(search.route, search.style, :tallies, edit gauge)
+  (rest, tallied) = Survey.tally(search.route, search.style, edit gauge)
   expect tallied + rest.zeros.size == survey.zeros.size and rest.marks == survey.marks
   survey.zeros.size
 }

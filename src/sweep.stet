@@ -1,33 +1,29 @@
 // The scan of scan.stet, done a window at a time. It samples the same heights and looks for the
 // same pairs, but it does so eight at a time, and leaves whatever it can't decide to that scan.
+//
+// This module shares out the windows and their slices, and puts what they find in order.
+// crossings.stet finds a slice's changes of sign, and detail.stet makes zeros of them.
 import big { Integer, power }
 import parallel
 import ./budget { Budget }
-import ./cell { Cell }
 import ./crossings { Crossings }
-import ./finding { Finding, chains_join, is_chain, rises_between }
+import ./detail { Detail }
+import ./finding { Finding, chains_join, is_chain, rises_between, sure_findings }
 import ./finisher { Finisher }
 import ./grid { Grid, Slice }
 import ./height { whole_of }
 import ./lanes { width }
-import ./listing { Listing }
 import ./newton { Tangent, tangents_at }
 import ./route { Route }
 import ./runs { Runs, crowded_height }
 import ./shape { Shape, density }
-import ./single { Single }
 import ./style { Style }
 import ./view { View }
 import ./windows { Windows }
 
-// A range prints its zeros in runs of lines, but a search that counts them needs each by itself,
-// or only a tally of those that it's sure to skip.
-pub type Detail = runs | singles | tallies
-
 pub type Sweep {
   pub readonly grid: Grid,
   pub readonly finisher: Finisher,
-  detail: Detail,
   // The next window starts at this whole height, and the last ends at or above the other.
   next: Size,
   end: Size,
@@ -54,13 +50,7 @@ pub spec fn Sweep.frontier(self) -> Int {
 pub fn is_sweepable(step: F64, top: Size) -> Bool { step >= 1.0e-9 and step * density(top) <= 0.25 }
 
 // It's none if the step doesn't suit.
-pub fn Sweep.new(
-  route: Route,
-  scale: Integer,
-  style: Style,
-  budget: Budget,
-  detail: Detail,
-) -> Sweep? {
+pub fn Sweep.new(route: Route, scale: Integer, style: Style, budget: Budget) -> Sweep? {
   require scale.sign() > 0
   proved require scale.value() == power(10, style.places)
   claim if result is some(sweep) {
@@ -75,7 +65,6 @@ pub fn Sweep.new(
   Sweep {
     grid: Grid(route, scale, step),
     finisher: Finisher(style, budget, route.cell),
-    detail,
     next,
     end: max(end, next + 1),
   }
@@ -88,7 +77,7 @@ const samples_per_batch = 131_072.0
 const windows_per_batch = 512
 
 // Goes on through the next windows, and queues what they have.
-pub fn Sweep.advance_onto(edit self, edit findings: Deque<Finding>) {
+pub fn Sweep.advance_onto<T: Detail>(edit self, edit findings: Deque<Finding<T>>) {
   claim @continues(old self)
   claim every from: Int {
     if is_chain((old findings).items(), @style(), from, (old self).frontier()) {
@@ -96,7 +85,7 @@ pub fn Sweep.advance_onto(edit self, edit findings: Deque<Finding>) {
     }
   }
 
-  found = @advance()
+  found = @advance<T>()
   spec all = found
   for i, finding in take found {
     invariant identical(findings.items(), (old findings).items() + all[..i])
@@ -105,7 +94,7 @@ pub fn Sweep.advance_onto(edit self, edit findings: Deque<Finding>) {
   }
 }
 
-fn Sweep.advance(edit self) -> List<Finding> {
+fn Sweep.advance<T: Detail>(edit self) -> List<Finding<T>> {
   claim @continues(old self)
   claim is_chain(result, @style(), (old self).frontier(), @frontier())
 
@@ -117,9 +106,9 @@ fn Sweep.advance(edit self) -> List<Finding> {
 
   // The highest runs take longest, so they go first.
   run_count = runs.centres.size
-  var found = parallel.filled_by(run_count, i => @in_run(runs.windows(run_count - 1 - i)))
+  var found = parallel.filled_by(run_count, i => @in_run<T>(runs.windows(run_count - 1 - i)))
 
-  var findings = List<Finding>()
+  var findings = List<Finding<T>>()
   spec var reached: Int = @next
   while found.pop() is some(run) {
     invariant reached == @next + min((run_count - found.size) * width, count) * shape.spacing
@@ -138,7 +127,7 @@ fn Sweep.advance(edit self) -> List<Finding> {
   findings
 }
 
-fn Sweep.in_run(self, windows: Windows) -> List<Finding> {
+fn Sweep.in_run<T: Detail>(self, windows: Windows) -> List<Finding<T>> {
   claim {
     left = windows.centres.first - windows.shape.spacing / 2
     right = left + windows.centres.count * windows.shape.spacing
@@ -149,11 +138,11 @@ fn Sweep.in_run(self, windows: Windows) -> List<Finding> {
   left = windows.centres.first - spacing / 2
   slices = @grid.slices(left, spacing, windows.centres.count)
   spec from = @grid.sample_above(left)
-  var findings = List<Finding>()
+  var findings = List<Finding<T>>()
   spec var reached = @grid.count_below(left)
   tangents = @end_tangents(windows, slices)
   parts = parallel.map(slices, slice => {
-    @in_slice(View { windows, window: slice.window, scale: @grid.scale, tangents }, slice)
+    @in_slice<T>(View { windows, window: slice.window, scale: @grid.scale, tangents }, slice)
   })
 
   for i, part in take parts {
@@ -193,70 +182,22 @@ fn Sweep.end_tangents(self, windows: Windows, slices: [Slice]) -> List<Tangent> 
 // Floats say where each crossing is, so the findings' exact heights have to confirm their order.
 // If they don't, or a sign is undecided, the slice is halved until the trouble is in single steps.
 // The plain scan is far slower, so it only gets those.
-fn Sweep.in_slice(self, view: View, slice: Slice) -> List<Finding> {
+fn Sweep.in_slice<T: Detail>(self, view: View, slice: Slice) -> List<Finding<T>> {
   require slice.first <= slice.last <= @grid.steps
   decreases slice.last - slice.first
   claim is_chain(result, @style(), @grid.route.at(slice.first), @grid.route.at(slice.last))
 
   (from, to) = (@grid.height(slice.first), @grid.height(slice.last))
-  if @findings_in(view, slice) is some(findings) and rises_between(findings, from, to) {
-    return findings
+  if Crossings.of(@grid, view, slice) is some(crossings)
+      and T.of_slice(crossings, @finisher) is some(all)
+      and rises_between(all, from, to) {
+    return sure_findings(all)
   }
 
   if slice.last - slice.first <= 1 { return [:unsure(from, to)] }
 
   middle = (slice.first + slice.last) / 2
-  lower = @in_slice(view, Slice { ..slice, last: middle })
-  upper = @in_slice(view, Slice { ..slice, first: middle })
+  lower = @in_slice<T>(view, Slice { ..slice, last: middle })
+  upper = @in_slice<T>(view, Slice { ..slice, first: middle })
   lower + upper
-}
-
-fn Sweep.findings_in(self, view: View, slice: Slice) -> List<Finding>? {
-  claim if result is some(findings) {
-    every finding in findings { finding.has_style(@style()) }
-  }
-
-  found = try Crossings.of(@grid, view, slice)
-  if @detail == :tallies {
-    return [:tally(@grid.height(slice.first), @grid.height(slice.last), found.count())]
-  }
-
-  var findings = List<Finding>(), cells = List<Cell>()
-  cells.reserve(found.count())
-  for i, pinned in found.pinned(@style().digits) {
-    invariant every finding in findings { finding.has_style(@style()) }
-
-    if @detail == :runs and pinned.cell is some(cell) {
-      cells.push(cell)
-      continue
-    }
-
-    if not cells.is_empty() { findings.push(:lines(try Listing.of_cells(@style(), cells))) }
-    cells.clear()
-    finding: Finding = if pinned.cell is some(cell) {
-      :lines(try Listing.of_cells(@style(), [cell]))
-    } else {
-      @finisher.finish(view, try found.bracket(i), pinned.guess)
-    }
-
-    findings.push(
-      if @detail == :runs { finding } else { :single(Box.of(try @single(found, i, finding))) }
-    )
-  }
-
-  if not cells.is_empty() { findings.push(:lines(try Listing.of_cells(@style(), cells))) }
-  findings
-}
-
-fn Sweep.single(self, found: Crossings, index: Size, take finding: Finding) -> Single? {
-  claim if result is some(zero) and finding.has_style(@style()) { zero.has_style(@style()) }
-
-  match take finding {
-    :lines(line) => {
-      (from, to) = found.heights(index)
-      Single.of_line(from, to, line)
-    }
-    :rough(zero) => Single.of_rough(zero.value)
-    else => panic("a crossing gives a line or a rough bracket")
-  }
 }

@@ -10,7 +10,6 @@ import ./route { Route }
 import ./single { Single }
 import ./style { Style }
 import ./survey { Survey }
-import ./sweep { Detail }
 import ./way { Way }
 
 pub type Walk {
@@ -115,7 +114,7 @@ fn Walk.next_stretch(edit self, wanted: Size, edit gauge: Gauge) -> Survey {
   claim (@skips > 0) == (old @skips > 0)
   claim result.style == @style and @goes_on_over(result.from, result.to)
 
-  var count = 0, detail: Detail = if @is_tallying() { :tallies } else { :singles }
+  var count = 0, is_tallying = @is_tallying()
   loop {
     // A route's short step is at its top, so the one that ends at 0 needs a route of its own.
     longer = max(wanted, 2 * count)
@@ -127,10 +126,15 @@ fn Walk.next_stretch(edit self, wanted: Size, edit gauge: Gauge) -> Survey {
 
     route = @route(count)
     end = if @way == :up { route.to } else { route.from }
-    (stretch, tallied) = Survey.of(route, @style, detail, edit gauge)
+    (stretch, tallied) = if is_tallying {
+      Survey.tally(route, @style, edit gauge)
+    } else {
+      (Survey.of(route, @style, edit gauge), 0)
+    }
+
     if tallied > 0 and tallied + stretch.zeros.size >= @skips {
       // The skip ends in this stretch after all, and a tally can't say where.
-      detail = :singles
+      is_tallying = false
     } else if end == @limit or not stretch.marks.has(end) {
       @steps += count
       @skips -= tallied
