@@ -132,8 +132,9 @@ pub fn Listing.add_zero(edit self, zero: Narrowed) {
   claim @style == old @style and @from == old @from and @to == zero.bracket.high.height
   claim @entries == old @entries + [:bracket(zero)]
 
-  line = @style.describe(zero)
-  row: Row? = if @style.keeps_rows() { :zero(Zero.of(zero)) } else { none }
+  numbers = Zero.of(zero)
+  line = @style.describe(numbers)
+  row: Row? = if @style.keeps_rows() { :zero(numbers) } else { none }
   @add_line(
     line,
     row,

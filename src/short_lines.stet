@@ -2,8 +2,6 @@
 // ends is its zero's full end rounded outward, and has a proven sign.
 import big { Integer }
 import ./end { End }
-import ./height { shared_digits }
-import ./numeral { shared_numeral }
 import ./row { Row, Zero }
 import ./style { Style }
 import ./way { Way }
@@ -25,7 +23,7 @@ pub spec fn Line.spelling(self, style: Style) -> [u8] {
   opaque
 
   match self {
-    :zero(zero, low, high) => zero_line(zero, low.spelling(), high.spelling(), style)
+    :zero(zero, low, high) => style.line_with_ends(zero, low.spelling(), high.spelling())
     :mark(height) => style.mark_line(height.value())
   }
 }
@@ -34,24 +32,6 @@ pub spec fn spelling_of(lines: [Line], style: Style) -> [u8] {
   opaque
 
   lines.flat_map(line => line.spelling(style))
-}
-
-spec fn zero_line(zero: Zero, low: [u8], high: [u8], style: Style) -> [u8] {
-  digits = shared_numeral(zero.low.value(), zero.high.value(), style.places, style.digits)
-  order = if zero.rises { ") < 0 < Z(" } else { ") > 0 > Z(" }
-  rest = if zero.undecided is some(height) { "  " + style.mark_line(height.value()) } else { "\n" }
-  digits + "  Z(" + low + order + high + ")" + rest
-}
-
-// Given the full ends, that's just the line that --brackets prints.
-pub proof fn only_the_ends_differ(zero: Zero, style: Style) {
-  require style.ends is :full
-  claim {
-    (low, high) = (zero.low.value(), zero.high.value())
-    undecided: Int? = if zero.undecided is some(height) { height.value() } else { none }
-    zero_line(zero, style.spelling(low), style.spelling(high), style)
-      == style.zero_line(low, high, zero.rises, undecided)
-  }
 }
 
 // Whether this is a zero's lower or upper end. With an undecided point, it keeps all its places.
@@ -100,18 +80,8 @@ pub fn Lines.add_zero(edit self, zero: Zero, low: End, high: End) {
   claim @style == old @style and identical(@lines, old @lines + [:zero(zero, low, high)])
 
   proof spellings_join(@lines, [:zero(zero, low, high)], @style)
-  @text.add(zero_text(zero, low, high, @style))
+  @text.add(@style.describe_with_ends(zero, low.text(), high.text()))
   @lines = proof_only(@lines + [:zero(zero, low, high)])
-}
-
-fn zero_text(zero: Zero, low: End, high: End, style: Style) -> Text {
-  claim result == spelling_of([:zero(zero, low, high)], style)
-
-  shared = shared_digits(zero.low, zero.high, style.places, style.digits)
-  digits = if shared is some(known) { "{known}" } else { "?" }
-  order = if zero.rises { ") < 0 < Z(" } else { ") > 0 > Z(" }
-  rest = if zero.undecided is some(height) { "  {style.mark(height)}" } else { "\n" }
-  "{digits}  Z({low.text()}{order}{high.text()}){rest}"
 }
 
 pub fn Lines.mark(edit self, height: Integer) {

@@ -1,10 +1,11 @@
-// The words of each line. A bracket and a cell each have a writer, and both are proved to give the
-// text that `zero_line` describes.
+// The words of each line. `describe` words any zero, and `write` is a quicker way for the sweep's
+// cells. Both are proved to give the text that `zero_line` describes.
 import big { Integer, power }
 import ./bracket { Narrowed }
 import ./cell { Cell }
 import ./height { Height, shared_digits }
 import ./numeral { numeral, shared_numeral, trimmed_numeral, zeros_are_trimmed }
+import ./row { Zero }
 
 // What a line shows of its bracket's ends: nothing, all their places, or about this many.
 pub type Ends = hidden | full | short(Size)
@@ -48,18 +49,47 @@ pub spec fn Style.line_for_cell(self, cell: Cell) -> [u8] {
   @zero_line(cell.low.units() * @cell(), cell.high.units() * @cell(), cell.rises, none)
 }
 
-pub fn Style.describe(self, zero: Narrowed) -> Text {
-  claim result == @line_for_bracket(zero)
+pub spec fn Style.line_for_zero(self, zero: Zero) -> [u8] {
+  undecided: Int? = if zero.undecided is some(height) { height.value() } else { none }
+  @zero_line(zero.low.value(), zero.high.value(), zero.rises, undecided)
+}
 
-  (low, high) = (zero.bracket.low, zero.bracket.high)
-  shared = shared_digits(low.height, high.height, @places, @digits)
-  var line = if shared is some(known) { "{known}" } else { "?" }
-  if @ends is :full or zero.undecided is not none {
-    order = if low.value.sign() == :negative { ") < 0 < Z(" } else { ") > 0 > Z(" }
-    line.add("  Z({@exactly(low.height)}{order}{@exactly(high.height)})")
+// The line for a zero, with its ends spelled in any way.
+pub spec fn Style.line_with_ends(self, zero: Zero, low: [u8], high: [u8]) -> [u8] {
+  digits = shared_numeral(zero.low.value(), zero.high.value(), @places, @digits)
+  order = if zero.rises { ") < 0 < Z(" } else { ") > 0 > Z(" }
+  rest = if zero.undecided is some(height) { "  " + @mark_line(height.value()) } else { "\n" }
+  digits + "  Z(" + low + order + high + ")" + rest
+}
+
+// Given the full ends, that's just the line that --brackets prints.
+pub proof fn only_the_ends_differ(zero: Zero, style: Style) {
+  require style.ends is :full
+  claim {
+    (low, high) = (style.spelling(zero.low.value()), style.spelling(zero.high.value()))
+    style.line_with_ends(zero, low, high) == style.line_for_zero(zero)
   }
+}
 
-  if zero.undecided is some(height) { "{line}  {@mark(height)}" } else { "{line}\n" }
+pub fn Style.describe(self, zero: Zero) -> Text {
+  claim result == @line_for_zero(zero)
+
+  if @ends is not :full and zero.undecided is none { return @digits_of(zero) + "\n" }
+  @describe_with_ends(zero, @exactly(zero.low), @exactly(zero.high))
+}
+
+pub fn Style.describe_with_ends(self, zero: Zero, low: Str, high: Str) -> Text {
+  claim result == @line_with_ends(zero, low, high)
+
+  order = if zero.rises { ") < 0 < Z(" } else { ") > 0 > Z(" }
+  rest = if zero.undecided is some(height) { "  {@mark(height)}" } else { "\n" }
+  "{@digits_of(zero)}  Z({low}{order}{high}){rest}"
+}
+
+fn Style.digits_of(self, zero: Zero) -> Text {
+  claim result == shared_numeral(zero.low.value(), zero.high.value(), @places, @digits)
+
+  if shared_digits(zero.low, zero.high, @places, @digits) is some(known) { "{known}" } else { "?" }
 }
 
 pub fn Style.mark(self, height: Integer) -> Text {
