@@ -1,17 +1,17 @@
-// Some rows whose ends are to be shortened, with all that's needed to do so.
+// Some records whose ends are to be shortened, with all that's needed to do so.
 import big { Integer }
 import parallel
 import ./ball { Sign }
 import ./chart { Chart }
 import ./end { Edge, End, settle_by_chart }
 import ./gauge { Gauge }
-import ./row { Row, Zero, rows_rise }
-import ./short_lines { Line, Lines, is_end_of, lines_have_rows }
+import ./record { Record, Zero, records_rise }
+import ./short_listing { ShortLine, ShortListing, is_end_of, lines_have_records }
 import ./style { Style }
 import ./way { Way }
 
 pub data Batch {
-  rows: [Row],
+  records: [Record],
   // The ends have to stay between the first two heights, and not pass the third.
   from: Integer,
   to: Integer,
@@ -24,32 +24,32 @@ pub data Batch {
 } where places <= style.places
 
 pub spec fn Batch.is_in_order(self) -> Bool {
-  @from.value() >= 0 and rows_rise(@rows, @from.value(), @to.value())
+  @from.value() >= 0 and records_rise(@records, @from.value(), @to.value())
 }
 
 // Whether a line stays within the batch's range, and out of the way of the start and each zero.
-pub spec fn Batch.has_room_for(self, line: Line) -> Bool {
+pub spec fn Batch.has_room_for(self, line: ShortLine) -> Bool {
   line.is_within(@from.value(), @to.value())
     and line.stops_at(@start.value(), @start.value())
-    and every row in @rows { line.is_clear_of(row) }
+    and every record in @records { line.is_clear_of(record) }
 }
 
-const rows_per_job = 64
+const records_per_job = 64
 
-pub fn Batch.lines(self) -> Lines {
+pub fn Batch.lines(self) -> ShortListing {
   proved require @is_in_order()
-  claim result.style == @style and lines_have_rows(result.lines, @rows)
+  claim result.style == @style and lines_have_records(result.lines, @records)
   claim every line in result.lines { @has_room_for(line) }
 
-  size = if @chart is none { 1 } else { rows_per_job }
+  size = if @chart is none { 1 } else { records_per_job }
   parts = parallel.filled_by(
-    @rows.size.ceil_div(size),
-    i => @lines_in(i * size, min((i + 1) * size, @rows.size)),
+    @records.size.ceil_div(size),
+    i => @lines_in(i * size, min((i + 1) * size, @records.size)),
   )
-  var lines = Lines(@style)
+  var lines = ShortListing(@style)
   for i, part in parts {
     invariant lines.style == @style
-      and lines_have_rows(lines.lines, @rows[..min(i * size, @rows.size)])
+      and lines_have_records(lines.lines, @records[..min(i * size, @records.size)])
 
     lines.append(part)
   }
@@ -57,20 +57,20 @@ pub fn Batch.lines(self) -> Lines {
   lines
 }
 
-// The lines for the rows from one index up to another.
-fn Batch.lines_in(self, first: Size, last: Size) -> Lines {
-  require first <= last <= @rows.size
+// The lines for the records from one index up to another.
+fn Batch.lines_in(self, first: Size, last: Size) -> ShortListing {
+  require first <= last <= @records.size
   proved require @is_in_order()
-  claim result.style == @style and lines_have_rows(result.lines, @rows[first..last])
+  claim result.style == @style and lines_have_records(result.lines, @records[first..last])
   claim every line in result.lines { @has_room_for(line) }
 
   (lows, highs) = (@ends(first, last, :down), @ends(first, last, :up))
-  var lines = Lines(@style)
+  var lines = ShortListing(@style)
   for i in 0..last - first {
-    invariant lines.style == @style and lines_have_rows(lines.lines, @rows[first..first + i])
+    invariant lines.style == @style and lines_have_records(lines.lines, @records[first..first + i])
     invariant every line in lines.lines { @has_room_for(line) }
 
-    match @rows[first + i] {
+    match @records[first + i] {
       :zero(zero) => {
         (some(low), some(high)) = (lows[i], highs[i]) else panic("a zero has ends")
         lines.add_zero(zero, low, high)
@@ -86,24 +86,24 @@ fn Batch.lines_in(self, first: Size, last: Size) -> Lines {
 spec fn Batch.limits(self, edge: Edge) -> Bool {
   @from.value() <= edge.limit.value() <= @to.value()
     and edge.stops_at(@start.value())
-    and every row in @rows {
-      if row is :zero(other) {
+    and every record in @records {
+      if record is :zero(other) {
         edge.stops_at((if edge.way == :up { other.low } else { other.high }).value())
       }
     }
 }
 
 spec fn Batch.has_end(self, index: Int, end: End?, way: Way) -> Bool {
-  if @rows.get(index) is some(:zero(zero)) and end is some(found) {
+  if @records.get(index) is some(:zero(zero)) and end is some(found) {
     is_end_of(found, zero, way, @style) and @limits(found.edge)
   } else {
     true
   }
 }
 
-// The lower or the upper end of each of those rows that has ends.
+// The lower or the upper end of each of those records that has ends.
 fn Batch.ends(self, first: Size, last: Size, way: Way) -> List<End?> {
-  require first <= last <= @rows.size
+  require first <= last <= @records.size
   proved require @is_in_order()
   claim result.size == last - first
   claim every i, end in result { @has_end(first + i, end, way) and end?.is_settled != false }
@@ -121,7 +121,7 @@ fn Batch.end(self, index: Size, way: Way) -> End? {
   proved require @is_in_order()
   claim @has_end(index, result, way)
 
-  :zero(zero) = @rows[index] else return none
+  :zero(zero) = @records[index] else return none
 
   // A line with an undecided point keeps its full ends.
   places = if zero.undecided is none { @places } else { @style.places }
@@ -141,19 +141,19 @@ fn Batch.settle_by_ladder(self, edit end: End) {
 
 // An end may move as far as its neighbor's full end, and `ends_do_not_cross` shows that's enough.
 fn Batch.edge(self, index: Size, zero: Zero, way: Way) -> Edge {
-  proved require @is_in_order() and @rows.get(index) is some(:zero(own)) and identical(own, zero)
+  proved require @is_in_order() and @records.get(index) is some(:zero(own)) and identical(own, zero)
   claim result.is_of(zero, way) and result.has_room_for(result.height.value()) and @limits(result)
 
   sign: Sign = if zero.rises == (way == :up) { :positive } else { :negative }
   match way {
     :down => {
-      below = @rows[..index].last_where(row => row is :zero(_))
+      below = @records[..index].last_where(record => record is :zero(_))
       free = if below is :zero(neighbor) { neighbor.high } else { @from }
       limit = if is_between(free, @start, zero.low) { @start } else { free }
       Edge { height: zero.low, inner: zero.high, limit, way, sign }
     }
     :up => {
-      above = @rows[index + 1..].first_where(row => row is :zero(_))
+      above = @records[index + 1..].first_where(record => record is :zero(_))
       free = if above is :zero(neighbor) { neighbor.low } else { @to }
       limit = if is_between(zero.high, @start, free) { @start } else { free }
       Edge { height: zero.high, inner: zero.low, limit, way, sign }

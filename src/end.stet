@@ -7,7 +7,7 @@ import ./bracket { Curve }
 import ./chart { Chart, Question }
 import ./height { Height, power_of_ten }
 import ./numeral { numeral }
-import ./row { Zero }
+import ./record { Zero }
 import ./style { Style }
 import ./way { Way }
 

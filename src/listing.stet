@@ -5,9 +5,10 @@ import parallel
 import ./bracket { Narrowed }
 import ./cell { Cell }
 import ./height { power_of_ten }
-import ./row { Row, Zero, rows_rise }
+import ./record { Record, Zero, records_rise }
 import ./style { Style }
 
+// The evidence for one line. record.stet says how it differs from a Record.
 pub spec type Entry = bracket(Narrowed) | cell(Cell) | mark(Int)
 
 pub spec fn Entry.line(self, style: Style) -> [u8] {
@@ -33,25 +34,25 @@ pub spec fn Entry.is_undecided(self) -> Bool {
   self is :mark(_) or (self is :bracket(zero) and zero.undecided is not none)
 }
 
-// Whether a row has the numbers that are on this line.
-pub spec fn Entry.has_row(self, row: Row, style: Style) -> Bool {
+// Whether a record has the numbers that are on this line.
+pub spec fn Entry.has_record(self, record: Record, style: Style) -> Bool {
   match self {
-    :bracket(zero) => row is :zero(kept)
+    :bracket(zero) => record is :zero(kept)
       and kept.low == zero.bracket.low.height
       and kept.high == zero.bracket.high.height
       and kept.rises == zero.bracket.low.value.middle.negative
       and kept.undecided == zero.undecided
-    :cell(cell) => row is :zero(kept)
+    :cell(cell) => record is :zero(kept)
       and kept.low.value() == cell.low.units() * style.cell()
       and kept.high.value() == cell.high.units() * style.cell()
       and kept.rises == cell.rises
       and kept.undecided is none
-    :mark(height) => row is :mark(kept) and kept.value() == height
+    :mark(height) => record is :mark(kept) and kept.value() == height
   }
 }
 
-pub spec fn have_rows(entries: [Entry], rows: [Row], style: Style) -> Bool {
-  rows.size == entries.size and every i, entry in entries { entry.has_row(rows[i], style) }
+pub spec fn have_records(entries: [Entry], records: [Record], style: Style) -> Bool {
+  records.size == entries.size and every i, entry in entries { entry.has_record(records[i], style) }
 }
 
 pub spec fn text_of(entries: [Entry], style: Style) -> [u8] {
@@ -87,13 +88,14 @@ pub type Listing {
   pub readonly from: Integer,
   pub readonly to: Integer,
   pub readonly text: Text = "",
-  pub readonly rows: List<Row> = [],
+  // The same lines as numbers, but only if their ends are to be shortened.
+  pub readonly records: List<Record> = [],
   pub readonly zero_count: Size = 0,
   pub readonly undecided_count: Size = 0,
   pub readonly entries: ProofOnly<List<Entry>> = proof_only([]),
 }
   claim @text == text_of(@entries, @style)
-  claim if @style.keeps_rows() { have_rows(@entries, @rows, @style) }
+  claim if @style.keeps_records() { have_records(@entries, @records, @style) }
   claim is_in_order(@entries, @style, @from.value(), @to.value())
   claim every entry in @entries {
     if entry is :cell(cell) { cell.low.places == @style.digits }
@@ -134,10 +136,10 @@ pub fn Listing.add_zero(edit self, zero: Narrowed) {
 
   numbers = Zero.of(zero)
   line = @style.describe(numbers)
-  row: Row? = if @style.keeps_rows() { :zero(numbers) } else { none }
+  record: Record? = if @style.keeps_records() { :zero(numbers) } else { none }
   @add_line(
     line,
-    row,
+    record,
     proof_only(:bracket(zero)),
     zero.bracket.high.height,
     zero.undecided is not none,
@@ -148,7 +150,7 @@ pub fn Listing.add_zero(edit self, zero: Narrowed) {
 fn Listing.add_line(
   edit self,
   line: Str,
-  take row: Row?,
+  take record: Record?,
   entry: ProofOnly<Entry>,
   end: Integer,
   is_undecided: Bool,
@@ -156,7 +158,10 @@ fn Listing.add_line(
   proved require line == entry.line(@style)
     and entry is :bracket(_)
     and entry.is_undecided() == is_undecided
-  proved require if @style.keeps_rows() { row is some(kept) and entry.has_row(kept, @style) }
+  proved require if @style.keeps_records() {
+    record is some(kept) and entry.has_record(kept, @style)
+  }
+
   proved require entry.ends(@style) is some((low, high))
     and @to.value() <= low < high
     and high == end.value()
@@ -166,7 +171,7 @@ fn Listing.add_line(
   proof one_more_line(@entries, entry, @style)
   @to = end
   @text.add(line)
-  if take row is some(kept) { @rows.push(kept) }
+  if take record is some(kept) { @records.push(kept) }
   @zero_count += 1
   @undecided_count += Int(is_undecided)
   @entries = proof_only(@entries + [entry])
@@ -214,21 +219,21 @@ pub fn Listing.of_cells(style: Style, cells: [Cell]) -> Listing? {
     from,
     to,
     text,
-    rows: if style.keeps_rows() { rows_of(cells, style) } else { [] },
+    records: if style.keeps_records() { records_of(cells, style) } else { [] },
     zero_count: cells.size,
     entries: proof_only(cells.map(cell => Entry.cell(cell))),
   }
 }
 
-fn rows_of(cells: [Cell], style: Style) -> List<Row> {
+fn records_of(cells: [Cell], style: Style) -> List<Record> {
   proved require every cell in cells { cell.low.places == style.digits }
-  claim have_rows(cells.map(cell => Entry.cell(cell)), result, style)
+  claim have_records(cells.map(cell => Entry.cell(cell)), result, style)
 
   last_place = power_of_ten(style.places - style.digits)
   cells.map(cell => {
     low = cell.low.height().units.mul(last_place)
     high = low.add(last_place)
-    Row.zero(Zero { low, high, rises: cell.rises, undecided: none })
+    Record.zero(Zero { low, high, rises: cell.rises, undecided: none })
   })
 }
 
@@ -238,7 +243,7 @@ pub fn Listing.mark(edit self, height: Integer) {
 
   proof one_more_line(@entries, :mark(height.value()), @style)
   @text.add(@style.mark(height))
-  if @style.keeps_rows() { @rows.push(:mark(height)) }
+  if @style.keeps_records() { @records.push(:mark(height)) }
   @undecided_count += 1
   @entries = proof_only(@entries + [:mark(height.value())])
 }
@@ -250,7 +255,7 @@ pub fn Listing.append(edit self, later: Listing) {
 
   @to = later.to
   @text.add(later.text)
-  @rows.extend(later.rows)
+  @records.extend(later.records)
   @zero_count += later.zero_count
   @undecided_count += later.undecided_count
   @entries = proof_only(@entries + later.entries)
@@ -264,9 +269,15 @@ pub proof fn texts_join(first: [Entry], second: [Entry], style: Style) {
   claim text_of(first + second, style) == text_of(first, style) + text_of(second, style)
 }
 
-pub proof fn rows_are_in_order(entries: [Entry], rows: [Row], style: Style, from: Int, to: Int) {
-  require have_rows(entries, rows, style), is_in_order(entries, style, from, to)
-  claim rows_rise(rows, from, to)
+pub proof fn records_are_in_order(
+  entries: [Entry],
+  records: [Record],
+  style: Style,
+  from: Int,
+  to: Int,
+) {
+  require have_records(entries, records, style), is_in_order(entries, style, from, to)
+  claim records_rise(records, from, to)
 }
 
 // Lines that don't span a height have all their zeros on one side of it.

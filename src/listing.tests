@@ -47,23 +47,23 @@ test "cells, brackets and marks are listed and counted together" {
     """
   expect (int(listing.from), int(listing.to)) == (300, 530)
   expect (listing.zero_count, listing.undecided_count) == (3, 2)
-  expect one_of_each(Style { ..one_place, ends: :short(0) }).rows == [
-    row_of(300, 400, true, none),
-    row_of(400, 500, false, none),
-    row_of(500, 530, true, Integer.from_int(525)),
+  expect one_of_each(Style { ..one_place, ends: :short(0) }).records == [
+    record_of(300, 400, true, none),
+    record_of(400, 500, false, none),
+    record_of(500, 530, true, Integer.from_int(525)),
     :mark(Integer.from_int(2000)),
   ]
 }
 
-fn row_of(low: Int, high: Int, rises: Bool, undecided: Integer?) -> Row {
+fn record_of(low: Int, high: Int, rises: Bool, undecided: Integer?) -> Record {
   :zero(Zero { low: Integer.from_int(low), high: Integer.from_int(high), rises, undecided })
 }
 
-test "rows are only kept if they're asked for" {
+test "records are only kept if they're asked for" {
   style = Style { ..one_place, ends: each(Ends.hidden, Ends.full) }
   var listing = Listing.of_cells(style, [cell_at(3, true)]) else panic("there's just one")
   listing.mark(Integer.from_int(2000))
-  expect listing.rows.is_empty()
+  expect listing.records.is_empty()
 }
 
 test "a bracket that spans a whole number establishes no digits" {

@@ -2,9 +2,9 @@
 import big { Integer }
 import io
 import ./lister { Lister }
-import ./listing { Entry, have_rows, rows_are_in_order, text_of, texts_join }
-import ./row { rows_rise }
-import ./short_lines { spelling_of, spellings_join }
+import ./listing { Entry, have_records, records_are_in_order, text_of, texts_join }
+import ./record { records_rise }
+import ./short_listing { spelling_of, spellings_join }
 import ./shortener { Shortener }
 
 pub fn print_lines<S: Lister>(edit search: S) fails io.Error {
@@ -38,8 +38,8 @@ pub fn print_as_listed<S: Lister>(edit search: S) fails io.Error {
 }
 
 pub fn print_shortened<S: Lister>(edit search: S, edit shortener: Shortener) fails io.Error {
-  proved require search.listed() == [] and search.style().keeps_rows()
-  proved require shortener.rows.size == 0 and not shortener.is_finished
+  proved require search.listed() == [] and search.style().keeps_records()
+  proved require shortener.records.size == 0 and not shortener.is_finished
   proved require shortener.style == search.style() and shortener.start == search.start()
   proved require shortener.gauge.max_bits == search.gauge().max_bits
   claim identical(search.request(), (old search).request()) and shortener.continues(old shortener)
@@ -63,30 +63,30 @@ pub fn print_shortened<S: Lister>(edit search: S, edit shortener: Shortener) fai
 
     spec earlier = shortener.shown
     proof marks_alone_are_within_any_range(shortener, search.listed())
-    rows = search.next_lines().rows
-    proof rows_are_in_order(
+    records = search.next_lines().records
+    proof records_are_in_order(
       search.listed(),
-      shortener.rows + rows,
+      shortener.records + records,
       search.style(),
       search.from().value(),
       search.to().value(),
     )
-    lines = shortener.next_lines(rows, search.from(), search.to(), search.is_finished())
+    lines = shortener.next_lines(records, search.from(), search.to(), search.is_finished())
     proof spellings_join(earlier, lines.lines, search.style())
     io.with_stdout(print => print(lines.text))
   }
 }
 
-// Whether the shortener has had a row for each of these lines, and has kept them within a range.
+// Whether the shortener has had a record for each of these lines, and has kept them within a range.
 spec fn has_had(shortener: Shortener, listed: [Entry], from: Integer, to: Integer) -> Bool {
-  have_rows(listed, shortener.rows, shortener.style)
-    and rows_rise(shortener.rows, from.value(), to.value())
+  have_records(listed, shortener.records, shortener.style)
+    and records_rise(shortener.records, from.value(), to.value())
     and every line in shortener.shown { line.is_within(from.value(), to.value()) }
 }
 
 // That matters because a skip moves the range's near end, until there's a zero.
 proof fn marks_alone_are_within_any_range(shortener: Shortener, listed: [Entry]) {
-  require have_rows(listed, shortener.rows, shortener.style)
+  require have_records(listed, shortener.records, shortener.style)
   claim if listed.count(entry => entry is not :mark(_)) == 0 {
     every line in shortener.shown { line is :mark(_) }
   }

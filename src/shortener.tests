@@ -6,8 +6,8 @@ import ./lister { run_to_end }
 import ./search { Request, Search, with_ends }
 import ./settings { Settings }
 
-// The search's full lines, and its short ones if the rows come this many at a time.
-fn both_texts(request: Request, places: Size, rows_at_once: Size) -> (Text, Text) {
+// The search's full lines, and its short ones if the records come this many at a time.
+fn both_texts(request: Request, places: Size, records_at_once: Size) -> (Text, Text) {
   var search = Search(with_ends(request, :full))
   full = run_to_end(edit search)
 
@@ -16,8 +16,8 @@ fn both_texts(request: Request, places: Size, rows_at_once: Size) -> (Text, Text
   var shortener = Shortener(search.style, search.gauge, from, places)
   var short = ""
   while not search.is_finished() {
-    for rows in search.next_lines().rows.chunks(rows_at_once) {
-      short.add(shortener.next_lines(copy rows, from, to, is_last: false).text)
+    for records in search.next_lines().records.chunks(records_at_once) {
+      short.add(shortener.next_lines(copy records, from, to, is_last: false).text)
     }
   }
 
@@ -71,8 +71,8 @@ fn by_hand(request: Request, full: Str, places: Size) -> Text {
   text
 }
 
-fn check(request: Request, places: Size, rows_at_once: Size) {
-  (full, short) = both_texts(request, places, rows_at_once)
+fn check(request: Request, places: Size, records_at_once: Size) {
+  (full, short) = both_texts(request, places, records_at_once)
   expect short == by_hand(request, full, places)
 
   // No two brackets overlap, and no line is longer.
@@ -81,11 +81,11 @@ fn check(request: Request, places: Size, rows_at_once: Size) {
   for i, line in short.lines() { expect line.size <= full.lines()[i].size }
 }
 
-data Case { from: u32, length: u16, digits: u8, places: u8, step: u8?, rows: u8, limit: u8 }
+data Case { from: u32, length: u16, digits: u8, places: u8, step: u8?, records: u8, limit: u8 }
 
 // The steps go up to several gaps, where the scan misses zeros, and the limit on precision may keep
 // the chart out, or leave points undecided.
-test "short lines are those of a plain version, however the rows come" (case: Case) {
+test "short lines are those of a plain version, however the records come" (case: Case) {
   from = Int(case.from % 1_500_000)
   settings = Settings {
     digits: case.digits % 45,
@@ -100,7 +100,7 @@ test "short lines are those of a plain version, however the rows come" (case: Ca
   check(
     Request { from: decimal(from, 3), to: decimal(from + case.length % 8000, 3), settings },
     if case.places < 128 { case.places % 3 } else { case.places % 47 },
-    case.rows % 5 + 1,
+    case.records % 5 + 1,
   )
 }
 

@@ -5,7 +5,7 @@ import ./bracket { Narrowed }
 import ./cell { Cell }
 import ./height { Height, shared_digits }
 import ./numeral { numeral, shared_numeral, trimmed_numeral, zeros_are_trimmed }
-import ./row { Zero }
+import ./record { Zero }
 
 // What a line shows of its bracket's ends: nothing, all their places, or about this many.
 pub type Ends = hidden | full | short(Size)
@@ -15,7 +15,7 @@ pub data Style { places: Size, digits: Size, ends: Ends } where digits <= places
 
 // Short ends are worked out after the search, from its lines as numbers. So a listing keeps those,
 // and since its own text is then never printed, that goes without ends.
-pub fn Style.keeps_rows(self) -> Bool { @ends is :short(_) }
+pub fn Style.keeps_records(self) -> Bool { @ends is :short(_) }
 
 // How many units make a last place.
 pub spec fn Style.cell(self) -> Int {

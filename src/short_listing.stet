@@ -2,24 +2,25 @@
 // ends is its zero's full end rounded outward, and has a proven sign.
 import big { Integer }
 import ./end { End }
-import ./row { Row, Zero }
+import ./record { Record, Zero }
 import ./style { Style }
 import ./way { Way }
 
-pub spec type Line = zero(Zero, End, End) | mark(Integer)
+// A Record, with the lower and the upper end that its line shows.
+pub spec type ShortLine = zero(Zero, End, End) | mark(Integer)
 
-pub spec fn Line.has_row(self, row: Row) -> Bool {
+pub spec fn ShortLine.has_record(self, record: Record) -> Bool {
   match self {
-    :zero(zero, _, _) => row is :zero(other) and identical(zero, other)
-    :mark(height) => row is :mark(other) and identical(height, other)
+    :zero(zero, _, _) => record is :zero(other) and identical(zero, other)
+    :mark(height) => record is :mark(other) and identical(height, other)
   }
 }
 
-pub spec fn lines_have_rows(lines: [Line], rows: [Row]) -> Bool {
-  lines.size == rows.size and every i, line in lines { line.has_row(rows[i]) }
+pub spec fn lines_have_records(lines: [ShortLine], records: [Record]) -> Bool {
+  lines.size == records.size and every i, line in lines { line.has_record(records[i]) }
 }
 
-pub spec fn Line.spelling(self, style: Style) -> [u8] {
+pub spec fn ShortLine.spelling(self, style: Style) -> [u8] {
   opaque
 
   match self {
@@ -28,7 +29,7 @@ pub spec fn Line.spelling(self, style: Style) -> [u8] {
   }
 }
 
-pub spec fn spelling_of(lines: [Line], style: Style) -> [u8] {
+pub spec fn spelling_of(lines: [ShortLine], style: Style) -> [u8] {
   opaque
 
   lines.flat_map(line => line.spelling(style))
@@ -41,7 +42,7 @@ pub spec fn is_end_of(end: End, zero: Zero, way: Way, style: Style) -> Bool {
     and (zero.undecided is none or end.rounded.places == style.places)
 }
 
-pub spec fn Line.is_sound(self, style: Style) -> Bool {
+pub spec fn ShortLine.is_sound(self, style: Style) -> Bool {
   :zero(zero, low, high) = self else return true
   is_end_of(low, zero, :down, style)
     and is_end_of(high, zero, :up, style)
@@ -50,33 +51,33 @@ pub spec fn Line.is_sound(self, style: Style) -> Bool {
 }
 
 // Whether neither end has moved past any part of the stretch between two heights.
-pub spec fn Line.stops_at(self, low: Int, high: Int) -> Bool {
+pub spec fn ShortLine.stops_at(self, low: Int, high: Int) -> Bool {
   :zero(zero, lower, upper) = self else return true
   not (lower.height.value() < high <= zero.low.value())
     and not (zero.high.value() <= low < upper.height.value())
 }
 
-pub spec fn Line.is_within(self, from: Int, to: Int) -> Bool {
+pub spec fn ShortLine.is_within(self, from: Int, to: Int) -> Bool {
   :zero(_, low, high) = self else return true
   from <= low.height.value() and high.height.value() <= to
 }
 
-pub spec fn Line.is_clear_of(self, row: Row) -> Bool {
-  if row is :zero(other) { @stops_at(other.low.value(), other.high.value()) } else { true }
+pub spec fn ShortLine.is_clear_of(self, record: Record) -> Bool {
+  if record is :zero(other) { @stops_at(other.low.value(), other.high.value()) } else { true }
 }
 
-pub type Lines {
+pub type ShortListing {
   pub readonly style: Style,
   pub readonly text: Text = "",
-  pub readonly lines: ProofOnly<List<Line>> = proof_only([]),
+  pub readonly lines: ProofOnly<List<ShortLine>> = proof_only([]),
 }
   claim @text == spelling_of(@lines, @style)
   claim every line in @lines { line.is_sound(@style) }
 
-pub fn Lines.new(style: Style) -> Lines { Lines { style } }
+pub fn ShortListing.new(style: Style) -> ShortListing { ShortListing { style } }
 
-pub fn Lines.add_zero(edit self, zero: Zero, low: End, high: End) {
-  proved require Line.zero(zero, low, high).is_sound(@style)
+pub fn ShortListing.add_zero(edit self, zero: Zero, low: End, high: End) {
+  proved require ShortLine.zero(zero, low, high).is_sound(@style)
   claim @style == old @style and identical(@lines, old @lines + [:zero(zero, low, high)])
 
   proof spellings_join(@lines, [:zero(zero, low, high)], @style)
@@ -84,14 +85,14 @@ pub fn Lines.add_zero(edit self, zero: Zero, low: End, high: End) {
   @lines = proof_only(@lines + [:zero(zero, low, high)])
 }
 
-pub fn Lines.mark(edit self, height: Integer) {
+pub fn ShortListing.mark(edit self, height: Integer) {
   claim @style == old @style and identical(@lines, old @lines + [:mark(height)])
 
   @text.add(@style.mark(height))
   @lines = proof_only(@lines + [:mark(height)])
 }
 
-pub fn Lines.append(edit self, later: Lines) {
+pub fn ShortListing.append(edit self, later: ShortListing) {
   proved require later.style == @style
   claim @style == old @style and identical(@lines, old @lines + later.lines)
 
@@ -99,6 +100,6 @@ pub fn Lines.append(edit self, later: Lines) {
   @lines = proof_only(@lines + later.lines)
 }
 
-pub proof fn spellings_join(first: [Line], second: [Line], style: Style) {
+pub proof fn spellings_join(first: [ShortLine], second: [ShortLine], style: Style) {
   claim spelling_of(first + second, style) == spelling_of(first, style) + spelling_of(second, style)
 }
