@@ -13,7 +13,7 @@ pub trait Span: Copy + Owned {
 
 // T is one of the types in detail.stet, as the search chooses.
 pub type Finding<T> =
-  | sure(T)
+  | sure(Box<T>)
   // The heights from one sample to another, where some sign needs more precision.
   | unsure(Integer, Integer)
 
@@ -35,6 +35,10 @@ pub Finding<T: Span> is Span {
   spec fn has_style(self, style: Style) -> Bool {
     if self is :sure(found) { found.has_style(style) } else { true }
   }
+}
+
+pub spec fn Finding.is_sure_of(self, found: T) -> Bool {
+  self is :sure(own) and identical(own.value, found)
 }
 
 // Whether the findings are all between two heights, and each ends before any later one starts.
@@ -75,17 +79,14 @@ pub fn rises_between<T: Span>(findings: [T], from: Integer, to: Integer) -> Bool
 
 pub fn sure_findings<T: Span>(take all: List<T>) -> List<Finding<T>> {
   claim result.size == (old all).size
-  claim every i, finding in result { finding is :sure(found) and identical(found, (old all)[i]) }
+    and every i, finding in result { finding.is_sure_of((old all)[i]) }
 
   var findings = List<Finding<T>>()
   findings.reserve(all.size)
   for i, found in take all {
-    invariant findings.size == i
-    invariant every k, finding in findings {
-      finding is :sure(each) and identical(each, (old all)[k])
-    }
+    invariant findings.size == i and every k in 0..i { findings[k].is_sure_of((old all)[k]) }
 
-    findings.push(:sure(found))
+    findings.push(:sure(Box.of(found)))
   }
 
   findings
@@ -94,13 +95,14 @@ pub fn sure_findings<T: Span>(take all: List<T>) -> List<Finding<T>> {
 // Removes the first finding and returns what it has, unless it's unsure.
 pub fn take_sure<T: Span>(edit findings: Deque<Finding<T>>) -> T? {
   claim if result is some(found) {
-    identical((old findings).items(), [:sure(found)] + findings.items())
+    all = (old findings).items()
+    all.size > 0 and all[0].is_sure_of(found) and identical(findings.items(), all[1..])
   } else {
     identical(findings.items(), (old findings).items())
   }
 
   match try findings.pop_front() {
-    :sure(found) => found
+    :sure(found) => found.value
     :unsure(from, to) => {
       findings.push_front(:unsure(from, to))
       none

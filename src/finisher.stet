@@ -64,10 +64,11 @@ pub fn Finisher.new(style: Style, budget: Budget, cell: Integer) -> Finisher {
 pub fn Finisher.finish(self, view: View, take bracket: Bracket, guess: i128) -> Zeros {
   claim result.has_style(@style)
 
-  (inner, better_guess) = @narrow_in_view(view, bracket, guess)
+  // The guess may be poor beside another zero or an end of the bracket, so it's only a start.
+  (inner, root) = @narrow_in_view(view, bracket, from_binary(guess, view.scale))
   if inner.fits_in(@cell) { return @finished(inner) }
 
-  rough = Rough { bracket, guess: better_guess }
+  rough = Rough { bracket, guess: to_binary(root, view.scale.shl(height_bits)) }
   if @is_cheap_alone(view) {
     [refined] = refine([copy rough], view.scale, @cell, @budget) else panic("there's one")
     if refined.fits_in(@cell) { return @finished(refined) }
@@ -76,21 +77,21 @@ pub fn Finisher.finish(self, view: View, take bracket: Bracket, guess: i128) -> 
   :rough(Box.of(rough))
 }
 
-// Returns the narrowest bracket that the window gives, and a guess for Newton's method.
+// Returns the narrowest bracket that the window gives, and about where its root is, with
+// `height_bits` more bits than a height has.
 fn Finisher.narrow_in_view(
   self,
   view: View,
   take bracket: Bracket,
-  guess: i128,
-) -> (Bracket, i128) {
-  // The guess may be poor beside another zero or an end of the bracket, so it's only a start.
-  bracket.cut_around(view, from_binary(guess, view.scale), @cell_in_view)
+  start: Integer,
+) -> (Bracket, Integer) {
+  bracket.cut_around(view, start, @cell_in_view)
   var inner = narrow(view, bracket, @cell_in_view).bracket
 
   // The root is usually good to as many places as a window can prove, so one more cut gives those.
   root = inner.crossing(height_bits)
   if @style.digits <= most_places { inner.cut_around(view, root.shr(height_bits), @cell) }
-  (inner, to_binary(root, view.scale.shl(height_bits)))
+  (inner, root)
 }
 
 // Up to this many places, a window settles all but one zero in thousands.
