@@ -126,7 +126,7 @@ pub fn listings_of(zeros: [Narrowed], style: Style) -> List<Listing> {
       and result[i].to == zero.bracket.high.height
   }
 
-  parallel.map(zeros, zero => Listing.of_zero(style, zero))
+  parallel.filled_by(zeros.size, i => Listing.of_zero(style, zeros[i]))
 }
 
 pub fn Listing.add_zero(edit self, zero: Narrowed) {

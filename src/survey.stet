@@ -249,6 +249,15 @@ pub fn Survey.lines(self, cell: Integer, edit gauge: Gauge) -> Listing {
     invariant next_newton == @zeros[..i].filter_map(each => each.rough()).size
       and next_ladder == @zeros[..i].filter_map(each => each.plain()).size
 
+    // So this zero is the next of its kind.
+    prove if zero.rough() is some(rough) {
+      identical(@zeros.filter_map(each => each.rough())[next_newton], rough)
+    }
+
+    prove if zero.plain() is some(bracket) {
+      identical(@zeros.filter_map(each => each.plain())[next_ladder], bracket)
+    }
+
     line = match zero.progress {
       :ready(ready) => ready
       :for_newton(_) => newtons[next_newton]

@@ -79,9 +79,9 @@ const windows_per_batch = 512
 // Goes on through the next windows, and queues what they have.
 pub fn Sweep.advance_onto<T: Detail>(edit self, edit findings: Deque<Finding<T>>) {
   claim @continues(old self)
-  claim every from: Int {
-    if is_chain((old findings).items(), @style(), from, (old self).frontier()) {
-      is_chain(findings.items(), @style(), from, @frontier())
+  claim every from: Integer {
+    if is_chain((old findings).items(), @style(), from.value(), (old self).frontier()) {
+      is_chain(findings.items(), @style(), from.value(), @frontier())
     }
   }
 
