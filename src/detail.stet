@@ -23,8 +23,6 @@ pub Zeros is Detail {
     var all = List<Zeros>(), cells = List<Cell>()
     cells.reserve(crossings.count())
     for i, pinned in crossings.pinned(style.digits) {
-      invariant every found in all { found.has_style(style) }
-
       if pinned.cell is some(cell) {
         cells.push(cell)
         continue

@@ -83,7 +83,6 @@ proof fn one_more_row(a: [Int], b: [Int], n: Int, count: Int, i: Int) {
     weights_multiply(k, n - 1)
     weights_multiply(i, j)
     prove diagonal(a, b, k, i + 1) == diagonal(a, b, k, i) + a[i] * b[j]
-    prove total(b, j + 1) == total(b, j) + b[j] * weight(j)
   }
 }
 

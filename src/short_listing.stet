@@ -80,7 +80,6 @@ pub fn ShortListing.add_zero(edit self, zero: Zero, low: End, high: End) {
   proved require ShortLine.zero(zero, low, high).is_sound(@style)
   claim @style == old @style and identical(@lines, old @lines + [:zero(zero, low, high)])
 
-  proof spellings_join(@lines, [:zero(zero, low, high)], @style)
   @text.add(@style.describe_with_ends(zero, low.text(), high.text()))
   @lines = proof_only(@lines + [:zero(zero, low, high)])
 }

@@ -87,7 +87,6 @@ fn findings_on<T: Detail>(route: Route, style: Style, gauge: Gauge) -> Deque<Fin
   if gauge.budget is some(budget) and Sweep(route, gauge.scale, style, budget) is some(start) {
     var sweep = start
     while not sweep.is_finished() {
-      invariant sweep.grid.route == route and sweep.style() == style
       invariant is_chain(findings.items(), style, route.from.value(), sweep.frontier())
 
       sweep.advance_onto(edit findings)
