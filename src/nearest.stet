@@ -184,8 +184,19 @@ pub Nearest is Lister {
 
   spec fn request(self) -> Request { @request }
   fn style(self) -> Style { @style }
-  fn gauge(self) -> read Gauge { @gauge }
-  fn start(self) -> read Integer { @above.start.from }
+  spec fn listed(self) -> [Entry] { @listed }
+
+  fn gauge(self) -> read Gauge {
+    claim result.max_bits == @request.settings.max_bits
+
+    @gauge
+  }
+
+  fn start(self) -> read Integer {
+    claim is_in_units(@request.height, result, @style)
+
+    @above.start.from
+  }
 
   fn from(self) -> read Integer {
     if @request.before > 0 { @below.far } else { @above.near }
@@ -194,8 +205,6 @@ pub Nearest is Lister {
   fn to(self) -> read Integer {
     if @request.after > 0 { @above.far } else { @below.near }
   }
-
-  spec fn listed(self) -> [Entry] { @listed }
 
   fn is_finished(self) -> Bool {
     @held.is_empty() and @queue.is_empty() and @above.is_finished()

@@ -1,7 +1,7 @@
 // A line of output as numbers, in the units of its style.
 //
-// A Record is the only form that a line has as the program runs, apart from its text. The claims
-// use two more, which are never built:
+// Apart from its text, a Record is all that the running program keeps of a line. The claims use two
+// more shapes, which are never built:
 // - An Entry, in listing.stet, is the evidence for a line: the bracket or the cell that has its
 //   proven signs. Every line has one. It can't be a Record, since those take big integers, which a
 //   proof can't make, and which the sweep can't afford unless the ends are to be shortened.

@@ -81,11 +81,27 @@ pub Search is Lister {
 
   spec fn request(self) -> Request { @request }
   fn style(self) -> Style { @style }
-  fn gauge(self) -> read Gauge { @gauge }
-  fn start(self) -> read Integer { @route.from }
-  fn from(self) -> read Integer { @route.from }
-  fn to(self) -> read Integer { @route.to }
   spec fn listed(self) -> [Entry] { @listed }
+
+  fn gauge(self) -> read Gauge {
+    claim result.max_bits == @request.settings.max_bits
+
+    @gauge
+  }
+
+  fn start(self) -> read Integer { @route.from }
+
+  fn from(self) -> read Integer {
+    claim is_in_units(@request.from, result, @style)
+
+    @route.from
+  }
+
+  fn to(self) -> read Integer {
+    claim is_in_units(@request.to, result, @style)
+
+    @route.to
+  }
 
   fn is_finished(self) -> Bool { @scan is none and @findings.is_empty() and @sweep is none }
 
